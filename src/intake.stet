@@ -1,0 +1,20 @@
+// Takes lines from the UDP socket, and saves them.
+import net
+import server/rules
+import ./lines
+import ./state { database, Entry, SiteId }
+
+// Returns once it's canceled.
+pub fn run(socket: net.Socket) {
+  loop {
+    var datagram = List<u8>()
+    :ok(_, _) = Udp.receive(socket, edit datagram, lines.max_datagram_size) else return
+    line = lines.parse(datagram) else continue
+    database.change(rules.no_caller(), (state, tx) => {
+      id = SiteId { customer: line.customer, site: line.site }
+      state.append(id, Entry { at: tx.now, severity: line.severity, message: line.message })
+    }) catch e {
+      Log.line("can't save a line: {e}")
+    }
+  }
+}

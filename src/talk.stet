@@ -1,0 +1,64 @@
+// Handles one reader's connection: it reads each command, and sends the reply.
+import net
+import server/listener
+import server/store
+import ./lines
+import ./state { database, Entry, SiteId }
+
+const max_command_size = 1_024
+
+pub const options: listener.Options = listener.Options { idle_timeout: 5m, shutdown_timeout: 4s }
+
+type Command = read_log(id: SiteId, after: Size)
+
+fn parse_command(line: [u8]) -> Command? {
+  match (try line.utf8()).words().list() {
+    ["READ", customer, site, after] => {
+      :read_log(SiteId { customer, site }, try Size.of(try after.parse_digits(10)))
+    }
+    else => none
+  }
+}
+
+pub fn handle_connection(edit connection: listener.Connection) {
+  loop {
+    connection.mark_idle()  // A shutdown doesn't wait for a connection that is between requests.
+    line = connection.read_line(max_command_size)
+
+    // A bad line closes the connection, since the client may be speaking some other protocol.
+    command = parse_command(line) else return connection.send("ERR unknown\n")
+    reply = run_command(command) catch e {
+      Log.line("can't read the logs: {e}")
+      "ERR down\n"
+    }
+
+    connection.send(reply)
+  }
+}
+
+fn run_command(command: Command) -> Text {
+  match command {
+    :read_log(id, after) => {
+      page = store.read_state(database.state(), state => state.page(id, after))
+      listing(page.map(((number, entry)) => entry_row(number, entry)))
+    }
+  }
+}
+
+fn listing(rows: [Text]) -> Text {
+  var reply = "OK {rows.size}\n"
+  for row in rows { reply.add("{row}\n") }
+
+  reply
+}
+
+fn entry_row(number: Int, entry: Entry) -> Text {
+  "LINE {number} {entry.at} {entry.severity.name} {lines.escape(entry.message)}"
+}
+
+pub fn send_goodbye(socket: net.Conn, reason: listener.EndReason) {
+  match reason {
+    :full => _ = Net.write(socket, "ERR full\n")
+    :draining | :idle | :too_long | :stopped(_) | :closed | :aborted => {}
+  }
+}
