@@ -5,11 +5,12 @@ import ./lines
 import ./state { database, Entry, SiteId }
 
 // Returns once it's canceled.
-pub fn run(socket: net.Socket) {
+pub fn run(socket: net.Socket, customers: Set<Text>) {
   loop {
     var datagram = List<u8>()
     :ok(_, _) = Udp.receive(socket, edit datagram, lines.max_datagram_size) else return
     line = lines.parse(datagram) else continue
+    if not customers.has(line.customer) { continue }
     database.change(rules.no_caller(), (state, tx) => {
       id = SiteId { customer: line.customer, site: line.site }
       state.append(id, Entry { at: tx.now, severity: line.severity, message: line.message })

@@ -2,6 +2,7 @@
 import net
 import server/listener
 import server/store
+import ./accounts { Accounts, Caller }
 import ./lines
 import ./state { database, Entry, SiteId }
 
@@ -9,25 +10,34 @@ const max_command_size = 1_024
 
 pub const options: listener.Options = listener.Options { idle_timeout: 5m, shutdown_timeout: 4s }
 
-type Command = read_log(id: SiteId, after: Size)
+type Command = read_log(site: Text, after: Size)
 
 fn parse_command(line: [u8]) -> Command? {
   match (try line.utf8()).words().list() {
-    ["READ", customer, site, after] => {
-      :read_log(SiteId { customer, site }, try Size.of(try after.parse_digits(10)))
-    }
+    ["READ", site] => :read_log(site, 0)
+    ["READ", site, after] => :read_log(site, try Size.of(try after.parse_digits(10)))
     else => none
   }
 }
 
-pub fn handle_connection(edit connection: listener.Connection) {
+fn parse_token(line: [u8]) -> Text? {
+  ["AUTH", token] = (try line.utf8()).words().list()[..] else return none
+  token
+}
+
+pub fn handle_connection(edit connection: listener.Connection, accounts: Accounts) {
+  connection.mark_idle()  // A shutdown doesn't wait for a connection that is between requests.
+  token =
+    parse_token(connection.read_line(max_command_size)) else return connection.send("ERR auth\n")
+  caller = accounts.sign_in(connection.socket, token) else return connection.send("ERR auth\n")
+  connection.send(listing([]))
   loop {
-    connection.mark_idle()  // A shutdown doesn't wait for a connection that is between requests.
+    connection.mark_idle()
     line = connection.read_line(max_command_size)
 
     // A bad line closes the connection, since the client may be speaking some other protocol.
     command = parse_command(line) else return connection.send("ERR unknown\n")
-    reply = run_command(command) catch e {
+    reply = run_command(caller, command) catch e {
       Log.line("can't read the logs: {e}")
       "ERR down\n"
     }
@@ -36,12 +46,14 @@ pub fn handle_connection(edit connection: listener.Connection) {
   }
 }
 
-fn run_command(command: Command) -> Text {
-  match command {
-    :read_log(id, after) => {
+fn run_command(caller: Caller, command: Command) -> Text {
+  match (caller, command) {
+    (:customer(customer), :read_log(site, after)) => {
+      id = SiteId { customer, site }
       page = store.read_state(database.state(), state => state.page(id, after))
       listing(page.map(((number, entry)) => entry_row(number, entry)))
     }
+    else => "ERR denied\n"
   }
 }
 

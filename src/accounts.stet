@@ -1,0 +1,39 @@
+// The customers and operators, whom the operator lists in a file.
+import net
+import server/auth_throttle
+import server/config
+import ./lines
+
+const customer_role = 0
+const operator_role = 1
+
+pub type Accounts { pub readonly customers: Set<Text>, tokens: config.Tokens }
+
+pub type Caller = customer(Text) | operator
+
+// Each line of the file is `NAME ROLE TOKEN`.
+pub fn load(file: Path) -> Accounts {
+  tokens = config.tokens_from_file(file)
+  customers = Set.of(tokens.names_with(customer_role))
+  operators = Set.of(tokens.names_with(operator_role))
+  for name in tokens.names() {
+    if not lines.is_name(name) {
+      fail config.exit_error(2, "{name} can't be an account's name")
+    }
+
+    if customers.has(name) == operators.has(name) {
+      fail config.exit_error(2, "{name} needs one role: 0 for a customer, or 1 for an operator")
+    }
+  }
+
+  if customers.is_empty() {
+    fail config.exit_error(2, "the accounts file has no customer")
+  }
+
+  Accounts { customers, tokens }
+}
+
+pub fn Accounts.sign_in(self, socket: net.Conn, token: Str) -> Caller? {
+  :valid(name) = auth_throttle.verify_token_text(socket, token, @tokens) else return none
+  if @customers.has(name) { :customer(name) } else { :operator }
+}
