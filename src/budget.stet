@@ -1,0 +1,64 @@
+// The byte budget, and how it's divided among customers. Nothing here knows about sites.
+
+// Each customer's equal part of the budget.
+pub type Share {
+  pub readonly per_second: Size,
+  thousandths: Size = 0,  // of a byte, earned but not yet paid
+} where thousandths < 1000
+
+pub fn Share.new(per_second: Size) -> Share { Share { per_second } }
+
+// Returns the bytes that a customer has earned in this much more time.
+pub fn Share.earn(edit self, elapsed_ms: Size) -> Size {
+  // Rounding loses nothing, however short the rounds are.
+  claim result * 1000 + @thousandths == old @thousandths + @per_second * elapsed_ms
+
+  due = @thousandths + @per_second * elapsed_ms
+  @thousandths = due % 1000
+  due / 1000
+}
+
+// Divides one round's budget, which is `share` for each customer. What one doesn't want is divided
+// equally among those who want more.
+pub fn divide(share: Size, wants: [Size]) -> List<Size> {
+  claim result.size == wants.size
+
+  // Everyone gets their own share if they want it, and the budget is never exceeded.
+  claim every i in 0..wants.size { min(wants[i], share) <= result[i] <= wants[i] }
+  claim result.sum() <= share * wants.size
+
+  // If someone is left wanting, nobody got more, and less than a byte each was left unused.
+  claim every i in 0..wants.size {
+    if result[i] < wants[i] {
+      result.all(other => other <= result[i]) and result.sum() + wants.size > share * wants.size
+    }
+  }
+
+  level = highest_level(share, wants)
+  proof one_more_byte(wants, level)
+  wants.map(want => min(want, level))
+}
+
+spec fn taken(wants: [Size], level: Int) -> Int { wants.sum(want => min(want, level)) }
+
+proof fn one_more_byte(wants: [Size], level: Int) {
+  claim taken(wants, level + 1) <= taken(wants, level) + wants.size
+}
+
+// Returns the most that each customer can be offered, if none takes more than it wants.
+fn highest_level(share: Size, wants: [Size]) -> Size {
+  claim result >= share and taken(wants, result) <= share * wants.size
+  claim wants.all(want => want <= result) or taken(wants, result + 1) > share * wants.size
+
+  total = share * wants.size
+  var low = share, high = max(wants.max() else share, share)
+  while low < high {
+    invariant share <= low <= high and taken(wants, low) <= total
+    invariant wants.all(want => want <= high) or taken(wants, high + 1) > total
+
+    middle = high - (high - low) / 2
+    if wants.sum(want => min(want, middle)) <= total { low = middle } else { high = middle - 1 }
+  }
+
+  low
+}
