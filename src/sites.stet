@@ -14,6 +14,8 @@ pub type Sites {
   arrears: List<Size> = [],
 }
 
+pub fn Sites.new() -> Sites { Sites {} }
+
 pub fn Sites.saved(self) -> Size { @credits.sum() }
 
 // Returns the new site's position. It starts with no credit.
