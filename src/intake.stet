@@ -1,8 +1,9 @@
 // Takes lines from the UDP socket, and saves them.
 import net
 import server/rules
+import ./entries { SiteId }
 import ./lines
-import ./state { database, Entry, SiteId }
+import ./state { database }
 
 // Returns once it's canceled.
 pub fn run(socket: net.Socket, customers: Set<Text>) {
@@ -12,8 +13,8 @@ pub fn run(socket: net.Socket, customers: Set<Text>) {
     line = lines.parse(datagram) else continue
     if not customers.has(line.customer) { continue }
     database.change(rules.no_caller(), (state, tx) => {
-      id = SiteId { customer: line.customer, site: line.site }
-      state.append(id, Entry { at: tx.now, severity: line.severity, message: line.message })
+      id: SiteId = (line.customer, line.site)
+      state.append(id, [:line(tx.now, line.severity, line.message)])
     }) catch e {
       Log.line("can't save a line: {e}")
     }

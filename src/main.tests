@@ -49,6 +49,8 @@ test "a site's lines are read back in order, even after a power failure" {
     start([])
     expect ask("ann", "READ shop") == ["OK 2", "LINE 1 T info one", `LINE 2 T err two\x0aGAP 3`]
     expect ask("ann", "READ shop 2") == ["OK 0"]
+    expect ask("ann", "SITES")
+      == ["OK 2", "SITE blog received=1 stored=1 shed=0", "SITE shop received=2 stored=2 shed=0"]
   })
 }
 

@@ -1,37 +1,92 @@
-// The stored logs.
+// The stored logs, and the rule that every change to them has to keep.
 import server/saved_state
 import server/store
-import ./lines { Severity }
+import ./entries { Entry, Gap, SiteId }
 
 const max_page_entries = 1_000
 const max_page_bytes = 256 << 10
 
-pub data SiteId is Ordered { customer: Text, site: Text }
+// A site's account. `shed` is how many of the received lines are in gap markers.
+pub data Site { received: Size = 0, shed: Size = 0 }
 
-pub data Entry { at: Moment, severity: Severity, message: List<u8> }
-
-// A site's lines are numbered from 1, in the order that they arrived.
-pub type State { entries: store.Table<(SiteId, Int), Entry, store.OnDisk> = store.Table() }
+pub type State {
+  sites: store.Table<SiteId, Site> = store.Table(),
+  // A site's lines are numbered from 1 as they arrive, whether or not they're shed. A gap marker is
+  // stored under the number of its last line.
+  log: store.Table<(Text, Text, Int), Entry, store.OnDisk> = store.Table(),
+}
 
 pub State is store.Tables
 
 pub const database = saved_state.Database<State>.new()
 
 pub State is saved_state.Stored {
-  fn rules(_before: State, _after: State, edit _tx: saved_state.Tx) {}
+  // This runs after every change, and nothing is saved if the rule is broken.
+  fn rules(before: State, after: State, edit tx: saved_state.Tx) {
+    tx.guard_rule("each site's log adds up to its account", accounts_match(before, after))
+  }
 }
 
-pub fn State.append(edit self, id: SiteId, take entry: Entry) {
-  @entries.insert((id, @entries.count_under(id) + 1), entry)
+// Whether each site's account has changed by just as much as its log has.
+fn accounts_match(before: State, after: State) -> Bool {
+  var differences = Map<SiteId, (Int, Int)>()
+  _ = after.log.all_changes(before.log, ((customer, site, _), was, now) => {
+    edit difference = differences.get_or_insert((customer, site), (0, 0))
+    difference.0 += (now?.count() else 0) - (was?.count() else 0)
+    difference.1 += (now?.shed_count() else 0) - (was?.shed_count() else 0)
+    true
+  })
+
+  _ = after.sites.all_changes(before.sites, (id, was, now) => {
+    edit difference = differences.get_or_insert(id, (0, 0))
+    difference.0 -= (now?.received else 0) - (was?.received else 0)
+    difference.1 -= (now?.shed else 0) - (was?.shed else 0)
+    true
+  })
+
+  differences.all((_, difference) => difference == (0, 0))
+}
+
+fn log_key(id: SiteId, number: Int) -> (Text, Text, Int) { (id.0, id.1, number) }
+
+// Adds entries to the end of a site's log. A gap that goes on extends its marker, so that shedding
+// takes no more of the disk however long it lasts.
+pub fn State.append(edit self, id: SiteId, added: [Entry]) {
+  var site = @sites.get(id) else Site {}
+  for entry in added {
+    end = log_key(id, site.received)
+    site.received += entry.count()
+    site.shed += entry.shed_count()
+    if entry is :gap(_)
+        and @log.get(end) is some(last)
+        and entries.merged(last, entry) is some(both) {
+      @log.remove(end)
+      @log.put(log_key(id, site.received), both)
+    } else {
+      @log.put(log_key(id, site.received), entry)
+    }
+  }
+
+  @sites.put(id, site)
+}
+
+pub fn State.sites_of(self, customer: Str) -> List<(SiteId, Site)> {
+  @sites.all().under(customer).to_list()
 }
 
 // Returns the next page of a site's log after the line numbered `after`, with each entry's number.
 pub fn State.page(self, id: SiteId, after: Size) -> List<(Int, Entry)> {
   var page = List<(Int, Entry)>(), bytes = 0
-  for row in @entries.all().under(id).after((id, after)).limit(max_page_entries) {
-    entry = row.value()
-    bytes += entry.message.size
-    page.push((row.key().1, entry))
+  for row in @log.all().under(id).after(log_key(id, after)).limit(max_page_entries) {
+    number = row.key().2
+    entry: Entry = match row.value() {
+      // A marker may have grown since the reader last saw it, and no line may be counted twice.
+      :gap(gap) => :gap(Gap { ..gap, count: min(gap.count, number - after) })
+      line => line
+    }
+
+    bytes += entry.message_size()
+    page.push((number, entry))
     if bytes >= max_page_bytes { break }
   }
 

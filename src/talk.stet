@@ -3,19 +3,21 @@ import net
 import server/listener
 import server/store
 import ./accounts { Accounts, Caller }
+import ./entries { Entry, SiteId }
 import ./lines
-import ./state { database, Entry, SiteId }
+import ./state { database, Site }
 
 const max_command_size = 1_024
 
 pub const options: listener.Options = listener.Options { idle_timeout: 5m, shutdown_timeout: 4s }
 
-type Command = read_log(site: Text, after: Size)
+type Command = read_log(site: Text, after: Size) | list_sites
 
 fn parse_command(line: [u8]) -> Command? {
   match (try line.utf8()).words().list() {
     ["READ", site] => :read_log(site, 0)
     ["READ", site, after] => :read_log(site, try Size.of(try after.parse_digits(10)))
+    ["SITES"] => :list_sites
     else => none
   }
 }
@@ -49,9 +51,12 @@ pub fn handle_connection(edit connection: listener.Connection, accounts: Account
 fn run_command(caller: Caller, command: Command) -> Text {
   match (caller, command) {
     (:customer(customer), :read_log(site, after)) => {
-      id = SiteId { customer, site }
+      id: SiteId = (customer, site)
       page = store.read_state(database.state(), state => state.page(id, after))
       listing(page.map(((number, entry)) => entry_row(number, entry)))
+    }
+    (:customer(customer), :list_sites) => {
+      listing(database.state().sites_of(customer).map(((id, site)) => site_row(id, site)))
     }
     else => "ERR denied\n"
   }
@@ -65,7 +70,17 @@ fn listing(rows: [Text]) -> Text {
 }
 
 fn entry_row(number: Int, entry: Entry) -> Text {
-  "LINE {number} {entry.at} {entry.severity.name} {lines.escape(entry.message)}"
+  match entry {
+    :line(at, severity, message) => "LINE {number} {at} {severity.name} {lines.escape(message)}"
+    :gap(gap) => {
+      "GAP {number} count={gap.count} reason={gap.reason.name} worst={gap.worst.name} "
+        + "from={gap.first} to={gap.last}"
+    }
+  }
+}
+
+fn site_row(id: SiteId, site: Site) -> Text {
+  "SITE {id.1} received={site.received} stored={site.received - site.shed} shed={site.shed}"
 }
 
 pub fn send_goodbye(socket: net.Conn, reason: listener.EndReason) {
