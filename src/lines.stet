@@ -3,6 +3,10 @@
 pub const max_datagram_size = 65_536  // UDP can't carry more.
 const max_name_size = 253             // A site may be named by its domain.
 
+// Charged for a line's tags and time, so that a flood of empty lines isn't free.
+const line_overhead = 64
+pub const max_cost = line_overhead + max_datagram_size
+
 const name_characters =
   ascii_set_where(c => c is 'a'..='z' | 'A'..='Z' | '0'..='9' | '.' | '-' | '_')
 
@@ -10,6 +14,9 @@ const name_characters =
 pub type Severity = emerg | alert | crit | err | warning | notice | info | debug
 
 pub data Line { customer: Text, site: Text, severity: Severity, message: List<u8> }
+
+// What storing a line takes from the budget, in bytes.
+pub fn Line.cost(self) -> Size { line_overhead + @message.size }
 
 // Whether this can be the name of a customer or a site.
 pub fn is_name(word: [u8]) -> Bool {
