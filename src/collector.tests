@@ -1,0 +1,86 @@
+import ./entries { Entry }
+import ./lines { Severity }
+
+// Each of the two customers has 1,000 bytes a second, and saves for the longest line.
+fn two_customers(known_sites: [SiteId] = []) -> Collector {
+  limits = Limits { budget: 2_000, burst: 1s, backlog: 1 << 30 }
+  Collector(limits, Set.of<Text>(["ann", "bob"]), known_sites)
+}
+
+fn arrival(datagram: Str) -> Arrival {
+  Arrival { at: Moment.epoch(), line: lines.parse(datagram) else panic("not a line") }
+}
+
+fn Collector.logs(edit self) -> Map<SiteId, List<Entry>> {
+  var logs = Map<SiteId, List<Entry>>()
+  for (id, run) in @drain().flatten() { logs.get_or_insert(id, []).extend(run) }
+
+  logs
+}
+
+fn line(message: Str) -> Entry { :line(Moment.epoch(), :info, message.bytes) }
+
+test "a line for an unknown customer is only counted" {
+  var collector = two_customers()
+  collector.settle([arrival("eve shop info x")], 100)
+  expect collector.logs().is_empty() and collector.unknown_customer_lines == 1
+}
+
+test "lines for sites over the limit are kept in one log, with their sites' names" {
+  var known = List<SiteId>.filled_by(999, i => ("ann", "site{i}"))
+  known.push(("gone", "shop"))
+  var collector = two_customers(known)
+  tags = ["ann last", "ann extra", "ann site5", "ann more", "bob extra"]
+  collector.settle(tags.map(tag => arrival("{tag} info x")), 100)
+
+  logs = collector.logs()
+  expect logs.keys() == [("ann", "last"), ("ann", "*"), ("ann", "site5"), ("bob", "extra")]
+  expect logs[("ann", "*")] == [line("extra x"), line("more x")]
+}
+
+test "a customer can send the longest lines at its share's pace during a flood" {
+  var collector = two_customers()
+  long = "x".repeat(65_000)
+  flood = List.filled(3, arrival("bob shop info {long}"))
+  for round in 0..660 {
+    collector.settle(
+      if round % 66 == 0 { flood + [arrival("ann shop info {long}")] } else { flood },
+      1_000,
+    )
+  }
+
+  expect collector.logs()[("ann", "shop")] == List.filled(10, line(long))
+}
+
+type Customer = ann | bob
+type Site = shop | blog
+type Sent = (Customer, Site, Severity, u16)
+
+test "each line that's received is stored or counted, in its own site and place" (
+  rounds: List<List<Sent>>,
+) {
+  var collector = two_customers(), sent = Map<SiteId, List<Text>>()
+  for round in rounds {
+    var arrivals = List<Arrival>()
+    for (customer, site, severity, size) in round {
+      edit messages = sent.get_or_insert((customer.name, site.name), [])
+      message = "{messages.size}".pad_end(size, '.')
+      arrivals.push(arrival("{customer.name} {site.name} {severity.name} {message}"))
+      messages.push(message)
+    }
+
+    collector.settle(arrivals, 100)
+  }
+
+  logs = collector.logs()
+  expect logs.size == sent.size
+  for id, messages in sent {
+    var position = 0
+    for entry in logs[id] {
+      if entry is :line(_, _, message) { expect message == messages[position] }
+      position += entry.count()
+    }
+
+    expect position == messages.size
+  }
+}
