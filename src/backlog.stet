@@ -23,6 +23,8 @@ pub type Backlog {
 
 pub fn Backlog.new(room: Size, own_room: Size) -> Backlog { Backlog { room, own_room } }
 
+pub fn Backlog.is_empty(self) -> Bool { @logs.is_empty() }
+
 fn Backlog.has_room_for(self, customer: Str) -> Bool {
   @bytes < @room or (@bytes_by_customer.get(customer) else 0) < @own_room
 }

@@ -92,4 +92,6 @@ pub fn Collector.settle(edit self, take arrivals: List<Arrival>, elapsed_ms: Siz
   }
 }
 
+pub fn Collector.has_backlog(self) -> Bool { not @backlog.is_empty() }
+
 pub fn Collector.drain(edit self) -> List<Batch> { @backlog.drain() }

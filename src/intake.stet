@@ -1,22 +1,81 @@
-// Takes lines from the UDP socket, and saves them.
-import net
+// Moves lines from the inbox to the disk. Rounds and saving are separate tasks, so a slow disk
+// doesn't hold up the rounds.
+import backoff
+import tasks
 import server/rules
-import ./entries { SiteId }
-import ./lines
+import ./backlog { Batch }
+import ./collector { Collector }
+import ./inbox
 import ./state { database }
 
-// Returns once it's canceled.
-pub fn run(socket: net.Socket, customers: Set<Text>) {
+const round_length = 100ms
+const last_save_timeout = 10s  // how long a shutdown waits for the disk
+
+const settled = tasks.Notify.new()
+
+pub shared port Intake = Progress { settle, has_work, drain, is_finished }
+
+pub type Progress { collector: Collector, has_last_round: Bool = false }
+
+pub fn new(take collector: Collector) -> Progress { Progress { collector } }
+
+fn Progress.settle(edit self, take round: inbox.Round, elapsed_ms: Size) {
+  @has_last_round = round.is_last
+  @collector.settle(take round.arrivals, elapsed_ms)
+}
+
+fn Progress.has_work(self) -> Bool { @collector.has_backlog() or @has_last_round }
+
+fn Progress.drain(edit self) -> List<Batch> { @collector.drain() }
+
+fn Progress.is_finished(self) -> Bool { @has_last_round and not @collector.has_backlog() }
+
+// Runs until the inbox is closed. Returns whether all that it held was saved.
+pub fn run() -> Bool {
+  tasks.cancel_when(save_backlog, () => {
+    settle_rounds()
+    _ = tasks.sleep(last_save_timeout)
+  })
+}
+
+fn settle_rounds() {
+  start = Clock.monotonic()
+  var settled_ms = 0
   loop {
-    var datagram = List<u8>()
-    :ok(_, _) = Udp.receive(socket, edit datagram, lines.max_datagram_size) else return
-    line = lines.parse(datagram) else continue
-    if not customers.has(line.customer) { continue }
-    database.change(rules.no_caller(), (state, tx) => {
-      id: SiteId = (line.customer, line.site)
-      state.append(id, [:line(tx.now, line.severity, line.message)])
-    }) catch e {
-      Log.line("can't save a line: {e}")
+    round = inbox.next_round(round_length)
+    is_last = round.is_last
+    now_ms = (Clock.monotonic() - start).ms()
+    Intake.settle(round, now_ms - settled_ms)
+    settled_ms = now_ms
+    settled.wake_all()
+    if is_last or tasks.is_canceled() { return }
+  }
+}
+
+// Returns false if it was canceled before the last round was saved.
+fn save_backlog() -> Bool {
+  var number = database.state().last_batch
+  while not Intake.is_finished() {
+    if not settled.wait_until(forever, () => Intake.has_work()) { return false }
+    for batch in take Intake.drain() {
+      number += 1
+      if not save(number, batch) { return false }
     }
+  }
+
+  true
+}
+
+// Tries until the batch is saved, or returns false if it's canceled first.
+fn save(number: Int, batch: Batch) -> Bool {
+  var retries = backoff.Backoff(max_attempts: Int.max_value(), max_delay: 2s)
+  loop {
+    database.change(rules.no_caller(), (state, _) => state.save_batch(number, batch)) catch e {
+      Log.line("can't save lines: {e}")
+      if retries.wait() { continue }
+      return false
+    }
+
+    return true
   }
 }

@@ -3,20 +3,37 @@ import cli
 import net
 import system
 import tasks
+import server/config
 import server/listener
 import server/rate
 import server/saved_state
 import server/saved_state_disk
 import ./accounts { Accounts }
-import ./intake
+import ./collector { Collector }
+import ./inbox { Inbox }
+import ./intake { Intake }
 import ./state { database }
 import ./talk
 
+type ByteCount = Int where 1 <= it <= 1_000_000_000_000
+
 data Options is cli.Cli {
-  intake: net.Address,  // where servers send lines, over UDP
-  listen: net.Address,  // where customers and operators connect, over TCP
-  data: cli.File,       // the folder that holds the logs
-  accounts: cli.File,   // the customers and operators, with their tokens
+  intake: net.Address,            // where servers send lines, over UDP
+  listen: net.Address,            // where customers and operators connect, over TCP
+  data: cli.File,                 // the folder that holds the logs
+  accounts: cli.File,             // the customers and operators, with their tokens
+  budget: ByteCount,              // the bytes to store each second, for all customers together
+  burst: Duration = 10s,          // how much of its share a customer can save, up to an hour
+  backlog: ByteCount = 64 << 20,  // the bytes that may wait in memory for the disk
+}
+
+fn limits_from(options: Options, known: Accounts) -> collector.Limits {
+  if not 0s <= options.burst <= 1h { fail config.exit_error(2, "--burst has to be from 0s to 1h") }
+  if options.budget < known.customers.size {
+    fail config.exit_error(2, "--budget has to be at least a byte for each customer")
+  }
+
+  collector.Limits { budget: options.budget, burst: options.burst, backlog: options.backlog }
 }
 
 // Returns at a shutdown.
@@ -32,20 +49,29 @@ fn serve_readers(address: net.Address, known: Accounts) {
   if not has_listened { tasks.quit(1) }
 }
 
+// At a shutdown, it stops receiving and then saves all that it has received.
+fn serve(options: Options, known: Accounts) {
+  socket = net.listen_udp(options.intake.host, options.intake.port)
+  (_, is_saved) = tasks.all(
+    () => tasks.cancel_when(() => serve_readers(options.listen, known), () => inbox.fill(socket)),
+    intake.run,
+  )
+  if not is_saved {
+    fail config.exit_error(1, "some lines couldn't be saved before the shutdown")
+  }
+}
+
 // The exit code is 2 for a bad setting, 3 if the data is in use, 4 if it's damaged, and 1 for any
 // other failure.
 fn main() {
   system.private_file_modes()  // so that this machine's other users can't read the logs
   options = cli.read<Options>("fairlog")
   known = accounts.load(options.accounts.path())
-  with saved_state.Store = saved_state_disk.open_in(database, options.data.path()),
-      rate.Rates = rate.Meter.new() {
-    database.upkeep().run(() => {
-      socket = net.listen_udp(options.intake.host, options.intake.port)
-      tasks.cancel_when(
-        () => serve_readers(options.listen, known),
-        () => intake.run(socket, known.customers),
-      )
-    })
+  limits = limits_from(options, known)
+  with saved_state.Store = saved_state_disk.open_in(database, options.data.path()) {
+    collecting = intake.new(Collector(limits, known.customers, database.state().site_ids()))
+    with Inbox = inbox.new(), Intake = take collecting, rate.Rates = rate.Meter.new() {
+      database.upkeep().run(() => serve(options, known))
+    }
   }
 }

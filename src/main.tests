@@ -1,5 +1,9 @@
 // These tests run the real main on a simulated network, disk and clock.
-import server/scenarios { checkpoint, close, power_loss, start, udp_connect_to, wait, write_bytes }
+import tasks
+import server/scenarios {
+  checkpoint, close, power_loss, send_sigterm, set_disk_fault, start, udp_connect_to, wait,
+  write_bytes,
+}
 
 with scenarios
 
@@ -14,8 +18,11 @@ const places: List<Str> = [
   "accounts",
 ]
 
-fn with_server(scenario: fn()) {
-  scenarios.run(main, settings: places, files: [("accounts", accounts_file)], () => {
+// Each customer's share is 10,000 bytes a second, and it saves up to twice 100,000.
+const usual_limits: List<Str> = ["--budget", "20000"]
+
+fn with_server(limits: List<Str> = usual_limits, scenario: fn()) {
+  scenarios.run(main, settings: places + limits, files: [("accounts", accounts_file)], () => {
     udp_connect_to("host", 5140)
     scenario()
   })
@@ -86,9 +93,143 @@ test "the server doesn't start with a bad accounts file" {
     "{accounts_file}\ncat 2 token-with-no-such-role",
     "{accounts_file}\nc/t 0 token-with-a-bad-name",
   )
-  scenarios.run(main, autostart: false, settings: places, files: [("accounts", file)], () => {
+  scenarios.run(
+    main,
+    autostart: false,
+    settings: places + usual_limits,
+    files: [("accounts", file)],
+    () => {
+      since = checkpoint()
+      start([])
+      expect since.exit_codes() == [2]
+    },
+  )
+}
+
+test "the server doesn't start with limits that are out of range" {
+  limits: List<Str> = each(["--budget", "1"], ["--budget", "9", "--burst", "2h"])
+  files = [("accounts", accounts_file.bytes)]
+  scenarios.run(main, autostart: false, settings: places + limits, files: files, () => {
     since = checkpoint()
     start([])
     expect since.exit_codes() == [2]
+  })
+}
+
+// Sends lines that each cost 50,000 bytes.
+fn flood(tags: Str, count: Int) {
+  for _ in 0..count { log("{tags} {"x".repeat(50_000 - 64)}") }
+}
+
+// The rows of a site's log, with each long message cut short.
+fn outline(name: Str, site: Str) -> List<Text> {
+  ask(name, "READ {site}")[1..].map(row => row.trim_end_chars("x").trim_end())
+}
+
+test "a flood leaves a marker where its lines were shed, and its neighbors lose nothing" {
+  with_server(() => {
+    flood("ann shop info", 5)
+    flood("ann shop err", 1)
+    for tags in ["bob shop", "ann blog"] { log("{tags} debug quiet") }
+
+    wait(1s)
+    flood("ann shop notice", 2)
+    wait(5s)
+    log("ann shop info calm")
+    wait(1s)
+    expect outline("ann", "shop") == [
+      "LINE 1 T info",
+      "LINE 2 T info",
+      "LINE 3 T info",
+      "GAP 5 count=2 reason=over_share worst=info from=T to=T",
+      "LINE 6 T err",
+      "GAP 8 count=2 reason=over_share worst=notice from=T to=T",
+      "LINE 9 T info calm",
+    ]
+    expect ask("ann", "SITES")
+      == ["OK 2", "SITE blog received=1 stored=1 shed=0", "SITE shop received=9 stored=5 shed=4"]
+    expect outline("bob", "shop") == ["LINE 1 T debug quiet"]
+  })
+}
+
+test "hosts that send at once have every line counted while customers read" {
+  with_server(() => {
+    simulate(only: [], () => tasks.each_index(4, i => {
+      if i == 3 {
+        expect ask("bob", "READ shop") == ["OK 0"]
+        return
+      }
+
+      udp_connect_to("host{i}", 5140)
+      for _ in 0..2 { _ = write_bytes("host{i}", "ann shop info {i}", 60ms) }
+    }))
+
+    wait(1s)
+    expect ask("ann", "SITES") == ["OK 1", "SITE shop received=6 stored=6 shed=0"]
+  })
+}
+
+test "a shutdown saves the round that's under way" {
+  with_server(() => {
+    since = checkpoint()
+    log("ann shop info last")
+    send_sigterm()
+    expect since.exit_codes() == [0] and checkpoint().at - since.at < 1000
+    start([])
+    expect outline("ann", "shop") == ["LINE 1 T info last"]
+  })
+}
+
+test "lines wait for a full disk, and those that there's no room for get a marker" {
+  with_server(usual_limits + ["--backlog", "50000"], () => {
+    set_disk_fault(:full)
+    log("ann shop info first")
+    wait(1s)
+    flood("ann shop info", 3)
+    log("bob shop info quiet")
+    wait(1s)
+    set_disk_fault(:ok)
+    wait(10s)
+    expect outline("ann", "shop") == [
+      "LINE 1 T info first",
+      "LINE 2 T info",
+      "GAP 4 count=2 reason=storage worst=info from=T to=T",
+    ]
+    expect outline("bob", "shop") == ["LINE 1 T info quiet"]
+  })
+}
+
+test "a shutdown that can't save its lines says so" {
+  with_server(() => {
+    set_disk_fault(:full)
+    since = checkpoint()
+    log("ann shop info lost")
+    send_sigterm()
+    expect since.exit_codes() == [1] and since.was_logged("couldn't be saved")
+  })
+}
+
+test "whatever fails, the account adds up, no line counts twice, and only a crash loses one" {
+  with_server(() => {
+    log("ann shop info before")
+    wait(1s)
+    since = checkpoint()
+
+    // No server can tell that the network has lost a datagram, or has repeated one.
+    simulate(except: [:lost_request, :late_request], () => {
+      flood("ann shop info", 6)
+      wait(1s)
+    })
+
+    wait(10s)
+    rows = outline("ann", "shop")
+    expect rows[0] == "LINE 1 T info before"
+    stored = rows.count(row => row.starts_with("LINE"))
+    shed = rows.sum(row => row.words().get(2)?.strip_prefix("count=")?.to_int() else 0)
+    expect ask("ann", "SITES")[1]
+      == "SITE shop received={stored + shed} stored={stored} shed={shed}"
+    expect stored + shed <= 7
+    has_restarted = since.output().contains("listening")
+    if not has_restarted { expect stored + shed == 7 }
   })
 }

@@ -1,6 +1,7 @@
 // The stored logs, and the rule that every change to them has to keep.
 import server/saved_state
 import server/store
+import ./backlog { Batch }
 import ./entries { Entry, Gap, SiteId }
 
 const max_page_entries = 1_000
@@ -14,6 +15,7 @@ pub type State {
   // A site's lines are numbered from 1 as they arrive, whether or not they're shed. A gap marker is
   // stored under the number of its last line.
   log: store.Table<(Text, Text, Int), Entry, store.OnDisk> = store.Table(),
+  pub readonly last_batch: Int = 0,
 }
 
 pub State is store.Tables
@@ -49,9 +51,17 @@ fn accounts_match(before: State, after: State) -> Bool {
 
 fn log_key(id: SiteId, number: Int) -> (Text, Text, Int) { (id.0, id.1, number) }
 
+// A save that failed may still have been made, so batches are numbered and a repeat does nothing.
+pub fn State.save_batch(edit self, number: Int, batch: Batch) {
+  if number <= @last_batch { return }
+  for (id, added) in batch { @append(id, added) }
+
+  @last_batch = number
+}
+
 // Adds entries to the end of a site's log. A gap that goes on extends its marker, so that shedding
 // takes no more of the disk however long it lasts.
-pub fn State.append(edit self, id: SiteId, added: [Entry]) {
+fn State.append(edit self, id: SiteId, added: [Entry]) {
   var site = @sites.get(id) else Site {}
   for entry in added {
     end = log_key(id, site.received)
@@ -69,6 +79,8 @@ pub fn State.append(edit self, id: SiteId, added: [Entry]) {
 
   @sites.put(id, site)
 }
+
+pub fn State.site_ids(self) -> List<SiteId> { @sites.all().keys() }
 
 pub fn State.sites_of(self, customer: Str) -> List<(SiteId, Site)> {
   @sites.all().under(customer).to_list()

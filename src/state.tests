@@ -26,6 +26,13 @@ test "a gap that goes on extends its marker" {
   expect state.sites_of("an").is_empty()
 }
 
+test "a batch that's saved twice counts once" {
+  var state = State {}
+  for number in [1, 1, 2] { state.save_batch(number, [(shop, [line(), gap(2)])]) }
+
+  expect state.page(shop, 0).map(row => row.0) == [1, 3, 4, 6]
+}
+
 test "a page is limited in entries and in bytes" {
   var state = State {}
   state.append(shop, List.filled(1_001, line()))
