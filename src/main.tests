@@ -56,8 +56,11 @@ test "a site's lines are read back in order, even after a power failure" {
     start([])
     expect ask("ann", "READ shop") == ["OK 2", "LINE 1 T info one", `LINE 2 T err two\x0aGAP 3`]
     expect ask("ann", "READ shop 2") == ["OK 0"]
-    expect ask("ann", "SITES")
-      == ["OK 2", "SITE blog received=1 stored=1 shed=0", "SITE shop received=2 stored=2 shed=0"]
+    expect ask("ann", "SITES") == [
+      "OK 2",
+      "SITE blog received=1 stored=1 shed=0 limited=no",
+      "SITE shop received=2 stored=2 shed=0 limited=no",
+    ]
   })
 }
 
@@ -146,9 +149,30 @@ test "a flood leaves a marker where its lines were shed, and its neighbors lose 
       "GAP 8 count=2 reason=over_share worst=notice from=T to=T",
       "LINE 9 T info calm",
     ]
-    expect ask("ann", "SITES")
-      == ["OK 2", "SITE blog received=1 stored=1 shed=0", "SITE shop received=9 stored=5 shed=4"]
+    expect ask("ann", "SITES") == [
+      "OK 2",
+      "SITE blog received=1 stored=1 shed=0 limited=no",
+      "SITE shop received=9 stored=5 shed=4 limited=yes",
+    ]
     expect outline("bob", "shop") == ["LINE 1 T debug quiet"]
+  })
+}
+
+test "operators see who is being limited, until a minute after the flood" {
+  with_server(() => {
+    log("bob shop info quiet")
+    flood("ann shop info", 7)
+    wait(1s)
+    flood("ann blog info", 2)
+    wait(1s)
+    expect ask("ops", "LIMITED")
+      == ["OK 1", "CUSTOMER ann sites=2 loudest=shop shed=5 since=T last=T"]
+    expect ask("ops", "SITES bob") == ["OK 1", "SITE shop received=1 stored=1 shed=0 limited=no"]
+    for command in ["LIMITED", "SITES ann"] { expect ask("bob", command) == ["ERR denied"] }
+
+    wait(1m)
+    expect ask("ops", "LIMITED") == ["OK 0"]
+    expect ask("ops", "SITES ann")[2] == "SITE shop received=7 stored=4 shed=3 limited=no"
   })
 }
 
@@ -165,7 +189,7 @@ test "hosts that send at once have every line counted while customers read" {
     }))
 
     wait(1s)
-    expect ask("ann", "SITES") == ["OK 1", "SITE shop received=6 stored=6 shed=0"]
+    expect ask("ann", "SITES") == ["OK 1", "SITE shop received=6 stored=6 shed=0 limited=no"]
   })
 }
 
@@ -227,7 +251,7 @@ test "whatever fails, the account adds up, no line counts twice, and only a cras
     stored = rows.count(row => row.starts_with("LINE"))
     shed = rows.sum(row => row.words().get(2)?.strip_prefix("count=")?.to_int() else 0)
     expect ask("ann", "SITES")[1]
-      == "SITE shop received={stored + shed} stored={stored} shed={shed}"
+      .starts_with("SITE shop received={stored + shed} stored={stored} shed={shed} ")
     expect stored + shed <= 7
     has_restarted = since.output().contains("listening")
     if not has_restarted { expect stored + shed == 7 }

@@ -3,15 +3,28 @@ import server/saved_state
 import server/store
 import ./backlog { Batch }
 import ./entries { Entry, Gap, SiteId }
+import ./limited { Spell }
 
 const max_page_entries = 1_000
 const max_page_bytes = 256 << 10
 
 // A site's account. `shed` is how many of the received lines are in gap markers.
-pub data Site { received: Size = 0, shed: Size = 0 }
+pub data Site { received: Size = 0, shed: Size = 0, latest_spell: Spell? = none }
+
+pub fn Site.current_spell(self, now: Moment) -> Spell? {
+  if @latest_spell is some(spell) and spell.is_current(now) { spell } else { none }
+}
+
+data SiteIndexes { last_shed: store.Index<Moment> }
+
+SiteIndexes is store.Indexes<SiteId, Site> {
+  fn add_keys(edit self, _id: SiteId, site: Site) {
+    if site.latest_spell is some(spell) { @last_shed.add(spell.last) }
+  }
+}
 
 pub type State {
-  sites: store.Table<SiteId, Site> = store.Table(),
+  sites: store.Table<SiteId, Site, store.InMemory, SiteIndexes> = store.Table(),
   // A site's lines are numbered from 1 as they arrive, whether or not they're shed. A gap marker is
   // stored under the number of its last line.
   log: store.Table<(Text, Text, Int), Entry, store.OnDisk> = store.Table(),
@@ -67,6 +80,10 @@ fn State.append(edit self, id: SiteId, added: [Entry]) {
     end = log_key(id, site.received)
     site.received += entry.count()
     site.shed += entry.shed_count()
+    if entry is :gap(gap) {
+      site.latest_spell = limited.after_gap(site.latest_spell, gap)
+    }
+
     if entry is :gap(_)
         and @log.get(end) is some(last)
         and entries.merged(last, entry) is some(both) {
@@ -84,6 +101,14 @@ pub fn State.site_ids(self) -> List<SiteId> { @sites.all().keys() }
 
 pub fn State.sites_of(self, customer: Str) -> List<(SiteId, Site)> {
   @sites.all().under(customer).to_list()
+}
+
+pub fn State.current_spells(self, now: Moment) -> List<(SiteId, Spell)> {
+  @sites
+    .all_by(it => it.last_shed)
+    .from(now - limited.window)
+    .to_list()
+    .filter_map(((id, site)) => { (id, try site.current_spell(now)) })
 }
 
 // Returns the next page of a site's log after the line numbered `after`, with each entry's number.

@@ -22,7 +22,7 @@ test "a gap that goes on extends its marker" {
   state.append(shop, [gap(4, at: later, worst: :err), gap(1, :storage), line()])
   both = Gap { reason: :over_share, count: 7, first: Moment.epoch(), last: later, worst: :err }
   expect state.page(shop, 0) == [(1, line()), (8, :gap(both)), (9, gap(1, :storage)), (10, line())]
-  expect state.sites_of("ann") == [(shop, Site { received: 10, shed: 8 })]
+  expect state.sites_of("ann") is [(("ann", "shop"), Site { received: 10, shed: 8, .. })]
   expect state.sites_of("an").is_empty()
 }
 

@@ -1,0 +1,78 @@
+// The commands of someone who has signed in, and their replies.
+import server/store
+import ./accounts { Caller }
+import ./entries { Entry, SiteId }
+import ./limited
+import ./lines
+import ./state { database, Site }
+
+pub type Command =
+  | read_log(site: Text, after: Size)
+  | own_sites
+  | sites_of(customer: Text)
+  | limited
+
+pub fn parse(line: [u8]) -> Command? {
+  match (try line.utf8()).words().list() {
+    ["READ", site] => :read_log(site, 0)
+    ["READ", site, after] => :read_log(site, try Size.of(try after.parse_digits(10)))
+    ["SITES"] => :own_sites
+    ["SITES", customer] => :sites_of(customer)
+    ["LIMITED"] => :limited
+    else => none
+  }
+}
+
+// Operators see counts, but never the text of a line.
+pub fn run(caller: Caller, command: Command) -> Text {
+  match (caller, command) {
+    (:customer(customer), :read_log(site, after)) => listing(log_rows((customer, site), after))
+    (:customer(customer), :own_sites) | (:operator, :sites_of(customer)) =>
+      listing(site_rows(customer))
+    (:operator, :limited) => listing(limited_rows())
+    else => "ERR denied\n"
+  }
+}
+
+pub fn listing(rows: [Text]) -> Text {
+  var reply = "OK {rows.size}\n"
+  for row in rows { reply.add("{row}\n") }
+
+  reply
+}
+
+fn log_rows(id: SiteId, after: Size) -> List<Text> {
+  page = store.read_state(database.state(), state => state.page(id, after))
+  page.map(((number, entry)) => entry_row(number, entry))
+}
+
+fn entry_row(number: Int, entry: Entry) -> Text {
+  match entry {
+    :line(at, severity, message) => "LINE {number} {at} {severity.name} {lines.escape(message)}"
+    :gap(gap) => {
+      "GAP {number} count={gap.count} reason={gap.reason.name} worst={gap.worst.name} "
+        + "from={gap.first} to={gap.last}"
+    }
+  }
+}
+
+fn site_rows(customer: Str) -> List<Text> {
+  now = Clock.now()
+  database.state().sites_of(customer).map((((_, name), site)) => site_row(name, site, now))
+}
+
+fn site_row(name: Str, site: Site, now: Moment) -> Text {
+  is_limited = if site.current_spell(now) is none { "no" } else { "yes" }
+  "SITE {name} received={site.received} stored={site.received - site.shed} shed={site.shed} "
+    + "limited={is_limited}"
+}
+
+fn limited_rows() -> List<Text> {
+  now = Clock.now()
+  summaries =
+    store.read_state(database.state(), state => limited.summarize(state.current_spells(now)))
+  summaries.map(summary => {
+    "CUSTOMER {summary.customer} sites={summary.site_count} loudest={summary.loudest} "
+      + "shed={summary.total.shed} since={summary.total.since} last={summary.total.last}"
+  })
+}
