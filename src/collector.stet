@@ -18,7 +18,7 @@ pub data Limits {
 }
 
 pub type Collector {
-  share: Share,
+  pub readonly share: Share,
   positions: Map<Text, Size>,  // each customer's place in the next two lists
   meters: List<Meter>,
   site_positions: List<Map<Text, Size>>,

@@ -2,6 +2,8 @@
 import server/store
 import ./accounts { Caller }
 import ./entries { Entry, SiteId }
+import ./inbox { Inbox }
+import ./intake { Intake }
 import ./limited
 import ./lines
 import ./state { database, Site }
@@ -11,6 +13,7 @@ pub type Command =
   | own_sites
   | sites_of(customer: Text)
   | limited
+  | status
 
 pub fn parse(line: [u8]) -> Command? {
   match (try line.utf8()).words().list() {
@@ -19,6 +22,7 @@ pub fn parse(line: [u8]) -> Command? {
     ["SITES"] => :own_sites
     ["SITES", customer] => :sites_of(customer)
     ["LIMITED"] => :limited
+    ["STATUS"] => :status
     else => none
   }
 }
@@ -30,6 +34,7 @@ pub fn run(caller: Caller, command: Command) -> Text {
     (:customer(customer), :own_sites) | (:operator, :sites_of(customer)) =>
       listing(site_rows(customer))
     (:operator, :limited) => listing(limited_rows())
+    (:operator, :status) => listing([status_row()])
     else => "ERR denied\n"
   }
 }
@@ -75,4 +80,14 @@ fn limited_rows() -> List<Text> {
     "CUSTOMER {summary.customer} sites={summary.site_count} loudest={summary.loudest} "
       + "shed={summary.total.shed} since={summary.total.since} last={summary.total.last}"
   })
+}
+
+// Counts what belongs to no site's account.
+fn status_row() -> Text {
+  counts = Inbox.counts()
+  status = Intake.status()
+  dropped = counts.dropped.map(count => "{count}") else "unknown"
+  "STATUS share={status.share} datagrams={counts.datagrams} malformed={counts.malformed} "
+    + "unknown_customer={status.unknown_customer_lines} dropped={dropped} "
+    + "disk={if status.is_failing { "failing" } else { "ok" }}"
 }

@@ -1,6 +1,7 @@
 // Takes datagrams off the socket as fast as they come, and holds their lines for the next round.
 // Nothing is shed here, since only a whole round shows who is over their share.
 import net
+import sockets { Datagrams }
 import tasks
 import ./backlog { Arrival }
 import ./lines
@@ -10,9 +11,21 @@ const max_datagrams_at_once = 256
 
 const changed = tasks.Notify.new()
 
-pub locked port Inbox = Held { add, is_full, is_due, close, take_round }
+pub locked port Inbox = Held { add, is_full, is_due, close, take_round, counts }
 
-pub type Held { arrivals: List<Arrival> = [], bytes: Size = 0, is_closed: Bool = false }
+// What has come to the socket since the server started.
+pub data Counts {
+  datagrams: Size = 0,
+  malformed: Size = 0,
+  dropped: Int? = none,  // by the system, because the socket's buffer was full. It may not say.
+}
+
+pub type Held {
+  arrivals: List<Arrival> = [],
+  bytes: Size = 0,
+  totals: Counts = Counts {},
+  is_closed: Bool = false,
+}
 
 pub data Round { arrivals: List<Arrival>, is_last: Bool }
 
@@ -20,10 +33,15 @@ pub fn new() -> Held { Held {} }
 
 fn size_of(line: lines.Line) -> Size { line.cost() + line.customer.size + line.site.size }
 
-fn Held.add(edit self, take arrivals: List<Arrival>) {
+fn Held.add(edit self, take arrivals: List<Arrival>, datagrams: Size, dropped: Int?) {
+  @totals.datagrams += datagrams
+  @totals.malformed += datagrams - arrivals.size
+  @totals.dropped = dropped
   @bytes += arrivals.sum(arrival => size_of(arrival.line))
   @arrivals.append(arrivals)
 }
+
+fn Held.counts(self) -> Counts { @totals }
 
 fn Held.is_full(self) -> Bool { @bytes >= max_bytes }
 
@@ -46,6 +64,7 @@ pub fn next_round(length: Duration) -> Round {
 
 // Receives lines until it's canceled, and then closes the inbox.
 pub fn fill(socket: net.Socket) {
+  Inbox.add([], 0, dropped_by_system(socket))
   var datagram = List<u8>()
   while changed.wait_until(forever, () => not Inbox.is_full()) {
     datagram.clear()
@@ -72,5 +91,9 @@ fn add_waiting(socket: net.Socket, edit datagram: List<u8>) {
     }
   }
 
-  Inbox.add(arrivals)
+  Inbox.add(arrivals, count, dropped_by_system(socket))
+}
+
+fn dropped_by_system(socket: net.Socket) -> Int? {
+  if Datagrams.get_option(socket, :dropped) is :ok(:number(count)) { count } else { none }
 }

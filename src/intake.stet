@@ -13,9 +13,11 @@ const last_save_timeout = 10s  // how long a shutdown waits for the disk
 
 const settled = tasks.Notify.new()
 
-pub shared port Intake = Progress { settle, has_work, drain, is_finished }
+pub shared port Intake = Progress { settle, has_work, drain, is_finished, set_failing, status }
 
-pub type Progress { collector: Collector, has_last_round: Bool = false }
+pub type Progress { collector: Collector, has_last_round: Bool = false, is_failing: Bool = false }
+
+pub data Status { share: Size, unknown_customer_lines: Size, is_failing: Bool }
 
 pub fn new(take collector: Collector) -> Progress { Progress { collector } }
 
@@ -29,6 +31,16 @@ fn Progress.has_work(self) -> Bool { @collector.has_backlog() or @has_last_round
 fn Progress.drain(edit self) -> List<Batch> { @collector.drain() }
 
 fn Progress.is_finished(self) -> Bool { @has_last_round and not @collector.has_backlog() }
+
+fn Progress.set_failing(edit self, is_failing: Bool) { @is_failing = is_failing }
+
+fn Progress.status(self) -> Status {
+  Status {
+    share: @collector.share.per_second,
+    unknown_customer_lines: @collector.unknown_customer_lines,
+    is_failing: @is_failing,
+  }
+}
 
 // Runs until the inbox is closed. Returns whether all that it held was saved.
 pub fn run() -> Bool {
@@ -72,10 +84,12 @@ fn save(number: Int, batch: Batch) -> Bool {
   loop {
     database.change(rules.no_caller(), (state, _) => state.save_batch(number, batch)) catch e {
       Log.line("can't save lines: {e}")
+      Intake.set_failing(true)
       if retries.wait() { continue }
       return false
     }
 
+    Intake.set_failing(false)
     return true
   }
 }

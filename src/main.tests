@@ -168,11 +168,25 @@ test "operators see who is being limited, until a minute after the flood" {
     expect ask("ops", "LIMITED")
       == ["OK 1", "CUSTOMER ann sites=2 loudest=shop shed=5 since=T last=T"]
     expect ask("ops", "SITES bob") == ["OK 1", "SITE shop received=1 stored=1 shed=0 limited=no"]
-    for command in ["LIMITED", "SITES ann"] { expect ask("bob", command) == ["ERR denied"] }
+    for command in ["LIMITED", "SITES ann", "STATUS"] {
+      expect ask("bob", command) == ["ERR denied"]
+    }
 
     wait(1m)
     expect ask("ops", "LIMITED") == ["OK 0"]
     expect ask("ops", "SITES ann")[2] == "SITE shop received=7 stored=4 shed=3 limited=no"
+  })
+}
+
+test "operators see how many datagrams belonged to no site" {
+  with_server(() => {
+    for datagram in ["ann shop info x", "hello", "ann shop loud x", "ops shop info x"] {
+      log(datagram)
+    }
+
+    wait(1s)
+    expect ask("ops", "STATUS")
+      == ["OK 1", "STATUS share=10000 datagrams=4 malformed=2 unknown_customer=1 dropped=0 disk=ok"]
   })
 }
 
@@ -212,8 +226,10 @@ test "lines wait for a full disk, and those that there's no room for get a marke
     flood("ann shop info", 3)
     log("bob shop info quiet")
     wait(1s)
+    expect ask("ops", "STATUS")[1].ends_with("disk=failing")
     set_disk_fault(:ok)
     wait(10s)
+    expect ask("ops", "STATUS")[1].ends_with("disk=ok")
     expect outline("ann", "shop") == [
       "LINE 1 T info first",
       "LINE 2 T info",
