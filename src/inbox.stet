@@ -3,15 +3,18 @@
 import net
 import sockets { Datagrams }
 import tasks
+import server/config
 import ./backlog { Arrival }
 import ./lines
 
-const max_bytes = 16 << 20  // A round ends early once this much has arrived.
+const max_bytes = 32 << 20  // A round ends early once this much has arrived.
 const max_datagrams_at_once = 256
+const socket_buffer_size = 64 << 20
 
 const changed = tasks.Notify.new()
+const advanced = tasks.Notify.new()
 
-pub locked port Inbox = Held { add, is_full, is_due, close, take_round, counts }
+pub locked port Inbox = Held { add, counts, is_full, is_due, current_stage, advance_to, take_round }
 
 // What has come to the socket since the server started.
 pub data Counts {
@@ -20,11 +23,13 @@ pub data Counts {
   dropped: Int? = none,  // by the system, because the socket's buffer was full. It may not say.
 }
 
+pub type Stage = starting | open | stopping | closed
+
 pub type Held {
   arrivals: List<Arrival> = [],
   bytes: Size = 0,
   totals: Counts = Counts {},
-  is_closed: Bool = false,
+  stage: Stage = :starting,
 }
 
 pub data Round { arrivals: List<Arrival>, is_last: Bool }
@@ -45,13 +50,17 @@ fn Held.counts(self) -> Counts { @totals }
 
 fn Held.is_full(self) -> Bool { @bytes >= max_bytes }
 
-fn Held.is_due(self) -> Bool { @is_full() or @is_closed }
+fn Held.is_due(self) -> Bool { @is_full() or @stage is :closed }
 
-fn Held.close(edit self) { @is_closed = true }
+fn Held.current_stage(self) -> Stage { @stage }
+
+fn Held.advance_to(edit self, stage: Stage) {
+  if Int(stage) > Int(@stage) { @stage = stage }
+}
 
 fn Held.take_round(edit self) -> Round {
   @bytes = 0
-  Round { arrivals: replace(edit @arrivals, []), is_last: @is_closed }
+  Round { arrivals: replace(edit @arrivals, []), is_last: @stage is :closed }
 }
 
 // Waits for at most `length`, and returns what has arrived since the last round.
@@ -62,19 +71,45 @@ pub fn next_round(length: Duration) -> Round {
   round
 }
 
-// Receives lines until it's canceled, and then closes the inbox.
+// Receives lines until `stop` is called, and then closes the inbox.
 pub fn fill(socket: net.Socket) {
+  // The system grants as much of this as its own limit allows, which is rmem_max on Linux.
+  if Datagrams.set_option(socket, :receive_buffer, :number(socket_buffer_size)) is :failed(reason) {
+    Log.line("can't enlarge the intake socket's buffer: {reason.name}")
+  }
+
   Inbox.add([], 0, dropped_by_system(socket))
+  advance_to(:open)
+  tasks.cancel_when(() => receive(socket), () => { _ = wait_for(:stopping) })
+  has_failed = Inbox.current_stage() is :open and not tasks.is_canceled()
+  advance_to(:closed)
+  if has_failed { fail config.exit_error(1, "the intake socket failed") }
+}
+
+// Returns false if it's canceled first.
+pub fn wait_until_open() -> Bool { wait_for(:open) }
+
+pub fn stop() { advance_to(:stopping) }
+
+fn advance_to(stage: Stage) {
+  Inbox.advance_to(stage)
+  advanced.wake_all()
+  changed.wake_all()
+}
+
+fn wait_for(stage: Stage) -> Bool {
+  advanced.wait_until(forever, () => Int(Inbox.current_stage()) >= Int(stage))
+}
+
+fn receive(socket: net.Socket) {
   var datagram = List<u8>()
+  datagram.reserve(2 * lines.max_datagram_size)  // Receiving is faster with room to spare.
   while changed.wait_until(forever, () => not Inbox.is_full()) {
     datagram.clear()
-    if Udp.receive(socket, edit datagram, lines.max_datagram_size) is not :ok(_, _) { break }
+    if Udp.receive(socket, edit datagram, lines.max_datagram_size) is not :ok(_, _) { return }
     add_waiting(socket, edit datagram)
     if Inbox.is_full() { changed.wake_all() }
   }
-
-  Inbox.close()
-  changed.wake_all()
 }
 
 // Adds the line in `datagram`, and those of the datagrams that are right behind it.

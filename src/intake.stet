@@ -9,11 +9,11 @@ import ./inbox
 import ./state { database }
 
 const round_length = 100ms
-const last_save_timeout = 10s  // how long a shutdown waits for the disk
+const stall_timeout = 10s  // how long a shutdown waits for a disk that saves nothing
 
 const settled = tasks.Notify.new()
 
-pub shared port Intake = Progress { settle, has_work, drain, is_finished, set_failing, status }
+pub locked port Intake = Progress { settle, has_work, drain, is_finished, set_failing, status }
 
 pub type Progress { collector: Collector, has_last_round: Bool = false, is_failing: Bool = false }
 
@@ -46,8 +46,18 @@ fn Progress.status(self) -> Status {
 pub fn run() -> Bool {
   tasks.cancel_when(save_backlog, () => {
     settle_rounds()
-    _ = tasks.sleep(last_save_timeout)
+    wait_for_stall()
   })
+}
+
+// Returns once no batch has been saved for a while, or when it's canceled.
+fn wait_for_stall() {
+  loop {
+    last_batch = database.state().last_batch
+    if tasks.sleep(stall_timeout) is not :woke or database.state().last_batch == last_batch {
+      return
+    }
+  }
 }
 
 fn settle_rounds() {

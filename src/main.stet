@@ -1,5 +1,6 @@
 // A log collector that shares a byte budget fairly. README.md describes its two protocols.
 import cli
+import cores
 import net
 import system
 import tasks
@@ -50,15 +51,27 @@ fn serve_readers(address: net.Address, known: Accounts) {
 }
 
 // At a shutdown, it stops receiving and then saves all that it has received.
-fn serve(options: Options, known: Accounts) {
-  socket = net.listen_udp(options.intake.host, options.intake.port)
-  (_, is_saved) = tasks.all(
-    () => tasks.cancel_when(() => serve_readers(options.listen, known), () => inbox.fill(socket)),
-    intake.run,
-  )
+fn serve(address: net.Address, known: Accounts) {
+  (_, is_saved) = tasks.all(() => {
+    serve_readers(address, known)
+    inbox.stop()
+  }, intake.run)
+
   if not is_saved {
     fail config.exit_error(1, "some lines couldn't be saved before the shutdown")
   }
+}
+
+// Receiving has a core to itself. Whenever it pauses in a flood, the system drops datagrams with no
+// regard for whose they are.
+fn run_cores(options: Options, known: Accounts) {
+  cores.each(2, core => {
+    if core == 1 {
+      inbox.fill(net.listen_udp(options.intake.host, options.intake.port))
+    } else if inbox.wait_until_open() {
+      database.upkeep().run(() => serve(options.listen, known))
+    }
+  })
 }
 
 // The exit code is 2 for a bad setting, 3 if the data is in use, 4 if it's damaged, and 1 for any
@@ -69,9 +82,9 @@ fn main() {
   known = accounts.load(options.accounts.path())
   limits = limits_from(options, known)
   with saved_state.Store = saved_state_disk.open_in(database, options.data.path()) {
-    collecting = intake.new(Collector(limits, known.customers, database.state().site_ids()))
-    with Inbox = inbox.new(), Intake = take collecting, rate.Rates = rate.Meter.new() {
-      database.upkeep().run(() => serve(options, known))
+    progress = intake.new(Collector(limits, known.customers, database.state().site_ids()))
+    with Inbox = inbox.new(), Intake = take progress, rate.Rates = rate.Meter.new() {
+      run_cores(options, known)
     }
   }
 }
