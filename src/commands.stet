@@ -68,8 +68,8 @@ fn site_rows(customer: Str) -> List<Text> {
 
 fn site_row(name: Str, site: Site, now: Moment) -> Text {
   is_limited = if site.current_spell(now) is none { "no" } else { "yes" }
-  "SITE {name} received={site.received} stored={site.received - site.shed} shed={site.shed} "
-    + "limited={is_limited}"
+  "SITE {name} received={site.received} stored={site.received - site.in_gaps} "
+    + "shed={site.in_gaps - site.expired} expired={site.expired} limited={is_limited}"
 }
 
 fn limited_rows() -> List<Text> {

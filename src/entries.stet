@@ -6,6 +6,7 @@ pub type SiteId = (Text, Text)  // a customer, and one of its sites
 pub type Reason =
   | over_share  // The customer sent more than it could pay for.
   | storage     // The disk was too far behind.
+  | expired     // The lines are too old to keep. Some may have been shed before that.
 
 pub type Count = Int where it >= 1
 
@@ -23,12 +24,28 @@ pub fn Entry.count(self) -> Count {
   }
 }
 
-pub fn Entry.shed_count(self) -> Int {
+pub fn Entry.gap_count(self) -> Int {
   if self is :gap(gap) { gap.count } else { 0 }
 }
 
 pub fn Entry.message_size(self) -> Size {
   if self is :line(_, _, message) { message.size } else { 0 }
+}
+
+// When its last line arrived.
+pub fn Entry.time(self) -> Moment {
+  match self {
+    :line(at, _, _) => at
+    :gap(gap) => gap.last
+  }
+}
+
+// The marker that takes this entry's place once it's too old to keep.
+pub fn Entry.expired(self) -> Gap {
+  match self {
+    :line(at, worst, _) => Gap { reason: :expired, count: 1, first: at, last: at, worst }
+    :gap(gap) => Gap { ..gap, reason: :expired }
+  }
 }
 
 pub fn Gap.join(self, next: Gap) -> Gap {
@@ -43,7 +60,7 @@ pub fn Gap.join(self, next: Gap) -> Gap {
 
 // Returns one marker for both entries, if they're gaps with the same reason.
 pub fn merged(earlier: Entry, later: Entry) -> Entry? {
-  claim if result is some(both) { both.shed_count() == earlier.count() + later.count() }
+  claim if result is some(both) { both.gap_count() == earlier.count() + later.count() }
 
   (:gap(first), :gap(second)) = (earlier, later) else return none
   if first.reason == second.reason { :gap(first.join(second)) } else { none }

@@ -11,6 +11,7 @@ import server/saved_state
 import server/saved_state_disk
 import ./accounts { Accounts }
 import ./collector { Collector }
+import ./expiry
 import ./inbox { Inbox }
 import ./intake { Intake }
 import ./state { database }
@@ -26,10 +27,15 @@ data Options is cli.Cli {
   budget: ByteCount,              // the bytes to store each second, for all customers together
   burst: Duration = 10s,          // how much of its share a customer can save, up to an hour
   backlog: ByteCount = 64 << 20,  // the bytes that may wait in memory for the disk
+  keep: Duration?,                // how long to keep a line, if not forever
 }
 
 fn limits_from(options: Options, known: Accounts) -> collector.Limits {
   if not 0s <= options.burst <= 1h { fail config.exit_error(2, "--burst has to be from 0s to 1h") }
+  if options.keep is some(keep) and keep <= 0s {
+    fail config.exit_error(2, "--keep has to be more than 0s")
+  }
+
   if options.budget < known.customers.size {
     fail config.exit_error(2, "--budget has to be at least a byte for each customer")
   }
@@ -38,7 +44,8 @@ fn limits_from(options: Options, known: Accounts) -> collector.Limits {
 }
 
 // Returns at a shutdown.
-fn serve_readers(address: net.Address, known: Accounts) {
+fn serve_readers(options: Options, known: Accounts) {
+  address = options.listen
   has_listened = listener.serve(
     address.host,
     address.port,
@@ -46,14 +53,15 @@ fn serve_readers(address: net.Address, known: Accounts) {
     port => Console.line("listening on {address.line_with_port(port)}"),
     connection => talk.handle_connection(edit connection, known),
     talk.send_goodbye,
+    background: () => if options.keep is some(keep) { expiry.run(keep) },
   )
   if not has_listened { tasks.quit(1) }
 }
 
 // At a shutdown, it stops receiving and then saves all that it has received.
-fn serve(address: net.Address, known: Accounts) {
+fn serve(options: Options, known: Accounts) {
   (_, is_saved) = tasks.all(() => {
-    serve_readers(address, known)
+    serve_readers(options, known)
     inbox.stop()
   }, intake.run)
 
@@ -69,7 +77,7 @@ fn run_cores(options: Options, known: Accounts) {
     if core == 1 {
       inbox.fill(net.listen_udp(options.intake.host, options.intake.port))
     } else if inbox.wait_until_open() {
-      database.upkeep().run(() => serve(options.listen, known))
+      database.upkeep().run(() => serve(options, known))
     }
   })
 }

@@ -58,8 +58,8 @@ test "a site's lines are read back in order, even after a power failure" {
     expect ask("ann", "READ shop 2") == ["OK 0"]
     expect ask("ann", "SITES") == [
       "OK 2",
-      "SITE blog received=1 stored=1 shed=0 limited=no",
-      "SITE shop received=2 stored=2 shed=0 limited=no",
+      "SITE blog received=1 stored=1 shed=0 expired=0 limited=no",
+      "SITE shop received=2 stored=2 shed=0 expired=0 limited=no",
     ]
   })
 }
@@ -110,7 +110,8 @@ test "the server doesn't start with a bad accounts file" {
 }
 
 test "the server doesn't start with limits that are out of range" {
-  limits: List<Str> = each(["--budget", "1"], ["--budget", "9", "--burst", "2h"])
+  limits: List<Str> =
+    each(["--budget", "1"], ["--budget", "9", "--burst", "2h"], ["--budget", "9", "--keep", "0s"])
   files = [("accounts", accounts_file.bytes)]
   scenarios.run(main, autostart: false, settings: places + limits, files: files, () => {
     since = checkpoint()
@@ -151,8 +152,8 @@ test "a flood leaves a marker where its lines were shed, and its neighbors lose 
     ]
     expect ask("ann", "SITES") == [
       "OK 2",
-      "SITE blog received=1 stored=1 shed=0 limited=no",
-      "SITE shop received=9 stored=5 shed=4 limited=yes",
+      "SITE blog received=1 stored=1 shed=0 expired=0 limited=no",
+      "SITE shop received=9 stored=5 shed=4 expired=0 limited=yes",
     ]
     expect outline("bob", "shop") == ["LINE 1 T debug quiet"]
   })
@@ -167,14 +168,15 @@ test "operators see who is being limited, until a minute after the flood" {
     wait(1s)
     expect ask("ops", "LIMITED")
       == ["OK 1", "CUSTOMER ann sites=2 loudest=shop shed=5 since=T last=T"]
-    expect ask("ops", "SITES bob") == ["OK 1", "SITE shop received=1 stored=1 shed=0 limited=no"]
+    expect ask("ops", "SITES bob")
+      == ["OK 1", "SITE shop received=1 stored=1 shed=0 expired=0 limited=no"]
     for command in ["LIMITED", "SITES ann", "STATUS"] {
       expect ask("bob", command) == ["ERR denied"]
     }
 
     wait(1m)
     expect ask("ops", "LIMITED") == ["OK 0"]
-    expect ask("ops", "SITES ann")[2] == "SITE shop received=7 stored=4 shed=3 limited=no"
+    expect ask("ops", "SITES ann")[2] == "SITE shop received=7 stored=4 shed=3 expired=0 limited=no"
   })
 }
 
@@ -187,6 +189,20 @@ test "operators see how many datagrams belonged to no site" {
     wait(1s)
     expect ask("ops", "STATUS")
       == ["OK 1", "STATUS share=10000 datagrams=4 malformed=2 unknown_customer=1 dropped=0 disk=ok"]
+  })
+}
+
+test "with --keep, a marker takes the place of old lines" {
+  with_server(usual_limits + ["--keep", "1m"], () => {
+    flood("ann shop err", 5)
+    wait(50s)
+    log("ann shop info recent")
+    wait(1s)
+    expect outline("ann", "shop").size == 6
+    wait(30s)
+    expect outline("ann", "shop")
+      == ["GAP 5 count=5 reason=expired worst=err from=T to=T", "LINE 6 T info recent"]
+    expect ask("ann", "SITES")[1] == "SITE shop received=6 stored=1 shed=0 expired=5 limited=no"
   })
 }
 
@@ -203,7 +219,8 @@ test "hosts that send at once have every line counted while customers read" {
     }))
 
     wait(1s)
-    expect ask("ann", "SITES") == ["OK 1", "SITE shop received=6 stored=6 shed=0 limited=no"]
+    expect ask("ann", "SITES")
+      == ["OK 1", "SITE shop received=6 stored=6 shed=0 expired=0 limited=no"]
   })
 }
 

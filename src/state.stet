@@ -8,18 +8,25 @@ import ./limited { Spell }
 const max_page_entries = 1_000
 const max_page_bytes = 256 << 10
 
-// A site's account. `shed` is how many of the received lines are in gap markers.
-pub data Site { received: Size = 0, shed: Size = 0, latest_spell: Spell? = none }
+// A site's account.
+pub data Site {
+  received: Size = 0,
+  in_gaps: Size = 0,
+  expired: Size = 0,  // This many of the lines in gaps are in one marker at the start of the log.
+  oldest: Moment? = none,  // when to look at the first entry after that marker
+  latest_spell: Spell? = none,
+}
 
 pub fn Site.current_spell(self, now: Moment) -> Spell? {
   if @latest_spell is some(spell) and spell.is_current(now) { spell } else { none }
 }
 
-data SiteIndexes { last_shed: store.Index<Moment> }
+data SiteIndexes { last_shed: store.Index<Moment>, oldest: store.Index<Moment> }
 
 SiteIndexes is store.Indexes<SiteId, Site> {
   fn add_keys(edit self, _id: SiteId, site: Site) {
     if site.latest_spell is some(spell) { @last_shed.add(spell.last) }
+    if site.oldest is some(time) { @oldest.add(time) }
   }
 }
 
@@ -48,14 +55,14 @@ fn accounts_match(before: State, after: State) -> Bool {
   _ = after.log.all_changes(before.log, ((customer, site, _), was, now) => {
     edit difference = differences.get_or_insert((customer, site), (0, 0))
     difference.0 += (now?.count() else 0) - (was?.count() else 0)
-    difference.1 += (now?.shed_count() else 0) - (was?.shed_count() else 0)
+    difference.1 += (now?.gap_count() else 0) - (was?.gap_count() else 0)
     true
   })
 
   _ = after.sites.all_changes(before.sites, (id, was, now) => {
     edit difference = differences.get_or_insert(id, (0, 0))
     difference.0 -= (now?.received else 0) - (was?.received else 0)
-    difference.1 -= (now?.shed else 0) - (was?.shed else 0)
+    difference.1 -= (now?.in_gaps else 0) - (was?.in_gaps else 0)
     true
   })
 
@@ -79,7 +86,8 @@ fn State.append(edit self, id: SiteId, added: [Entry]) {
   for entry in added {
     end = log_key(id, site.received)
     site.received += entry.count()
-    site.shed += entry.shed_count()
+    site.in_gaps += entry.gap_count()
+    if site.oldest is none { site.oldest = entry.time() }
     if entry is :gap(gap) {
       site.latest_spell = limited.after_gap(site.latest_spell, gap)
     }
@@ -95,6 +103,49 @@ fn State.append(edit self, id: SiteId, added: [Entry]) {
   }
 
   @sites.put(id, site)
+}
+
+pub fn State.has_lines_before(self, cutoff: Moment) -> Bool {
+  not @sites.all_by(it => it.oldest).before(cutoff).limit(1).keys().is_empty()
+}
+
+// Expires up to `limit` of the entries that are older than `cutoff`.
+pub fn State.expire_before(edit self, cutoff: Moment, limit: Size) {
+  var left = limit
+  for id in @sites.all_by(it => it.oldest).before(cutoff).limit(limit).keys() {
+    if left == 0 { return }
+    left -= @expire_site(id, cutoff, left)
+  }
+}
+
+// Folds a site's oldest entries into the marker at the start of its log, so its account still adds
+// up. Returns how many it folded.
+fn State.expire_site(edit self, id: SiteId, cutoff: Moment, limit: Size) -> Size {
+  var site = @sites.get(id) else panic("the id is from this table's index")
+  var marker = @log.get(log_key(id, site.expired))?.expired()
+  var keys = List<(Text, Text, Int)>()
+  site.oldest = none
+  for row in @log.all().under(id).after(log_key(id, site.expired)) {
+    entry = row.value()
+    if entry.time() >= cutoff or keys.size == limit {
+      site.oldest = entry.time()
+      break
+    }
+
+    marker = marker?.join(entry.expired()) else entry.expired()
+    site.in_gaps += entry.count() - entry.gap_count()
+    keys.push(row.key())
+  }
+
+  if marker is some(gap) {
+    for key in keys + [log_key(id, site.expired)] { @log.remove(key) }
+
+    site.expired = gap.count
+    @log.put(log_key(id, site.expired), :gap(gap))
+  }
+
+  @sites.put(id, site)
+  keys.size
 }
 
 pub fn State.site_ids(self) -> List<SiteId> { @sites.all().keys() }

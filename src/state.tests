@@ -22,7 +22,7 @@ test "a gap that goes on extends its marker" {
   state.append(shop, [gap(4, at: later, worst: :err), gap(1, :storage), line()])
   both = Gap { reason: :over_share, count: 7, first: Moment.epoch(), last: later, worst: :err }
   expect state.page(shop, 0) == [(1, line()), (8, :gap(both)), (9, gap(1, :storage)), (10, line())]
-  expect state.sites_of("ann") is [(("ann", "shop"), Site { received: 10, shed: 8, .. })]
+  expect state.sites_of("ann") is [(("ann", "shop"), Site { received: 10, in_gaps: 8, .. })]
   expect state.sites_of("an").is_empty()
 }
 
@@ -64,6 +64,46 @@ test "a reader who follows a log sees each line once, in its place" (steps: List
         expect seen == sent
       }
     }
+  }
+}
+
+type Aging = add_line(is_shop: Bool) | add_gap(is_shop: Bool) | expire(age: u8, limit: u8)
+
+test "expiry keeps every account, and removes just the lines that are too old" (
+  steps: List<Aging>,
+) {
+  var state = State {}, now = Moment.epoch(), times = List<Moment>(), latest_cutoff = now
+  for step in steps {
+    now += 1m
+    before = copy state
+    match step {
+      :add_line(is_shop) => {
+        state.append(if is_shop { shop } else { blog }, [:line(now, :info, [])])
+        times.push(now)
+      }
+      :add_gap(is_shop) => state.append(if is_shop { shop } else { blog }, [gap(2, at: now)])
+      :expire(age, limit) => {
+        cutoff = now - 1m * Int(age % 8)
+        while state.has_lines_before(cutoff) { state.expire_before(cutoff, 1 + Int(limit % 3)) }
+
+        latest_cutoff = max(latest_cutoff, cutoff)
+      }
+    }
+
+    expect accounts_match(before, state)
+    var stored = List<Moment>()
+    for (id, site) in state.sites_of("ann") {
+      var seen = 0
+      for (number, entry) in state.page(id, 0) {
+        seen += entry.count()
+        expect number == seen
+        if entry is :line(at, _, _) { stored.push(at) }
+      }
+
+      expect seen == site.received
+    }
+
+    expect stored.sorted() == times.filter(time => time >= latest_cutoff)
   }
 }
 
