@@ -29,8 +29,25 @@ fn Backlog.has_room_for(self, customer: Str) -> Bool {
   @bytes < @room or (@bytes_by_customer.get(customer) else 0) < @own_room
 }
 
+spec fn lines_in(log: [Entry]) -> Int { log.sum(entry => entry.count()) }
+
+spec fn Backlog.lines_for(self, id: SiteId) -> Int {
+  if @logs.get(id) is some(log) { lines_in(log) } else { 0 }
+}
+
 // Adds a line to its site's log, or counts it in a gap marker.
 pub fn Backlog.file(edit self, take arrival: Arrival, is_paid_for: Bool) {
+  // **The account.** The line is counted once, for its own site.
+  spec sent = (old arrival).line
+  spec id = (sent.customer, sent.site)
+  claim @lines_for(id) == (old self).lines_for(id) + 1
+  claim every other: SiteId { other == id or @logs.get(other) == (old @logs).get(other) }
+
+  // A line that's paid for is stored, unless its own customer has filled its room.
+  claim if is_paid_for and ((old @bytes_by_customer).get(sent.customer) else 0) < old @own_room {
+    @logs[id].last() is some(:line(_, _, message)) and message == sent.message
+  }
+
   Arrival { at, line } = take arrival
 
   // With no room, every line has that one reason. Markers that alternated would never merge.
@@ -52,6 +69,9 @@ fn gap_for(at: Moment, line: Line, reason: Reason) -> Entry {
 }
 
 fn push(edit log: List<Entry>, take entry: Entry) {
+  claim lines_in(log) == lines_in(old log) + entry.count()
+  claim if entry is :line(_, _, _) { log == old log + [entry] }
+
   if log.last() is some(last) and entries.merged(last, entry) is some(both) {
     log[log.size - 1] = both
   } else {

@@ -1,25 +1,48 @@
 // Each customer's saved credit, and the decision of which lines a round keeps.
 import ./budget
-import ./sites { Offer, Sites }
+import ./sites { kept_cost, Offer, Sites }
 
 // A customer saves up to `burst` bytes that any of its sites may spend. It saves as much again for
 // its sites to hold separately, and that doesn't grow with their number.
 pub type Meter { pub readonly burst: Size, pub readonly credit: Size, sites: Sites = Sites() }
+  claim @sites.total() <= @burst and @credit + @sites.total() <= 2 * @burst
 
 pub fn Meter.new(burst: Size) -> Meter { Meter { burst, credit: 2 * burst } }
 
 pub fn Meter.saved(self) -> Size { @credit + @sites.saved() }
 
+pub spec fn Meter.savings(self) -> Int { @credit + @sites.total() }
+
+spec fn demand_of(offers: [Offer]) -> Int { offers.sum(offer => offer.cost) }
+
 // Returns the new site's position.
-pub fn Meter.add_site(edit self) -> Size { @sites.add() }
+pub fn Meter.add_site(edit self) -> Size {
+  // A new site brings its customer nothing.
+  claim @savings() == old @savings() and @credit == old @credit and @burst == old @burst
+
+  @sites.add()
+}
 
 fn total_cost(offers: [Offer]) -> Size { offers.sum(offer => offer.cost) }
 
-// The most that a customer can use: enough to pay for its lines and fill its savings.
-fn Meter.want(self, demand: Size) -> Size { demand + 2 * @burst - @saved() }
+// The most that each customer can use: enough to pay for its lines and fill its savings.
+fn wants_of(meters: [Meter], offers: [List<Offer>]) -> List<Size> {
+  require offers.size == meters.size
+  claim result.size == meters.size
+  claim every i in 0..meters.size {
+    result[i] == demand_of(offers[i]) + 2 * meters[i].burst - meters[i].savings()
+  }
+
+  List.filled_by(meters.size, i => total_cost(offers[i]) + 2 * meters[i].burst - meters[i].saved())
+}
 
 // Returns whether each offer is kept.
 fn Meter.settle(edit self, offers: [Offer], income: Size) -> List<Bool> {
+  claim result.size == offers.size and @burst == old @burst
+  claim if demand_of(offers) <= old @credit + income { result.all(is_kept => is_kept) }
+  claim @credit >= min(@burst, old @credit + income - demand_of(offers))
+  claim kept_cost(offers, result) + @savings() <= old @savings() + income
+
   demand = total_cost(offers)
   (kept, left) = if demand <= @credit + income {
     balance = @credit + income - demand
@@ -33,15 +56,57 @@ fn Meter.settle(edit self, offers: [Offer], income: Size) -> List<Bool> {
   kept
 }
 
+spec fn honors_share(
+  before: Meter,
+  after: Meter,
+  offers: [Offer],
+  kept: [Bool],
+  share: Int,
+) -> Bool {
+  balance = before.credit + share - demand_of(offers)
+  after.burst == before.burst
+    and after.credit >= min(before.burst, balance)
+    and (balance < 0 or kept.all(is_kept => is_kept))
+}
+
+// What a customer got from a round, whether it spent it or saved it.
+spec fn gain(before: Meter, after: Meter, offers: [Offer], kept: [Bool]) -> Int {
+  kept_cost(offers, kept) + after.savings() - before.savings()
+}
+
 // Settles one round, in which each customer has earned `share` and made these offers. Returns
 // whether each offer is kept.
 pub fn settle_round(edit meters: [Meter], offers: [List<Offer>], share: Size) -> List<List<Bool>> {
   require offers.size == meters.size
+  claim result.size == meters.size
+  claim every i in 0..meters.size { result[i].size == offers[i].size }
 
-  wants = List.filled_by(meters.size, i => meters[i].want(total_cost(offers[i])))
-  incomes = budget.divide(share, wants)
+  // **Fair share.** A customer that can pay from its share and its credit loses no line, and keeps
+  // the rest as credit, up to its burst. What the others send has no bearing on that.
+  claim every i in 0..meters.size {
+    honors_share((old meters)[i], meters[i], offers[i], result[i], share)
+  }
+
+  // **Sites don't count.** A customer gains at most its part of the budget, and the parts depend
+  // only on each customer's total bytes and savings.
+  claim every i in 0..meters.size {
+    gain((old meters)[i], meters[i], offers[i], result[i])
+      <= budget.divide(share, wants_of(old meters, offers))[i]
+  }
+
+  incomes = budget.divide(share, wants_of(meters, offers))
   var kept = List<List<Bool>>()
-  for i in 0..meters.size { kept.push(meters[i].settle(offers[i], incomes[i])) }
+  for i in 0..meters.size {
+    invariant kept.size == i
+    invariant every j in i..meters.size { meters[j] == (old meters)[j] }
+    invariant every j in 0..i {
+      kept[j].size == offers[j].size
+        and honors_share((old meters)[j], meters[j], offers[j], kept[j], share)
+        and gain((old meters)[j], meters[j], offers[j], kept[j]) <= incomes[j]
+    }
+
+    kept.push(meters[i].settle(offers[i], incomes[i]))
+  }
 
   kept
 }

@@ -18,8 +18,29 @@ pub fn Sites.new() -> Sites { Sites {} }
 
 pub fn Sites.saved(self) -> Size { @credits.sum() }
 
+pub spec fn Sites.total(self) -> Int { @credits.sum() }
+
+// What the offers that are kept cost.
+pub spec fn kept_cost(offers: [Offer], kept: [Bool]) -> Int {
+  range_list(0, offers.size).sum(i => if kept.get(i) == true { offers[i].cost } else { 0 })
+}
+
+proof fn keep_one(offers: [Offer], kept: [Bool], at: Int) {
+  require kept.size == offers.size, 0 <= at < offers.size
+  claim kept_cost(offers, kept.with_item_at(at, true)) <= kept_cost(offers, kept) + offers[at].cost
+
+  sum_differs_at(
+    range_list(0, offers.size),
+    at,
+    i => if kept.get(i) == true { offers[i].cost } else { 0 },
+    i => if kept.with_item_at(at, true).get(i) == true { offers[i].cost } else { 0 },
+  )
+}
+
 // Returns the new site's position. It starts with no credit.
 pub fn Sites.add(edit self) -> Size {
+  claim @total() == old @total()
+
   @credits.push(0)
   @arrears.push(0)
   @credits.size - 1
@@ -28,6 +49,9 @@ pub fn Sites.add(edit self) -> Size {
 // Moves up to `spare` bytes into the sites' credits, and returns the rest. Each site holds at most
 // an equal part of `limit`, and gives back what it has over that.
 pub fn Sites.top_up(edit self, spare: Size, limit: Size) -> Size {
+  claim @total() + result == old @total() + spare
+  claim @total() <= limit
+
   var left = spare
   count = @credits.size
   for edit credit in @credits {
@@ -49,6 +73,11 @@ pub fn Sites.choose(
   limit: Size,
 ) -> (List<Bool>, Size) {
   require @credits.size > 0
+  claim result.0.size == offers.size
+
+  // Every line that's kept is paid for.
+  claim kept_cost(offers, result.0) + @total() + result.1 <= old @total() + common + income
+  claim @total() <= limit
 
   // Within a site, the most severe lines go first, and then the earliest.
   var order = List.filled_by(offers.size, i => Size(i))
@@ -56,7 +85,11 @@ pub fn Sites.choose(
 
   var kept = List.filled(offers.size, false)
   part = income / @credits.size
-  for edit credit in @credits { credit += part }
+  for site in 0..@credits.size {
+    invariant @total() == old @total() + site * part
+
+    @credits[site] += part
+  }
 
   @pay_own_way(offers, order, edit kept)
   spare = common + income % @credits.size + @top_up(0, limit)
@@ -66,13 +99,19 @@ pub fn Sites.choose(
 
 // A site stops at its first line that doesn't fit, or small lines would starve a more severe one.
 fn Sites.pay_own_way(edit self, offers: [Offer], order: [Size], edit kept: [Bool]) {
+  require kept.size == offers.size
+  claim kept_cost(offers, kept) + @total() <= kept_cost(offers, old kept) + old @total()
+
   var has_stopped = List.filled(@credits.size, false)
   for i in order {
+    invariant kept_cost(offers, kept) + @total() <= kept_cost(offers, old kept) + old @total()
+
     Offer { site, cost, .. } = offers[i]
     if has_stopped[site] or cost > @credits[site] {
       has_stopped[site] = true
     } else {
       @credits[site] -= cost
+      proof keep_one(offers, kept, i)
       kept[i] = true
     }
   }
@@ -88,6 +127,10 @@ fn Sites.lend(
   spare: Size,
   part: Size,
 ) -> Size {
+  require kept.size == offers.size
+  claim kept_cost(offers, kept) + result <= kept_cost(offers, old kept) + spare
+  claim @credits == old @credits
+
   var asked = List.filled(@credits.size, 0), given = List.filled(@credits.size, 0)
   var queue = List<(Int, Size)>()
   for i in order {
@@ -99,9 +142,12 @@ fn Sites.lend(
   queue.sort_by_int(((turn, _)) => turn)
   var left = spare, level = Int(part)
   for (turn, i) in queue {
+    invariant kept_cost(offers, kept) + left <= kept_cost(offers, old kept) + spare
+
     Offer { site, cost, .. } = offers[i]
     if cost > left { break }
     left -= cost
+    proof keep_one(offers, kept, i)
     kept[i] = true
     given[site] += cost
     level = max(level, turn)
