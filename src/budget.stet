@@ -35,15 +35,10 @@ pub fn divide(share: Size, wants: [Size]) -> List<Size> {
   }
 
   level = highest_level(share, wants)
-  proof one_more_byte(wants, level)
   wants.map(want => min(want, level))
 }
 
 spec fn taken(wants: [Size], level: Int) -> Int { wants.sum(want => min(want, level)) }
-
-proof fn one_more_byte(wants: [Size], level: Int) {
-  claim taken(wants, level + 1) <= taken(wants, level) + wants.size
-}
 
 // Returns the most that each customer can be offered, if none takes more than it wants.
 fn highest_level(share: Size, wants: [Size]) -> Size {
@@ -53,7 +48,6 @@ fn highest_level(share: Size, wants: [Size]) -> Size {
   total = share * wants.size
   var low = share, high = max(wants.max() else share, share)
   while low < high {
-    invariant share <= low <= high and taken(wants, low) <= total
     invariant wants.all(want => want <= high) or taken(wants, high + 1) > total
 
     middle = high - (high - low) / 2

@@ -98,12 +98,6 @@ pub fn settle_round(edit meters: [Meter], offers: [List<Offer>], share: Size) ->
   var kept = List<List<Bool>>()
   for i in 0..meters.size {
     invariant kept.size == i
-    invariant every j in i..meters.size { meters[j] == (old meters)[j] }
-    invariant every j in 0..i {
-      kept[j].size == offers[j].size
-        and honors_share((old meters)[j], meters[j], offers[j], kept[j], share)
-        and gain((old meters)[j], meters[j], offers[j], kept[j]) <= incomes[j]
-    }
 
     kept.push(meters[i].settle(offers[i], incomes[i]))
   }

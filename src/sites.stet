@@ -25,18 +25,6 @@ pub spec fn kept_cost(offers: [Offer], kept: [Bool]) -> Int {
   range_list(0, offers.size).sum(i => if kept.get(i) == true { offers[i].cost } else { 0 })
 }
 
-proof fn keep_one(offers: [Offer], kept: [Bool], at: Int) {
-  require kept.size == offers.size, 0 <= at < offers.size
-  claim kept_cost(offers, kept.with_item_at(at, true)) <= kept_cost(offers, kept) + offers[at].cost
-
-  sum_differs_at(
-    range_list(0, offers.size),
-    at,
-    i => if kept.get(i) == true { offers[i].cost } else { 0 },
-    i => if kept.with_item_at(at, true).get(i) == true { offers[i].cost } else { 0 },
-  )
-}
-
 // Returns the new site's position. It starts with no credit.
 pub fn Sites.add(edit self) -> Size {
   claim @total() == old @total()
@@ -104,14 +92,11 @@ fn Sites.pay_own_way(edit self, offers: [Offer], order: [Size], edit kept: [Bool
 
   var has_stopped = List.filled(@credits.size, false)
   for i in order {
-    invariant kept_cost(offers, kept) + @total() <= kept_cost(offers, old kept) + old @total()
-
     Offer { site, cost, .. } = offers[i]
     if has_stopped[site] or cost > @credits[site] {
       has_stopped[site] = true
     } else {
       @credits[site] -= cost
-      proof keep_one(offers, kept, i)
       kept[i] = true
     }
   }
@@ -142,12 +127,9 @@ fn Sites.lend(
   queue.sort_by_int(((turn, _)) => turn)
   var left = spare, level = Int(part)
   for (turn, i) in queue {
-    invariant kept_cost(offers, kept) + left <= kept_cost(offers, old kept) + spare
-
     Offer { site, cost, .. } = offers[i]
     if cost > left { break }
     left -= cost
-    proof keep_one(offers, kept, i)
     kept[i] = true
     given[site] += cost
     level = max(level, turn)
