@@ -17,7 +17,8 @@ import ./intake { Intake }
 import ./state { database }
 import ./talk
 
-type ByteCount = Int where 1 <= it <= 1_000_000_000_000
+// No socket can take in this much in a second, and the limit keeps the meters' sums in range.
+type ByteCount = Int where 1 <= it <= 10_000_000_000
 
 data Options is cli.Cli {
   intake: net.Address,            // where servers send lines, over UDP

@@ -64,6 +64,16 @@ test "a site's lines are read back in order, even after a power failure" {
   })
 }
 
+test "the largest page arrives whole" {
+  with_server(["--budget", "1000000"], () => {
+    for _ in 0..6 { log("ann shop info {"\n".repeat(65_490)}.") }
+
+    wait(1s)
+    rows = ask("ann", "READ shop")
+    expect rows.size == 6 and rows[5] == "LINE 5 T info {`\x0a`.repeat(65_490)}."
+  })
+}
+
 test "only its own customer can read a log" {
   with_server(() => {
     for datagram in ["ann shop info secret", "bob shop info mine"] { log(datagram) }

@@ -5,6 +5,7 @@ import ./accounts { Accounts }
 import ./commands
 
 const max_command_size = 1_024
+const reply_memory = 4 << 20  // enough to build a page in which every byte is escaped
 
 pub const options: listener.Options = listener.Options { idle_timeout: 5m, shutdown_timeout: 4s }
 
@@ -25,6 +26,7 @@ pub fn handle_connection(edit connection: listener.Connection, accounts: Account
 
     // A bad line closes the connection, since the client may be speaking some other protocol.
     command = commands.parse(line) else return connection.send("ERR unknown\n")
+    connection.reserve_memory(reply_memory)
     reply = commands.run(caller, command) catch e {
       Log.line("can't read the logs: {e}")
       "ERR down\n"
