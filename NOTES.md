@@ -4,6 +4,7 @@
 - **What is a fair share?** I took it to be the budget divided equally among the customers that the operator lists, counted in bytes as the lines arrive. There are no weights.
 - **What if the disk can't keep up, or fails?** "Never has a line shed" can't then hold in bounded memory. Lines wait in memory, each customer is sure of an equal part of that room, and what doesn't fit is shed with a marker that says so.
 - **When is a line "received"?** UDP has no acknowledgment. A line counts once it, or its marker, is saved. What the network drops, and what was still in memory at a crash, is in neither side of the account.
+- **How long are logs kept?** The spec doesn't say, so forever, unless the operator passes `--keep`. Expired lines become a marker, so that rule 3 still holds.
 - **Who may send?** The spec has servers tag the lines, so the tags are believed. The UDP port belongs on a network that only those servers can reach.
 
 ## Rules that must always hold
@@ -13,3 +14,17 @@
 4. No more is stored than the budget and the saved credit pay for, and a share that one customer doesn't use goes to those who need it.
 5. My broken site doesn't silence my other sites.
 6. Nobody but me reads my logs, and no text in a line can pass for a marker or for another line.
+
+## Other rules that a user would notice
+- A customer has up to 1,000 sites, and a name is never freed. Lines for further sites go to its log `*`, each after its site's name, and are accounted for there.
+- A line for a customer that isn't in the accounts file, or a malformed datagram, is only counted in `STATUS`. A removed customer's logs stay, and come back with the name.
+- One line break at the end of a datagram is dropped. In a reply, a message's backslashes, control characters and bytes that aren't UTF-8 are written as `\xHH`.
+- A line's time is when the collector received it. It can be read once it's on disk, normally within 200 ms.
+- A marker that has grown since a reader saw it is sent again with only the new count. Its times and `worst` still cover the whole marker.
+- `READ` of a site that has no log, or `SITES` of an unknown customer, gives `OK 0`.
+- Operators see counts, and can't read lines.
+- In `LIMITED`, `shed` and `since` cover each site's current spell, which ends after a minute with nothing shed. Lines shed for `storage` count too. Like `SITES`, it shows only what has been saved.
+- The `expired` marker takes in older markers, so a site's `shed` falls as its `expired` rises.
+- Every customer starts with full credit, at each start of the server.
+- A shutdown saves all that was received. If the disk then saves nothing for 10 s, the server gives up and exits with 1.
+- A reader that's silent for five minutes is disconnected.
