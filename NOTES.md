@@ -1,7 +1,7 @@
 # Notes
 
 ## Open questions about the spec
-- **What is a fair share?** I took it to be the budget divided equally among the customers that the operator lists, counted in bytes as the lines arrive. There are no weights.
+- **What is a fair share?** I took it to be the budget divided equally among the customers that the operator lists, counted in the bytes of each message as it's stored, plus 64. There are no weights.
 - **What if the disk can't keep up, or fails?** "Never has a line shed" can't then hold in bounded memory. Lines wait in memory, each customer is sure of an equal part of that room, and what doesn't fit is shed with a marker that says so.
 - **When is a line "received"?** UDP has no acknowledgment. A line counts once it, or its marker, is saved. What the network drops, and what was still in memory at a crash, is in neither side of the account.
 - **How long are logs kept?** The spec doesn't say, so forever, unless the operator passes `--keep`. Expired lines become a marker, so that rule 3 still holds.
@@ -16,7 +16,7 @@
 6. Nobody but me reads my logs, and no text in a line can pass for a marker or for another line.
 
 ## Other rules that a user would notice
-- A customer has up to 1,000 sites, and a name is never freed. Lines for further sites go to its log `*`, each after its site's name, and are accounted for there.
+- A customer has up to 1,000 sites, and a name is never freed. Lines for further sites go to its log `*`, each after its site's name and a space, and are accounted for there. Those are then part of the message, and of its cost.
 - A line for a customer that isn't in the accounts file, or a malformed datagram, is only counted in `STATUS`. A removed customer's logs stay, and come back with the name.
 - One line break at the end of a datagram is dropped. In a reply, a message's backslashes, control characters and bytes that aren't UTF-8 are written as `\xHH`.
 - A line's time is when the collector received it. It can be read once it's on disk, normally within 200 ms.

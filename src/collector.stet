@@ -74,7 +74,6 @@ pub fn Collector.settle(edit self, take arrivals: List<Arrival>, elapsed_ms: Siz
       continue
     }
 
-    cost = arrival.line.cost()
     var placed = arrival
     if not @has_place_for(customer, placed.line.site) {
       placed.line.message = concat([placed.line.site, " ", placed.line.message])
@@ -82,7 +81,7 @@ pub fn Collector.settle(edit self, take arrivals: List<Arrival>, elapsed_ms: Siz
     }
 
     site = @site_position(customer, placed.line.site)
-    offers[customer].push(Offer { site, severity: placed.line.severity, cost })
+    offers[customer].push(Offer { site, severity: placed.line.severity, cost: placed.line.cost() })
     waiting[customer].push(placed)
   }
 

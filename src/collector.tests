@@ -38,6 +38,32 @@ test "lines for sites over the limit are kept in one log, with their sites' name
   expect logs[("ann", "*")] == [line("extra x"), line("more x")]
 }
 
+// What these entries take from the budget, as README.md counts it.
+fn stored_bytes(log: [Entry]) -> Int {
+  log.sum(entry => if entry is :line(_, _, message) { 64 + message.size } else { 0 })
+}
+
+fn all_of_anns_sites() -> List<SiteId> { List<SiteId>.filled_by(1_000, i => ("ann", "site{i}")) }
+
+test "a site over the limit pays for its name, which is stored with each of its lines" {
+  var collector = two_customers(all_of_anns_sites())
+  name = "n".repeat(253)
+  floods = [arrival("ann {name} info"), arrival("bob shop info {name} ")]
+  collector.settle(List.filled_by(4_000, i => floods[i % 2]), 100)
+
+  // Two bursts and a round's share pay for 412 lines of 318 bytes.
+  logs = collector.logs()
+  expect stored_bytes(logs[("bob", "shop")]) == 412 * 318
+  expect stored_bytes(logs[("ann", "*")]) <= 412 * 318
+}
+
+test "the longest datagram fits in a burst, even from a site over the limit" {
+  var collector = two_customers(all_of_anns_sites())
+  collector.settle([], 100)
+  collector.settle([arrival("ann {"n".repeat(253)} err ".pad_end(65_536, 'x'))], 0)
+  expect collector.logs()[("ann", "*")] is [:line(_, _, _)]
+}
+
 test "a customer can send the longest lines at its share's pace during a flood" {
   var collector = two_customers()
   long = "x".repeat(65_000)
