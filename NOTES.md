@@ -5,6 +5,7 @@
 - **What if the disk can't keep up, or fails?** "Never has a line shed" can't then hold in bounded memory. Lines wait in memory, each customer is sure of an equal part of that room, and what doesn't fit is shed with a marker that says so.
 - **When is a line "received"?** UDP has no acknowledgment. A line counts once it, or its marker, is saved. What the network drops, and what was still in memory at a crash, is in neither side of the account.
 - **How long are logs kept?** The spec doesn't say, so forever, unless the operator passes `--keep`. Expired lines become a marker, so that rule 3 still holds.
+- **How much does rule 5 promise?** The spec only says that sites share. I took it that a site which sends far less than a flooding sibling keeps its lines, however long they are. A line that's longer than the site's own part can still be shed while the reserve is short. That's while it fills, which is slow if the sibling stays near the share, since rule 1 comes first. It's also when a burst is too small to hold both that line and one of the flood's.
 - **Who may send?** The spec has servers tag the lines, so the tags are believed. The UDP port belongs on a network that only those servers can reach.
 
 ## Rules that must always hold
@@ -25,6 +26,7 @@
 - Operators see counts, and can't read lines.
 - In `LIMITED`, `shed` and `since` cover each site's current spell, which ends after a minute with nothing shed. Lines shed for `storage` count too. Like `SITES`, it shows only what has been saved.
 - The `expired` marker takes in older markers, so a site's `shed` falls as its `expired` rises.
+- Once a customer has saved a whole burst again, none of its sites is behind another. A site that's created before then starts as far behind as any.
 - Every customer starts with full credit, at each start of the server.
 - A shutdown saves all that was received. If the disk then saves nothing for 10 s, the server gives up and exits with 1.
 - A reader that's silent for five minutes is disconnected.

@@ -78,6 +78,19 @@ test "a customer can send the longest lines at its share's pace during a flood" 
   expect collector.logs()[("ann", "shop")] == List.filled(10, line(long))
 }
 
+test "a broken site doesn't silence a quiet one among a thousand idle ones" {
+  var collector = two_customers(all_of_anns_sites())
+  stack_trace = "x".repeat(3_000)
+  flood = List.filled(10, arrival("ann site0 err {"x".repeat(1_000)}"))
+  for round in 1..=300 {
+    quiet =
+      List.filled(if round % 60 == 0 { 1 } else { 0 }, arrival("ann site1 info {stack_trace}"))
+    collector.settle(flood + quiet, 100)
+  }
+
+  expect collector.logs()[("ann", "site1")] == List.filled(5, line(stack_trace))
+}
+
 type Customer = ann | bob
 type Site = shop | blog
 type Sent = (Customer, Site, Severity, u16)

@@ -5,7 +5,7 @@ import ./sites { kept_cost, Offer, Sites }
 // A customer saves up to `burst` bytes that any of its sites may spend. It saves as much again for
 // its sites to hold separately, and that doesn't grow with their number.
 pub type Meter { pub readonly burst: Size, pub readonly credit: Size, sites: Sites = Sites() }
-  claim @sites.total() <= @burst and @credit + @sites.total() <= 2 * @burst
+  claim @sites.own_total() <= @burst and @credit + @sites.total() <= 2 * @burst
 
 pub fn Meter.new(burst: Size) -> Meter { Meter { burst, credit: 2 * burst } }
 
@@ -14,6 +14,9 @@ pub fn Meter.saved(self) -> Size { @credit + @sites.saved() }
 pub spec fn Meter.savings(self) -> Int { @credit + @sites.total() }
 
 spec fn demand_of(offers: [Offer]) -> Int { offers.sum(offer => offer.cost) }
+
+// The most that it can use: enough to pay for its lines and fill its savings.
+spec fn Meter.want(self, offers: [Offer]) -> Int { demand_of(offers) + 2 * @burst - @savings() }
 
 // Returns the new site's position.
 pub fn Meter.add_site(edit self) -> Size {
@@ -25,29 +28,36 @@ pub fn Meter.add_site(edit self) -> Size {
 
 fn total_cost(offers: [Offer]) -> Size { offers.sum(offer => offer.cost) }
 
-// The most that each customer can use: enough to pay for its lines and fill its savings.
 fn wants_of(meters: [Meter], offers: [List<Offer>]) -> List<Size> {
   require offers.size == meters.size
   claim result.size == meters.size
-  claim every i in 0..meters.size {
-    result[i] == demand_of(offers[i]) + 2 * meters[i].burst - meters[i].savings()
-  }
+  claim every i in 0..meters.size { result[i] == meters[i].want(offers[i]) }
 
   List.filled_by(meters.size, i => total_cost(offers[i]) + 2 * meters[i].burst - meters[i].saved())
 }
 
-// Returns whether each offer is kept.
-fn Meter.settle(edit self, offers: [Offer], income: Size) -> List<Bool> {
+// Returns whether each offer is kept. `income` is less than `share` only if it fills the savings.
+fn Meter.settle(edit self, offers: [Offer], share: Size, income: Size) -> List<Bool> {
+  proved require min(share, @want(offers)) <= income <= @want(offers)
   claim result.size == offers.size and @burst == old @burst
   claim if demand_of(offers) <= old @credit + income { result.all(is_kept => is_kept) }
-  claim @credit >= min(@burst, old @credit + income - demand_of(offers))
+  claim @credit >= min(@burst, old @credit + max(income, share) - demand_of(offers))
   claim kept_cost(offers, result) + @savings() <= old @savings() + income
 
   demand = total_cost(offers)
   (kept, left) = if demand <= @credit + income {
     balance = @credit + income - demand
-    reserved = min(balance, @burst)
-    (List.filled(offers.size, true), reserved + @sites.top_up(balance - reserved, @burst))
+    common = min(@credit + max(income, share) - demand, @burst)
+    freed = if common == @burst {
+      @sites.end_flood()
+    } else {
+      @sites.note_all_kept(offers, income, @burst)
+
+      // If the savings are full, the reserve gives way to the credit that the share has earned.
+      @sites.release(max(common - balance, 0))
+    }
+
+    (List.filled(offers.size, true), common + @sites.top_up(balance + freed - common, @burst))
   } else {
     @sites.choose(offers, @credit, income, @burst)
   }
@@ -99,7 +109,7 @@ pub fn settle_round(edit meters: [Meter], offers: [List<Offer>], share: Size) ->
   for i in 0..meters.size {
     invariant kept.size == i
 
-    kept.push(meters[i].settle(offers[i], incomes[i]))
+    kept.push(meters[i].settle(offers[i], share, incomes[i]))
   }
 
   kept

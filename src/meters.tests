@@ -78,3 +78,140 @@ test "whatever is sent, a customer within its share loses nothing and the budget
     unspent = min(unspent, 3 * 2 * burst)
   }
 }
+
+const broken_site = 0
+const quiet_site = 1
+
+// A flood of `count` lines in every `period` rounds. They're more severe than the quiet site's.
+data Flood { cost: Size, count: Size, period: Size = 1 }
+
+fn Flood.offers_in(self, round: Size, site: Size = broken_site) -> List<Offer> {
+  count = if round % @period == 0 { @count } else { 0 }
+  List.filled(count, Offer { site, severity: :emerg, cost: @cost })
+}
+
+// Floods for some rounds, with a line from the quiet site in the last. Returns whether that's kept.
+fn is_heard(edit meters: [Meter], flood: Flood, rounds: Size, cost: Size, share: Size) -> Bool {
+  for round in 1..rounds {
+    _ = settle_round(edit meters, [flood.offers_in(round)], share)
+  }
+
+  offers = flood.offers_in(rounds) + [Offer { site: quiet_site, severity: :debug, cost }]
+  settle_round(edit meters, [offers], share)[0].last() == true
+}
+
+test "a quiet site's long lines are kept during a flood, however many sites are idle" {
+  var meters = [meter_with(each(2, 30, 1_001), burst: 100_000)]
+  cost = each(5_000, 65_600)
+  flood = Flood { cost: 500, count: 20 }
+  _ = run(edit meters, 20, [flood.offers_in(0)], share: 4_000)  // This uses up the first burst.
+  for _ in 0..5 {
+    expect is_heard(edit meters, flood, rounds: 40, cost: cost, share: 4_000)
+  }
+}
+
+test "a quiet site is heard when a round's income is under a byte for each site" {
+  var meters = [meter_with(500, burst: 65_600)]
+  flood = Flood { cost: 70, count: 2_000, period: 30 }
+  _ = is_heard(edit meters, flood, rounds: 30, cost: 64, share: 100)
+  for _ in 0..5 {
+    expect is_heard(edit meters, Flood { cost: 70, count: 5 }, rounds: 10, cost: 300, share: 100)
+  }
+}
+
+test "a quiet site is heard when the flood is kept only in rounds that shed nothing" {
+  var meters = [meter_with(3, burst: 131_200)]
+  flood = Flood { cost: 8_000, count: 1 }
+  _ = run(edit meters, 160, [flood.offers_in(0)], share: 4_000)
+  for _ in 0..5 {
+    expect is_heard(edit meters, flood, rounds: 48, cost: 62_934, share: 4_000)
+  }
+}
+
+test "a flood goes on getting half of the share while the reserve is filled again" {
+  var meters = [meter_with(9, burst: 131_200)]
+  flood = Flood { cost: 3_113, count: 3 }
+  expect is_heard(edit meters, flood, rounds: 200, cost: 54_843, share: 4_000)
+  expect run(edit meters, 12, [flood.offers_in(0)], share: 4_000)[0] >= 12 * 2_000 / 3_113
+  expect is_heard(edit meters, flood, rounds: 1, cost: 16_530, share: 4_000)
+}
+
+test "the reserve isn't handed to the flood when a quiet site pays its own way" {
+  var meters = [meter_with(2, burst: 131_200)]
+  flood = Flood { cost: 200, count: 40 }
+  expect is_heard(edit meters, flood, rounds: 200, cost: 54_934, share: 4_000)
+  expect is_heard(edit meters, flood, rounds: 13, cost: 14_667, share: 4_000)
+}
+
+test "the reserve outlasts the pauses in a flood" {
+  (burst, flood) = each(
+    (131_200, Flood { cost: 63_301, count: 2, period: 8 }),
+    (65_600, Flood { cost: 500, count: 200, period: 8 }),
+  )
+  var meters = [meter_with(each(5, 300), burst)]
+  _ = is_heard(edit meters, flood, rounds: 160, cost: 64, share: 4_000)
+  for cost in [22_328, 53_334, 53_334] {
+    expect is_heard(edit meters, flood, each(88, 112), cost, share: 4_000)
+  }
+}
+
+test "the reserve doesn't take the place of credit that the share has earned" {
+  var meters = [meter_with(300, burst: 30_000)]
+  _ = run(edit meters, 50, [spread(100, 1)], share: 4_000)
+  _ = run(edit meters, 5, [[]], share: 4_000)
+  expect run(edit meters, 1, [spread(240, 1)], share: 4_000) == [240]
+}
+
+test "a site that's created during a flood is heard at once" {
+  var meters = [meter_with(30, burst: 100_000)]
+  flood = Flood { cost: 500, count: 100 }.offers_in(0)
+  _ = run(edit meters, 50, [flood], share: 4_000)
+  first_line = Offer { site: meters[0].add_site(), severity: :debug, cost: 60_000 }
+  expect settle_round(edit meters, [flood + [first_line]], 4_000)[0].last() == true
+}
+
+test "a flood isn't held against a site once its customer has saved up again" {
+  var meters = [meter_with(300, burst: 30_000)]
+  flood = Flood { cost: 500, count: 10 }
+  _ = run(edit meters, 100, [flood.offers_in(0, quiet_site)], share: 4_000)
+  _ = run(edit meters, 20, [[]], share: 4_000)
+  for _ in 0..100 {
+    expect is_heard(edit meters, flood, rounds: 1, cost: 500, share: 4_000)
+  }
+}
+
+test "saving for a quiet site costs a flood one long line, however long it lasts" {
+  var meters = [meter_with(30, burst: each(65_600, 200_000))]
+  cost = each(500, 65_600)
+  burst = meters[0].burst
+  flood = Flood { cost, count: 20 }.offers_in(0)
+  stored = run(edit meters, 500, [flood], share: 4_000)[0] * cost
+  expect stored + meters[0].saved() == 2 * burst + 500 * 4_000
+  expect meters[0].saved() < burst + 65_600 + cost
+}
+
+type IdleCount = Size where it <= 60
+type Cost = Size where 200 <= it <= 65_600
+type Pace = Size where 2 <= it <= 5
+type Period = Size where 1 <= it <= 8
+
+test "whatever a flood is like, a site that sends a line now and then loses none" (
+  idle: IdleCount,
+  flood_cost: Cost,
+  shares: Pace,
+  period: Period,
+  costs: [Cost; 4],
+) {
+  share = 4_000
+  var meters = [meter_with(2 + idle, burst: 2 * 65_600)]
+  flood = Flood { cost: flood_cost, count: (shares * share * period).ceil_div(flood_cost), period }
+  _ = is_heard(edit meters, flood, rounds: 160, cost: 64, share: share)  // The flood sets in.
+
+  // A site is only behind by what the flood has had. That lags by a period, and by the two lines
+  // that the flood may be saving for at half of the share: one by itself, and one to borrow.
+  lag = period + (2 * flood_cost).ceil_div(share / 2)
+  for cost in costs {
+    rounds = ((3 * cost).ceil_div(share) + lag).round_up(period)
+    expect is_heard(edit meters, flood, rounds, cost, share)
+  }
+}
