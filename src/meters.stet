@@ -1,6 +1,6 @@
 // Each customer's saved credit, and the decision of which lines a round keeps.
 import ./budget
-import ./sites { kept_cost, Offer, Sites }
+import ./sites { demand_of, kept_cost, Offer, Sites }
 
 // A customer saves up to `burst` bytes that any of its sites may spend. It saves as much again for
 // its sites to hold separately, and that doesn't grow with their number.
@@ -12,8 +12,6 @@ pub fn Meter.new(burst: Size) -> Meter { Meter { burst, credit: 2 * burst } }
 pub fn Meter.saved(self) -> Size { @credit + @sites.saved() }
 
 pub spec fn Meter.savings(self) -> Int { @credit + @sites.total() }
-
-spec fn demand_of(offers: [Offer]) -> Int { offers.sum(offer => offer.cost) }
 
 // The most that it can use: enough to pay for its lines and fill its savings.
 spec fn Meter.want(self, offers: [Offer]) -> Int { demand_of(offers) + 2 * @burst - @savings() }
@@ -43,6 +41,9 @@ fn Meter.settle(edit self, offers: [Offer], share: Size, income: Size) -> List<B
   claim if demand_of(offers) <= old @credit + income { result.all(is_kept => is_kept) }
   claim @credit >= min(@burst, old @credit + max(income, share) - demand_of(offers))
   claim kept_cost(offers, result) + @savings() <= old @savings() + income
+  claim if offers.all(offer => offer.cost <= @burst) {
+    kept_cost(offers, result) + @savings() == old @savings() + income
+  }
 
   demand = total_cost(offers)
   (kept, left) = if demand <= @credit + income {
@@ -62,6 +63,9 @@ fn Meter.settle(edit self, offers: [Offer], share: Size, income: Size) -> List<B
     @sites.choose(offers, @credit, income, @burst)
   }
 
+  proof sites.all_kept_cost(offers, kept)
+  prove kept_cost(offers, kept) + left + @sites.total() == old @savings() + income
+  prove if offers.all(offer => offer.cost <= @burst) { left + @sites.total() <= 2 * @burst }
   @credit = min(left, 2 * @burst - @sites.saved())
   kept
 }
@@ -102,6 +106,14 @@ pub fn settle_round(edit meters: [Meter], offers: [List<Offer>], share: Size) ->
   claim every i in 0..meters.size {
     gain((old meters)[i], meters[i], offers[i], result[i])
       <= budget.divide(share, wants_of(old meters, offers))[i]
+  }
+
+  // **Unused shares are passed along.** It gains all of that part, if each line fits in a burst.
+  claim every i in 0..meters.size {
+    if offers[i].all(offer => offer.cost <= meters[i].burst) {
+      gain((old meters)[i], meters[i], offers[i], result[i])
+        == budget.divide(share, wants_of(old meters, offers))[i]
+    }
   }
 
   incomes = budget.divide(share, wants_of(meters, offers))

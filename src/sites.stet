@@ -33,9 +33,34 @@ pub spec fn Sites.total(self) -> Int { @own_total() + @reserve }
 // The reserve only has to pay for one line.
 fn max_reserve(limit: Size) -> Size { min(limit, lines.max_cost) }
 
+pub spec fn demand_of(offers: [Offer]) -> Int { offers.sum(offer => offer.cost) }
+
 // What the offers that are kept cost.
 pub spec fn kept_cost(offers: [Offer], kept: [Bool]) -> Int {
   range_list(0, offers.size).sum(i => if kept.get(i) == true { offers[i].cost } else { 0 })
+}
+
+proof fn keeping_adds_cost(offers: [Offer], kept: [Bool], at: Int) {
+  require kept.size == offers.size and 0 <= at < kept.size and not kept[at]
+  claim kept_cost(offers, kept.with_item_at(at, true)) == kept_cost(offers, kept) + offers[at].cost
+}
+
+pub proof fn all_kept_cost(offers: [Offer], kept: [Bool]) {
+  claim if kept.size == offers.size and kept.all(it => it) {
+    kept_cost(offers, kept) == demand_of(offers)
+  }
+}
+
+// Whether `order` has each of the positions below `count` just once.
+spec fn is_order_of(order: [Size], count: Int) -> Bool {
+  order.size == count
+    and (every i in order { i < count })
+    and (every i in 0..count {
+      any j in order { j == i }
+    })
+    and (every j in 0..order.size {
+      every i in 0..j { order[i] != order[j] }
+    })
 }
 
 // Returns the new site's position. It starts with no credit, and as far behind as any sibling.
@@ -115,14 +140,17 @@ pub fn Sites.choose(
   require @credits.size > 0
   claim result.0.size == offers.size
 
-  // Every line that's kept is paid for.
-  claim kept_cost(offers, result.0) + @total() + result.1 <= old @total() + common + income
+  // Every line that's kept is paid for, and no byte is lost.
+  claim kept_cost(offers, result.0) + @total() + result.1 == old @total() + common + income
+
+  // No line is shed while there's more left than could be saved.
+  claim if offers.all(offer => offer.cost <= limit) {
+    result.1 + @total() <= 2 * limit or result.0.all(it => it)
+  }
+
   claim @own_total() <= limit
 
-  // Within a site, the most severe lines go first, and then the earliest.
-  var order = List.filled_by(offers.size, i => Size(i))
-  order.sort_by_int(i => Int(offers[i].severity))
-
+  order = by_severity(offers)
   var kept = List.filled(offers.size, false)
   part = income / @credits.size
   for site in 0..@credits.size {
@@ -138,26 +166,83 @@ pub fn Sites.choose(
   (kept, left)
 }
 
+// Within a site, the most severe lines go first, and then the earliest.
+fn by_severity(offers: [Offer]) -> List<Size> {
+  claim is_order_of(result, offers.size)
+
+  var order = List.filled_by(offers.size, i => Size(i))
+  order.sort_by_int(i => Int(offers[i].severity))
+  order
+}
+
 // A site stops at its first line that doesn't fit, or small lines would starve a more severe one.
 fn Sites.pay_own_way(edit self, offers: [Offer], order: [Size], edit kept: [Bool]) {
   require kept.size == offers.size
-  claim kept_cost(offers, kept) + @total() <= kept_cost(offers, old kept) + old @total()
+  proved require is_order_of(order, offers.size) and kept.all(it => not it)
+  claim kept_cost(offers, kept) + @total() == old @total()
 
   var has_stopped = List.filled(@credits.size, false)
-  for i in order {
+  for at, i in order {
+    invariant every j in at..order.size { not kept[order[j]] }
+    invariant kept_cost(offers, kept) + @total() == old @total()
+
     Offer { site, cost, .. } = offers[i]
     if has_stopped[site] or cost > @credits[site] {
       has_stopped[site] = true
     } else {
       @credits[site] -= cost
+      proof keeping_adds_cost(offers, kept, i)
       kept[i] = true
     }
   }
 }
 
+data Queue {
+  waiting: List<(Int, Size)>,  // the turn and position of each offer that isn't kept yet, in order
+  asked: List<Int>,            // what each site's offers cost
+  given: List<Int>,            // and how much of that is kept
+}
+
 // This is fair queueing: a line's turn is the number of bytes that its site will have had in this
-// round once the line is paid for, less its arrears. Every site was due at least `part`. Returns
-// the rest of `spare`.
+// round once the line is paid for, less its arrears.
+fn Sites.queue_up(self, offers: [Offer], order: [Size], kept: [Bool]) -> Queue {
+  proved require is_order_of(order, offers.size) and kept.size == offers.size
+  claim every (_, i) in result.waiting { i < kept.size and not kept[i] }
+  claim every i in 0..kept.size {
+    kept[i] or any (_, j) in result.waiting { j == i }
+  }
+
+  claim every j in 0..result.waiting.size {
+    every i in 0..j { result.waiting[i].1 != result.waiting[j].1 }
+  }
+
+  var asked = List.filled(@credits.size, 0), given = List.filled(@credits.size, 0)
+  var waiting = List<(Int, Size)>()
+  for at, i in order {
+    invariant every (_, j) in waiting { j < kept.size and not kept[j] }
+    invariant every k in 0..at {
+      kept[order[k]] or any (_, j) in waiting { j == order[k] }
+    }
+
+    invariant every (_, j) in waiting {
+      every k in at..order.size { order[k] != j }
+    }
+
+    invariant every j in 0..waiting.size {
+      every k in 0..j { waiting[k].1 != waiting[j].1 }
+    }
+
+    Offer { site, cost, .. } = offers[i]
+    asked[site] += cost
+    if kept[i] { given[site] += cost } else { waiting.push((asked[site] - @arrears[site], i)) }
+  }
+
+  waiting.sort_by_int(((turn, _)) => turn)
+  Queue { waiting, asked, given }
+}
+
+// Pays for the other offers in turn, and returns the rest of `spare`. Every site was due at least
+// `part`.
 fn Sites.lend(
   edit self,
   offers: [Offer],
@@ -168,31 +253,38 @@ fn Sites.lend(
   limit: Size,
 ) -> Size {
   require kept.size == offers.size
+  proved require is_order_of(order, offers.size)
   claim kept_cost(offers, kept) + result + @reserve
-    <= kept_cost(offers, old kept) + spare + old @reserve
-  claim @credits == old @credits
-
-  var asked = List.filled(@credits.size, 0), given = List.filled(@credits.size, 0)
-  var queue = List<(Int, Size)>()
-  for i in order {
-    Offer { site, cost, .. } = offers[i]
-    asked[site] += cost
-    if kept[i] { given[site] += cost } else { queue.push((asked[site] - @arrears[site], i)) }
+    == kept_cost(offers, old kept) + spare + old @reserve
+  claim if offers.all(offer => offer.cost <= limit) {
+    result + @reserve <= limit or kept.all(it => it)
   }
 
+  claim @credits == old @credits
+
+  Queue { waiting, asked, given: paid } = @queue_up(offers, order, kept)
   wanted = min(@most_owed(asked).clamp(@reserve, @reserve + @earmarked), max_reserve(limit))
-  queue.sort_by_int(((turn, _)) => turn)
-  var left = spare + @reserve, level = Int(part)
-  for (turn, i) in queue {
+  var given = paid, left = spare + @reserve, level = Int(part)
+  for at, (turn, i) in waiting {
+    invariant every j in at..waiting.size { not kept[waiting[j].1] }
+    invariant every j in 0..at { kept[waiting[j].1] }
+    invariant every j in 0..kept.size { kept[j] or not (old kept)[j] }
+    invariant kept_cost(offers, kept) + left == kept_cost(offers, old kept) + spare + @reserve
+
     Offer { site, cost, .. } = offers[i]
 
     // What's over the limit couldn't be saved, so then any site may spend the reserve.
     held_back = if turn <= 0 or left > limit { 0 } else { wanted }
     if cost > left - held_back { break }
     left -= cost
+    proof keeping_adds_cost(offers, kept, i)
     kept[i] = true
     given[site] += cost
     level = max(level, turn)
+  }
+
+  prove if offers.all(offer => offer.cost <= limit) and left > limit {
+    every j in 0..waiting.size { kept[waiting[j].1] }
   }
 
   @update_arrears(asked, given, level, limit)
