@@ -1,6 +1,6 @@
 // Each customer's saved credit, and the decision of which lines a round keeps.
 import ./budget
-import ./sites { demand_of, kept_cost, Offer, Sites }
+import ./sites { demand_of, kept_cost, loses_nothing, site_demand, Offer, Sites }
 
 // A customer saves up to `burst` bytes that any of its sites may spend. It saves as much again for
 // its sites to hold separately, and that doesn't grow with their number.
@@ -45,6 +45,8 @@ fn Meter.settle(edit self, offers: [Offer], share: Size, income: Size) -> List<B
     kept_cost(offers, result) + @savings() == old @savings() + income
   }
 
+  claim protects_sites(old self, self, offers, result, share)
+
   demand = total_cost(offers)
   (kept, left) = if demand <= @credit + income {
     balance = @credit + income - demand
@@ -83,6 +85,22 @@ spec fn honors_share(
     and (balance < 0 or kept.all(is_kept => is_kept))
 }
 
+spec fn protects_sites(
+  before: Meter,
+  after: Meter,
+  offers: [Offer],
+  kept: [Bool],
+  share: Int,
+) -> Bool {
+  count = before.sites.count()
+  every site in 0..count {
+    balance = before.sites.credit_of(site) - site_demand(offers, site)
+    is_covered = balance + share / count >= 0 or before.sites.reserve_covers(offers, site)
+    after.sites.credit_of(site) >= min(balance, before.burst / count)
+      and (not is_covered or loses_nothing(offers, kept, site))
+  }
+}
+
 // What a customer got from a round, whether it spent it or saved it.
 spec fn gain(before: Meter, after: Meter, offers: [Offer], kept: [Bool]) -> Int {
   kept_cost(offers, kept) + after.savings() - before.savings()
@@ -114,6 +132,13 @@ pub fn settle_round(edit meters: [Meter], offers: [List<Offer>], share: Size) ->
       gain((old meters)[i], meters[i], offers[i], result[i])
         == budget.divide(share, wants_of(old meters, offers))[i]
     }
+  }
+
+  // **No site is silenced.** Whatever its siblings send, a site loses no line if it can pay from
+  // its own credit and its part of the share, or if it's that far behind and the reserve covers it.
+  // Its siblings can't spend its own credit.
+  claim every i in 0..meters.size {
+    protects_sites((old meters)[i], meters[i], offers[i], result[i], share)
   }
 
   incomes = budget.divide(share, wants_of(meters, offers))

@@ -5,6 +5,8 @@
 //
 // A site's own credit may be too small for one long line, so a flood also has to leave a reserve.
 // That's for the sites that have had fewer bytes than it has.
+part proofs/sites
+
 import ./lines { Severity }
 
 // A line that asks to be stored. `site` is a position among its customer's sites.
@@ -40,27 +42,34 @@ pub spec fn kept_cost(offers: [Offer], kept: [Bool]) -> Int {
   range_list(0, offers.size).sum(i => if kept.get(i) == true { offers[i].cost } else { 0 })
 }
 
-proof fn keeping_adds_cost(offers: [Offer], kept: [Bool], at: Int) {
-  require kept.size == offers.size and 0 <= at < kept.size and not kept[at]
-  claim kept_cost(offers, kept.with_item_at(at, true)) == kept_cost(offers, kept) + offers[at].cost
+spec fn cost_to(site: Int, offer: Offer) -> Int {
+  if offer.site == site { offer.cost } else { 0 }
 }
 
-pub proof fn all_kept_cost(offers: [Offer], kept: [Bool]) {
-  claim if kept.size == offers.size and kept.all(it => it) {
-    kept_cost(offers, kept) == demand_of(offers)
-  }
+pub spec fn site_demand(offers: [Offer], site: Int) -> Int {
+  claim result >= 0
+
+  offers.sum(offer => cost_to(site, offer))
 }
 
-// Whether `order` has each of the positions below `count` just once.
-spec fn is_order_of(order: [Size], count: Int) -> Bool {
-  order.size == count
-    and (every i in order { i < count })
-    and (every i in 0..count {
-      any j in order { j == i }
-    })
-    and (every j in 0..order.size {
-      every i in 0..j { order[i] != order[j] }
-    })
+pub spec fn loses_nothing(offers: [Offer], kept: [Bool], site: Int) -> Bool {
+  every i, offer in offers { offer.site != site or kept.get(i) == true }
+}
+
+pub spec fn Sites.count(self) -> Int { @credits.size }
+
+pub spec fn Sites.credit_of(self, site: Int) -> Int { @credits.get(site) else 0 }
+
+// How much the sites ask for, counting each only as far as it's behind.
+spec fn arrears_claimed(arrears: [Size], offers: [Offer]) -> Int {
+  range_list(0, arrears.size).sum(site => min(site_demand(offers, site), arrears[site]))
+}
+
+// Whether a site asks for no more than it's behind, and the reserve covers all such claims.
+pub spec fn Sites.reserve_covers(self, offers: [Offer], site: Int) -> Bool {
+  0 <= site < @arrears.size
+    and site_demand(offers, site) <= @arrears[site]
+    and arrears_claimed(@arrears, offers) <= @reserve
 }
 
 // Returns the new site's position. It starts with no credit, and as far behind as any sibling.
@@ -116,6 +125,10 @@ fn Sites.update_arrears(edit self, asked: [Int], given: [Int], level: Int, limit
 pub fn Sites.top_up(edit self, spare: Size, limit: Size) -> Size {
   claim @total() + result == old @total() + spare
   claim @own_total() <= limit
+  claim @count() == old @count()
+  claim every site in 0..@count() {
+    @credit_of(site) >= min((old self).credit_of(site), limit / @count())
+  }
 
   var left = spare
   count = @credits.size
@@ -150,6 +163,17 @@ pub fn Sites.choose(
 
   claim @own_total() <= limit
 
+  claim @count() == old @count()
+  claim every site in 0..@count() {
+    balance = (old self).credit_of(site) + income / @count() - site_demand(offers, site)
+    @credit_of(site) >= min(balance, limit / @count())
+      and (balance < 0 or loses_nothing(offers, result.0, site))
+  }
+
+  claim every site in 0..@count() {
+    if (old self).reserve_covers(offers, site) { loses_nothing(offers, result.0, site) }
+  }
+
   order = by_severity(offers)
   var kept = List.filled(offers.size, false)
   part = income / @credits.size
@@ -168,7 +192,7 @@ pub fn Sites.choose(
 
 // Within a site, the most severe lines go first, and then the earliest.
 fn by_severity(offers: [Offer]) -> List<Size> {
-  claim is_order_of(result, offers.size)
+  claim is_order_of(result, offers)
 
   var order = List.filled_by(offers.size, i => Size(i))
   order.sort_by_int(i => Int(offers[i].severity))
@@ -178,13 +202,25 @@ fn by_severity(offers: [Offer]) -> List<Size> {
 // A site stops at its first line that doesn't fit, or small lines would starve a more severe one.
 fn Sites.pay_own_way(edit self, offers: [Offer], order: [Size], edit kept: [Bool]) {
   require kept.size == offers.size
-  proved require is_order_of(order, offers.size) and kept.all(it => not it)
+  proved require is_order_of(order, offers) and kept.all(it => not it)
   claim kept_cost(offers, kept) + @total() == old @total()
+  claim every site in 0..@credits.size {
+    balance = (old @credits)[site] - site_demand(offers, site)
+    @credits[site] >= balance and (balance < 0 or loses_nothing(offers, kept, site))
+  }
 
   var has_stopped = List.filled(@credits.size, false)
   for at, i in order {
     invariant every j in at..order.size { not kept[order[j]] }
     invariant kept_cost(offers, kept) + @total() == old @total()
+    invariant every each in 0..@credits.size {
+      balance = (old @credits)[each] - demand_among(offers, order[..at], each)
+      @credits[each] >= balance and (balance < 0 or not has_stopped[each])
+    }
+
+    invariant every j in 0..at {
+      kept[order[j]] or has_stopped.get(offers[order[j]].site) == true
+    }
 
     Offer { site, cost, .. } = offers[i]
     if has_stopped[site] or cost > @credits[site] {
@@ -206,7 +242,7 @@ data Queue {
 // This is fair queueing: a line's turn is the number of bytes that its site will have had in this
 // round once the line is paid for, less its arrears.
 fn Sites.queue_up(self, offers: [Offer], order: [Size], kept: [Bool]) -> Queue {
-  proved require is_order_of(order, offers.size) and kept.size == offers.size
+  proved require is_order_of(order, offers) and kept.size == offers.size
   claim every (_, i) in result.waiting { i < kept.size and not kept[i] }
   claim every i in 0..kept.size {
     kept[i] or any (_, j) in result.waiting { j == i }
@@ -215,6 +251,16 @@ fn Sites.queue_up(self, offers: [Offer], order: [Size], kept: [Bool]) -> Queue {
   claim every j in 0..result.waiting.size {
     every i in 0..j { result.waiting[i].1 != result.waiting[j].1 }
   }
+
+  claim every j in 0..result.waiting.size {
+    every i in 0..j { result.waiting[i].0 <= result.waiting[j].0 }
+  }
+
+  claim every (turn, i) in result.waiting {
+    turn <= site_demand(offers, offers[i].site) - (@arrears.get(offers[i].site) else 0)
+  }
+
+  claim overdue_cost(offers, result.waiting) <= arrears_claimed(@arrears, offers)
 
   var asked = List.filled(@credits.size, 0), given = List.filled(@credits.size, 0)
   var waiting = List<(Int, Size)>()
@@ -232,7 +278,16 @@ fn Sites.queue_up(self, offers: [Offer], order: [Size], kept: [Bool]) -> Queue {
       every k in 0..j { waiting[k].1 != waiting[j].1 }
     }
 
+    invariant every each in 0..asked.size { asked[each] == demand_among(offers, order[..at], each) }
+    invariant every (turn, j) in waiting {
+      offers[j].site < asked.size
+        and turn <= asked[offers[j].site] - (@arrears.get(offers[j].site) else 0)
+    }
+
+    invariant overdue_cost(offers, waiting) <= claimed_so_far(@arrears, asked)
+
     Offer { site, cost, .. } = offers[i]
+    proof if site < asked.size { asking_adds_claim(@arrears, asked, site, asked[site] + cost) }
     asked[site] += cost
     if kept[i] { given[site] += cost } else { waiting.push((asked[site] - @arrears[site], i)) }
   }
@@ -253,7 +308,7 @@ fn Sites.lend(
   limit: Size,
 ) -> Size {
   require kept.size == offers.size
-  proved require is_order_of(order, offers.size)
+  proved require is_order_of(order, offers)
   claim kept_cost(offers, kept) + result + @reserve
     == kept_cost(offers, old kept) + spare + old @reserve
   claim if offers.all(offer => offer.cost <= limit) {
@@ -261,6 +316,10 @@ fn Sites.lend(
   }
 
   claim @credits == old @credits
+  claim every i in 0..kept.size { kept[i] or not (old kept)[i] }
+  claim every site in 0..@credits.size {
+    if (old self).reserve_covers(offers, site) { loses_nothing(offers, kept, site) }
+  }
 
   Queue { waiting, asked, given: paid } = @queue_up(offers, order, kept)
   wanted = min(@most_owed(asked).clamp(@reserve, @reserve + @earmarked), max_reserve(limit))
@@ -270,7 +329,11 @@ fn Sites.lend(
     invariant every j in 0..at { kept[waiting[j].1] }
     invariant every j in 0..kept.size { kept[j] or not (old kept)[j] }
     invariant kept_cost(offers, kept) + left == kept_cost(offers, old kept) + spare + @reserve
+    invariant if at < waiting.size and waiting[at].0 <= 0 {
+      left == spare + @reserve - overdue_cost(offers, waiting[..at])
+    }
 
+    prove overdue_cost(offers, waiting[..at + 1]) <= overdue_cost(offers, waiting)
     Offer { site, cost, .. } = offers[i]
 
     // What's over the limit couldn't be saved, so then any site may spend the reserve.
@@ -285,6 +348,10 @@ fn Sites.lend(
 
   prove if offers.all(offer => offer.cost <= limit) and left > limit {
     every j in 0..waiting.size { kept[waiting[j].1] }
+  }
+
+  prove if arrears_claimed(@arrears, offers) <= @reserve {
+    every (turn, i) in waiting { turn > 0 or kept[i] }
   }
 
   @update_arrears(asked, given, level, limit)

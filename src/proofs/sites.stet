@@ -1,0 +1,61 @@
+// The terms and lemmas that only the proofs of the sites' claims need.
+part of sites
+
+// What one site's offers at these positions cost.
+spec fn demand_among(offers: [Offer], positions: [Size], site: Int) -> Int {
+  claim result >= 0
+
+  positions.sum(i => if offers.get(i) is some(offer) { cost_to(site, offer) } else { 0 })
+}
+
+// Whether `order` has each offer's position just once.
+spec fn is_order_of(order: [Size], offers: [Offer]) -> Bool {
+  count = offers.size
+  order.size == count
+    and (every site: Size {
+      demand_among(offers, order, site) == site_demand(offers, site)
+    })
+    and (every i in order { i < count })
+    and (every i in 0..count {
+      any j in order { j == i }
+    })
+    and (every j in 0..order.size {
+      every i in 0..j { order[i] != order[j] }
+    })
+}
+
+// What the lines cost whose turn is within their site's arrears.
+spec fn overdue_cost(offers: [Offer], waiting: [(Int, Size)]) -> Int {
+  claim result >= 0
+
+  waiting.sum(((turn, i)) => if turn <= 0 and offers.get(i) is some(offer) {
+    offer.cost
+  } else {
+    0
+  })
+}
+
+spec fn claimed_so_far(arrears: [Size], asked: [Int]) -> Int {
+  range_list(0, arrears.size).sum(site => min(asked.get(site) else 0, arrears[site]))
+}
+
+proof fn asking_adds_claim(arrears: [Size], asked: [Int], site: Int, total: Int) {
+  require 0 <= site < asked.size
+  claim claimed_so_far(arrears, asked.with_item_at(site, total)) - claimed_so_far(arrears, asked)
+    == if site < arrears.size {
+      min(total, arrears[site]) - min(asked[site], arrears[site])
+    } else {
+      0
+    }
+}
+
+proof fn keeping_adds_cost(offers: [Offer], kept: [Bool], at: Int) {
+  require kept.size == offers.size and 0 <= at < kept.size and not kept[at]
+  claim kept_cost(offers, kept.with_item_at(at, true)) == kept_cost(offers, kept) + offers[at].cost
+}
+
+pub proof fn all_kept_cost(offers: [Offer], kept: [Bool]) {
+  claim if kept.size == offers.size and kept.all(it => it) {
+    kept_cost(offers, kept) == demand_of(offers)
+  }
+}
