@@ -29,10 +29,23 @@ fn Backlog.has_room_for(self, customer: Str) -> Bool {
   @bytes < @room or (@bytes_by_customer.get(customer) else 0) < @own_room
 }
 
-spec fn lines_in(log: [Entry]) -> Int { log.sum(entry => entry.count()) }
+pub spec fn lines_in(log: [Entry]) -> Int { log.sum(entry => entry.count()) }
 
 spec fn Backlog.lines_for(self, id: SiteId) -> Int {
   if @logs.get(id) is some(log) { lines_in(log) } else { 0 }
+}
+
+pub spec fn Backlog.log_of(self, id: SiteId) -> [Entry] {
+  if @logs.get(id) is some(log) { log } else { [] }
+}
+
+// A site's entries in one batch, in order.
+pub spec fn run_of(batch: [(SiteId, List<Entry>)], id: SiteId) -> [Entry] {
+  batch.flat_map(((site, run)) => if site == id { run } else { [] })
+}
+
+pub spec fn runs_of(batches: [Batch], id: SiteId) -> [Entry] {
+  batches.flat_map(batch => run_of(batch, id))
 }
 
 // Adds a line to its site's log, or counts it in a gap marker.
@@ -81,10 +94,46 @@ fn push(edit log: List<Entry>, take entry: Entry) {
 
 // Empties the backlog. The batches have to be saved in order.
 pub fn Backlog.drain(edit self) -> List<Batch> {
+  // The batches have each site's entries, once and in order, and nothing else.
+  claim every id: SiteId { runs_of(result, id) == (old self).log_of(id) }
+  claim @is_empty()
+
+  logs = replace(edit @logs, Map()).into_list()
+  prove every id: SiteId { run_of(logs, id) == (old self).log_of(id) } by { only_run(logs, id) }
+  @bytes = 0
+  @bytes_by_customer.clear()
+  split(logs)
+}
+
+proof fn only_run(batch: [(SiteId, List<Entry>)], id: SiteId) {
+  require every j in 0..batch.size {
+    every i in 0..j { batch[i].0 != batch[j].0 }
+  }
+
+  claim every (site, run) in batch { site != id or run_of(batch, id) == run }
+  claim (any (site, _) in batch { site == id }) or run_of(batch, id).size == 0
+
+  if batch.size > 0 { only_run(batch[..batch.size - 1], id) }
+}
+
+fn split(take whole: Batch) -> List<Batch> {
+  claim every id: SiteId { runs_of(result, id) == run_of(old whole, id) }
+
   var batches = List<Batch>(), batch: Batch = [], count = 0, bytes = 0
-  for id, log in take replace(edit @logs, Map()) {
+  for done, (id, log) in take whole {
+    invariant every other: SiteId {
+      runs_of(batches, other) + run_of(batch, other) == run_of((old whole)[..done], other)
+    }
+
     var run = List<Entry>()
-    for entry in take log {
+    for at, entry in take log {
+      invariant runs_of(batches, id) + run_of(batch, id) + run
+        == run_of((old whole)[..done], id) + (old whole)[done].1[..at]
+      invariant every other: SiteId {
+        other == id
+          or runs_of(batches, other) + run_of(batch, other) == run_of((old whole)[..done], other)
+      }
+
       count += 1
       bytes += entry.message_size()
       run.push(entry)
@@ -100,7 +149,5 @@ pub fn Backlog.drain(edit self) -> List<Batch> {
   }
 
   if not batch.is_empty() { batches.push(batch) }
-  @bytes = 0
-  @bytes_by_customer.clear()
   batches
 }

@@ -39,6 +39,8 @@ pub fn new() -> Held { Held {} }
 fn size_of(line: lines.Line) -> Size { line.cost() + line.customer.size + line.site.size }
 
 fn Held.add(edit self, take arrivals: List<Arrival>, datagrams: Size, dropped: Int?) {
+  claim @arrivals == old @arrivals + old arrivals
+
   @totals.datagrams += datagrams
   @totals.malformed += datagrams - arrivals.size
   @totals.dropped = dropped
@@ -59,6 +61,9 @@ fn Held.advance_to(edit self, stage: Stage) {
 }
 
 fn Held.take_round(edit self) -> Round {
+  // Each line is in just one round.
+  claim result.arrivals == old @arrivals and @arrivals.is_empty()
+
   @bytes = 0
   Round { arrivals: replace(edit @arrivals, []), is_last: @stage is :closed }
 }

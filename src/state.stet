@@ -1,7 +1,7 @@
 // The stored logs, and the rule that every change to them has to keep.
 import server/saved_state
 import server/store
-import ./backlog { Batch }
+import ./backlog { lines_in, run_of, Batch }
 import ./entries { Entry, Gap, SiteId }
 import ./limited { Spell }
 
@@ -71,10 +71,38 @@ fn accounts_match(before: State, after: State) -> Bool {
 
 fn log_key(id: SiteId, number: Int) -> (Text, Text, Int) { (id.0, id.1, number) }
 
+spec fn State.received_by(self, id: SiteId) -> Int { @sites.row(id)?.received else 0 }
+
+spec fn State.holds(self, id: SiteId, number: Int, entry: Entry) -> Bool {
+  every key: (Text, Text, Int) {
+    (key.0, key.1) != id or key.2 != number or @log.row(key) == entry
+  }
+}
+
+spec fn leaves_rows_alone(before: State, after: State, id: SiteId) -> Bool {
+  every key: (Text, Text, Int) {
+    was_line = key.2 <= before.received_by(id) and before.log.row(key) is some(:line(_, _, _))
+    ((key.0, key.1) == id and not was_line) or after.log.row(key) == before.log.row(key)
+  }
+}
+
 // A save that failed may still have been made, so batches are numbered and a repeat does nothing.
 pub fn State.save_batch(edit self, number: Int, batch: Batch) {
+  // A new batch adds its lines to each site's `received`, and a repeat adds none.
+  claim @last_batch == max(number, old @last_batch)
+  claim every id: SiteId {
+    added = if number > old @last_batch { lines_in(run_of(batch, id)) } else { 0 }
+    @received_by(id) == (old self).received_by(id) + added
+  }
+
   if number <= @last_batch { return }
-  for (id, added) in batch { @append(id, added) }
+  for at, (id, added) in batch {
+    invariant every other: SiteId {
+      @received_by(other) == (old self).received_by(other) + lines_in(run_of(batch[..at], other))
+    }
+
+    @append(id, added)
+  }
 
   @last_batch = number
 }
@@ -82,8 +110,28 @@ pub fn State.save_batch(edit self, number: Int, batch: Batch) {
 // Adds entries to the end of a site's log. A gap that goes on extends its marker, so that shedding
 // takes no more of the disk however long it lasts.
 fn State.append(edit self, id: SiteId, added: [Entry]) {
+  claim @received_by(id) == (old self).received_by(id) + lines_in(added)
+  claim @sites.differs_only_at(old @sites, id) and @last_batch == old @last_batch
+
+  // Each line is stored under its own number.
+  claim every i, entry in added {
+    number = (old self).received_by(id) + lines_in(added[..i + 1])
+    entry is :gap(_) or @holds(id, number, entry)
+  }
+
+  // The site's earlier lines are left alone, and so is every other log.
+  claim leaves_rows_alone(old self, self, id)
+
   var site = @sites.get(id) else Site {}
-  for entry in added {
+  for at, entry in added {
+    invariant site.received == (old self).received_by(id) + lines_in(added[..at])
+    invariant site.received >= (old self).received_by(id)
+    invariant leaves_rows_alone(old self, self, id)
+    invariant every i in 0..at {
+      number = (old self).received_by(id) + lines_in(added[..i + 1])
+      number <= site.received and (added[i] is :gap(_) or @holds(id, number, added[i]))
+    }
+
     end = log_key(id, site.received)
     site.received += entry.count()
     site.in_gaps += entry.gap_count()
