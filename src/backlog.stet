@@ -1,5 +1,6 @@
 // The entries that are waiting to be saved.
 import ./entries { Entry, Gap, Reason, SiteId }
+import ./ledger { accounts_for, places, price, sheds_nothing, stored_in, Sent }
 import ./lines { Line }
 
 // Other work waits while a batch is saved, so it's kept short.
@@ -8,6 +9,31 @@ const max_batch_bytes = 4 << 20
 
 pub data Arrival { at: Moment, line: Line }
 
+pub spec fn Arrival.sent(self) -> Sent {
+  Sent { at: @at, severity: @line.severity, message: @line.message }
+}
+
+// The lines that are tagged for one site, in order.
+pub spec fn tagged_for(arrivals: [Arrival], id: SiteId) -> [Sent] {
+  arrivals.flat_map(arrival => if (arrival.line.customer, arrival.line.site) == id {
+    [arrival.sent()]
+  } else {
+    []
+  })
+}
+
+pub spec fn paid_price(arrivals: [Arrival], is_paid_for: [Bool]) -> Int {
+  paid_before(arrivals, is_paid_for, arrivals.size)
+}
+
+spec fn paid_before(arrivals: [Arrival], is_paid_for: [Bool], end: Int) -> Int {
+  range_list(0, end).sum(i => if is_paid_for.get(i) == true and arrivals.get(i) is some(arrival) {
+    price(arrival.sent())
+  } else {
+    0
+  })
+}
+
 // The entries for one change to the store.
 pub type Batch = List<(SiteId, List<Entry>)>
 
@@ -15,11 +41,24 @@ pub type Batch = List<(SiteId, List<Entry>)>
 // that a flood can't use up a neighbor's place. It always takes a gap, which only adds to a count.
 pub type Backlog {
   room: Size,
-  own_room: Size,
+  pub readonly own_room: Size,
   pub readonly bytes: Size = 0,
   bytes_by_customer: Map<Text, Int> = Map(),
   logs: Map<SiteId, List<Entry>> = Map(),
 }
+  claim @bytes == @logs.values().sum(log => stored_in(log))
+  claim every customer: Text {
+    (@bytes_by_customer.get(customer) else 0) == @stored_for(customer)
+  }
+
+pub spec fn Backlog.stored_for(self, customer: Str) -> Int {
+  @logs.entry_list().sum(log => if log.key.0 == customer { stored_in(log.value) } else { 0 })
+}
+
+// How many more bytes a customer is sure of finding room for.
+pub spec fn Backlog.room_for(self, customer: Str) -> Int { @own_room - @stored_for(customer) }
+
+pub spec fn Backlog.places_of(self, id: SiteId) -> [Sent?] { places(@log_of(id)) }
 
 pub fn Backlog.new(room: Size, own_room: Size) -> Backlog { Backlog { room, own_room } }
 
@@ -61,6 +100,17 @@ pub fn Backlog.file(edit self, take arrival: Arrival, is_paid_for: Bool) {
     @logs[id].last() is some(:line(_, _, message)) and message == sent.message
   }
 
+  // It takes the next place in that log, and the log grows by no more than was paid for.
+  spec is_stored = is_paid_for and (old self).has_room_for(sent.customer)
+  claim @places_of(id)
+    == (old self).places_of(id) + [if is_stored { some((old arrival).sent()) } else { none }]
+  claim every customer: Text {
+    added = if is_stored and customer == sent.customer { price((old arrival).sent()) } else { 0 }
+    @stored_for(customer) == (old self).stored_for(customer) + added
+  }
+
+  claim @own_room == old @own_room
+
   Arrival { at, line } = take arrival
 
   // With no room, every line has that one reason. Markers that alternated would never merge.
@@ -77,6 +127,66 @@ pub fn Backlog.file(edit self, take arrival: Arrival, is_paid_for: Bool) {
   push(edit @logs.get_or_insert((take line.customer, take line.site), []), entry)
 }
 
+// Whether one customer's lines were filed in their places, with all else left alone.
+pub spec fn has_filed(
+  before: Backlog,
+  after: Backlog,
+  customer: Str,
+  arrivals: [Arrival],
+  is_paid_for: [Bool],
+) -> Bool {
+  paid = paid_price(arrivals, is_paid_for)
+  stored = after.stored_for(customer) - before.stored_for(customer)
+  has_room = paid <= before.room_for(customer)
+  stored <= paid and (stored == paid or not has_room) and every id: SiteId {
+    id.0 != customer
+      or (accounts_for(before.places_of(id), after.places_of(id), tagged_for(arrivals, id))
+        and (sheds_nothing(before.places_of(id), after.places_of(id))
+          or not has_room
+          or not is_paid_for.all(it => it)))
+  }
+}
+
+pub spec fn is_unchanged_for(before: Backlog, after: Backlog, customer: Str) -> Bool {
+  after.own_room == before.own_room
+    and after.stored_for(customer) == before.stored_for(customer)
+    and every id: SiteId { id.0 != customer or after.log_of(id) == before.log_of(id) }
+}
+
+// Files one customer's lines of a round.
+pub fn Backlog.file_all(
+  edit self,
+  customer: ProofOnly<Text>,
+  take arrivals: List<Arrival>,
+  is_paid_for: [Bool],
+) {
+  proved require arrivals.all(arrival => arrival.line.customer == customer)
+  claim has_filed(old self, self, customer, old arrivals, is_paid_for)
+  claim every other: Text { other == customer or is_unchanged_for(old self, self, other) }
+
+  for at, arrival in take arrivals {
+    invariant @own_room == old @own_room
+    invariant every other: Text { other == customer or is_unchanged_for(old self, self, other) }
+    invariant @stored_for(customer)
+      <= (old self).stored_for(customer) + paid_before(old arrivals, is_paid_for, at)
+    invariant if paid_before(old arrivals, is_paid_for, at) <= (old self).room_for(customer) {
+      @stored_for(customer)
+        == (old self).stored_for(customer) + paid_before(old arrivals, is_paid_for, at)
+    }
+
+    invariant every id: SiteId {
+      accounts_for((old self).places_of(id), @places_of(id), tagged_for((old arrivals)[..at], id))
+    }
+
+    invariant if paid_before(old arrivals, is_paid_for, at) <= (old self).room_for(customer)
+        and is_paid_for.all(it => it) {
+      every id: SiteId { sheds_nothing((old self).places_of(id), @places_of(id)) }
+    }
+
+    @file(arrival, is_paid_for[at])
+  }
+}
+
 fn gap_for(at: Moment, line: Line, reason: Reason) -> Entry {
   :gap(Gap { reason, count: 1, first: at, last: at, worst: line.severity })
 }
@@ -84,6 +194,8 @@ fn gap_for(at: Moment, line: Line, reason: Reason) -> Entry {
 fn push(edit log: List<Entry>, take entry: Entry) {
   claim lines_in(log) == lines_in(old log) + entry.count()
   claim if entry is :line(_, _, _) { log == old log + [entry] }
+  claim places(log) == places(old log) + ledger.places_in(entry)
+  claim stored_in(log) == stored_in(old log) + stored_in([entry])
 
   if log.last() is some(last) and entries.merged(last, entry) is some(both) {
     log[log.size - 1] = both
