@@ -8,6 +8,10 @@ pub type Share {
 
 pub fn Share.new(per_second: Size) -> Share { Share { per_second } }
 
+pub spec fn Share.due(self, elapsed_ms: Int) -> Int {
+  (@thousandths + @per_second * elapsed_ms) / 1000
+}
+
 // Returns the bytes that a customer has earned in this much more time.
 pub fn Share.earn(edit self, elapsed_ms: Size) -> Size {
   // Rounding loses nothing, however short the rounds are.

@@ -1,7 +1,10 @@
 // Takes each round's lines through the meters, and files every one of them in the backlog.
-import ./backlog { Arrival, Backlog, Batch }
+part promises, proofs/collector
+
+import ./backlog { has_filed, is_unchanged_for, Arrival, Backlog, Batch }
 import ./budget { Share }
 import ./entries { SiteId }
+import ./ledger { accounts_for, price, sheds_nothing }
 import ./lines
 import ./meters { Meter }
 import ./sites { Offer }
@@ -25,6 +28,20 @@ pub type Collector {
   backlog: Backlog,
   pub readonly unknown_customer_lines: Size = 0,
 }
+  // No two customers share a meter, and no two sites share a place in one.
+  claim @positions.size == @meters.size and @site_positions.size == @meters.size
+  claim is_numbered(@positions)
+  claim every i, meter in @meters {
+    @site_positions.get(i) is some(known) and matches(known, meter)
+  }
+
+spec fn is_numbered(positions: Map<Text, Size>) -> Bool {
+  every i, entry in positions.entry_list() { entry.value == i }
+}
+
+spec fn matches(known: Map<Text, Size>, meter: Meter) -> Bool {
+  is_numbered(known) and known.size == meter.site_count()
+}
 
 // `known_sites` are those that already have a log.
 pub fn Collector.new(limits: Limits, customers: Set<Text>, known_sites: [SiteId]) -> Collector {
@@ -34,60 +51,187 @@ pub fn Collector.new(limits: Limits, customers: Set<Text>, known_sites: [SiteId]
 
   // However small its share is, a customer can save up for the longest line.
   burst = max(per_second * limits.burst.ms() / 1000, lines.max_cost)
+  var positions = Map<Text, Size>()
+  names = customers.keys()
+  for position, name in names {
+    invariant positions.size == position and is_numbered(positions)
+    invariant every i in position..names.size { not positions.has(names[i]) }
+
+    positions[name] = position
+  }
+
   var collector = Collector {
     share: Share(per_second),
-    positions: Map(),
+    positions,
     meters: List.filled(customers.size, Meter(burst)),
     site_positions: List.filled(customers.size, Map<Text, Size>()),
     backlog: Backlog(limits.backlog, limits.backlog / customers.size),
   }
 
-  for position, name in customers.keys() { collector.positions[name] = position }
-
-  for (name, site) in known_sites {
-    if collector.positions.get(name) is some(customer) {
-      _ = collector.site_position(customer, site)
-    }
-  }
+  for (name, site) in known_sites { collector.add_site(name, site) }
 
   collector
 }
 
-fn Collector.site_position(edit self, customer: Size, site: Str) -> Size {
-  if @site_positions[customer].get(site) is some(position) { return position }
-  position = @meters[customer].add_site()
-  @site_positions[customer][site] = position
+fn Collector.add_site(edit self, name: Str, site: Str) {
+  customer = @positions.get(name) else return
+  _ = site_position(edit @site_positions[customer], edit @meters[customer], site)
+}
+
+fn site_position(edit known: Map<Text, Size>, edit meter: Meter, site: Str) -> Size {
+  proved require matches(known, meter)
+  claim matches(known, meter) and has_same_means(old meter, meter) and known.get(site) == result
+  claim every other: Text { other == site or known.get(other) == (old known).get(other) }
+  claim known.size >= (old known).size and ((old known).get(site) else result) == result
+
+  if known.get(site) is some(position) { return position }
+  position = meter.add_site()
+  known[site] = position
   position
 }
 
-fn Collector.has_place_for(self, customer: Size, site: Str) -> Bool {
-  @site_positions[customer].size < max_sites or @site_positions[customer].has(site)
+fn has_place_for(known: Map<Text, Size>, site: Str) -> Bool {
+  known.size < max_sites or known.has(site) or site == other_sites
 }
 
-// Settles the lines that have arrived since the last round, which was `elapsed_ms` ago.
+// Settles the lines that have arrived since the last round, which was `elapsed_ms` ago. The terms
+// in its claims are in promises.stet.
 pub fn Collector.settle(edit self, take arrivals: List<Arrival>, elapsed_ms: Size) {
-  var offers = List.filled(@meters.size, List<Offer>())
-  var waiting = List.filled(@meters.size, List<Arrival>())
-  for arrival in take arrivals {
-    customer = @positions.get(arrival.line.customer) else {
-      @unknown_customer_lines += 1
-      continue
-    }
+  spec share = (old @share).due(elapsed_ms)
+  claim identical(@positions, old @positions)
 
-    var placed = arrival
-    if not @has_place_for(customer, placed.line.site) {
-      placed.line.message = concat([placed.line.site, " ", placed.line.message])
-      placed.line.site = other_sites
-    }
-
-    site = @site_position(customer, placed.line.site)
-    offers[customer].push(Offer { site, severity: placed.line.severity, cost: placed.line.cost() })
-    waiting[customer].push(placed)
+  // **The account.** Each log grows by just the lines that were sent to it, in order, each either
+  // stored as it came or counted in a marker.
+  claim every customer in 0..@meters.size { keeps_account(old self, self, old arrivals, customer) }
+  claim every name: Text {
+    @positions.has(name) or is_unchanged_for(old @backlog, @backlog, name)
   }
 
-  kept = meters.settle_round(edit @meters, offers, @share.earn(elapsed_ms))
+  // **Fair share.** A customer that can pay from its share and its credit has no line shed.
+  claim every customer in 0..@meters.size {
+    honors_share(old self, self, old arrivals, customer, share)
+  }
+
+  spec sent = arrivals
+  var waiting = @by_customer(arrivals)
+  spec unplaced = waiting
+  offers = @make_offers(edit waiting)
+  spec (ready, placed) = (@meters, waiting)
+  earned = @share.earn(elapsed_ms)
+  kept = meters.settle_round(edit @meters, offers, earned)
+  @file(waiting, kept)
+  prove every customer in 0..@meters.size {
+    keeps_account(old self, self, sent, customer)
+      and honors_share(old self, self, sent, customer, share)
+  } by {
+    placing_keeps_lines(
+      @name_of(customer),
+      unplaced[customer],
+      placed[customer],
+      offers[customer],
+      @site_positions[customer],
+    )
+    offers_cost_their_lines(
+      unplaced[customer],
+      placed[customer],
+      offers[customer],
+      @site_positions[customer],
+      kept[customer],
+    )
+  }
+}
+
+fn Collector.by_customer(edit self, take arrivals: List<Arrival>) -> List<List<Arrival>> {
+  claim identical(self, Collector { ..old self, unknown_customer_lines: @unknown_customer_lines })
+  claim result.size == @meters.size
+  claim every customer, own in result { identical(own, @sent_by(customer, old arrivals)) }
+
+  var groups = List.filled(@meters.size, List<Arrival>())
+  for at, arrival in take arrivals {
+    invariant every i, own in groups { identical(own, (old self).sent_by(i, (old arrivals)[..at])) }
+
+    if @positions.get(arrival.line.customer) is some(customer) {
+      groups[customer].push(arrival)
+    } else {
+      @unknown_customer_lines += 1
+    }
+  }
+
+  groups
+}
+
+fn Collector.make_offers(edit self, edit waiting: [List<Arrival>]) -> List<List<Offer>> {
+  proved require waiting.size == @meters.size
+  claim identical((@positions, @backlog, @share), (old @positions, old @backlog, old @share))
+  claim result.size == @meters.size
+  claim every i in 0..@meters.size {
+    are_placed((old waiting)[i], waiting[i], result[i], @site_positions[i])
+      and has_same_means((old @meters)[i], @meters[i])
+  }
+
+  var offers = List<List<Offer>>()
+  for customer in 0..waiting.size {
+    invariant offers.size == customer
+
+    offers.push(
+      place(edit waiting[customer], edit @site_positions[customer], edit @meters[customer])
+    )
+  }
+
+  offers
+}
+
+// Finds a log for each of one customer's lines, and returns their offers.
+fn place(edit own: [Arrival], edit known: Map<Text, Size>, edit meter: Meter) -> List<Offer> {
+  proved require matches(known, meter)
+  claim matches(known, meter) and has_same_means(old meter, meter)
+  claim are_placed(old own, own, result, known)
+
+  var offers = List<Offer>()
+  for at in 0..own.size {
+    invariant matches(known, meter) and has_same_means(old meter, meter) and offers.size == at
+    invariant every i in 0..at { is_placed((old own)[i], own[i], offers[i], known) }
+    invariant every i in at..own.size { identical(own[i], (old own)[i]) }
+
+    edit line = own[at].line
+    if not has_place_for(known, line.site) {
+      line.message = concat([line.site, " ", line.message])
+      line.site = other_sites
+    }
+
+    site = site_position(edit known, edit meter, line.site)
+    offers.push(Offer { site, severity: line.severity, cost: line.cost() })
+  }
+
+  offers
+}
+
+fn Collector.file(edit self, take waiting: List<List<Arrival>>, kept: [List<Bool>]) {
+  proved require waiting.size == @meters.size and kept.size == @meters.size
+  proved require every i, own in waiting {
+    own.all(arrival => arrival.line.customer == @name_of(i))
+  }
+
+  claim identical(self, Collector { ..old self, backlog: @backlog })
+  claim every i in 0..@meters.size {
+    has_filed(old @backlog, @backlog, @name_of(i), (old waiting)[i], kept[i])
+  }
+
+  claim every name: Text {
+    @positions.has(name) or is_unchanged_for(old @backlog, @backlog, name)
+  }
+
   for customer, own in take waiting {
-    for i, arrival in take own { @backlog.file(arrival, kept[customer][i]) }
+    invariant every i in 0..customer {
+      has_filed(old @backlog, @backlog, (old self).name_of(i), (old waiting)[i], kept[i])
+    }
+
+    invariant every name: Text {
+      (@positions.get(name) else customer) < customer
+        or is_unchanged_for(old @backlog, @backlog, name)
+    }
+
+    @backlog.file_all(proof_only(@name_of(customer)), own, kept[customer])
   }
 }
 

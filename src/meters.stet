@@ -11,6 +11,8 @@ pub fn Meter.new(burst: Size) -> Meter { Meter { burst, credit: 2 * burst } }
 
 pub fn Meter.saved(self) -> Size { @credit + @sites.saved() }
 
+pub spec fn Meter.site_count(self) -> Int { @sites.count() }
+
 pub spec fn Meter.savings(self) -> Int { @credit + @sites.total() }
 
 // The most that it can use: enough to pay for its lines and fill its savings.
@@ -20,6 +22,7 @@ spec fn Meter.want(self, offers: [Offer]) -> Int { demand_of(offers) + 2 * @burs
 pub fn Meter.add_site(edit self) -> Size {
   // A new site brings its customer nothing.
   claim @savings() == old @savings() and @credit == old @credit and @burst == old @burst
+  claim result == old @site_count() and @site_count() == result + 1
 
   @sites.add()
 }
@@ -37,7 +40,7 @@ fn wants_of(meters: [Meter], offers: [List<Offer>]) -> List<Size> {
 // Returns whether each offer is kept. `income` is less than `share` only if it fills the savings.
 fn Meter.settle(edit self, offers: [Offer], share: Size, income: Size) -> List<Bool> {
   proved require min(share, @want(offers)) <= income <= @want(offers)
-  claim result.size == offers.size and @burst == old @burst
+  claim result.size == offers.size and @burst == old @burst and @site_count() == old @site_count()
   claim if demand_of(offers) <= old @credit + income { result.all(is_kept => is_kept) }
   claim @credit >= min(@burst, old @credit + max(income, share) - demand_of(offers))
   claim kept_cost(offers, result) + @savings() <= old @savings() + income
@@ -112,6 +115,7 @@ pub fn settle_round(edit meters: [Meter], offers: [List<Offer>], share: Size) ->
   require offers.size == meters.size
   claim result.size == meters.size
   claim every i in 0..meters.size { result[i].size == offers[i].size }
+  claim every i in 0..meters.size { meters[i].site_count() == (old meters)[i].site_count() }
 
   // **Fair share.** A customer that can pay from its share and its credit loses no line, and keeps
   // the rest as credit, up to its burst. What the others send has no bearing on that.

@@ -1,0 +1,61 @@
+// The terms and lemmas that only the proofs of the collector's claims need.
+part of collector
+
+spec fn has_same_means(before: Meter, after: Meter) -> Bool {
+  after.savings() == before.savings()
+    and after.credit == before.credit
+    and after.burst == before.burst
+}
+
+spec fn is_placed(sent: Arrival, placed: Arrival, offer: Offer, known: Map<Text, Size>) -> Bool {
+  (known.has(sent.line.site) or (known.size >= max_sites and sent.line.site != other_sites))
+    and placed.line.customer == sent.line.customer
+    and placed.line.site == log_for(sent, known)
+    and placed.sent() == as_stored(sent, known)
+    and known.get(placed.line.site) == offer.site
+    and offer.severity == sent.line.severity
+    and offer.cost == price(placed.sent())
+}
+
+spec fn are_placed(
+  sent: [Arrival],
+  placed: [Arrival],
+  offers: [Offer],
+  known: Map<Text, Size>,
+) -> Bool {
+  placed.size == sent.size
+    and offers.size == sent.size
+    and every i in 0..sent.size { is_placed(sent[i], placed[i], offers[i], known) }
+}
+
+proof fn placing_keeps_lines(
+  name: Str,
+  sent: [Arrival],
+  placed: [Arrival],
+  offers: [Offer],
+  known: Map<Text, Size>,
+) {
+  require are_placed(sent, placed, offers, known)
+  require sent.all(arrival => arrival.line.customer == name)
+  claim every id: SiteId {
+    id.0 != name or backlog.tagged_for(placed, id) == meant_for(id.1, sent, known)
+  }
+
+  last = sent.size - 1
+  if last >= 0 {
+    placing_keeps_lines(name, sent[..last], placed[..last], offers[..last], known)
+  }
+}
+
+proof fn offers_cost_their_lines(
+  sent: [Arrival],
+  placed: [Arrival],
+  offers: [Offer],
+  known: Map<Text, Size>,
+  kept: [Bool],
+) {
+  require are_placed(sent, placed, offers, known)
+  claim sites.demand_of(offers) == full_price(sent, known)
+  claim sites.kept_cost(offers, kept) == backlog.paid_price(placed, kept)
+  claim sites.kept_cost(offers, kept) <= sites.demand_of(offers)
+}
