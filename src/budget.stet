@@ -22,21 +22,23 @@ pub fn Share.earn(edit self, elapsed_ms: Size) -> Size {
   due / 1000
 }
 
+pub spec fn is_fair(share: Int, wants: [Int], parts: [Size]) -> Bool {
+  // The budget is never exceeded.
+  if parts.size != wants.size or parts.sum() > share * wants.size { return false }
+
+  // Everyone gets their own share if they want it. If someone is left wanting, nobody got more, and
+  // less than a byte each was left unused.
+  is_used_up = parts.sum() + wants.size > share * wants.size
+  every i, part in parts {
+    min(wants[i], share) <= part <= wants[i]
+      and (part == wants[i] or (is_used_up and parts.all(other => other <= part)))
+  }
+}
+
 // Divides one round's budget, which is `share` for each customer. What one doesn't want is divided
 // equally among those who want more.
 pub fn divide(share: Size, wants: [Size]) -> List<Size> {
-  claim result.size == wants.size
-
-  // Everyone gets their own share if they want it, and the budget is never exceeded.
-  claim every i in 0..wants.size { min(wants[i], share) <= result[i] <= wants[i] }
-  claim result.sum() <= share * wants.size
-
-  // If someone is left wanting, nobody got more, and less than a byte each was left unused.
-  claim every i in 0..wants.size {
-    if result[i] < wants[i] {
-      result.all(other => other <= result[i]) and result.sum() + wants.size > share * wants.size
-    }
-  }
+  claim is_fair(share, wants.map(want => Int(want)), result)
 
   level = highest_level(share, wants)
   wants.map(want => min(want, level))

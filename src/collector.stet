@@ -46,6 +46,13 @@ spec fn matches(known: Map<Text, Size>, meter: Meter) -> Bool {
 // `known_sites` are those that already have a log.
 pub fn Collector.new(limits: Limits, customers: Set<Text>, known_sites: [SiteId]) -> Collector {
   require customers.size > 0
+  claim every name: Text { result.positions.has(name) == customers.has(name) }
+
+  // The shares add up to the budget, less under a byte each, and so does the room in the backlog.
+  spec count = customers.size
+  claim limits.budget - count < result.share.per_second * count <= limits.budget
+  claim limits.backlog - count < result.backlog.own_room * count <= limits.backlog
+  claim result.meters.all(meter => starts_full(meter, result.share.per_second, limits.burst))
 
   per_second = limits.budget / customers.size
 
@@ -68,7 +75,16 @@ pub fn Collector.new(limits: Limits, customers: Set<Text>, known_sites: [SiteId]
     backlog: Backlog(limits.backlog, limits.backlog / customers.size),
   }
 
-  for (name, site) in known_sites { collector.add_site(name, site) }
+  spec fresh = collector
+  for (name, site) in known_sites {
+    invariant identical(
+      (collector.positions, collector.backlog, collector.share),
+      (fresh.positions, fresh.backlog, fresh.share),
+    )
+    invariant collector.meters.all(meter => starts_full(meter, per_second, limits.burst))
+
+    collector.add_site(name, site)
+  }
 
   collector
 }
@@ -112,6 +128,15 @@ pub fn Collector.settle(edit self, take arrivals: List<Arrival>, elapsed_ms: Siz
     honors_share(old self, self, old arrivals, customer, share)
   }
 
+  // **The budget.** What the customers store and save is a fair division of the round's budget,
+  // with no regard to sites.
+  claim any parts: List<Size> { shares_budget(parts, old self, self, old arrivals, share) }
+
+  // No time is paid for twice, or left out.
+  claim every later_ms: Size {
+    share + @share.due(later_ms) == (old @share).due(elapsed_ms + later_ms)
+  }
+
   spec sent = arrivals
   var waiting = @by_customer(arrivals)
   spec unplaced = waiting
@@ -138,6 +163,20 @@ pub fn Collector.settle(edit self, take arrivals: List<Arrival>, elapsed_ms: Siz
       @site_positions[customer],
       kept[customer],
     )
+  }
+
+  prove every i in 0..@meters.size {
+    sites.demand_of(offers[i]) == full_price(unplaced[i], @site_positions[i])
+      and sites.kept_cost(offers[i], kept[i]) == backlog.paid_price(placed[i], kept[i])
+      and sites.kept_cost(offers[i], kept[i]) <= sites.demand_of(offers[i])
+  } by {
+    offers_cost_their_lines(unplaced[i], placed[i], offers[i], @site_positions[i], kept[i])
+  }
+
+  prove every parts: List<Size> {
+    if meters.is_divided_as(parts, ready, @meters, offers, kept, share) {
+      shares_budget(parts, old self, self, sent, share)
+    }
   }
 }
 

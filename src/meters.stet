@@ -16,7 +16,7 @@ pub spec fn Meter.site_count(self) -> Int { @sites.count() }
 pub spec fn Meter.savings(self) -> Int { @credit + @sites.total() }
 
 // The most that it can use: enough to pay for its lines and fill its savings.
-spec fn Meter.want(self, offers: [Offer]) -> Int { demand_of(offers) + 2 * @burst - @savings() }
+pub spec fn Meter.want(self, offers: [Offer]) -> Int { demand_of(offers) + 2 * @burst - @savings() }
 
 // Returns the new site's position.
 pub fn Meter.add_site(edit self) -> Size {
@@ -109,6 +109,31 @@ spec fn gain(before: Meter, after: Meter, offers: [Offer], kept: [Bool]) -> Int 
   kept_cost(offers, kept) + after.savings() - before.savings()
 }
 
+// A customer gains at most its part, and all of it if each of its lines fits in a burst.
+spec fn gains_part(before: Meter, after: Meter, offers: [Offer], kept: [Bool], part: Int) -> Bool {
+  gained = gain(before, after, offers, kept)
+  gained <= part and (gained == part or offers.any(offer => offer.cost > before.burst))
+}
+
+// Whether these parts divide the budget fairly, and are what the customers gained.
+pub spec fn is_divided_as(
+  parts: [Size],
+  before: [Meter],
+  after: [Meter],
+  offers: [List<Offer>],
+  kept: [List<Bool>],
+  share: Int,
+) -> Bool {
+  count = before.size
+  after.size == count
+    and offers.size == count
+    and kept.size == count
+    and budget.is_fair(share, range_list(0, count).map(i => before[i].want(offers[i])), parts)
+    and every i in 0..count {
+      gains_part(before[i], after[i], offers[i], kept[i], parts[i])
+    }
+}
+
 // Settles one round, in which each customer has earned `share` and made these offers. Returns
 // whether each offer is kept.
 pub fn settle_round(edit meters: [Meter], offers: [List<Offer>], share: Size) -> List<List<Bool>> {
@@ -123,19 +148,10 @@ pub fn settle_round(edit meters: [Meter], offers: [List<Offer>], share: Size) ->
     honors_share((old meters)[i], meters[i], offers[i], result[i], share)
   }
 
-  // **Sites don't count.** A customer gains at most its part of the budget, and the parts depend
-  // only on each customer's total bytes and savings.
-  claim every i in 0..meters.size {
-    gain((old meters)[i], meters[i], offers[i], result[i])
-      <= budget.divide(share, wants_of(old meters, offers))[i]
-  }
-
-  // **Unused shares are passed along.** It gains all of that part, if each line fits in a burst.
-  claim every i in 0..meters.size {
-    if offers[i].all(offer => offer.cost <= meters[i].burst) {
-      gain((old meters)[i], meters[i], offers[i], result[i])
-        == budget.divide(share, wants_of(old meters, offers))[i]
-    }
+  // **Sites don't count, and unused shares are passed along.** Each customer gains its fair part of
+  // the budget, and what's fair depends only on each customer's total bytes and savings.
+  claim any parts: List<Size> {
+    is_divided_as(parts, old meters, meters, offers, result, share)
   }
 
   // **No site is silenced.** Whatever its siblings send, a site loses no line if it can pay from
@@ -153,5 +169,6 @@ pub fn settle_round(edit meters: [Meter], offers: [List<Offer>], share: Size) ->
     kept.push(meters[i].settle(offers[i], share, incomes[i]))
   }
 
+  prove is_divided_as(incomes, old meters, meters, offers, kept, share)
   kept
 }

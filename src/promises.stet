@@ -79,3 +79,57 @@ spec fn honors_share(
       or sheds_nothing(before.backlog.places_of(id), after.backlog.places_of(id))
   }
 }
+
+// The most that a customer can use: enough to store its lines and fill its savings.
+spec fn want(before: Collector, after: Collector, arrivals: [Arrival], customer: Int) -> Int {
+  require 0 <= customer < after.meters.size and before.meters.size == after.meters.size
+
+  meter = before.meters[customer]
+  full_price(after.sent_by(customer, arrivals), after.site_positions[customer])
+    + 2 * meter.burst
+    - meter.savings()
+}
+
+// The bytes that a customer's logs and savings grow by are at most its part. They're all of it,
+// unless its lines don't fit in its own room, or one costs more than a burst.
+spec fn gains_part(
+  before: Collector,
+  after: Collector,
+  arrivals: [Arrival],
+  customer: Int,
+  part: Int,
+) -> Bool {
+  require 0 <= customer < after.meters.size and before.meters.size == after.meters.size
+
+  name = after.name_of(customer)
+  (own, known) = (after.sent_by(customer, arrivals), after.site_positions[customer])
+  (was, now) = (before.meters[customer], after.meters[customer])
+  gained =
+    after.backlog.stored_for(name) - before.backlog.stored_for(name) + now.savings() - was.savings()
+  fits = full_price(own, known) <= before.backlog.room_for(name)
+    and own.all(arrival => price(as_stored(arrival, known)) <= was.burst)
+  gained <= part and (gained == part or not fits)
+}
+
+spec fn shares_budget(
+  parts: [Size],
+  before: Collector,
+  after: Collector,
+  arrivals: [Arrival],
+  share: Int,
+) -> Bool {
+  count = after.meters.size
+  before.meters.size == count
+    and budget.is_fair(
+      share,
+      range_list(0, count).map(i => want(before, after, arrivals, i)),
+      parts,
+    )
+    and every i in 0..count { gains_part(before, after, arrivals, i, parts[i]) }
+}
+
+// A burst is that long of the share, or else the price of the largest datagram.
+spec fn starts_full(meter: Meter, per_second: Int, burst: Duration) -> Bool {
+  meter.burst == max(per_second * burst.ms() / 1000, 64 + 65_536)
+    and meter.credit == 2 * meter.burst
+}
