@@ -6,7 +6,7 @@ import ./inbox { Inbox }
 import ./intake { Intake }
 import ./limited
 import ./lines
-import ./state { database, Site }
+import ./state { database, Site, State }
 
 pub type Command =
   | read_log(site: Text, after: Size)
@@ -27,14 +27,26 @@ pub fn parse(line: [u8]) -> Command? {
   }
 }
 
-// Operators see counts, but never the text of a line.
 pub fn run(caller: Caller, command: Command) -> Text {
+  if (caller, command) is (:operator, :status) { return listing([status_row()]) }
+  now = Clock.now()
+  store.read_state(database.state(), state => reply(state, caller, command, now))
+}
+
+// Every reply that reads the store is made here, so that privacy.stet's proofs cover it. Operators
+// see counts, but never the text of a line.
+pub fn reply(state: State, caller: Caller, command: Command, now: Moment) -> Text {
+  // The reply to READ is a listing of entries from the reader's own log, and nothing else.
+  claim if (caller, command) is (:customer(name), :read_log(site, _)) {
+    any log_listing(page) returned text { text == result and state.has_entries(name, site, page) }
+  }
+
   match (caller, command) {
-    (:customer(customer), :read_log(site, after)) => listing(log_rows((customer, site), after))
+    (:customer(customer), :read_log(site, after)) =>
+      log_listing(state.page((customer, site), after))
     (:customer(customer), :own_sites) | (:operator, :sites_of(customer)) =>
-      listing(site_rows(customer))
-    (:operator, :limited) => listing(limited_rows())
-    (:operator, :status) => listing([status_row()])
+      site_listing(state.sites_of(customer), now)
+    (:operator, :limited) => limited_listing(state.current_spells(now))
     else => "ERR denied\n"
   }
 }
@@ -46,9 +58,8 @@ pub fn listing(rows: [Text]) -> Text {
   reply
 }
 
-fn log_rows(id: SiteId, after: Size) -> List<Text> {
-  page = store.read_state(database.state(), state => state.page(id, after))
-  page.map(((number, entry)) => entry_row(number, entry))
+fn log_listing(page: [(Int, Entry)]) -> Text {
+  listing(page.map(((number, entry)) => entry_row(number, entry)))
 }
 
 fn entry_row(number: Int, entry: Entry) -> Text {
@@ -61,9 +72,8 @@ fn entry_row(number: Int, entry: Entry) -> Text {
   }
 }
 
-fn site_rows(customer: Str) -> List<Text> {
-  now = Clock.now()
-  database.state().sites_of(customer).map((((_, name), site)) => site_row(name, site, now))
+fn site_listing(sites: [(SiteId, Site)], now: Moment) -> Text {
+  listing(sites.map((((_, name), site)) => site_row(name, site, now)))
 }
 
 fn site_row(name: Str, site: Site, now: Moment) -> Text {
@@ -72,18 +82,15 @@ fn site_row(name: Str, site: Site, now: Moment) -> Text {
     + "shed={site.in_gaps - site.expired} expired={site.expired} limited={is_limited}"
 }
 
-fn limited_rows() -> List<Text> {
-  now = Clock.now()
-  summaries =
-    store.read_state(database.state(), state => limited.summarize(state.current_spells(now)))
-  summaries.map(summary => {
+fn limited_listing(spells: [(SiteId, limited.Spell)]) -> Text {
+  listing(limited.summarize(spells).map(summary => {
     "CUSTOMER {summary.customer} sites={summary.site_count} loudest={summary.loudest} "
       + "shed={summary.total.shed} since={summary.total.since} last={summary.total.last}"
-  })
+  }))
 }
 
 // Counts what belongs to no site's account.
-fn status_row() -> Text {
+fn status_row() -> Text uses Inbox, Intake {
   counts = Inbox.counts()
   status = Intake.status()
   dropped = counts.dropped.map(count => "{count}") else "unknown"

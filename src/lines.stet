@@ -41,6 +41,8 @@ pub fn parse(datagram: [u8]) -> Line? {
 // Returns a message as one line that's safe to print. A backslash, a control character and any
 // byte that isn't UTF-8 are written as `\xHH`.
 pub fn escape(message: [u8]) -> Text {
+  claim result.bytes.all(byte => byte >= ' ')  // So it has no line break.
+
   var text = "", at = 0
   while at < message.size {
     if message.decode_char(at) is some((char, size))

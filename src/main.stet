@@ -14,6 +14,7 @@ import ./collector { Collector }
 import ./expiry
 import ./inbox { Inbox }
 import ./intake { Intake }
+import ./privacy
 import ./state { database }
 import ./talk
 

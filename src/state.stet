@@ -1,4 +1,6 @@
 // The stored logs, and the rule that every change to them has to keep.
+part state_terms
+
 import server/saved_state
 import server/store
 import ./backlog { lines_in, run_of, Batch }
@@ -70,21 +72,6 @@ fn accounts_match(before: State, after: State) -> Bool {
 }
 
 fn log_key(id: SiteId, number: Int) -> (Text, Text, Int) { (id.0, id.1, number) }
-
-spec fn State.received_by(self, id: SiteId) -> Int { @sites.row(id)?.received else 0 }
-
-spec fn State.holds(self, id: SiteId, number: Int, entry: Entry) -> Bool {
-  every key: (Text, Text, Int) {
-    (key.0, key.1) != id or key.2 != number or @log.row(key) == entry
-  }
-}
-
-spec fn leaves_rows_alone(before: State, after: State, id: SiteId) -> Bool {
-  every key: (Text, Text, Int) {
-    was_line = key.2 <= before.received_by(id) and before.log.row(key) is some(:line(_, _, _))
-    ((key.0, key.1) == id and not was_line) or after.log.row(key) == before.log.row(key)
-  }
-}
 
 // A save that failed may still have been made, so batches are numbered and a repeat does nothing.
 pub fn State.save_batch(edit self, number: Int, batch: Batch) {
@@ -199,11 +186,18 @@ fn State.expire_site(edit self, id: SiteId, cutoff: Moment, limit: Size) -> Size
 pub fn State.site_ids(self) -> List<SiteId> { @sites.all().keys() }
 
 pub fn State.sites_of(self, customer: Str) -> List<(SiteId, Site)> {
+  claim @has_just(customer, result)
+
   @sites.all().under(customer).to_list()
 }
 
-pub fn State.current_spells(self, now: Moment) -> List<(SiteId, Spell)> {
-  @sites
+pub fn State.current_spells(self, now: Moment) -> List<(SiteId, Spell)> { spells_in(@sites, now) }
+
+fn spells_in(
+  sites: store.Table<SiteId, Site, store.InMemory, SiteIndexes>,
+  now: Moment,
+) -> List<(SiteId, Spell)> {
+  sites
     .all_by(it => it.last_shed)
     .from(now - limited.window)
     .to_list()
@@ -212,6 +206,8 @@ pub fn State.current_spells(self, now: Moment) -> List<(SiteId, Spell)> {
 
 // Returns the next page of a site's log after the line numbered `after`, with each entry's number.
 pub fn State.page(self, id: SiteId, after: Size) -> List<(Int, Entry)> {
+  claim @has_entries(id.0, id.1, result)
+
   var page = List<(Int, Entry)>(), bytes = 0
   for row in @log.all().under(id).after(log_key(id, after)).limit(max_page_entries) {
     number = row.key().2

@@ -1,0 +1,45 @@
+// The terms in which claims describe the stored rows. None of this runs.
+part of state
+
+spec fn State.received_by(self, id: SiteId) -> Int { @sites.row(id)?.received else 0 }
+
+spec fn State.holds(self, id: SiteId, number: Int, entry: Entry) -> Bool {
+  every key: (Text, Text, Int) {
+    (key.0, key.1) != id or key.2 != number or @log.row(key) == entry
+  }
+}
+
+spec fn leaves_rows_alone(before: State, after: State, id: SiteId) -> Bool {
+  every key: (Text, Text, Int) {
+    was_line = key.2 <= before.received_by(id) and before.log.row(key) is some(:line(_, _, _))
+    ((key.0, key.1) == id and not was_line) or after.log.row(key) == before.log.row(key)
+  }
+}
+
+pub spec fn State.has_accounts_of(self, other: State) -> Bool { identical(@sites, other.sites) }
+
+pub spec fn State.agrees_on_sites_of(self, customer: Str, other: State) -> Bool {
+  every id: SiteId { id.0 != customer or @sites.row(id) == other.sites.row(id) }
+}
+
+// Whether each entry is in this site's log under that number. A marker may be shown in part.
+pub spec fn State.has_entries(self, customer: Str, site: Str, page: [(Int, Entry)]) -> Bool {
+  every (number, entry) in page {
+    match (@log.row((customer, site, number)), entry) {
+      (some(:gap(whole)), :gap(shown)) =>
+        shown.count <= whole.count and Gap { ..shown, count: whole.count } == whole
+      (row, _) => row == entry
+    }
+  }
+}
+
+// Whether these are all of a customer's sites, and no others, in order.
+pub spec fn State.has_just(self, customer: Str, sites: [(SiteId, Site)]) -> Bool {
+  (every (id, site) in sites { id.0 == customer and @sites.row(id) == site })
+    and (every id: SiteId {
+      id.0 != customer or @sites.row(id) is none or sites.any(row => row.0 == id)
+    })
+    and every j in 0..sites.size {
+      every i in 0..j { sites[i].0 < sites[j].0 }
+    }
+}
