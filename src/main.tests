@@ -224,6 +224,18 @@ test "a flood leaves a marker where its lines were shed, and its neighbors lose 
   })
 }
 
+test "a flood stores its two bursts, its share and what an idle neighbor leaves, and no more" {
+  with_server(() => {
+    for _ in 0..12 {
+      flood("ann shop info", 5)
+      wait(1s)
+    }
+
+    // That took about 13 s, of which the 12 s before the last lines pay for four and a bit.
+    expect ask("ann", "SITES")[1] == "SITE shop received=60 stored=8 shed=52 expired=0 limited=yes"
+  })
+}
+
 test "operators see who is being limited, until a minute after the flood" {
   with_server(() => {
     log("bob shop info quiet")
@@ -318,6 +330,26 @@ test "lines wait for a full disk, and those that there's no room for get a marke
       "GAP 4 count=2 reason=storage worst=info from=T to=T",
     ]
     expect outline("bob", "shop") == ["LINE 1 T info quiet"]
+  })
+}
+
+test "a backlog of several batches is saved once and in order, and a restart frees no site" {
+  with_server(["--budget", "1000000"], () => {
+    set_disk_fault(:full)
+    log("ann shop info 0")
+    wait(1s)
+    for i in 1..1_000 { log("ann site{i} info x") }
+
+    for i in 1..=1_010 { log("ann more info {i}") }
+
+    set_disk_fault(:ok)
+    send_sigterm()
+    start([])
+    log("ann more info 1011")
+    wait(1s)
+    rows = ask("ann", "READ *")[1..] + ask("ann", "READ * 1000")[1..]
+    expect rows == List.filled_by(1_011, i => "LINE {i + 1} T info more {i + 1}")
+    expect ask("ann", "SITES").count(row => row.contains(" received=1 stored=1 ")) == 1_000
   })
 }
 
