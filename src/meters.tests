@@ -175,6 +175,13 @@ test "a flood isn't held against a site once its customer has saved up again" {
   flood = Flood { cost: 500, count: 10 }
   _ = run(edit meters, 100, [flood.offers_in(0, quiet_site)], share: 4_000)
   _ = run(edit meters, 20, [[]], share: 4_000)
+  expect is_heard(
+    edit meters,
+    Flood { cost: 500, count: 200 },
+    rounds: 1,
+    cost: 10_000,
+    share: 4_000,
+  )
   for _ in 0..100 {
     expect is_heard(edit meters, flood, rounds: 1, cost: 500, share: 4_000)
   }
