@@ -54,6 +54,7 @@ fn highest_level(share: Size, wants: [Size]) -> Size {
   total = share * wants.size
   var low = share, high = max(wants.max() else share, share)
   while low < high {
+    // No level above `high` is both wanted and affordable.
     invariant wants.all(want => want <= high) or taken(wants, high + 1) > total
 
     middle = high - (high - low) / 2

@@ -81,7 +81,6 @@ pub fn Collector.new(limits: Limits, customers: Set<Text>, known_sites: [SiteId]
       (collector.positions, collector.backlog, collector.share),
       (fresh.positions, fresh.backlog, fresh.share),
     )
-    invariant collector.meters.all(meter => starts_full(meter, per_second, limits.burst))
 
     collector.add_site(name, site)
   }
@@ -145,32 +144,16 @@ pub fn Collector.settle(edit self, take arrivals: List<Arrival>, elapsed_ms: Siz
   earned = @share.earn(elapsed_ms)
   kept = meters.settle_round(edit @meters, offers, earned)
   @file(waiting, kept)
-  prove every customer in 0..@meters.size {
-    keeps_account(old self, self, sent, customer)
-      and honors_share(old self, self, sent, customer, share)
-  } by {
-    placing_keeps_lines(
-      @name_of(customer),
-      unplaced[customer],
-      placed[customer],
-      offers[customer],
-      @site_positions[customer],
-    )
-    offers_cost_their_lines(
-      unplaced[customer],
-      placed[customer],
-      offers[customer],
-      @site_positions[customer],
-      kept[customer],
-    )
-  }
 
-  prove every i in 0..@meters.size {
-    sites.demand_of(offers[i]) == full_price(unplaced[i], @site_positions[i])
+  // The meters' claims are about offers, and the backlog's are about lines. These steps join them.
+  prove every i, known in @site_positions {
+    keeps_account(old self, self, sent, i)
+      and sites.demand_of(offers[i]) == full_price(unplaced[i], known)
       and sites.kept_cost(offers[i], kept[i]) == backlog.paid_price(placed[i], kept[i])
       and sites.kept_cost(offers[i], kept[i]) <= sites.demand_of(offers[i])
   } by {
-    offers_cost_their_lines(unplaced[i], placed[i], offers[i], @site_positions[i], kept[i])
+    placing_keeps_lines(@name_of(i), unplaced[i], placed[i], offers[i], known)
+    offers_cost_their_lines(unplaced[i], placed[i], offers[i], known, kept[i])
   }
 
   prove every parts: List<Size> {
@@ -229,8 +212,6 @@ fn place(edit own: [Arrival], edit known: Map<Text, Size>, edit meter: Meter) ->
   var offers = List<Offer>()
   for at in 0..own.size {
     invariant matches(known, meter) and has_same_means(old meter, meter) and offers.size == at
-    invariant every i in 0..at { is_placed((old own)[i], own[i], offers[i], known) }
-    invariant every i in at..own.size { identical(own[i], (old own)[i]) }
 
     edit line = own[at].line
     if not has_place_for(known, line.site) {

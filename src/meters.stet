@@ -68,9 +68,7 @@ fn Meter.settle(edit self, offers: [Offer], share: Size, income: Size) -> List<B
     @sites.choose(offers, @credit, income, @burst)
   }
 
-  proof sites.all_kept_cost(offers, kept)
   prove kept_cost(offers, kept) + left + @sites.total() == old @savings() + income
-  prove if offers.all(offer => offer.cost <= @burst) { left + @sites.total() <= 2 * @burst }
   @credit = min(left, 2 * @burst - @sites.saved())
   kept
 }

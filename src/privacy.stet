@@ -57,6 +57,4 @@ proof fn same_sites(one: [(SiteId, Site)], other: [(SiteId, Site)]) {
   }
 
   claim identical(one, other)
-
-  same_members_sorted(one, other, (a, b) => a.0 < b.0)
 }

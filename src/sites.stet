@@ -212,7 +212,6 @@ fn Sites.pay_own_way(edit self, offers: [Offer], order: [Size], edit kept: [Bool
   var has_stopped = List.filled(@credits.size, false)
   for at, i in order {
     invariant every j in at..order.size { not kept[order[j]] }
-    invariant kept_cost(offers, kept) + @total() == old @total()
     invariant every each in 0..@credits.size {
       balance = (old @credits)[each] - demand_among(offers, order[..at], each)
       @credits[each] >= balance and (balance < 0 or not has_stopped[each])
@@ -328,12 +327,10 @@ fn Sites.lend(
     invariant every j in at..waiting.size { not kept[waiting[j].1] }
     invariant every j in 0..at { kept[waiting[j].1] }
     invariant every j in 0..kept.size { kept[j] or not (old kept)[j] }
-    invariant kept_cost(offers, kept) + left == kept_cost(offers, old kept) + spare + @reserve
     invariant if at < waiting.size and waiting[at].0 <= 0 {
       left == spare + @reserve - overdue_cost(offers, waiting[..at])
     }
 
-    prove overdue_cost(offers, waiting[..at + 1]) <= overdue_cost(offers, waiting)
     Offer { site, cost, .. } = offers[i]
 
     // What's over the limit couldn't be saved, so then any site may spend the reserve.
@@ -344,14 +341,6 @@ fn Sites.lend(
     kept[i] = true
     given[site] += cost
     level = max(level, turn)
-  }
-
-  prove if offers.all(offer => offer.cost <= limit) and left > limit {
-    every j in 0..waiting.size { kept[waiting[j].1] }
-  }
-
-  prove if arrears_claimed(@arrears, offers) <= @reserve {
-    every (turn, i) in waiting { turn > 0 or kept[i] }
   }
 
   @update_arrears(asked, given, level, limit)

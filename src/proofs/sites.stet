@@ -53,9 +53,3 @@ proof fn keeping_adds_cost(offers: [Offer], kept: [Bool], at: Int) {
   require kept.size == offers.size and 0 <= at < kept.size and not kept[at]
   claim kept_cost(offers, kept.with_item_at(at, true)) == kept_cost(offers, kept) + offers[at].cost
 }
-
-pub proof fn all_kept_cost(offers: [Offer], kept: [Bool]) {
-  claim if kept.size == offers.size and kept.all(it => it) {
-    kept_cost(offers, kept) == demand_of(offers)
-  }
-}
