@@ -122,6 +122,12 @@ pub fn Collector.settle(edit self, take arrivals: List<Arrival>, elapsed_ms: Siz
     @positions.has(name) or is_unchanged_for(old @backlog, @backlog, name)
   }
 
+  // A site keeps its log, and a new site gets one unless its customer already has 1,000.
+  claim every customer, known in @site_positions {
+    keeps_sites((old @site_positions)[customer], known)
+      and @sent_by(customer, old arrivals).all(it => known.has(it.line.site) or known.size >= 1_000)
+  }
+
   // **Fair share.** A customer that can pay from its share and its credit has no line shed.
   claim every customer in 0..@meters.size {
     honors_share(old self, self, old arrivals, customer, share)
@@ -186,6 +192,7 @@ fn Collector.make_offers(edit self, edit waiting: [List<Arrival>]) -> List<List<
   proved require waiting.size == @meters.size
   claim identical((@positions, @backlog, @share), (old @positions, old @backlog, old @share))
   claim result.size == @meters.size
+  claim every i, known in @site_positions { keeps_sites((old @site_positions)[i], known) }
   claim every i in 0..@meters.size {
     are_placed((old waiting)[i], waiting[i], result[i], @site_positions[i])
       and has_same_means((old @meters)[i], @meters[i])
@@ -207,7 +214,7 @@ fn Collector.make_offers(edit self, edit waiting: [List<Arrival>]) -> List<List<
 fn place(edit own: [Arrival], edit known: Map<Text, Size>, edit meter: Meter) -> List<Offer> {
   proved require matches(known, meter)
   claim matches(known, meter) and has_same_means(old meter, meter)
-  claim are_placed(old own, own, result, known)
+  claim are_placed(old own, own, result, known) and keeps_sites(old known, known)
 
   var offers = List<Offer>()
   for at in 0..own.size {

@@ -14,6 +14,10 @@ spec fn lines_of(name: Str, arrivals: [Arrival]) -> [Arrival] {
   arrivals.filter(arrival => arrival.line.customer == name)
 }
 
+spec fn keeps_sites(before: Map<Text, Size>, after: Map<Text, Size>) -> Bool {
+  every site: Text { not before.has(site) or after.get(site) == before.get(site) }
+}
+
 // A line whose site has no log of its own goes in `*`, after that site's name.
 spec fn log_for(arrival: Arrival, known: Map<Text, Size>) -> Text {
   if known.has(arrival.line.site) { arrival.line.site } else { "*" }
