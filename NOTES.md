@@ -2,7 +2,8 @@
 
 ## Open questions about the spec
 - **What is a fair share?** I took it to be the budget divided equally among the customers that the operator lists, counted in the bytes of each message as it's stored, plus 64. There are no weights.
-- **What if the disk can't keep up, or fails?** "Never has a line shed" can't then hold in bounded memory. Lines wait in memory, each customer is sure of an equal part of that room, and what doesn't fit is shed with a marker that says so.
+- **Should the budget bound the disk's bytes?** It bounds the lines' costs. The 64 bytes are flat, though a line's row holds its customer's and its site's names, and markers are free. So empty lines from a site with a very long name take several times their cost on disk.
+- **What if the disk can't keep up, or fails?** "Never has a line shed" can't then hold in bounded memory. Lines wait in memory, each customer is sure of an equal part of that room, and what doesn't fit is shed with a marker that says so. That happens with a healthy disk too, if `--backlog` is less than one round stores.
 - **When is a line "received"?** UDP has no acknowledgment. A line counts once it, or its marker, is saved. What the network drops, and what was still in memory at a crash, is in neither side of the account.
 - **How long are logs kept?** The spec doesn't say, so forever, unless the operator passes `--keep`. Expired lines become a marker, so that rule 3 still holds.
 - **How much does rule 5 promise?** The spec only says that sites share. I took it that a site which sends far less than a flooding sibling keeps its lines, however long they are. A line that's longer than the site's own part can still be shed while the reserve is short. That's while it fills, which is slow if the sibling stays near the share, since rule 1 comes first. It's also when a burst is too small to hold both that line and one of the flood's.
@@ -24,6 +25,7 @@
 - A marker that has grown since a reader saw it is sent again with only the new count. Its times and `worst` still cover the whole marker.
 - `READ` of a site that has no log, or `SITES` of an unknown customer, gives `OK 0`.
 - Operators see counts, and can't read lines.
+- A customer that's over its share can tell, from how much it gets, how much of the budget its neighbors left unused.
 - In `LIMITED`, `shed` and `since` cover each site's current spell, which ends after a minute with nothing shed. Lines shed for `storage` count too. Like `SITES`, it shows only what has been saved.
 - The `expired` marker takes in older markers, so a site's `shed` falls as its `expired` rises.
 - Once a customer has saved a whole burst again, none of its sites is behind another. A site that's created before then starts as far behind as any.
