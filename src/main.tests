@@ -1,8 +1,8 @@
 // These tests run the real main on a simulated network, disk and clock.
 import tasks
 import server/scenarios {
-  checkpoint, close, power_loss, send_sigterm, set_disk_fault, start, udp_connect_to, wait,
-  write_bytes,
+  checkpoint, close, main_host, power_loss, send_sigterm, set_disk_fault, start, udp_connect_to,
+  wait, write_bytes,
 }
 
 with scenarios
@@ -233,6 +233,21 @@ test "a flood stores its two bursts, its share and what an idle neighbor leaves,
 
     // That took about 13 s, of which the 12 s before the last lines pay for four and a bit.
     expect ask("ann", "SITES")[1] == "SITE shop received=60 stored=8 shed=52 expired=0 limited=yes"
+  })
+}
+
+test "a customer within its share loses no line to a pause of the server" {
+  with_server(() => {
+    simulate(only: [], () => {
+      main_host().pause(29s)
+      for _ in 0..5 {
+        log("bob shop info {"x".repeat(45_000)}")
+        wait(6s)
+      }
+    })
+
+    wait(1s)
+    expect ask("bob", "SITES")[1] == "SITE shop received=5 stored=5 shed=0 expired=0 limited=no"
   })
 }
 
