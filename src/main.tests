@@ -251,6 +251,34 @@ test "a customer within its share loses no line to a pause of the server" {
   })
 }
 
+// A line's cost, and how long the server is frozen from just before it, unless it already is.
+// The longest pause holds a share's worth that still fits in the simulated socket.
+data Paced { cost: Int where 50_000 <= it <= 60_000, pause_ms: Int where 0 <= it <= 19_000 }
+
+test "however the server's tasks are held up, a customer that keeps to its share loses nothing" (
+  steps: [Paced; 6],
+) {
+  with_server(usual_limits + ["--burst", "0s"], () => {
+    var frozen_ms = 0
+    simulate(only: [], () => {
+      for step in steps {
+        if frozen_ms <= 0 {
+          frozen_ms = step.pause_ms
+          main_host().pause(Duration.from_ms(frozen_ms))
+        }
+
+        log("bob shop info {"x".repeat(step.cost - 64)}")
+        earning_ms = step.cost.ceil_div(10)
+        wait(Duration.from_ms(earning_ms))
+        frozen_ms -= earning_ms
+      }
+    })
+
+    wait(Duration.from_ms(max(frozen_ms, 0)) + 1s)
+    expect ask("bob", "SITES")[1] == "SITE shop received=6 stored=6 shed=0 expired=0 limited=no"
+  })
+}
+
 test "operators see who is being limited, until a minute after the flood" {
   with_server(() => {
     log("bob shop info quiet")
