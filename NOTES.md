@@ -22,6 +22,7 @@
 - A line for a customer that isn't in the accounts file, or a malformed datagram, is only counted in `STATUS`. A removed customer's logs stay, and come back with the name.
 - One line break at the end of a datagram is dropped. In a reply, a message's backslashes, control characters and bytes that aren't UTF-8 are written as `\xHH`.
 - A line's time is when the collector received it. It can be read once it's on disk, normally within 200 ms.
+- After a pause of the server, the lines that waited in the socket are one round, which has the whole pause's income. Their time is the pause's end.
 - A marker that has grown since a reader saw it is sent again with only the new count. Its times and `worst` still cover the whole marker.
 - `READ` of a site that has no log, or `SITES` of an unknown customer, gives `OK 0`.
 - Operators see counts, and can't read lines.

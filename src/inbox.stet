@@ -1,4 +1,4 @@
-// Takes datagrams off the socket as fast as they come, and holds their lines for the next round.
+// Takes datagrams off the socket as fast as they come, and gathers their lines into rounds.
 // Nothing is shed here, since only a whole round shows who is over their share.
 import net
 import sockets { Datagrams }
@@ -7,6 +7,7 @@ import server/config
 import ./backlog { Arrival }
 import ./lines
 
+const round_length = 100ms
 const max_bytes = 32 << 20  // A round ends early once this much has arrived.
 const max_datagrams_at_once = 256
 const socket_buffer_size = 64 << 20
@@ -14,7 +15,16 @@ const socket_buffer_size = 64 << 20
 const changed = tasks.Notify.new()
 const advanced = tasks.Notify.new()
 
-pub locked port Inbox = Held { add, counts, is_full, is_due, current_stage, advance_to, take_round }
+pub locked port Inbox = Held {
+  add,
+  count,
+  counts,
+  is_full,
+  is_due,
+  current_stage,
+  advance_to,
+  take_round,
+}
 
 // What has come to the socket since the server started.
 pub data Counts {
@@ -25,34 +35,43 @@ pub data Counts {
 
 pub type Stage = starting | open | stopping | closed
 
+// Rounds that end while the collector is busy are settled as one.
 pub type Held {
   arrivals: List<Arrival> = [],
   bytes: Size = 0,
+  elapsed_ms: Size = 0,
   totals: Counts = Counts {},
   stage: Stage = :starting,
 }
 
-pub data Round { arrivals: List<Arrival>, is_last: Bool }
+// The lines that came to the socket in a stretch of time.
+pub data Round { arrivals: List<Arrival>, elapsed_ms: Size, is_last: Bool }
 
 pub fn new() -> Held { Held {} }
 
-fn size_of(line: lines.Line) -> Size { line.cost() + line.customer.size + line.site.size }
+// A round that's under way. It has read all that came before `until`, unless it's full.
+data Gathered { arrivals: List<Arrival> = [], bytes: Size = 0, until: MonotonicTime }
 
-fn Held.add(edit self, take arrivals: List<Arrival>, datagrams: Size, dropped: Int?) {
+fn Held.add(edit self, take arrivals: List<Arrival>, bytes: Size, elapsed_ms: Size) {
   claim @arrivals == old @arrivals + old arrivals
+  claim @elapsed_ms == old @elapsed_ms + elapsed_ms
 
-  @totals.datagrams += datagrams
-  @totals.malformed += datagrams - arrivals.size
-  @totals.dropped = dropped
-  @bytes += arrivals.sum(arrival => size_of(arrival.line))
+  @bytes += bytes
+  @elapsed_ms += elapsed_ms
   @arrivals.append(arrivals)
+}
+
+fn Held.count(edit self, datagrams: Size, malformed: Size, dropped: Int?) {
+  @totals.datagrams += datagrams
+  @totals.malformed += malformed
+  @totals.dropped = dropped
 }
 
 fn Held.counts(self) -> Counts { @totals }
 
 fn Held.is_full(self) -> Bool { @bytes >= max_bytes }
 
-fn Held.is_due(self) -> Bool { @is_full() or @stage is :closed }
+fn Held.is_due(self) -> Bool { @elapsed_ms > 0 or @is_full() or @stage is :closed }
 
 fn Held.current_stage(self) -> Stage { @stage }
 
@@ -61,16 +80,21 @@ fn Held.advance_to(edit self, stage: Stage) {
 }
 
 fn Held.take_round(edit self) -> Round {
-  // Each line is in just one round.
+  // Each line is in just one round, and so is each millisecond.
   claim result.arrivals == old @arrivals and @arrivals.is_empty()
+  claim result.elapsed_ms == old @elapsed_ms and @elapsed_ms == 0
 
   @bytes = 0
-  Round { arrivals: replace(edit @arrivals, []), is_last: @stage is :closed }
+  Round {
+    arrivals: replace(edit @arrivals, []),
+    elapsed_ms: replace(edit @elapsed_ms, 0),
+    is_last: @stage is :closed,
+  }
 }
 
-// Waits for at most `length`, and returns what has arrived since the last round.
-pub fn next_round(length: Duration) -> Round {
-  _ = changed.wait_until(length, () => Inbox.is_due())
+// Waits for a round to end, and returns it.
+pub fn next_round() -> Round {
+  _ = changed.wait_until(forever, () => Inbox.is_due())
   round = Inbox.take_round()
   changed.wake_all()
   round
@@ -83,7 +107,7 @@ pub fn fill(socket: net.Socket) {
     Log.line("can't enlarge the intake socket's buffer: {reason.name}")
   }
 
-  Inbox.add([], 0, dropped_by_system(socket))
+  Inbox.count(0, 0, dropped_by_system(socket))
   advance_to(:open)
   tasks.cancel_when(() => receive(socket), () => { _ = wait_for(:stopping) })
   has_failed = Inbox.current_stage() is :open and not tasks.is_canceled()
@@ -109,21 +133,56 @@ fn wait_for(stage: Stage) -> Bool {
 fn receive(socket: net.Socket) {
   var datagram = List<u8>()
   datagram.reserve(2 * lines.max_datagram_size)  // Receiving is faster with room to spare.
-  while changed.wait_until(forever, () => not Inbox.is_full()) {
-    datagram.clear()
-    if Udp.receive(socket, edit datagram, lines.max_datagram_size) is not :ok(_, _) { return }
-    add_waiting(socket, edit datagram)
-    if Inbox.is_full() { changed.wake_all() }
+  start = Clock.monotonic()
+  var until = start, is_open = true
+  while is_open and changed.wait_until(forever, () => not Inbox.is_full()) {
+    var round = Gathered { until }
+    is_open = tasks.limit_waits(round_length, () => round.gather(socket, edit datagram))
+      and not tasks.is_canceled()
+    Inbox.add(take round.arrivals, round.bytes, (round.until - start).ms() - (until - start).ms())
+    until = round.until
+    changed.wake_all()
   }
 }
 
+// Reads until its time is up, and then empties the socket. A line that was left there, as after a
+// pause, would miss the round whose income pays for it. Returns false if the socket fails.
+fn Gathered.gather(edit self, socket: net.Socket, edit datagram: List<u8>) -> Bool {
+  while @bytes < max_bytes {
+    datagram.clear()
+    received = Udp.receive(socket, edit datagram, lines.max_datagram_size)
+    @until = Clock.monotonic()
+    match received {
+      :ok(_, _) => {}
+      :timed_out | :canceled => {
+        if Udp.receive_now(socket, edit datagram, lines.max_datagram_size) is not :ok(_, _) {
+          return true
+        }
+      }
+      :refused | :closed | :malformed => return false
+    }
+
+    @add_waiting(socket, edit datagram)
+  }
+
+  true
+}
+
 // Adds the line in `datagram`, and those of the datagrams that are right behind it.
-fn add_waiting(socket: net.Socket, edit datagram: List<u8>) {
+fn Gathered.add_waiting(edit self, socket: net.Socket, edit datagram: List<u8>) {
   at = Clock.now()
-  var arrivals = List<Arrival>(), count = 0
+  var count = 0, malformed = 0
   loop {
-    if lines.parse(datagram) is some(line) { arrivals.push(Arrival { at, line }) }
+    if lines.parse(datagram) is some(line) {
+      @arrivals.push(Arrival { at, line })
+    } else {
+      malformed += 1
+    }
+
     count += 1
+
+    // A malformed datagram counts too, or a flood of them could keep the round from ending.
+    @bytes += lines.line_overhead + datagram.size
     datagram.clear()
     if count == max_datagrams_at_once
         or Udp.receive_now(socket, edit datagram, lines.max_datagram_size) is not :ok(_, _) {
@@ -131,7 +190,7 @@ fn add_waiting(socket: net.Socket, edit datagram: List<u8>) {
     }
   }
 
-  Inbox.add(arrivals, count, dropped_by_system(socket))
+  Inbox.count(count, malformed, dropped_by_system(socket))
 }
 
 fn dropped_by_system(socket: net.Socket) -> Int? {

@@ -8,7 +8,6 @@ import ./collector { Collector }
 import ./inbox
 import ./state { database }
 
-const round_length = 100ms
 const stall_timeout = 10s  // how long a shutdown waits for a disk that saves nothing
 
 const settled = tasks.Notify.new()
@@ -21,9 +20,9 @@ pub data Status { share: Size, unknown_customer_lines: Size, is_failing: Bool }
 
 pub fn new(take collector: Collector) -> Progress { Progress { collector } }
 
-fn Progress.settle(edit self, take round: inbox.Round, elapsed_ms: Size) {
+fn Progress.settle(edit self, take round: inbox.Round) {
   @has_last_round = round.is_last
-  @collector.settle(take round.arrivals, elapsed_ms)
+  @collector.settle(take round.arrivals, round.elapsed_ms)
 }
 
 fn Progress.has_work(self) -> Bool { @collector.has_backlog() or @has_last_round }
@@ -61,14 +60,10 @@ fn wait_for_stall() {
 }
 
 fn settle_rounds() {
-  start = Clock.monotonic()
-  var settled_ms = 0
   loop {
-    round = inbox.next_round(round_length)
+    round = inbox.next_round()
     is_last = round.is_last
-    now_ms = (Clock.monotonic() - start).ms()
-    Intake.settle(round, now_ms - settled_ms)
-    settled_ms = now_ms
+    Intake.settle(round)
     settled.wake_all()
     if is_last or tasks.is_canceled() { return }
   }

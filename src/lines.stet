@@ -4,7 +4,7 @@ pub const max_datagram_size = 65_536  // UDP can't carry more.
 const max_name_size = 253             // A site may be named by its domain.
 
 // Charged for a line's tags and time, so that a flood of empty lines isn't free.
-const line_overhead = 64
+pub const line_overhead = 64
 pub const max_cost = line_overhead + max_datagram_size
 
 const name_characters =
