@@ -197,6 +197,40 @@ test "saving for a quiet site costs a flood one long line, however long it lasts
   expect meters[0].saved() < burst + 65_600 + cost
 }
 
+// Runs some rounds in which `senders[i]` is what site i sends, and returns how many lines each
+// lost. The sites that don't send in every round take turns.
+fn losses(edit meters: [Meter], rounds: Size, senders: [Flood], share: Size) -> List<Int> {
+  var lost = List.filled(senders.size, 0)
+  for round in 0..rounds {
+    offers = List
+      .filled_by(senders.size, site => {
+        senders[site].offers_in(round + site * senders[site].period / senders.size, site)
+      })
+      .flatten()
+    for i, is_kept in settle_round(edit meters, [offers], share)[0] {
+      if not is_kept { lost[offers[i].site] += 1 }
+    }
+  }
+
+  lost
+}
+
+test "a quiet site is heard while several of its siblings flood" {
+  var meters = [meter_with(300, burst: 65_600)]
+  floods = List.filled(5, Flood { cost: 80, count: 5 })
+  _ = losses(edit meters, 300, floods, share: 100)
+  quiet = Flood { cost: 500, count: 1, period: 100 }
+  expect losses(edit meters, 1_000, floods + [quiet], share: 100)[5] == 0
+}
+
+test "quiet sites are heard in a flood when together they need most of the share" {
+  var meters = [meter_with(300, burst: 100_000)]
+  flood: List<Flood> = [Flood { cost: 300, count: 10 }]
+  _ = losses(edit meters, 200, flood, share: 1_000)
+  quiet = List.filled(20, Flood { cost: 3_000, count: 1, period: 75 })
+  expect losses(edit meters, 1_000, flood + quiet, share: 1_000)[1..].sum() == 0
+}
+
 type IdleCount = Size where it <= 60
 type Cost = Size where 200 <= it <= 65_600
 type Pace = Size where 2 <= it <= 5
