@@ -256,3 +256,28 @@ test "whatever a flood is like, a site that sends a line now and then loses none
     expect is_heard(edit meters, flood, rounds, cost, share)
   }
 }
+
+// At worst these have borrowed a line for each flood and four quiet ones, which the reserve can
+// hold.
+data Crowd {
+  floods: Size where 1 <= it <= 8,
+  flood_cost: Size where 500 <= it <= 2_500,
+  quiet: Size where 1 <= it <= 20,
+  quiet_cost: Size where 200 <= it <= 12_000,
+  idle: Size where it <= 300,
+}
+
+test "however many sites send, those that keep under an equal part of the share lose nothing" (
+  crowd: Crowd,
+) {
+  share = 1_000
+  senders = crowd.floods + crowd.quiet
+  var meters = [meter_with(senders + crowd.idle, burst: 100_000)]
+  floods = List.filled(crowd.floods, Flood { cost: crowd.flood_cost, count: 5 })
+  _ = losses(edit meters, 400, floods, share)  // The flood sets in.
+
+  // Each quiet site sends four fifths of an equal part.
+  period = (5 * crowd.quiet_cost * senders).ceil_div(4 * share)
+  quiet = List.filled(crowd.quiet, Flood { cost: crowd.quiet_cost, count: 1, period })
+  expect losses(edit meters, 800, floods + quiet, share)[crowd.floods..].sum() == 0
+}
