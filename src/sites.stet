@@ -19,8 +19,8 @@ pub type Sites {
   // rounds are.
   arrears: List<Size> = [],
   reserve: Size = 0,
-  // Half of the income since lines were last shed. The reserve grows by no more than that, so that
-  // filling it doesn't silence anyone.
+  // What the reserve is to be paid back, and half of the income since lines were last shed. It
+  // grows by no more than that, so that filling it doesn't silence anyone.
   earmarked: Size = 0,
 }
 
@@ -344,8 +344,11 @@ fn Sites.lend(
   }
 
   @update_arrears(asked, given, level, limit)
+
+  // A full reserve has time to recover from one round. After that it's paid back before any site
+  // gets further ahead, or those that are behind could spend it faster than it fills.
+  @earmarked = if @reserve == max_reserve(limit) { 0 } else { max(wanted - left, 0) }
   @reserve = min(wanted, left)
-  @earmarked = 0
   left - @reserve
 }
 
