@@ -281,3 +281,19 @@ test "however many sites send, those that keep under an equal part of the share 
   quiet = List.filled(crowd.quiet, Flood { cost: crowd.quiet_cost, count: 1, period })
   expect losses(edit meters, 800, floods + quiet, share)[crowd.floods..].sum() == 0
 }
+
+test "the reserve is for all the sites that are behind, and not just the furthest" {
+  var meters = [meter_with(14, burst: 100_000)]
+  floods = List.filled(8, Flood { cost: 500, count: 5 })
+  _ = losses(edit meters, 400, floods, share: 1_000)
+  quiet = List.filled(6, Flood { cost: 15_201, count: 1, period: 267 })
+  expect losses(edit meters, 800, floods + quiet, share: 1_000)[8..].sum() == 0
+}
+
+test "a line is kept if its site's own credit and the reserve cover it together" {
+  var meters = [meter_with(14, burst: 100_000)]
+  floods = List.filled(7, Flood { cost: 757, count: 5 })
+  _ = losses(edit meters, 400, floods, share: 1_000)
+  quiet = List.filled(7, Flood { cost: 19_209, count: 1, period: 337 })
+  expect losses(edit meters, 800, floods + quiet, share: 1_000)[7..].sum() == 0
+}
