@@ -321,7 +321,7 @@ fn Sites.lend(
   }
 
   Queue { waiting, asked, given: paid } = @queue_up(offers, order, kept)
-  wanted = min(@most_owed(asked).clamp(@reserve, @reserve + @earmarked), max_reserve(limit))
+  wanted = min(@owed(asked).clamp(@reserve, @reserve + @earmarked), max_reserve(limit))
   var given = paid, left = spare + @reserve, level = Int(part)
   for at, (turn, i) in waiting {
     invariant every j in at..waiting.size { not kept[waiting[j].1] }
@@ -352,10 +352,10 @@ fn Sites.lend(
   left - @reserve
 }
 
-// The furthest that a site will still be behind, once it has had all that it asked for.
-fn Sites.most_owed(self, asked: [Int]) -> Size {
-  var most = 0
-  for site, behind in @arrears { most = max(most, behind - asked[site]) }
+// How far the sites will still be behind in all, once they've had what they asked for.
+fn Sites.owed(self, asked: [Int]) -> Size {
+  var total = 0
+  for site, behind in @arrears { total += max(behind - asked[site], 0) }
 
-  most
+  total
 }
