@@ -308,13 +308,18 @@ fn Sites.lend(
 ) -> Size {
   require kept.size == offers.size
   proved require is_order_of(order, offers)
-  claim kept_cost(offers, kept) + result + @reserve
-    == kept_cost(offers, old kept) + spare + old @reserve
+  claim kept_cost(offers, kept) + result + @total()
+    == kept_cost(offers, old kept) + spare + old @total()
   claim if offers.all(offer => offer.cost <= limit) {
     result + @reserve <= limit or kept.all(it => it)
   }
 
-  claim @credits == old @credits
+  // A site's credit only pays for its own lines.
+  claim @count() == old @count() and @own_total() <= old @own_total()
+  claim every site in 0..@credits.size {
+    @credits[site] == (old @credits)[site] or not loses_nothing(offers, old kept, site)
+  }
+
   claim every i in 0..kept.size { kept[i] or not (old kept)[i] }
   claim every site in 0..@credits.size {
     if (old self).reserve_covers(offers, site) { loses_nothing(offers, kept, site) }
@@ -328,15 +333,21 @@ fn Sites.lend(
     invariant every j in 0..at { kept[waiting[j].1] }
     invariant every j in 0..kept.size { kept[j] or not (old kept)[j] }
     invariant if at < waiting.size and waiting[at].0 <= 0 {
-      left == spare + @reserve - overdue_cost(offers, waiting[..at])
+      left >= spare + @reserve - overdue_cost(offers, waiting[..at])
     }
 
     Offer { site, cost, .. } = offers[i]
 
     // What's over the limit couldn't be saved, so then any site may spend the reserve.
     held_back = if turn <= 0 or left > limit { 0 } else { wanted }
-    if cost > left - held_back { break }
-    left -= cost
+
+    // A site that's behind makes up what the reserve lacks from its own credit.
+    own = if turn <= 0 { (cost - left).clamp(0, @credits[site]) } else { 0 }
+    prove overdue_cost(offers, waiting[..at + 1]) <= overdue_cost(offers, waiting)
+    prove turn > 0 or overdue_cost(offers, waiting[..at]) + cost <= overdue_cost(offers, waiting)
+    if cost - own > left - held_back { break }
+    @credits[site] -= own
+    left -= cost - own
     proof keeping_adds_cost(offers, kept, i)
     kept[i] = true
     given[site] += cost
