@@ -297,3 +297,12 @@ test "a line is kept if its site's own credit and the reserve cover it together"
   quiet = List.filled(7, Flood { cost: 19_209, count: 1, period: 337 })
   expect losses(edit meters, 800, floods + quiet, share: 1_000)[7..].sum() == 0
 }
+
+test "a quiet site is heard while siblings that joined a flood catch up with the first" {
+  var meters = [meter_with(300, burst: 65_600)]
+  _ = losses(edit meters, 1, [Flood { cost: 1_000, count: 140 }], share: 100)
+  floods = List.filled(5, Flood { cost: 80, count: 5 })
+  _ = losses(edit meters, 1_000, floods, share: 100)
+  quiet = Flood { cost: 500, count: 1, period: 100 }
+  expect losses(edit meters, 1_000, floods + [quiet], share: 100)[5] == 0
+}
