@@ -306,3 +306,44 @@ test "a quiet site is heard while siblings that joined a flood catch up with the
   quiet = Flood { cost: 500, count: 1, period: 100 }
   expect losses(edit meters, 1_000, floods + [quiet], share: 100)[5] == 0
 }
+
+// Floods that start one after another, `delay` rounds apart. No line is over half the reserve.
+data Outbreak {
+  floods: Size where 2 <= it <= 12,
+  flood_cost: Size where 500 <= it <= 32_800,
+  delay: Size where it <= 100,
+  quiet_cost: Size where 200 <= it <= 32_800,
+  idle: Size where it <= 300,
+}
+
+test "however far floods are behind each other, they leave half of the reserve to a quiet site" (
+  outbreak: Outbreak,
+) {
+  Outbreak { floods: count, flood_cost, delay, quiet_cost, idle } = outbreak
+  share = 1_000
+  var meters = [meter_with(count + 1 + idle, burst: 2 * 65_600)]
+  floods = List.filled(count, Flood { cost: flood_cost, count: 5 })
+  for started in 0..count { _ = losses(edit meters, delay, floods[..started], share) }
+
+  _ = losses(edit meters, 400, floods, share)  // The flood sets in.
+
+  // The quiet site sends half of an equal part.
+  quiet = Flood { cost: quiet_cost, count: 1 }
+  for _ in 0..2 {
+    _ = losses(edit meters, (2 * quiet_cost * (count + 1)).ceil_div(share), floods, share)
+    expect losses(edit meters, 1, floods + [quiet], share)[count] == 0
+  }
+}
+
+test "floods of the longest lines get equal bytes when one always sends just after the other" {
+  var meters = [meter_with(300, burst: 100_000)], stored = [0, 0]
+  flood = Flood { cost: 65_000, count: 1, period: 43 }
+  for round in 0..6_000 {
+    offers = flood.offers_in(round + 17, 0) + flood.offers_in(round, 1)
+    for i, is_kept in settle_round(edit meters, [offers], 1_000)[0] {
+      if is_kept { stored[offers[i].site] += 1 }
+    }
+  }
+
+  expect stored.all(count => count >= 40)  // The share pays for 92.
+}
