@@ -4,7 +4,8 @@
 // over is lent to the sites that want more, so that each gets about the same number of bytes.
 //
 // A site's own credit may be too small for one long line, so a flood also has to leave a reserve.
-// That's for the sites that have had fewer bytes than it has.
+// That's for the sites that have had fewer bytes than it has, and half of it is only for those that
+// have also sent fewer.
 part proofs/sites
 
 import ./lines { Severity }
@@ -18,6 +19,9 @@ pub type Sites {
   // fit. It goes first by that much next time, so that every site gets a turn however small the
   // rounds are.
   arrears: List<Size> = [],
+  // How much less each site has sent than it was due. A flood may be behind, but has no allowance,
+  // since its shed lines count here too.
+  allowances: List<Int> = [],
   reserve: Size = 0,
   // What the reserve is to be paid back, and half of the income since lines were last shed. It
   // grows by no more than that, so that filling it doesn't silence anyone.
@@ -32,8 +36,15 @@ pub spec fn Sites.own_total(self) -> Int { @credits.sum() }
 
 pub spec fn Sites.total(self) -> Int { @own_total() + @reserve }
 
-// The reserve only has to pay for one line.
+// A full reserve pays for the longest line.
 fn max_reserve(limit: Size) -> Size { min(limit, lines.max_cost) }
+
+// What a flood that's behind has to leave in the reserve. A line too long for the other half may
+// take it all, or its site would never catch up.
+fn quiet_part(limit: Size, cost: Size) -> Size {
+  half = max_reserve(limit) / 2
+  if cost > half { 0 } else { half }
+}
 
 pub spec fn demand_of(offers: [Offer]) -> Int { offers.sum(offer => offer.cost) }
 
@@ -60,16 +71,17 @@ pub spec fn Sites.count(self) -> Int { @credits.size }
 
 pub spec fn Sites.credit_of(self, site: Int) -> Int { @credits.get(site) else 0 }
 
-// How much the sites ask for, counting each only as far as it's behind.
-spec fn arrears_claimed(arrears: [Size], offers: [Offer]) -> Int {
-  range_list(0, arrears.size).sum(site => min(site_demand(offers, site), arrears[site]))
+// How much the sites ask for, counting each only as far as its allowance.
+spec fn allowed_demand(allowances: [Int], offers: [Offer]) -> Int {
+  range_list(0, allowances.size)
+    .sum(site => min(site_demand(offers, site), max(allowances[site], 0)))
 }
 
-// Whether a site asks for no more than it's behind, and the reserve covers all such claims.
+// Whether a site asks for no more than its allowance, and the reserve covers all such claims.
 pub spec fn Sites.reserve_covers(self, offers: [Offer], site: Int) -> Bool {
-  0 <= site < @arrears.size
-    and site_demand(offers, site) <= @arrears[site]
-    and arrears_claimed(@arrears, offers) <= @reserve
+  0 <= site < @allowances.size
+    and site_demand(offers, site) <= @allowances[site]
+    and allowed_demand(@allowances, offers) <= @reserve
 }
 
 // Returns the new site's position. It starts with no credit, and as far behind as any sibling.
@@ -77,6 +89,7 @@ pub fn Sites.add(edit self) -> Size {
   claim @total() == old @total()
 
   @credits.push(0)
+  @allowances.push(max(@allowances.max() else 0, 0))
   @arrears.push(min(@arrears.max() else 0, lines.max_cost))
   @credits.size - 1
 }
@@ -91,6 +104,7 @@ pub fn Sites.release(edit self, needed: Size) -> Size {
 // No site is behind any more. Returns what was in the reserve.
 pub fn Sites.end_flood(edit self) -> Size {
   @arrears.fill(0)
+  @allowances.fill(0)
   @earmarked = 0
   replace(edit @reserve, 0)
 }
@@ -113,10 +127,12 @@ fn Sites.earmark(edit self, income: Size) {
 
 // Each site was due `level` bytes. One that didn't ask for them is only owed a line's worth.
 fn Sites.update_arrears(edit self, asked: [Int], given: [Int], level: Int, limit: Size) {
+  most = max_reserve(limit)
   for site in 0..@arrears.size {
     behind = max(@arrears[site] + level - given[site], 0)
     is_waiting = given[site] < asked[site]
-    @arrears[site] = if is_waiting { behind } else { min(behind, max_reserve(limit)) }
+    @arrears[site] = if is_waiting { behind } else { min(behind, most) }
+    @allowances[site] = (@allowances[site] + level - asked[site]).clamp(-most, most)
   }
 }
 
@@ -239,7 +255,8 @@ data Queue {
 }
 
 // This is fair queueing: a line's turn is the number of bytes that its site will have had in this
-// round once the line is paid for, less its arrears.
+// round once the line is paid for, plus its lead over the site that's furthest behind. But lines
+// within their site's allowance go first, with turns of at most 0.
 fn Sites.queue_up(self, offers: [Offer], order: [Size], kept: [Bool]) -> Queue {
   proved require is_order_of(order, offers) and kept.size == offers.size
   claim every (_, i) in result.waiting { i < kept.size and not kept[i] }
@@ -256,13 +273,14 @@ fn Sites.queue_up(self, offers: [Offer], order: [Size], kept: [Bool]) -> Queue {
   }
 
   claim every (turn, i) in result.waiting {
-    turn <= site_demand(offers, offers[i].site) - (@arrears.get(offers[i].site) else 0)
+    turn <= 0 or site_demand(offers, offers[i].site) > (@allowances.get(offers[i].site) else 0)
   }
 
-  claim overdue_cost(offers, result.waiting) <= arrears_claimed(@arrears, offers)
+  claim overdue_cost(offers, result.waiting) <= allowed_demand(@allowances, offers)
 
   var asked = List.filled(@credits.size, 0), given = List.filled(@credits.size, 0)
   var waiting = List<(Int, Size)>()
+  furthest = @arrears.max() else 0
   for at, i in order {
     invariant every (_, j) in waiting { j < kept.size and not kept[j] }
     invariant every k in 0..at {
@@ -280,15 +298,20 @@ fn Sites.queue_up(self, offers: [Offer], order: [Size], kept: [Bool]) -> Queue {
     invariant every each in 0..asked.size { asked[each] == demand_among(offers, order[..at], each) }
     invariant every (turn, j) in waiting {
       offers[j].site < asked.size
-        and turn <= asked[offers[j].site] - (@arrears.get(offers[j].site) else 0)
+        and (turn <= 0 or asked[offers[j].site] > (@allowances.get(offers[j].site) else 0))
     }
 
-    invariant overdue_cost(offers, waiting) <= claimed_so_far(@arrears, asked)
+    invariant overdue_cost(offers, waiting) <= claimed_so_far(@allowances, asked)
 
     Offer { site, cost, .. } = offers[i]
-    proof if site < asked.size { asking_adds_claim(@arrears, asked, site, asked[site] + cost) }
+    proof if site < asked.size {
+      asking_adds_claim(@allowances, asked, site, asked[site] + cost)
+    }
+
     asked[site] += cost
-    if kept[i] { given[site] += cost } else { waiting.push((asked[site] - @arrears[site], i)) }
+    excess = asked[site] - @allowances[site]
+    turn = if excess <= 0 { excess } else { 1 + asked[site] + furthest - @arrears[site] }
+    if kept[i] { given[site] += cost } else { waiting.push((turn, i)) }
   }
 
   waiting.sort_by_int(((turn, _)) => turn)
@@ -337,11 +360,18 @@ fn Sites.lend(
     }
 
     Offer { site, cost, .. } = offers[i]
+    lead = given[site] + cost - @arrears[site]
 
     // What's over the limit couldn't be saved, so then any site may spend the reserve.
-    held_back = if turn <= 0 or left > limit { 0 } else { wanted }
+    held_back = if turn <= 0 or left > limit {
+      0
+    } else if lead <= 0 {
+      min(wanted, quiet_part(limit, cost))
+    } else {
+      wanted
+    }
 
-    // A site that's behind makes up what the reserve lacks from its own credit.
+    // A quiet site makes up what the reserve lacks from its own credit.
     own = if turn <= 0 { (cost - left).clamp(0, @credits[site]) } else { 0 }
     prove overdue_cost(offers, waiting[..at + 1]) <= overdue_cost(offers, waiting)
     prove turn > 0 or overdue_cost(offers, waiting[..at]) + cost <= overdue_cost(offers, waiting)
@@ -351,7 +381,7 @@ fn Sites.lend(
     proof keeping_adds_cost(offers, kept, i)
     kept[i] = true
     given[site] += cost
-    level = max(level, turn)
+    level = max(level, lead)
   }
 
   @update_arrears(asked, given, level, limit)

@@ -24,7 +24,7 @@ spec fn is_order_of(order: [Size], offers: [Offer]) -> Bool {
     })
 }
 
-// What the lines cost whose turn is within their site's arrears.
+// What the lines cost that are within their site's allowance.
 spec fn overdue_cost(offers: [Offer], waiting: [(Int, Size)]) -> Int {
   claim result >= 0
 
@@ -35,15 +35,16 @@ spec fn overdue_cost(offers: [Offer], waiting: [(Int, Size)]) -> Int {
   })
 }
 
-spec fn claimed_so_far(arrears: [Size], asked: [Int]) -> Int {
-  range_list(0, arrears.size).sum(site => min(asked.get(site) else 0, arrears[site]))
+spec fn claimed_so_far(allowances: [Int], asked: [Int]) -> Int {
+  range_list(0, allowances.size).sum(site => min(asked.get(site) else 0, max(allowances[site], 0)))
 }
 
-proof fn asking_adds_claim(arrears: [Size], asked: [Int], site: Int, total: Int) {
+proof fn asking_adds_claim(allowances: [Int], asked: [Int], site: Int, total: Int) {
   require 0 <= site < asked.size
-  claim claimed_so_far(arrears, asked.with_item_at(site, total)) - claimed_so_far(arrears, asked)
-    == if site < arrears.size {
-      min(total, arrears[site]) - min(asked[site], arrears[site])
+  claim claimed_so_far(allowances, asked.with_item_at(site, total))
+      - claimed_so_far(allowances, asked)
+    == if site < allowances.size {
+      min(total, max(allowances[site], 0)) - min(asked[site], max(allowances[site], 0))
     } else {
       0
     }
