@@ -1,12 +1,18 @@
 # Notes
 
 ## Open questions about the spec
+REVIEWS.md has measurements for several of these, and some further choices for the owner.
 - **What is a fair share?** I took it to be the budget divided equally among the customers that the operator lists, counted in the bytes of each message as it's stored, plus 64. There are no weights.
-- **Should the budget bound the disk's bytes?** It bounds the lines' costs. The 64 bytes are flat, though a line's row holds its customer's and its site's names, and markers are free. So empty lines from a site with a very long name take several times their cost on disk.
+- **Should the budget bound the disk's bytes?** It bounds the lines' costs. The 64 bytes are flat, though a line's row holds its customer's and its site's names, and markers are free. So empty lines from a site with a very long name take several times their cost on disk, and a flood over 1,000 sites rewrites 1,000 markers in each round.
 - **What if the disk can't keep up, or fails?** "Never has a line shed" can't then hold in bounded memory. Lines wait in memory, each customer is sure of an equal part of that room, and what doesn't fit is shed with a marker that says so. That happens with a healthy disk too, if `--backlog` is less than one round stores.
 - **When is a line "received"?** UDP has no acknowledgment. A line counts once it, or its marker, is saved. What the network drops, and what was still in memory at a crash, is in neither side of the account.
 - **How long are logs kept?** The spec doesn't say, so forever, unless the operator passes `--keep`. Expired lines become a marker, so that rule 3 still holds.
-- **How much does rule 5 promise?** The spec only says that sites share. I took it that a site which sends far less than a flooding sibling keeps its lines, however long they are. A line that's longer than the site's own part can still be shed while the reserve is short. That's while it fills, which is slow if the sibling stays near the share, since rule 1 comes first. It's also when a burst is too small to hold both that line and one of the flood's.
+- **How much does rule 5 promise?** The spec only says that sites share. I took it that a site which sends far less than a flooding sibling keeps its lines, however long they are. What's over the site's own part can still be shed:
+  - while the reserve fills, which may never happen if the flood stays near the share or comes in spurts that the credit covers, since rule 1 comes first;
+  - if quiet sites need more at once than the reserve holds, which is half of it while several siblings flood;
+  - if the flood's lines are over half the reserve, or a burst is too small to hold one of them and the quiet line.
+- **Does rule 2 cover bursts?** I took it to cover the share and the limit on savings. A flood can't spend its idle siblings' credit, so spread over more sites it can spend more of the savings at once, though never more than a customer with one site.
+- **Should severity count across rounds?** It only orders one round's lines. So a site that floods with `debug` lines can lose every `emerg` line that's longer than a round's income.
 - **Who may send?** The spec has servers tag the lines, so the tags are believed. The UDP port belongs on a network that only those servers can reach.
 
 ## Rules that must always hold
@@ -20,7 +26,7 @@
 ## Other rules that a user would notice
 - A customer has up to 1,000 sites, and a name is never freed. Lines for further sites go to its log `*`, each after its site's name and a space, and are accounted for there. Those are then part of the message, and of its cost.
 - A line for a customer that isn't in the accounts file, or a malformed datagram, is only counted in `STATUS`. A removed customer's logs stay, and come back with the name.
-- One line break at the end of a datagram is dropped. In a reply, a message's backslashes, control characters and bytes that aren't UTF-8 are written as `\xHH`.
+- One LF at the end of a datagram is dropped, but a CR isn't. In a reply, a message's backslashes, control characters and bytes that aren't UTF-8 are written as `\xHH`.
 - A line's time is when the collector received it. It can be read once it's on disk, normally within 200 ms.
 - After a pause of the server, the lines that waited in the socket are one round, which has the whole pause's income. Their time is the pause's end.
 - A marker that has grown since a reader saw it is sent again with only the new count. Its times and `worst` still cover the whole marker.
@@ -28,8 +34,8 @@
 - Operators see counts, and can't read lines.
 - A customer that's over its share can tell, from how much it gets, how much of the budget its neighbors left unused.
 - In `LIMITED`, `shed` and `since` cover each site's current spell, which ends after a minute with nothing shed. Lines shed for `storage` count too. Like `SITES`, it shows only what has been saved.
-- The `expired` marker takes in older markers, so a site's `shed` falls as its `expired` rises.
-- Once a customer has saved a whole burst again, none of its sites is behind another. A site that's created before then starts as far behind as any.
+- The `expired` marker takes in older markers, so a site's `shed` falls as its `expired` rises. A log expires in order, so a line that a fast clock dated in the future holds up those after it.
+- Once a customer has saved a whole burst again, none of its sites is behind another. A site that's created before then starts as far behind as any, and with the largest allowance.
 - Every customer starts with full credit, at each start of the server.
 - A shutdown saves all that was received. If the disk then saves nothing for 10 s, the server gives up and exits with 1.
-- A reader that's silent for five minutes is disconnected.
+- A reader that's silent for five minutes, or sends a line of over 1,024 bytes, is disconnected with no reply.
