@@ -195,6 +195,10 @@ fn outline(name: Str, site: Str) -> List<Text> {
   ask(name, "READ {site}")[1..].map(row => row.trim_end_chars("x").trim_end())
 }
 
+fn lines_in_markers(rows: [Text]) -> Int {
+  rows.sum(row => row.words().get(2)?.strip_prefix("count=")?.to_int() else 0)
+}
+
 test "a flood leaves a marker where its lines were shed, and its neighbors lose nothing" {
   with_server(() => {
     flood("ann shop info", 5)
@@ -376,6 +380,56 @@ test "lines wait for a full disk, and those that there's no room for get a marke
   })
 }
 
+// A web host that can send many lines at one moment, where `log` takes 25 ms for each.
+type WebHost { socket: net.Socket }
+
+fn WebHost.new() -> WebHost {
+  :ok(socket) = Udp.connect("127.0.0.1", 5140) else panic("the simulated network has room")
+  WebHost { socket }
+}
+
+fn WebHost.send(self, tags: Str, count: Size, cost: Size) {
+  datagram = "{tags} {"x".repeat(cost - 64)}"
+  for _ in 0..count {
+    expect Udp.write(@socket, datagram) is :sent
+    _ = tasks.sleep(0s)  // The server reads it, so the socket's buffer doesn't overflow.
+  }
+}
+
+// Has bob's blog send `count` lines of this cost at once, every 10 ms.
+fn send_from_blog(count: Size, cost: Size, times: Size) {
+  host = WebHost()
+  for _ in 0..times {
+    host.send("bob blog info", count, cost)
+    _ = tasks.sleep(10ms)
+  }
+}
+
+test "a customer within its share loses no line on a healthy disk, however small the backlog" {
+  (backlog, count, cost, times) = each(("10000", 20, 200, 300), ("1000000", 100, 50_000, 1))
+  with_server(["--budget", "2000000", "--backlog", backlog], () => {
+    send_from_blog(count, cost, times)
+    wait(1s)
+    sent = count * times
+    expect ask("bob", "SITES")[1]
+      == "SITE blog received={sent} stored={sent} shed=0 expired=0 limited=no"
+  })
+}
+
+test "a customer within its share has lines shed, and counted, while the disk saves nothing" {
+  with_server(["--budget", "2000000", "--backlog", "10000"], () => {
+    set_disk_fault(:full)
+    send_from_blog(20, 200, 300)
+    wait(1s)
+    set_disk_fault(:ok)
+    wait(10s)
+    rows = outline("bob", "blog")
+    markers = rows.filter(row => row.starts_with("GAP"))
+    expect not markers.is_empty() and markers.all(row => row.contains(" reason=storage "))
+    expect rows.size - markers.size + lines_in_markers(rows) == 6_000
+  })
+}
+
 test "a backlog of several batches is saved once and in order, and a restart frees no site" {
   with_server(["--budget", "1000000"], () => {
     set_disk_fault(:full)
@@ -422,7 +476,7 @@ test "whatever fails, the account adds up, no line counts twice, and only a cras
     rows = outline("ann", "shop")
     expect rows[0] == "LINE 1 T info before"
     stored = rows.count(row => row.starts_with("LINE"))
-    shed = rows.sum(row => row.words().get(2)?.strip_prefix("count=")?.to_int() else 0)
+    shed = lines_in_markers(rows)
     expect ask("ann", "SITES")[1]
       .starts_with("SITE shop received={stored + shed} stored={stored} shed={shed} ")
     expect stored + shed <= 7
