@@ -40,7 +40,7 @@ pub type Batch = List<(SiteId, List<Entry>)>
 // Once it holds `room` bytes, it takes lines only from customers that hold less than `own_room`, so
 // that a flood can't use up a neighbor's place. It always takes a gap, which only adds to a count.
 pub type Backlog {
-  room: Size,
+  pub readonly room: Size,
   pub readonly own_room: Size,
   pub readonly bytes: Size = 0,
   bytes_by_customer: Map<Text, Int> = Map(),
@@ -56,7 +56,12 @@ pub spec fn Backlog.stored_for(self, customer: Str) -> Int {
 }
 
 // How many more bytes a customer is sure of finding room for.
-pub spec fn Backlog.room_for(self, customer: Str) -> Int { @own_room - @stored_for(customer) }
+spec fn Backlog.room_for(self, customer: Str) -> Int { @own_room - @stored_for(customer) }
+
+// Whether a customer is sure of room for a round's lines that cost this much.
+pub spec fn Backlog.fits(self, customer: Str, cost: Int) -> Bool {
+  @bytes < @room or cost <= @room_for(customer)
+}
 
 pub spec fn Backlog.places_of(self, id: SiteId) -> [Sent?] { places(@log_of(id)) }
 

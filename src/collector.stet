@@ -51,6 +51,7 @@ pub fn Collector.new(limits: Limits, customers: Set<Text>, known_sites: [SiteId]
   // The shares add up to the budget, less under a byte each, and so does the room in the backlog.
   spec count = customers.size
   claim limits.budget - count < result.share.per_second * count <= limits.budget
+  claim result.backlog.room == limits.backlog
   claim limits.backlog - count < result.backlog.own_room * count <= limits.backlog
   claim result.meters.all(meter => starts_full(meter, result.share.per_second, limits.burst))
 

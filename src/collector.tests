@@ -123,3 +123,34 @@ test "each line that's received is stored or counted, in its own site and place"
     expect position == messages.size
   }
 }
+
+// The disk takes what's waiting after some of the rounds. The budget pays for every line.
+test "a round sheds for storage only if earlier ones fill the backlog, which stays bounded" (
+  backlog: u16,
+  rounds: List<(List<(Customer, u16)>, Bool)>,
+) {
+  limits = Limits { budget: 1 << 30, burst: 1s, backlog: Int(backlog) + 1 }
+  var collector = Collector(limits, Set.of<Text>(["ann", "bob"]), []), waiting = [0, 0]
+  for (sent, is_saved) in rounds {
+    is_behind = waiting.sum() >= limits.backlog
+    for (customer, size) in sent {
+      if not is_behind or waiting[Int(customer)] < limits.backlog / 2 {
+        waiting[Int(customer)] += 64 + Int(size)
+      }
+    }
+
+    collector.settle(
+      sent.map(((customer, size)) => arrival("{customer.name} shop info {"x".repeat(size)}")),
+      100,
+    )
+    expect collector.backlog.bytes == waiting.sum()
+    if is_saved {
+      logs = collector.logs()
+      for customer in Customer.all {
+        expect stored_bytes(logs.get((customer.name, "shop")) else []) == waiting[Int(customer)]
+      }
+
+      waiting = [0, 0]
+    }
+  }
+}

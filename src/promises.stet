@@ -61,8 +61,8 @@ spec fn keeps_account(
   }
 }
 
-// What the customer doesn't spend is kept as credit, up to its burst. Its lines also have to fit in
-// its own room in the backlog.
+// What the customer doesn't spend is kept as credit, up to its burst. If the disk is behind, its
+// lines also have to fit in its own room in the backlog.
 spec fn honors_share(
   before: Collector,
   after: Collector,
@@ -76,7 +76,7 @@ spec fn honors_share(
   demand = full_price(after.sent_by(customer, arrivals), after.site_positions[customer])
   (was, now) = (before.meters[customer], after.meters[customer])
   balance = was.credit + share - demand
-  is_within_share = balance >= 0 and demand <= before.backlog.room_for(name)
+  is_within_share = balance >= 0 and before.backlog.fits(name, demand)
   now.burst == was.burst and now.credit >= min(was.burst, balance) and every id: SiteId {
     not is_within_share
       or id.0 != name
@@ -95,7 +95,7 @@ spec fn want(before: Collector, after: Collector, arrivals: [Arrival], customer:
 }
 
 // The bytes that a customer's logs and savings grow by are at most its part. They're all of it,
-// unless its lines don't fit in its own room, or one costs more than a burst.
+// unless its lines don't fit in the backlog, or one costs more than a burst.
 spec fn gains_part(
   before: Collector,
   after: Collector,
@@ -110,7 +110,7 @@ spec fn gains_part(
   (was, now) = (before.meters[customer], after.meters[customer])
   gained =
     after.backlog.stored_for(name) - before.backlog.stored_for(name) + now.savings() - was.savings()
-  fits = full_price(own, known) <= before.backlog.room_for(name)
+  fits = before.backlog.fits(name, full_price(own, known))
     and own.all(arrival => price(as_stored(arrival, known)) <= was.burst)
   gained <= part and (gained == part or not fits)
 }
