@@ -4,7 +4,7 @@
 REVIEWS.md has measurements for several of these, and some further choices for the owner.
 - **What is a fair share?** I took it to be the budget divided equally among the customers that the operator lists, counted in the bytes of each message as it's stored, plus 64. There are no weights.
 - **Should the budget bound the disk's bytes?** It bounds the lines' costs. The 64 bytes are flat, though a line's row holds its customer's and its site's names, and markers are free. So empty lines from a site with a very long name take several times their cost on disk, and a flood over 1,000 sites rewrites 1,000 markers in each round.
-- **What if the disk can't keep up, or fails?** "Never has a line shed" can't then hold in bounded memory. Lines wait in memory, each customer is sure of an equal part of that room, and what doesn't fit is shed with a marker that says so. That happens with a healthy disk too, if `--backlog` is less than one round stores.
+- **What if the disk can't keep up, or fails?** "Never has a line shed" can't then hold in bounded memory. Lines wait in memory. Once `--backlog` is waiting from earlier rounds, each customer is sure of an equal part of that room, and what doesn't fit is shed with a marker that says so.
 - **When is a line "received"?** UDP has no acknowledgment. A line counts once it, or its marker, is saved. What the network drops, and what was still in memory at a crash, is in neither side of the account.
 - **How long are logs kept?** The spec doesn't say, so forever, unless the operator passes `--keep`. Expired lines become a marker, so that rule 3 still holds.
 - **How much does rule 5 promise?** The spec only says that sites share. I took it that a site which sends far less than a flooding sibling keeps its lines, however long they are. What's over the site's own part can still be shed:
@@ -16,7 +16,7 @@ REVIEWS.md has measurements for several of these, and some further choices for t
 - **Who may send?** The spec has servers tag the lines, so the tags are believed. The UDP port belongs on a network that only those servers can reach.
 
 ## Rules that must always hold
-1. If I stay within my fair share, none of my lines is shed, whatever my neighbors send.
+1. If I stay within my fair share and the disk keeps up, none of my lines is shed, whatever my neighbors send and whatever `--backlog` is.
 2. Nobody gets more by creating more sites.
 3. For each of my sites, the stored lines plus the counts in the gap markers equal the lines received, and each marker stands where its lines were.
 4. No more is stored than the budget and the saved credit pay for, and a share that one customer doesn't use goes to those who need it.

@@ -37,8 +37,9 @@ spec fn paid_before(arrivals: [Arrival], is_paid_for: [Bool], end: Int) -> Int {
 // The entries for one change to the store.
 pub type Batch = List<(SiteId, List<Entry>)>
 
-// Once it holds `room` bytes, it takes lines only from customers that hold less than `own_room`, so
-// that a flood can't use up a neighbor's place. It always takes a gap, which only adds to a count.
+// If it holds `room` bytes when a round begins, the disk is behind. That round's lines are then
+// taken only from customers that hold less than `own_room`, so that a flood can't use up a
+// neighbor's place. It always takes a gap, which only adds to a count.
 pub type Backlog {
   pub readonly room: Size,
   pub readonly own_room: Size,
@@ -69,8 +70,11 @@ pub fn Backlog.new(room: Size, own_room: Size) -> Backlog { Backlog { room, own_
 
 pub fn Backlog.is_empty(self) -> Bool { @logs.is_empty() }
 
-fn Backlog.has_room_for(self, customer: Str) -> Bool {
-  @bytes < @room or (@bytes_by_customer.get(customer) else 0) < @own_room
+// Ask this before any of a round's lines are filed, since the disk has had no chance to save those.
+pub fn Backlog.is_behind(self) -> Bool { @bytes >= @room }
+
+fn Backlog.has_room_for(self, customer: Str, is_behind: Bool) -> Bool {
+  not is_behind or (@bytes_by_customer.get(customer) else 0) < @own_room
 }
 
 pub spec fn lines_in(log: [Entry]) -> Int { log.sum(entry => entry.count()) }
@@ -93,20 +97,21 @@ pub spec fn runs_of(batches: [Batch], id: SiteId) -> [Entry] {
 }
 
 // Adds a line to its site's log, or counts it in a gap marker.
-pub fn Backlog.file(edit self, take arrival: Arrival, is_paid_for: Bool) {
+pub fn Backlog.file(edit self, take arrival: Arrival, is_paid_for: Bool, is_behind: Bool) {
   // **The account.** The line is counted once, for its own site.
   spec sent = (old arrival).line
   spec id = (sent.customer, sent.site)
   claim @lines_for(id) == (old self).lines_for(id) + 1
   claim every other: SiteId { other == id or @logs.get(other) == (old @logs).get(other) }
 
-  // A line that's paid for is stored, unless its own customer has filled its room.
-  claim if is_paid_for and ((old @bytes_by_customer).get(sent.customer) else 0) < old @own_room {
+  // A line that's paid for is stored, unless the disk is behind and its own customer has filled its
+  // room.
+  claim if is_paid_for and (not is_behind or (old self).room_for(sent.customer) > 0) {
     @logs[id].last() is some(:line(_, _, message)) and message == sent.message
   }
 
   // It takes the next place in that log, and the log grows by no more than was paid for.
-  spec is_stored = is_paid_for and (old self).has_room_for(sent.customer)
+  spec is_stored = is_paid_for and (old self).has_room_for(sent.customer, is_behind)
   claim @places_of(id)
     == (old self).places_of(id) + [if is_stored { some((old arrival).sent()) } else { none }]
   claim every customer: Text {
@@ -119,7 +124,7 @@ pub fn Backlog.file(edit self, take arrival: Arrival, is_paid_for: Bool) {
   Arrival { at, line } = take arrival
 
   // With no room, every line has that one reason. Markers that alternated would never merge.
-  entry: Entry = if not @has_room_for(line.customer) {
+  entry: Entry = if not @has_room_for(line.customer, is_behind) {
     gap_for(at, line, :storage)
   } else if is_paid_for {
     @bytes += line.cost()
@@ -139,10 +144,11 @@ pub spec fn has_filed(
   customer: Str,
   arrivals: [Arrival],
   is_paid_for: [Bool],
+  is_behind: Bool,
 ) -> Bool {
   paid = paid_price(arrivals, is_paid_for)
   stored = after.stored_for(customer) - before.stored_for(customer)
-  has_room = paid <= before.room_for(customer)
+  has_room = not is_behind or paid <= before.room_for(customer)
   stored <= paid and (stored == paid or not has_room) and every id: SiteId {
     id.0 != customer
       or (accounts_for(before.places_of(id), after.places_of(id), tagged_for(arrivals, id))
@@ -164,9 +170,10 @@ pub fn Backlog.file_all(
   customer: ProofOnly<Text>,
   take arrivals: List<Arrival>,
   is_paid_for: [Bool],
+  is_behind: Bool,
 ) {
   proved require arrivals.all(arrival => arrival.line.customer == customer)
-  claim has_filed(old self, self, customer, old arrivals, is_paid_for)
+  claim has_filed(old self, self, customer, old arrivals, is_paid_for, is_behind)
   claim every other: Text { other == customer or is_unchanged_for(old self, self, other) }
 
   for at, arrival in take arrivals {
@@ -174,7 +181,8 @@ pub fn Backlog.file_all(
     invariant every other: Text { other == customer or is_unchanged_for(old self, self, other) }
     invariant @stored_for(customer)
       <= (old self).stored_for(customer) + paid_before(old arrivals, is_paid_for, at)
-    invariant if paid_before(old arrivals, is_paid_for, at) <= (old self).room_for(customer) {
+    invariant if not is_behind
+        or paid_before(old arrivals, is_paid_for, at) <= (old self).room_for(customer) {
       @stored_for(customer)
         == (old self).stored_for(customer) + paid_before(old arrivals, is_paid_for, at)
     }
@@ -183,12 +191,13 @@ pub fn Backlog.file_all(
       accounts_for((old self).places_of(id), @places_of(id), tagged_for((old arrivals)[..at], id))
     }
 
-    invariant if paid_before(old arrivals, is_paid_for, at) <= (old self).room_for(customer)
+    invariant if (not is_behind
+          or paid_before(old arrivals, is_paid_for, at) <= (old self).room_for(customer))
         and is_paid_for.all(it => it) {
       every id: SiteId { sheds_nothing((old self).places_of(id), @places_of(id)) }
     }
 
-    @file(arrival, is_paid_for[at])
+    @file(arrival, is_paid_for[at], is_behind)
   }
 }
 

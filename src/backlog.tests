@@ -24,8 +24,8 @@ fn log_in(batches: [Batch], customer: Str, site: Str = "shop") -> List<Text> {
 test "lines that are shed in a row share a marker, whatever other sites send meanwhile" {
   var backlog = Backlog(1_000, 0)
   for i, is_paid_for in [true, false, false, true, false] {
-    backlog.file(arrival("ann", message: "{i}"), is_paid_for)
-    backlog.file(arrival("ann", "blog"), true)
+    backlog.file(arrival("ann", message: "{i}"), is_paid_for, is_behind: false)
+    backlog.file(arrival("ann", "blog"), true, is_behind: false)
   }
 
   expect log_in(backlog.drain(), "ann") == ["0", "over_share 2", "3", "over_share 1"]
@@ -34,15 +34,17 @@ test "lines that are shed in a row share a marker, whatever other sites send mea
 
 test "a customer that fills the backlog leaves its neighbor's room alone" {
   var backlog = Backlog(3 * 65, 2 * 65)
-  for i in 0..100 { backlog.file(arrival("ann"), i < 3 or i % 2 == 0) }
+  for i in 0..100 {
+    backlog.file(arrival("ann"), i < 3 or i % 2 == 0, backlog.is_behind())
+  }
 
-  for _ in 0..3 { backlog.file(arrival("bob"), true) }
+  for _ in 0..3 { backlog.file(arrival("bob"), true, backlog.is_behind()) }
 
   batches = backlog.drain()
   expect log_in(batches, "ann") == ["x", "x", "x", "storage 97"]
   expect log_in(batches, "bob") == ["x", "x", "storage 1"]
 
-  backlog.file(arrival("ann"), true)
+  backlog.file(arrival("ann"), true, backlog.is_behind())
   expect log_in(backlog.drain(), "ann") == ["x"]
 }
 
@@ -50,7 +52,9 @@ test "a long backlog is split into batches, in order" {
   var backlog = Backlog(1 << 30, 0)
   numbers = List.filled_by(each(1_999, 2_000, 2_001), i => "{i}")
   for number in numbers {
-    for site in ["shop", "blog"] { backlog.file(arrival("ann", site, number), true) }
+    for site in ["shop", "blog"] {
+      backlog.file(arrival("ann", site, number), true, is_behind: false)
+    }
   }
 
   batches = backlog.drain()
@@ -61,7 +65,7 @@ test "a long backlog is split into batches, in order" {
 test "a batch of long lines is limited by its bytes" {
   var backlog = Backlog(1 << 30, 0)
   for _ in 0..65 {
-    backlog.file(arrival("ann", message: "x".repeat(65_536)), true)
+    backlog.file(arrival("ann", message: "x".repeat(65_536)), true, is_behind: false)
   }
 
   expect backlog.drain().map(batch => batch[0].1.size) == [64, 1]

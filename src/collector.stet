@@ -242,16 +242,24 @@ fn Collector.file(edit self, take waiting: List<List<Arrival>>, kept: [List<Bool
 
   claim identical(self, Collector { ..old self, backlog: @backlog })
   claim every i in 0..@meters.size {
-    has_filed(old @backlog, @backlog, @name_of(i), (old waiting)[i], kept[i])
+    has_filed(
+      old @backlog,
+      @backlog,
+      @name_of(i),
+      (old waiting)[i],
+      kept[i],
+      (old @backlog).is_behind(),
+    )
   }
 
   claim every name: Text {
     @positions.has(name) or is_unchanged_for(old @backlog, @backlog, name)
   }
 
+  is_behind = @backlog.is_behind()
   for customer, own in take waiting {
     invariant every i in 0..customer {
-      has_filed(old @backlog, @backlog, (old self).name_of(i), (old waiting)[i], kept[i])
+      has_filed(old @backlog, @backlog, (old self).name_of(i), (old waiting)[i], kept[i], is_behind)
     }
 
     invariant every name: Text {
@@ -259,7 +267,7 @@ fn Collector.file(edit self, take waiting: List<List<Arrival>>, kept: [List<Bool
         or is_unchanged_for(old @backlog, @backlog, name)
     }
 
-    @backlog.file_all(proof_only(@name_of(customer)), own, kept[customer])
+    @backlog.file_all(proof_only(@name_of(customer)), own, kept[customer], is_behind)
   }
 }
 
