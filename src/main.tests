@@ -1,4 +1,5 @@
 // These tests run the real main on a simulated network, disk and clock.
+import sim
 import tasks
 import server/scenarios {
   checkpoint, close, main_host, power_loss, send_sigterm, set_disk_fault, start, udp_connect_to,
@@ -413,6 +414,28 @@ test "a customer within its share loses no line on a healthy disk, however small
     sent = count * times
     expect ask("bob", "SITES")[1]
       == "SITE blog received={sent} stored={sent} shed=0 expired=0 limited=no"
+  })
+}
+
+// A pause that begins just as one round ends makes the next one end right after it.
+test "rounds that end one right after another don't make a healthy disk look behind" {
+  with_server(usual_limits + ["--backlog", "1"], () => {
+    host = WebHost()
+    simulate(only: [], () => {
+      sim.set_max_delay(2ms)  // With more, a save could take longer than a round.
+      for late_ms in 0..10 {
+        main_host().pause(100ms)
+        for _ in 0..6 {
+          host.send("bob blog info", 1, 100)
+          _ = tasks.sleep(50ms)
+        }
+
+        _ = tasks.sleep(Duration.from_ms(late_ms))
+      }
+    })
+
+    wait(1s)
+    expect ask("bob", "SITES")[1] == "SITE blog received=60 stored=60 shed=0 expired=0 limited=no"
   })
 }
 
