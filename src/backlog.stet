@@ -68,8 +68,6 @@ pub spec fn Backlog.places_of(self, id: SiteId) -> [Sent?] { places(@log_of(id))
 
 pub fn Backlog.new(room: Size, own_room: Size) -> Backlog { Backlog { room, own_room } }
 
-pub fn Backlog.is_empty(self) -> Bool { @logs.is_empty() }
-
 // Ask this before any of a round's lines are filed, since the disk has had no chance to save those.
 pub fn Backlog.is_behind(self) -> Bool { @bytes >= @room }
 
@@ -222,7 +220,7 @@ fn push(edit log: List<Entry>, take entry: Entry) {
 pub fn Backlog.drain(edit self) -> List<Batch> {
   // The batches have each site's entries, once and in order, and nothing else.
   claim every id: SiteId { runs_of(result, id) == (old self).log_of(id) }
-  claim @is_empty()
+  claim @logs.is_empty()
 
   logs = replace(edit @logs, Map()).into_list()
   prove every id: SiteId { run_of(logs, id) == (old self).log_of(id) } by { only_run(logs, id) }

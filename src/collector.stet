@@ -271,6 +271,4 @@ fn Collector.file(edit self, take waiting: List<List<Arrival>>, kept: [List<Bool
   }
 }
 
-pub fn Collector.has_backlog(self) -> Bool { not @backlog.is_empty() }
-
 pub fn Collector.drain(edit self) -> List<Batch> { @backlog.drain() }

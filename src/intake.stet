@@ -12,9 +12,23 @@ const stall_timeout = 10s  // how long a shutdown waits for a disk that saves no
 
 const settled = tasks.Notify.new()
 
-pub locked port Intake = Progress { settle, has_work, drain, is_finished, set_failing, status }
+pub locked port Intake = Progress {
+  settle,
+  has_work,
+  take_batches,
+  start_next_save,
+  is_finished,
+  set_failing,
+  status,
+}
 
-pub type Progress { collector: Collector, has_last_round: Bool = false, is_failing: Bool = false }
+pub type Progress {
+  collector: Collector,
+  batches: List<Batch> = [],  // those of the save that's under way, until its task takes them
+  is_saving: Bool = false,
+  has_last_round: Bool = false,
+  is_failing: Bool = false,
+}
 
 pub data Status { share: Size, unknown_customer_lines: Size, is_failing: Bool }
 
@@ -23,13 +37,21 @@ pub fn new(take collector: Collector) -> Progress { Progress { collector } }
 fn Progress.settle(edit self, take round: inbox.Round) {
   @has_last_round = round.is_last
   @collector.settle(take round.arrivals, round.elapsed_ms)
+
+  // If this were left to the saving task, the next round could find an idle disk behind.
+  if not @is_saving { @start_next_save() }
 }
 
-fn Progress.has_work(self) -> Bool { @collector.has_backlog() or @has_last_round }
+fn Progress.start_next_save(edit self) {
+  @batches.append(@collector.drain())
+  @is_saving = not @batches.is_empty()
+}
 
-fn Progress.drain(edit self) -> List<Batch> { @collector.drain() }
+fn Progress.has_work(self) -> Bool { @is_saving or @has_last_round }
 
-fn Progress.is_finished(self) -> Bool { @has_last_round and not @collector.has_backlog() }
+fn Progress.take_batches(edit self) -> List<Batch> { replace(edit @batches, []) }
+
+fn Progress.is_finished(self) -> Bool { @has_last_round and not @is_saving }
 
 fn Progress.set_failing(edit self, is_failing: Bool) { @is_failing = is_failing }
 
@@ -74,10 +96,12 @@ fn save_backlog() -> Bool {
   var number = database.state().last_batch
   while not Intake.is_finished() {
     if not settled.wait_until(forever, () => Intake.has_work()) { return false }
-    for batch in take Intake.drain() {
+    for batch in take Intake.take_batches() {
       number += 1
       if not save(number, batch) { return false }
     }
+
+    Intake.start_next_save()
   }
 
   true
