@@ -155,6 +155,32 @@ test "a line that isn't a command closes the connection" {
   })
 }
 
+// Opens a connection, and returns the reply to its AUTH.
+fn sign_in(connection: Str, account: Str) -> Text {
+  reply = write_bytes(connection, "AUTH token-that-is-for-{account}\n", 1s)
+  "{reply.bytes().utf8_lossy().trim_end()}{if reply.is_closed() { ", closed" } else { "" }}"
+}
+
+test "an account can't sign in on more than 64 connections, and the others are still served" {
+  with_server(["--budget", "1000000"], () => {
+    flood("ann shop info", 6)
+    wait(1s)
+    for i in 0..64 { expect sign_in("ann{i}", "ann") == "OK 0" }
+
+    expect sign_in("ann64", "ann") == "ERR full, closed"
+    for name in ["bob", "ops"] { expect sign_in(name, name) == "OK 0" }
+
+    expect write_bytes("ann0", "SITES\n", 1s).bytes().starts_with("OK 1\nSITE shop ")
+
+    // The reply is longer than the network holds, so the server is still sending it.
+    expect write_bytes("ann1", "READ shop\n", 0s).bytes().size < 200_000
+    close("ann1")
+    wait(1s)
+    expect sign_in("ann65", "ann") == "OK 0"
+    expect sign_in("ann66", "ann") == "ERR full, closed"
+  })
+}
+
 test "the server doesn't start with a bad accounts file" {
   file = each(
     "ops 1 token-that-is-for-ops",
