@@ -181,6 +181,46 @@ test "an account can't sign in on more than 64 connections, and the others are s
   })
 }
 
+type Account = ann | ops
+type ReaderStep = signs_in | gives_wrong_token | hangs_up | sends_nonsense | sends_too_much
+
+test "however connections come and go, each account has 64 places of its own" (
+  steps: [(Account, ReaderStep); 12],
+) {
+  with_server(() => {
+    var open = Account.all.map(account => List<Text>.filled_by(63, i => "{account.name}{i}"))
+    tasks.each_index(2 * 63, i => {
+      expect sign_in(open[i % 2][i / 2], Account.all[i % 2].name) == "OK 0"
+    })
+
+    for at, (account, step) in steps {
+      edit own = open[Int(account)]
+      match step {
+        :signs_in => {
+          expect sign_in("new{at}", account.name)
+            == if own.size < 64 { "OK 0" } else { "ERR full, closed" }
+          if own.size < 64 { own.push("new{at}") }
+        }
+        :gives_wrong_token => expect sign_in("new{at}", "{account.name}2") == "ERR auth, closed"
+        :hangs_up => close(own.remove(0))
+        :sends_nonsense => expect write_bytes(own.remove(0), "HELLO\n", 1s).is_closed()
+        :sends_too_much => expect write_bytes(own.remove(0), "x".repeat(2_000), 1s).is_closed()
+      }
+    }
+  })
+}
+
+test "of many that sign in at once just 64 get a place, and have it until they time out" {
+  with_server(() => {
+    for wave in 0..2 {
+      replies = simulate(only: [], () => tasks.map_index(66, i => sign_in("{wave}.{i}", "ann")))
+      expect replies.count(reply => reply == "OK 0") == 64
+      expect replies.count(reply => reply == "ERR full, closed") == 2
+      wait(301s)
+    }
+  })
+}
+
 test "the server doesn't start with a bad accounts file" {
   file = each(
     "ops 1 token-that-is-for-ops",
