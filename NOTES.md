@@ -22,6 +22,7 @@ REVIEWS.md has measurements for several of these, and some further choices for t
 4. No more is stored than the budget and the saved credit pay for, and a share that one customer doesn't use goes to those who need it.
 5. My broken site doesn't silence my other sites.
 6. Nobody but me reads my logs, and no text in a line can pass for a marker or for another line.
+7. No other account's connections, alone, can keep me from signing in.
 
 ## Other rules that a user would notice
 - A customer has up to 1,000 sites, and a name is never freed. Lines for further sites go to its log `*`, each after its site's name and a space, and are accounted for there. Those are then part of the message, and of its cost.

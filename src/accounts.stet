@@ -33,7 +33,9 @@ pub fn load(file: Path) -> Accounts {
   Accounts { customers, tokens }
 }
 
-pub fn Accounts.sign_in(self, socket: net.Conn, token: Str) -> Caller? {
+// Returns the name of the account that has this token, and what it signs in as.
+pub fn Accounts.sign_in(self, socket: net.Conn, token: Str) -> (Text, Caller)? {
   :valid(name) = auth_throttle.verify_token_text(socket, token, @tokens) else return none
-  if @customers.has(name) { :customer(name) } else { :operator }
+  caller: Caller = if @customers.has(name) { :customer(name) } else { :operator }
+  (name, caller)
 }

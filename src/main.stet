@@ -14,6 +14,7 @@ import ./collector { Collector }
 import ./expiry
 import ./inbox { Inbox }
 import ./intake { Intake }
+import ./places { Places }
 import ./privacy
 import ./state { database }
 import ./talk
@@ -93,7 +94,10 @@ fn main() {
   limits = limits_from(options, known)
   with saved_state.Store = saved_state_disk.open_in(database, options.data.path()) {
     progress = intake.new(Collector(limits, known.customers, database.state().site_ids()))
-    with Inbox = inbox.new(), Intake = take progress, rate.Rates = rate.Meter.new() {
+    with Inbox = inbox.new(),
+        Intake = take progress,
+        Places = places.new(),
+        rate.Rates = rate.Meter.new() {
       run_cores(options, known)
     }
   }

@@ -14,7 +14,7 @@ const accounts_file = """
   ops 1 token-that-is-for-ops
   """
 
-const places: List<Str> = [
+const locations: List<Str> = [
   "--intake", "127.0.0.1:5140", "--listen", "127.0.0.1:8090", "--data", "data", "--accounts",
   "accounts",
 ]
@@ -23,7 +23,7 @@ const places: List<Str> = [
 const usual_limits: List<Str> = ["--budget", "20000"]
 
 fn with_server(limits: List<Str> = usual_limits, scenario: fn()) {
-  scenarios.run(main, settings: places + limits, files: [("accounts", accounts_file)], () => {
+  scenarios.run(main, settings: locations + limits, files: [("accounts", accounts_file)], () => {
     udp_connect_to("host", 5140)
     scenario()
   })
@@ -221,6 +221,14 @@ test "of many that sign in at once just 64 get a place, and have it until they t
   })
 }
 
+test "just one of several connections gets an account's last place" {
+  with_server(() => {
+    tasks.each_index(63, i => { expect sign_in("early{i}", "ann") == "OK 0" })
+    replies = simulate(only: [], () => tasks.map_index(3, i => sign_in("late{i}", "ann")))
+    expect replies.sorted() == ["ERR full, closed", "ERR full, closed", "OK 0"]
+  })
+}
+
 test "the server doesn't start with a bad accounts file" {
   file = each(
     "ops 1 token-that-is-for-ops",
@@ -231,7 +239,7 @@ test "the server doesn't start with a bad accounts file" {
   scenarios.run(
     main,
     autostart: false,
-    settings: places + usual_limits,
+    settings: locations + usual_limits,
     files: [("accounts", file)],
     () => {
       since = checkpoint()
@@ -245,7 +253,7 @@ test "the server doesn't start with limits that are out of range" {
   limits: List<Str> =
     each(["--budget", "1"], ["--budget", "9", "--burst", "2h"], ["--budget", "9", "--keep", "0s"])
   files = [("accounts", accounts_file.bytes)]
-  scenarios.run(main, autostart: false, settings: places + limits, files: files, () => {
+  scenarios.run(main, autostart: false, settings: locations + limits, files: files, () => {
     since = checkpoint()
     start([])
     expect since.exit_codes() == [2]

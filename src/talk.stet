@@ -3,6 +3,7 @@ import net
 import server/listener
 import ./accounts { Accounts }
 import ./commands
+import ./places { Places }
 
 const max_command_size = 1_024
 const reply_memory = 4 << 20  // enough to build a page in which every byte is escaped
@@ -18,7 +19,9 @@ pub fn handle_connection(edit connection: listener.Connection, accounts: Account
   connection.mark_idle()  // A shutdown doesn't wait for a connection that is between requests.
   token =
     parse_token(connection.read_line(max_command_size)) else return connection.send("ERR auth\n")
-  caller = accounts.sign_in(connection.socket, token) else return connection.send("ERR auth\n")
+  (account, caller) =
+    accounts.sign_in(connection.socket, token) else return connection.send("ERR auth\n")
+  _place = Places.take_place(account) else return connection.send("ERR full\n")
   connection.send(commands.listing([]))
   loop {
     connection.mark_idle()
