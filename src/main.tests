@@ -23,7 +23,11 @@ const locations: List<Str> = [
 const usual_limits: List<Str> = ["--budget", "20000"]
 
 fn with_server(limits: List<Str> = usual_limits, scenario: fn()) {
-  scenarios.run(main, settings: locations + limits, files: [("accounts", accounts_file)], () => {
+  with_accounts(accounts_file, limits, scenario)
+}
+
+fn with_accounts(file: Str, limits: List<Str>, scenario: fn()) {
+  scenarios.run(main, settings: locations + limits, files: [("accounts", file)], () => {
     udp_connect_to("host", 5140)
     scenario()
   })
@@ -524,6 +528,87 @@ test "a customer within its share has lines shed, and counted, while the disk sa
     markers = rows.filter(row => row.starts_with("GAP"))
     expect not markers.is_empty() and markers.all(row => row.contains(" reason=storage "))
     expect rows.size - markers.size + lines_in_markers(rows) == 6_000
+  })
+}
+
+const only_ann = """
+  ann 0 token-that-is-for-ann
+  ops 1 token-that-is-for-ops
+  """
+
+// For 125 s, sends 50 lines of cost 200 a second under each of the tags in `floods`. `rare` is told
+// of each second as it begins.
+fn flood_for_125s(floods: [Str], rare: fn(WebHost, Int)) {
+  host = WebHost()
+  for tick in 0..125 * 50 {
+    if tick % 50 == 0 { rare(host, tick / 50) }
+    for tags in floods { host.send(tags, 1, 200) }
+
+    _ = tasks.sleep(20ms)
+  }
+
+  wait(1s)
+}
+
+fn WebHost.send_urgent(self, second: Int, severity: Str, cost: Size) {
+  if second >= 30 and second % 10 == 0 { @send("ann shop {severity}", 1, cost) }
+}
+
+fn WebHost.send_quiet(self, second: Int) {
+  if second >= 35 and second % 10 == 5 { @send("ann blog info", 1, 500) }
+}
+
+// Every row of a log, with no messages cut short.
+fn whole_log(name: Str, site: Str) -> List<Text> {
+  var rows = List<Text>()
+  loop {
+    page = ask(name, "READ {site} {rows.last()?.words().get(1) else "0"}")[1..]
+    if page.is_empty() { return rows }
+    rows.extend(page)
+  }
+}
+
+fn stored_cost(rows: [Text]) -> Int {
+  rows.sum(row => if row.words().list() is ["LINE", _, _, _, text] { 64 + text.size } else { 0 })
+}
+
+// Checks that shop's log has each line from `send_urgent`, in its place among the flood's.
+fn expect_urgent_lines(rows: [Text], severity: Str, cost: Size) {
+  expect rows.filter(row => row.contains(severity))
+    == List.filled_by(10, i => "LINE {1_501 + 501 * i} T {severity} {"x".repeat(cost - 64)}")
+}
+
+test "a site that floods keeps its rare urgent lines, and pays for them" {
+  (budget, cost) = each((1_000, 1_000), (4_000, 3_000))
+  with_accounts(only_ann, ["--budget", "{budget}"], () => {
+    flood_for_125s(["ann shop err"], (host, second) => host.send_urgent(second, "emerg", cost))
+    rows = whole_log("ann", "shop")
+    expect_urgent_lines(rows, "emerg", cost)
+    expect stored_cost(rows) <= 125 * budget + budget / 10 + 2 * 65_600
+  })
+}
+
+test "rare urgent lines and a quiet site are both kept beside another flood and idle sites" {
+  with_accounts(only_ann, ["--budget", "1000"], () => {
+    for i in 0..300 { log("ann idle{i} info") }
+
+    wait(20s)
+    flood_for_125s(["ann shop err", "ann forum debug"], (host, second) => {
+      host.send_urgent(second, "crit", 1_000)
+      host.send_quiet(second)
+    })
+
+    expect_urgent_lines(whole_log("ann", "shop"), "crit", 1_000)
+    expect outline("ann", "blog") == List.filled_by(9, i => "LINE {i + 1} T info")
+  })
+}
+
+test "a flood of urgent lines takes nothing from a quiet sibling or a neighbor" {
+  with_server(["--budget", "2000"], () => {
+    flood_for_125s(["ann shop emerg", "bob shop debug"], (host, second) => host.send_quiet(second))
+    expect outline("ann", "blog") == List.filled_by(9, i => "LINE {i + 1} T info")
+    expect stored_cost(whole_log("ann", "shop")) + 9 * 500 <= 256_300
+    expect 190_000 <= stored_cost(whole_log("bob", "shop")) <= 256_300
   })
 }
 
