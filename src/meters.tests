@@ -82,12 +82,13 @@ test "whatever is sent, a customer within its share loses nothing and the budget
 const broken_site = 0
 const quiet_site = 1
 
-// A flood of `count` lines in every `period` rounds. They're more severe than the quiet site's.
-data Flood { cost: Size, count: Size, period: Size = 1 }
+// A flood of `count` lines in every `period` rounds. Unless it says otherwise, they're more severe
+// than the quiet site's.
+data Flood { cost: Size, count: Size, period: Size = 1, severity: Severity = :emerg }
 
 fn Flood.offers_in(self, round: Size, site: Size = broken_site) -> List<Offer> {
   count = if round % @period == 0 { @count } else { 0 }
-  List.filled(count, Offer { site, severity: :emerg, cost: @cost })
+  List.filled(count, Offer { site, severity: @severity, cost: @cost })
 }
 
 // Floods for some rounds, with a line from the quiet site in the last. Returns whether that's kept.
@@ -163,7 +164,7 @@ test "the reserve doesn't take the place of credit that the share has earned" {
 }
 
 test "a site that's created during a flood is heard at once" {
-  var meters = [meter_with(30, burst: 100_000)]
+  var meters = [meter_with(each(1, 30), burst: 100_000)]
   flood = Flood { cost: 500, count: 100 }.offers_in(0)
   _ = run(edit meters, 50, [flood], share: 4_000)
   first_line = Offer { site: meters[0].add_site(), severity: :debug, cost: 60_000 }
@@ -346,4 +347,145 @@ test "floods of the longest lines get equal bytes when one always sends just aft
   }
 
   expect stored.all(count => count >= 40)  // The share pays for 92.
+}
+
+// Runs some rounds in which each sender sends from its site, and returns the bytes that each had
+// kept. Every sender sends in the first round.
+fn stored_by(
+  edit meters: [Meter],
+  rounds: Size,
+  senders: [(Size, Flood)],
+  share: Size,
+) -> List<Int> {
+  var stored = List.filled(senders.size, 0)
+  for round in 0..rounds {
+    sent = senders.map(((site, flood)) => flood.offers_in(round, site))
+    kept = settle_round(edit meters, [sent.flatten()], share)[0]
+    var at = 0
+    for sender, offers in sent {
+      stored[sender] += kept[at..at + offers.size].count(it => it) * senders[sender].1.cost
+      at += offers.size
+    }
+  }
+
+  stored
+}
+
+// Sites that each send several times the share, in lines that aren't urgent. Either no site is
+// idle, or some are.
+data Chatter {
+  floods: Size where 1 <= it <= 4,
+  cost: Size where 500 <= it <= 16_000,
+  shares: Pace,
+  period: Period,
+  severity: Size where 3 <= it <= 7,
+  idle: IdleCount?,
+}
+
+const chatter_share = 4_000
+
+fn Chatter.senders(self) -> List<(Size, Flood)> {
+  count = (@shares * chatter_share * @period).ceil_div(@cost)
+  flood = Flood { cost: @cost, count, period: @period, severity: Severity.all[@severity] }
+  List.filled_by(@floods, site => (Size(site), flood))
+}
+
+// The meter of a customer whose sites have chattered for long enough to fill the reserve.
+fn Chatter.set_in(self) -> List<Meter> {
+  var meters: List<Meter> = [meter_with(@floods + (@idle else 0), burst: 2 * 65_600)]
+  _ = stored_by(edit meters, 240, @senders(), chatter_share)
+  meters
+}
+
+// One round's urgent lines from a site.
+fn alarm(site: Size, cost: Size, count: Size = 1, severity: Severity = :crit) -> (Size, Flood) {
+  (site, Flood { cost, count, period: 1 << 30, severity })
+}
+
+type ShortCost = Size where 200 <= it <= 4_000
+type RareCost = Size where 200 <= it <= 32_000
+
+test "a site keeps its urgent lines when its flood is stored only in rounds that shed nothing" {
+  chatter = Chatter { floods: 1, cost: 8_193, shares: 2, period: 1, severity: 3, idle: 50 }
+  var meters = chatter.set_in()
+  for _ in 0..8 {
+    senders = chatter.senders() + [alarm(0, 20_000)]
+    expect stored_by(edit meters, 25, senders, chatter_share)[1] == 20_000
+  }
+}
+
+// No one round's income could pay for most of these lines.
+test "whatever else a site and its siblings send, it keeps its rare urgent lines" (
+  chatter: Chatter,
+  rare: [(Few, RareCost); 4],
+) {
+  var meters = chatter.set_in()
+  for (rank, cost) in rare {
+    // They take up at most a third of the site's part.
+    rounds = (3 * cost * chatter.floods).ceil_div(chatter_share) + 10
+    senders = chatter.senders() + [alarm(0, cost, severity: Severity.all[rank])]
+    expect stored_by(edit meters, rounds, senders, chatter_share).last() == cost
+  }
+}
+
+test "a flooding site's urgent lines may take the whole reserve, and its other lines may not" {
+  chatter = Chatter { floods: 1, cost: 500, shares: 5, period: 1, severity: 7, idle: each(0, 60) }
+  (cost, count) = each((65_600, 1), (1_000, 65))
+  severity = each(Severity.emerg, :alert, :crit, :err)
+  var meters = chatter.set_in()
+  senders = chatter.senders() + [alarm(0, cost, count, severity)]
+  stored = stored_by(edit meters, 1, senders, chatter_share)[1]
+  expect if severity is :err { stored <= chatter_share } else { stored == cost * count }
+}
+
+test "urgent lines that the reserve can't hold get half of it" {
+  chatter = Chatter { floods: 1, cost: 500, shares: 5, period: 1, severity: 7, idle: each(0, 60) }
+  var meters = chatter.set_in()
+  senders = chatter.senders() + [alarm(0, 1_000, count: each(70, 200))]
+  stored = stored_by(edit meters, 1, senders, chatter_share)[1]
+  expect 32_000 <= stored <= 33_000 + chatter_share
+}
+
+test "a flooding site's urgent lines count toward its part" (idle: IdleCount?, percent: u8) {
+  chatter = Chatter { floods: 3, cost: 500, shares: 2, period: 1, severity: 7, idle }
+  var meters = chatter.set_in()
+
+  // They come to as much as two and a half times the share.
+  urgent = Flood { cost: 200 + 200 * Int(percent), count: 1, period: 5 }
+  stored = stored_by(edit meters, 1_000, chatter.senders() + [(0, urgent)], chatter_share)
+  expect stored[0] + stored[3] <= min(stored[1], stored[2]) + 65_600 + urgent.cost
+}
+
+test "a flood that turns urgent leaves its siblings their quiet and their urgent lines" (
+  chatter: Chatter,
+  cost: ShortCost,
+  count: Period,
+) {
+  var meters = chatter.set_in()
+  quiet = (meters[0].add_site(), Flood { cost: 4_000, count: 1, period: 16, severity: :debug })
+  rare = (chatter.floods - 1, Flood { cost: 2_000, count: 1, period: 10 })
+  senders =
+    [quiet, (0, Flood { cost, count })] + chatter.senders() + List.filled(min(rare.0, 1), rare)
+  stored = stored_by(edit meters, 160, senders, chatter_share)
+  expect stored[0] == 10 * 4_000 and (rare.0 == 0 or stored.last() == 16 * 2_000)
+}
+
+test "a site that gives all of its lines one severity gets the same, whichever that is" (
+  severities: [Severity; 3],
+  rounds: List<(u8, List<(Few, Few, u8)>)>,
+) {
+  var plain = List.filled(2, meter_with(3, burst: 300)), labeled = copy plain
+  for (share, sent) in rounds {
+    var offers = List.filled(2, List<Offer>())
+    for (customer, site, cost) in sent {
+      offers[customer % 2].push(Offer { site, severity: :info, cost })
+    }
+
+    // Lines with the same turn go in this order, so it's the same for both.
+    for edit own in offers { own.sort_by_int(offer => Int(severities[offer.site])) }
+
+    relabeled =
+      offers.map(own => own.map(offer => Offer { ..offer, severity: severities[offer.site] }))
+    expect settle_round(edit labeled, relabeled, share) == settle_round(edit plain, offers, share)
+  }
 }
