@@ -12,7 +12,6 @@ REVIEWS.md has measurements for several of these, and some further choices for t
   - if quiet sites need more at once than the reserve holds, which is half of it while several siblings flood;
   - if the flood's lines are over half the reserve, or a burst is too small to hold one of them and the quiet line.
 - **Does rule 2 cover bursts?** I took it to cover the share and the limit on savings. A flood can't spend its idle siblings' credit, so spread over more sites it can spend more of the savings at once, though never more than a customer with one site.
-- **Should severity count across rounds?** It only orders one round's lines. So a site that floods with `debug` lines can lose every `emerg` line that's longer than a round's income.
 - **Who may send?** The spec has servers tag the lines, so the tags are believed. The UDP port belongs on a network that only those servers can reach.
 
 ## Rules that must always hold
@@ -23,6 +22,7 @@ REVIEWS.md has measurements for several of these, and some further choices for t
 5. My broken site doesn't silence my other sites.
 6. Nobody but me reads my logs, and no text in a line can pass for a marker or for another line.
 7. No other account's connections, alone, can keep me from signing in.
+8. My site's chatter doesn't drown its rare urgent lines, and calling everything urgent takes nothing from anyone else.
 
 ## Other rules that a user would notice
 - A customer has up to 1,000 sites, and a name is never freed. Lines for further sites go to its log `*`, each after its site's name and a space, and are accounted for there. Those are then part of the message, and of its cost.
@@ -36,7 +36,7 @@ REVIEWS.md has measurements for several of these, and some further choices for t
 - A customer that's over its share can tell, from how much it gets, how much of the budget its neighbors left unused.
 - In `LIMITED`, `shed` and `since` cover each site's current spell, which ends after a minute with nothing shed. Lines shed for `storage` count too. Like `SITES`, it shows only what has been saved.
 - The `expired` marker takes in older markers, so a site's `shed` falls as its `expired` rises. A log expires in order, so a line that a fast clock dated in the future holds up those after it.
-- Once a customer has saved a whole burst again, none of its sites is behind another. A site that's created before then starts as far behind as any, and with the largest allowance.
+- Once a customer has saved a whole burst again, none of its sites is behind another. A site that's created before then starts as far behind as any, and with the allowance that it would have if it had been idle.
 - Every customer starts with full credit, at each start of the server.
 - A shutdown saves all that was received. If the disk then saves nothing for 10 s, the server gives up and exits with 1.
 - A reader that's silent for five minutes, or sends a line of over 1,024 bytes, is disconnected with no reply.

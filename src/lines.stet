@@ -13,6 +13,8 @@ const name_characters =
 // Syslog's severities, with the most severe first.
 pub type Severity = emerg | alert | crit | err | warning | notice | info | debug
 
+pub fn Severity.is_urgent(self) -> Bool { self is :emerg | :alert | :crit }
+
 pub data Line { customer: Text, site: Text, severity: Severity, message: List<u8> }
 
 // What storing a line takes from the budget, in bytes.

@@ -314,8 +314,9 @@ test "a flood stores its two bursts, its share and what an idle neighbor leaves,
       wait(1s)
     }
 
-    // That took about 13 s, of which the 12 s before the last lines pay for four and a bit.
-    expect ask("ann", "SITES")[1] == "SITE shop received=60 stored=8 shed=52 expired=0 limited=yes"
+    // That took about 13 s, of which the 12 s before the last lines pay for the reserve, and for
+    // three lines and a bit.
+    expect ask("ann", "SITES")[1] == "SITE shop received=60 stored=7 shed=53 expired=0 limited=yes"
   })
 }
 

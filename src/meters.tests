@@ -25,7 +25,8 @@ fn run(edit meters: [Meter], rounds: Size, offers: [List<Offer>], share: Size) -
 test "two floods split what a quiet and an idle customer leave" {
   var meters = List.filled(4, meter_with(1, burst: 1_000))
   offers = [spread(500, 1), spread(50, 1), spread(2, 1), []]
-  expect run(edit meters, 1, offers, share: 1_000) == [39, 39, 2, 0]
+  expect run(edit meters, 1, offers, share: 1_000) == [29, 29, 2, 0]
+  expect meters[..2].all(meter => meter.saved() == 1_000)  // Each flood leaves a reserve.
   expect run(edit meters, 10, offers, share: 1_000) == [190, 190, 20, 0]
 }
 
@@ -34,7 +35,10 @@ test "credit that's saved during a neighbor's flood pays for one burst" {
   flood = spread(500, 1)
   _ = run(edit meters, 5, [flood, flood], share: 100)
   _ = run(edit meters, 1_000, [flood, []], share: 100)
-  expect run(edit meters, 1, [flood, flood], share: 100) == [1, 101]
+  expect run(edit meters, 1, [flood, flood], share: 100) == [1, 100]
+
+  // Half of the share then goes to the reserve, until that's full.
+  expect run(edit meters, 99, [flood, flood], share: 100) == [99, 50]
   expect run(edit meters, 1, [flood, flood], share: 100) == [1, 1]
 }
 
@@ -43,7 +47,7 @@ test "a customer with many sites gets no more than one with a single site" {
   var meters = [meter_with(1, burst: 5_000), meter_with(site_count, burst: 5_000)]
   _ = run(edit meters, each(0, 50), [[], []], share: 750)
   totals = run(edit meters, 100, [spread(300, 1), spread(300, site_count)], share: 750)
-  expect totals[0] == 850
+  expect totals[0] == 800 and meters[0].saved() == 5_000  // That's its reserve.
 
   // A site may be left holding less than a line's worth of credit.
   expect totals[1] <= totals[0] and totals[1] * 100 + meters[1].saved() == 85_000

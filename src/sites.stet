@@ -5,7 +5,7 @@
 //
 // A site's own credit may be too small for one long line, so a flood also has to leave a reserve.
 // That's for the sites that have had fewer bytes than it has, and half of it is only for those that
-// have also sent fewer.
+// have also sent fewer. A flooding site may borrow from it too, for its rare urgent lines.
 part proofs/sites
 
 import ./lines { Severity }
@@ -17,11 +17,17 @@ pub type Sites {
   credits: List<Size> = [],
   // How many bytes each site is behind its siblings, because it was quiet or its next line didn't
   // fit. It goes first by that much next time, so that every site gets a turn however small the
-  // rounds are.
-  arrears: List<Size> = [],
+  // rounds are. It's only negative during a round.
+  arrears: List<Int> = [],
   // How much less each site has sent than it was due. A flood may be behind, but has no allowance,
   // since its shed lines count here too.
   allowances: List<Int> = [],
+  // The same, counting only its urgent lines, as if those came from a site of their own.
+  urgent_allowances: List<Int> = [],
+  // The allowance of a site that has sent nothing, which a new site starts with.
+  idle_allowance: Size = 0,
+  // What each site has borrowed for urgent lines. Its other lines wait until that's made up for.
+  loans: List<Size> = [],
   reserve: Size = 0,
   // What the reserve is to be paid back, and half of the income since lines were last shed. It
   // grows by no more than that, so that filling it doesn't silence anyone.
@@ -89,7 +95,9 @@ pub fn Sites.add(edit self) -> Size {
   claim @total() == old @total()
 
   @credits.push(0)
-  @allowances.push(max(@allowances.max() else 0, 0))
+  @allowances.push(@idle_allowance)
+  @urgent_allowances.push(@idle_allowance)
+  @loans.push(0)
   @arrears.push(min(@arrears.max() else 0, lines.max_cost))
   @credits.size - 1
 }
@@ -105,6 +113,9 @@ pub fn Sites.release(edit self, needed: Size) -> Size {
 pub fn Sites.end_flood(edit self) -> Size {
   @arrears.fill(0)
   @allowances.fill(0)
+  @urgent_allowances.fill(0)
+  @idle_allowance = 0
+  @loans.fill(0)
   @earmarked = 0
   replace(edit @reserve, 0)
 }
@@ -115,24 +126,46 @@ pub fn Sites.note_all_kept(edit self, offers: [Offer], income: Size, limit: Size
   var given = List.filled(@credits.size, 0), level = 0
   for offer in offers {
     given[offer.site] += offer.cost
+    if not offer.severity.is_urgent() { @count_loan(offer.site) }
     level = max(level, given[offer.site] - @arrears[offer.site])
   }
 
-  @update_arrears(given, given, level, limit)
+  @update_arrears(@demand(offers), given, level, limit)
 }
+
+// What each site's offers cost, and how much of that is for urgent lines.
+data Demand { all: List<Int>, urgent: List<Int> }
+
+fn Sites.demand(self, offers: [Offer]) -> Demand {
+  claim result.all.size == @credits.size and is_demand_of(result, offers)
+
+  var all = List.filled(@credits.size, 0), urgent = List.filled(@credits.size, 0)
+  for offer in offers {
+    all[offer.site] += offer.cost
+    if offer.severity.is_urgent() { urgent[offer.site] += offer.cost }
+  }
+
+  Demand { all, urgent }
+}
+
+// Once a site has had another turn, its loan counts among the bytes that it has had.
+fn Sites.count_loan(edit self, site: Size) { @arrears[site] -= replace(edit @loans[site], 0) }
 
 fn Sites.earmark(edit self, income: Size) {
   @earmarked = min(@earmarked + income.ceil_div(2), lines.max_cost)
 }
 
 // Each site was due `level` bytes. One that didn't ask for them is only owed a line's worth.
-fn Sites.update_arrears(edit self, asked: [Int], given: [Int], level: Int, limit: Size) {
+fn Sites.update_arrears(edit self, demand: Demand, given: [Int], level: Int, limit: Size) {
   most = max_reserve(limit)
+  @idle_allowance = min(@idle_allowance + level, most)
   for site in 0..@arrears.size {
     behind = max(@arrears[site] + level - given[site], 0)
-    is_waiting = given[site] < asked[site]
+    is_waiting = given[site] < demand.all[site]
     @arrears[site] = if is_waiting { behind } else { min(behind, most) }
-    @allowances[site] = (@allowances[site] + level - asked[site]).clamp(-most, most)
+    @allowances[site] = (@allowances[site] + level - demand.all[site]).clamp(-most, most)
+    @urgent_allowances[site] =
+      (@urgent_allowances[site] + level - demand.urgent[site]).clamp(-most, most)
   }
 }
 
@@ -199,11 +232,42 @@ pub fn Sites.choose(
     @credits[site] += part
   }
 
+  demand = @demand(offers)
+  due = @levy_on(part, limit)
+  levied = @levy(demand, due)
   @pay_own_way(offers, order, edit kept)
-  spare = common + income % @credits.size + @top_up(0, limit)
+  spare = common + income % @credits.size + levied + @top_up(0, limit)
   @earmark(income)
-  left = @lend(offers, order, edit kept, spare, part, limit)
+  rest = @lend_to_urgent(offers, order, demand, edit kept, spare)
+  left = @lend(offers, order, demand, edit kept, rest, part - min(due, levied), limit)
   (kept, left)
+}
+
+// If every site floods, no part of the income is left over for the reserve. So until that has
+// filled, a flood gives up half of its part. What's out on loan is for the borrowers to replace.
+fn Sites.levy_on(self, part: Size, limit: Size) -> Size {
+  if @reserve + @loans.sum() < max_reserve(limit) { part.ceil_div(2) } else { 0 }
+}
+
+// Takes `due`, and then its loan, from each site that can't pay for all of its lines. Returns the
+// total.
+fn Sites.levy(edit self, demand: Demand, due: Size) -> Size {
+  claim @own_total() + result == old @own_total() and @count() == old @count()
+  claim @reserve == old @reserve and @allowances == old @allowances
+  claim every site, credit in old @credits { @credits[site] == credit or demand.all[site] > credit }
+
+  var total = 0
+  for site in 0..@credits.size {
+    if demand.all[site] <= @credits[site] { continue }
+    taken = min(due + @loans[site], @credits[site])
+    repaid = max(taken - due, 0)
+    @credits[site] -= taken
+    @loans[site] -= repaid
+    @arrears[site] -= repaid
+    total += taken
+  }
+
+  total
 }
 
 // Within a site, the most severe lines go first, and then the earliest.
@@ -248,10 +312,102 @@ fn Sites.pay_own_way(edit self, offers: [Offer], order: [Size], edit kept: [Bool
   }
 }
 
+// Whether urgent lines that cost this much are few, in a site whose lines as a whole are not. A
+// site that calls everything urgent has two equal allowances, so this is never true of it.
+fn Sites.is_rare(self, site: Size, cost: Int) -> Bool {
+  @allowances[site] < cost <= @urgent_allowances[site]
+}
+
+// What has to be left for the lines within their sites' allowances, if a quiet site is waiting.
+fn Sites.promised(self, offers: [Offer], demand: Demand, kept: [Bool]) -> Int {
+  proved require is_demand_of(demand, offers)
+  claim result >= 0
+  claim result == allowed_demand(@allowances, offers) or not @has_quiet_site_waiting(offers, kept)
+
+  var total = 0
+  for site, allowance in @allowances { total += min(demand.all[site], max(allowance, 0)) }
+
+  for i, offer in offers {
+    invariant every j in 0..i {
+      kept.get(j) == true
+        or site_demand(offers, offers[j].site) > (@allowances.get(offers[j].site) else 0)
+    }
+
+    if not kept[i] and demand.all[offer.site] <= @allowances[offer.site] { return total }
+  }
+
+  0
+}
+
+// Pays for rare urgent lines out of turn, from `spare` and then the reserve. Returns the rest of
+// `spare`.
+fn Sites.lend_to_urgent(
+  edit self,
+  offers: [Offer],
+  order: [Size],
+  demand: Demand,
+  edit kept: [Bool],
+  spare: Size,
+) -> Size {
+  require kept.size == offers.size
+  proved require is_demand_of(demand, offers)
+  claim kept_cost(offers, kept) + result + @total()
+    == kept_cost(offers, old kept) + spare + old @total()
+  claim @count() == old @count() and @own_total() <= old @own_total()
+  claim every site in 0..@credits.size {
+    @credits[site] == (old @credits)[site] or not loses_nothing(offers, old kept, site)
+  }
+
+  claim every i in 0..kept.size { kept[i] or not (old kept)[i] }
+
+  // It takes nothing that a quiet site is counting on.
+  claim every site in 0..@credits.size {
+    if (old self).reserve_covers(offers, site) {
+      @reserve_covers(offers, site) or loses_nothing(offers, old kept, site)
+    }
+  }
+
+  funds = spare + @reserve - @promised(offers, demand, kept)
+  var asked = List.filled(@credits.size, 0), lent = List.filled(@credits.size, Size(0)), total = 0
+  for i in order {
+    invariant total <= max(funds, 0)
+    invariant every j in 0..kept.size { kept[j] or not (old kept)[j] }
+    invariant every each in 0..@credits.size {
+      @credits[each] == (old @credits)[each] or not loses_nothing(offers, old kept, each)
+    }
+
+    Offer { site, severity, cost } = offers[i]
+    if not severity.is_urgent() { break }
+    asked[site] += cost
+    if kept[i] or not @is_rare(site, asked[site]) { continue }
+    own = min(cost, @credits[site])
+
+    // A site leaves as much as it owes, so a flood that turns urgent stops at about half of the
+    // reserve. This round's loans don't count if there's enough for all of its urgent lines.
+    left = funds - total - @loans[site]
+    held_back = if demand.urgent[site] <= left + lent[site] { 0 } else { lent[site] }
+    if cost - own > left - held_back { continue }
+    @credits[site] -= own
+    lent[site] += cost - own
+    total += cost - own
+    proof keeping_adds_cost(offers, kept, i)
+    kept[i] = true
+  }
+
+  for site, loan in lent {
+    @loans[site] += loan
+    @arrears[site] += loan  // It counts against the site when it's made up for, and not twice.
+  }
+
+  from_reserve = max(total - spare, 0)
+  @reserve -= from_reserve
+  @earmarked += from_reserve
+  spare + from_reserve - total
+}
+
 data Queue {
   waiting: List<(Int, Size)>,  // the turn and position of each offer that isn't kept yet, in order
-  asked: List<Int>,            // what each site's offers cost
-  given: List<Int>,            // and how much of that is kept
+  given: List<Int>,            // what each site's kept offers cost
 }
 
 // This is fair queueing: a line's turn is the number of bytes that its site will have had in this
@@ -310,12 +466,17 @@ fn Sites.queue_up(self, offers: [Offer], order: [Size], kept: [Bool]) -> Queue {
 
     asked[site] += cost
     excess = asked[site] - @allowances[site]
-    turn = if excess <= 0 { excess } else { 1 + asked[site] + furthest - @arrears[site] }
+    turn = if excess <= 0 {
+      excess
+    } else {
+      1 + asked[site] + @loans[site] + furthest - @arrears[site]
+    }
+
     if kept[i] { given[site] += cost } else { waiting.push((turn, i)) }
   }
 
   waiting.sort_by_int(((turn, _)) => turn)
-  Queue { waiting, asked, given }
+  Queue { waiting, given }
 }
 
 // Pays for the other offers in turn, and returns the rest of `spare`. Every site was due at least
@@ -324,6 +485,7 @@ fn Sites.lend(
   edit self,
   offers: [Offer],
   order: [Size],
+  demand: Demand,
   edit kept: [Bool],
   spare: Size,
   part: Size,
@@ -348,9 +510,16 @@ fn Sites.lend(
     if (old self).reserve_covers(offers, site) { loses_nothing(offers, kept, site) }
   }
 
-  Queue { waiting, asked, given: paid } = @queue_up(offers, order, kept)
-  wanted = min(@owed(asked).clamp(@reserve, @reserve + @earmarked), max_reserve(limit))
+  Queue { waiting, given: paid } = @queue_up(offers, order, kept)
+  wanted = min(@reserve + @earmarked, max_reserve(limit))
   var given = paid, left = spare + @reserve, level = Int(part)
+
+  // A site that's borrowing or repaying may be ahead without another turn. The others are then due
+  // as much, or it would gain a little by each loan.
+  for site, bytes in given {
+    if @loans[site] > 0 or @arrears[site] < 0 { level = max(level, bytes - @arrears[site]) }
+  }
+
   for at, (turn, i) in waiting {
     invariant every j in at..waiting.size { not kept[waiting[j].1] }
     invariant every j in 0..at { kept[waiting[j].1] }
@@ -360,7 +529,7 @@ fn Sites.lend(
     }
 
     Offer { site, cost, .. } = offers[i]
-    lead = given[site] + cost - @arrears[site]
+    lead = given[site] + cost + @loans[site] - @arrears[site]
 
     // What's over the limit couldn't be saved, so then any site may spend the reserve.
     held_back = if turn <= 0 or left > limit {
@@ -381,22 +550,15 @@ fn Sites.lend(
     proof keeping_adds_cost(offers, kept, i)
     kept[i] = true
     given[site] += cost
+    @count_loan(site)
     level = max(level, lead)
   }
 
-  @update_arrears(asked, given, level, limit)
+  @update_arrears(demand, given, level, limit)
 
   // A full reserve has time to recover from one round. After that it's paid back before any site
   // gets further ahead, or those that are behind could spend it faster than it fills.
   @earmarked = if @reserve == max_reserve(limit) { 0 } else { max(wanted - left, 0) }
   @reserve = min(wanted, left)
   left - @reserve
-}
-
-// How far the sites will still be behind in all, once they've had what they asked for.
-fn Sites.owed(self, asked: [Int]) -> Size {
-  var total = 0
-  for site, behind in @arrears { total += max(behind - asked[site], 0) }
-
-  total
 }

@@ -52,8 +52,10 @@ test "every site gets a turn when a round pays for less than a line each" {
 test "long lines and short ones get the same number of bytes" {
   var sites = sites_of(2)
   offers = offers_from(0, 100, cost: 10) + offers_from(1, 2, cost: 5_000)
-  totals = sites.run(1_000, offers, income: 100, limit: each(0, 6_000, 20_000))
-  expect totals.all(total => 45_000 <= total <= 55_000)
+  limit = each(0, 6_000, 20_000)
+  totals = sites.run(1_000, offers, income: 100, limit: limit)
+  half = (100_000 - limit) / 2  // The rest fills the reserve.
+  expect totals.all(total => half - 5_000 <= total <= half + 5_000)
 }
 
 type Site = Size where it < 3

@@ -24,6 +24,16 @@ spec fn is_order_of(order: [Size], offers: [Offer]) -> Bool {
     })
 }
 
+spec fn is_demand_of(demand: Demand, offers: [Offer]) -> Bool {
+  every site, asked in demand.all { asked == site_demand(offers, site) }
+}
+
+spec fn Sites.has_quiet_site_waiting(self, offers: [Offer], kept: [Bool]) -> Bool {
+  any site, allowance in @allowances {
+    site_demand(offers, site) <= allowance and not loses_nothing(offers, kept, site)
+  }
+}
+
 // What the lines cost that are within their site's allowance.
 spec fn overdue_cost(offers: [Offer], waiting: [(Int, Size)]) -> Int {
   claim result >= 0
