@@ -1,18 +1,7 @@
 # Notes
 
 ## Open questions about the spec
-REVIEWS.md has measurements for several of these, and some further choices for the owner.
-- **What is a fair share?** I took it to be the budget divided equally among the customers that the operator lists, counted in the bytes of each message as it's stored, plus 64. There are no weights.
-- **Should the budget bound the disk's bytes?** It bounds the lines' costs. The 64 bytes are flat, though a line's row holds its customer's and its site's names, and markers are free. So empty lines from a site with a very long name take several times their cost on disk, and a flood over 1,000 sites rewrites 1,000 markers in each round.
-- **What if the disk can't keep up, or fails?** "Never has a line shed" can't then hold in bounded memory. Lines wait in memory. Once `--backlog` is waiting from earlier rounds, each customer is sure of an equal part of that room, and what doesn't fit is shed with a marker that says so.
-- **When is a line "received"?** UDP has no acknowledgment. A line counts once it, or its marker, is saved. What the network drops, and what was still in memory at a crash, is in neither side of the account.
-- **How long are logs kept?** The spec doesn't say, so forever, unless the operator passes `--keep`. Expired lines become a marker, so that rule 3 still holds.
-- **How much does rule 5 promise?** The spec only says that sites share. I took it that a site which sends far less than a flooding sibling keeps its lines, however long they are. What's over the site's own part can still be shed:
-  - while the reserve fills, which may never happen if the flood stays near the share or comes in spurts that the credit covers, since rule 1 comes first;
-  - if quiet sites need more at once than the reserve holds, which is half of it while several siblings flood;
-  - if the flood's lines are over half the reserve, or a burst is too small to hold one of them and the quiet line.
-- **Does rule 2 cover bursts?** I took it to cover the share and the limit on savings. A flood can't spend its idle siblings' credit, so spread over more sites it can spend more of the savings at once, though never more than a customer with one site.
-- **Who may send?** The spec has servers tag the lines, so the tags are believed. The UDP port belongs on a network that only those servers can reach.
+- **May a flood that turns urgent borrow at all?** Its first lines can't be told from rare ones, so it borrows as they would until its urgent allowance is used up, and repays that from its own part. Meanwhile it's ahead of its siblings by up to about a reserve, and a quiet sibling may find only half of the reserve. It may find less if one round's urgent lines just fit in the reserve, or several sites turn urgent at once. Lending less would lose rare urgent lines that the reserve could hold.
 
 ## Rules that must always hold
 1. If I stay within my fair share and the disk keeps up, none of my lines is shed, whatever my neighbors send and whatever `--backlog` is.
@@ -25,6 +14,23 @@ REVIEWS.md has measurements for several of these, and some further choices for t
 8. My site's chatter doesn't drown its rare urgent lines, and calling everything urgent takes nothing from anyone else.
 
 ## Other rules that a user would notice
+### Decided by the owner
+REVIEWS.md has measurements for several of these.
+- A fair share is the budget divided equally among the customers that the operator lists, counted in the bytes of each message as it's stored, plus 64. There are no weights.
+- The budget bounds the lines' costs, and not the disk's bytes. Markers and names are free.
+- If the disk can't keep up, or fails, lines are shed even within a share, so that memory stays bounded. Their marker says so.
+- A line is "received" once it, or its marker, is saved. What the network drops, and what was still in memory at a crash, is in neither side of the account.
+- Logs are kept forever, unless the operator passes `--keep`. Expired lines become a marker, so that rule 3 still holds.
+- Rule 2 covers the share and the limit on savings. How much of the savings a flood can spend at once may vary. It can't spend its idle siblings' credit, so spread over more sites it can spend more, though never more than a customer with one site.
+- A round that the credit covers is stored whole, whoever sent it, and the reserve holds at most 65,600 bytes at any budget.
+- Rule 5 means that a site which sends far less than a flooding sibling keeps its lines, however long they are. What's over the site's own part can still be shed:
+  - while the reserve fills, which may never happen if the flood stays near the share or comes in spurts that the credit covers, since rule 1 comes first;
+  - if quiet sites and urgent lines need more at once than the reserve holds, which is half of it while several siblings flood;
+  - if the flood's lines are over half the reserve, or a burst is too small to hold one of them and the quiet line.
+- The tags in a datagram are believed, so the UDP port belongs on a network that only the customers' servers can reach.
+- The server doesn't check that `--backlog` fits in its memory.
+
+### The rest
 - A customer has up to 1,000 sites, and a name is never freed. Lines for further sites go to its log `*`, each after its site's name and a space, and are accounted for there. Those are then part of the message, and of its cost.
 - A line for a customer that isn't in the accounts file, or a malformed datagram, is only counted in `STATUS`. A removed customer's logs stay, and come back with the name.
 - One LF at the end of a datagram is dropped, but a CR isn't. In a reply, a message's backslashes, control characters and bytes that aren't UTF-8 are written as `\xHH`.
@@ -40,3 +46,4 @@ REVIEWS.md has measurements for several of these, and some further choices for t
 - Every customer starts with full credit, at each start of the server.
 - A shutdown saves all that was received. If the disk then saves nothing for 10 s, the server gives up and exits with 1.
 - A reader that's silent for five minutes, or sends a line of over 1,024 bytes, is disconnected with no reply.
+- An account's 64 connections are counted together, whichever of its tokens they used.
