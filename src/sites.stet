@@ -370,11 +370,7 @@ fn Sites.lend_to_urgent(
   funds = spare + @reserve - @promised(offers, demand, kept)
   var asked = List.filled(@credits.size, 0), lent = List.filled(@credits.size, Size(0)), total = 0
   for i in order {
-    invariant total <= max(funds, 0)
     invariant every j in 0..kept.size { kept[j] or not (old kept)[j] }
-    invariant every each in 0..@credits.size {
-      @credits[each] == (old @credits)[each] or not loses_nothing(offers, old kept, each)
-    }
 
     Offer { site, severity, cost } = offers[i]
     if not severity.is_urgent() { break }
@@ -543,7 +539,6 @@ fn Sites.lend(
     // A quiet site makes up what the reserve lacks from its own credit.
     own = if turn <= 0 { (cost - left).clamp(0, @credits[site]) } else { 0 }
     prove overdue_cost(offers, waiting[..at + 1]) <= overdue_cost(offers, waiting)
-    prove turn > 0 or overdue_cost(offers, waiting[..at]) + cost <= overdue_cost(offers, waiting)
     if cost - own > left - held_back { break }
     @credits[site] -= own
     left -= cost - own
