@@ -9,7 +9,9 @@ pub unique type Place { account: Text, id: Int } cleanup Places.release(account,
 
 // A cleanup may run twice, so places are told apart, and not just counted.
 pub type Taken { ids: Map<Text, Set<Int>> = Map(), last_id: Int = 0 }
-  claim every _, own in @ids { own.size <= 64 }
+  claim every _, own in @ids {
+    own.size <= 64 and every id in own { id <= @last_id }
+  }
 
 pub fn new() -> Taken { Taken {} }
 
@@ -18,6 +20,7 @@ spec fn Taken.count(self, account: Str) -> Int { @ids.get(account)?.size else 0 
 fn Taken.take_place(edit self, account: Str) -> Place? {
   // Only an account's own connections can keep it out.
   claim (result is none) == ((old self).count(account) == 64)
+  claim @count(account) == min((old self).count(account) + 1, 64)
   claim every other: Text { other == account or @count(other) == (old self).count(other) }
 
   edit own = @ids.get_or_insert(account, Set())
