@@ -1,10 +1,10 @@
 # Notes
 
 ## Open questions about the spec
-- **May a flood that turns urgent borrow at all?** Its first lines can't be told from rare ones, so it borrows as they would until its urgent allowance is used up, and repays that from its own part. Meanwhile it's ahead of its siblings by up to about a reserve, and a quiet sibling may find only half of the reserve. It may find less if one round's urgent lines just fit in the reserve, or several sites turn urgent at once. Lending less would lose rare urgent lines that the reserve could hold.
+None.
 
 ## Rules that must always hold
-1. If I stay within my fair share and the disk keeps up, none of my lines is shed, whatever my neighbors send and whatever `--backlog` is.
+1. If I stay within my plan's share and the disk keeps up, none of my lines is shed, whatever my neighbors send, whatever their plans are and whatever `--backlog` is.
 2. Nobody gets more by creating more sites.
 3. For each of my sites, the stored lines plus the counts in the gap markers equal the lines received, and each marker stands where its lines were.
 4. No more is stored than the budget and the saved credit pay for, and a share that one customer doesn't use goes to those who need it.
@@ -12,11 +12,13 @@
 6. Nobody but me reads my logs, and no text in a line can pass for a marker or for another line.
 7. No other account's connections, alone, can keep me from signing in.
 8. My site's chatter doesn't drown its rare urgent lines, and calling everything urgent takes nothing from anyone else.
+9. A reload loses no line and gives no listed customer extra savings. Reloading unchanged files, however often, changes nobody's share, savings or protection.
+10. Once its removal is confirmed, a token can't ask for anything more.
 
 ## Other rules that a user would notice
 ### Decided by the owner
 REVIEWS.md has measurements for several of these.
-- A fair share is the budget divided equally among the customers that the operator lists, counted in the bytes of each message as it's stored, plus 64. There are no weights.
+- A fair share is the budget divided by weight among the customers that the operator lists, counted in the bytes of each message as it's stored, plus 64. Unused shares and the sure parts of `--backlog` go by weight too, and a customer's sites are equal.
 - The budget bounds the lines' costs, and not the disk's bytes. Markers and names are free.
 - If the disk can't keep up, or fails, lines are shed even within a share, so that memory stays bounded. Their marker says so.
 - A line is "received" once it, or its marker, is saved. What the network drops, and what was still in memory at a crash, is in neither side of the account.
@@ -27,6 +29,9 @@ REVIEWS.md has measurements for several of these.
   - while the reserve fills, which may never happen if the flood stays near the share or comes in spurts that the credit covers, since rule 1 comes first;
   - if quiet sites and urgent lines need more at once than the reserve holds, which is half of it while several siblings flood;
   - if the flood's lines are over half the reserve, or a burst is too small to hold one of them and the quiet line.
+- A flood that turns urgent borrows as rare urgent lines would, until its urgent allowance is used up, and repays that from its own part. Meanwhile it's ahead of its siblings by up to about a reserve, and a quiet sibling may find only half of the reserve. It may find less if one round's urgent lines just fit in the reserve, or several sites turn urgent at once.
+- A reload takes effect whole or not at all. Lines that arrived before the command are settled under the old files, and those after the reply under the new.
+- Across a reload, a customer keeps its savings and its sites' standing, as far as its new burst allows. A connection whose token no longer has the same name and role is closed within a second.
 - The tags in a datagram are believed, so the UDP port belongs on a network that only the customers' servers can reach.
 - The server doesn't check that `--backlog` fits in its memory.
 
@@ -43,7 +48,7 @@ REVIEWS.md has measurements for several of these.
 - In `LIMITED`, `shed` and `since` cover each site's current spell, which ends after a minute with nothing shed. Lines shed for `storage` count too. Like `SITES`, it shows only what has been saved.
 - The `expired` marker takes in older markers, so a site's `shed` falls as its `expired` rises. A log expires in order, so a line that a fast clock dated in the future holds up those after it.
 - Once a customer has saved a whole burst again, none of its sites is behind another. A site that's created before then starts as far behind as any, and with the allowance that it would have if it had been idle.
-- Every customer starts with full credit, at each start of the server.
+- Every customer starts with full credit, at each start of the server and whenever a reload adds it, even if an earlier one removed it.
 - A shutdown saves all that was received. If the disk then saves nothing for 10 s, the server gives up and exits with 1.
 - A reader that's silent for five minutes, or sends a line of over 1,024 bytes, is disconnected with no reply.
 - An account's 64 connections are counted together, whichever of its tokens they used.
