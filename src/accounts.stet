@@ -2,12 +2,13 @@
 import net
 import server/auth_throttle
 import server/config
+import ./budget { Weight }
 import ./lines
 
 const customer_role = 0
 const operator_role = 1
 
-pub type Accounts { pub readonly customers: Set<Text>, tokens: config.Tokens }
+pub type Accounts { pub readonly customers: Map<Text, Weight>, tokens: config.Tokens }
 
 pub type Caller = customer(Text) | operator
 
@@ -30,7 +31,7 @@ pub fn load(file: Path) -> Accounts {
     fail config.exit_error(2, "the accounts file has no customer")
   }
 
-  Accounts { customers, tokens }
+  Accounts { customers: Map.of(customers.keys(), name => (name, Weight(1))), tokens }
 }
 
 // Returns the name of the account that has this token, and what it signs in as.

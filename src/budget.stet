@@ -1,12 +1,18 @@
 // The byte budget, and how it's divided among customers. Nothing here knows about sites.
 
-// Each customer's equal part of the budget.
+const max_weight = 1_000
+
+// The size of a customer's plan.
+pub type Weight = Int where 1 <= it <= max_weight
+
+// A customer's own part of the budget.
 pub type Share {
+  pub readonly weight: Weight,
   pub readonly per_second: Size,
   thousandths: Size = 0,  // of a byte, earned but not yet paid
 } where thousandths < 1000
 
-pub fn Share.new(per_second: Size) -> Share { Share { per_second } }
+pub fn Share.new(weight: Weight, per_second: Size) -> Share { Share { weight, per_second } }
 
 pub spec fn Share.due(self, elapsed_ms: Int) -> Int {
   (@thousandths + @per_second * elapsed_ms) / 1000
@@ -22,43 +28,70 @@ pub fn Share.earn(edit self, elapsed_ms: Size) -> Size {
   due / 1000
 }
 
-pub spec fn is_fair(share: Int, wants: [Int], parts: [Size]) -> Bool {
-  // The budget is never exceeded.
-  if parts.size != wants.size or parts.sum() > share * wants.size { return false }
+pub spec fn is_fair(shares: [Size], weights: [Weight], wants: [Int], parts: [Size]) -> Bool {
+  count = wants.size
+  if shares.size != count or weights.size != count or parts.size != count { return false }
 
-  // Everyone gets their own share if they want it. If someone is left wanting, nobody got more, and
-  // less than a byte each was left unused.
-  is_used_up = parts.sum() + wants.size > share * wants.size
+  // The budget is never exceeded.
+  if parts.sum() > shares.sum() { return false }
+
+  // Everyone gets their own share if they want it. If someone is left wanting, less than a byte
+  // each was left unused. With one more byte, they'd be further over their share, for their weight,
+  // than anyone else is.
+  is_used_up = parts.sum() + count > shares.sum()
   every i, part in parts {
-    min(wants[i], share) <= part <= wants[i]
-      and (part == wants[i] or (is_used_up and parts.all(other => other <= part)))
+    min(wants[i], shares[i]) <= part <= wants[i]
+      and (part == wants[i]
+        or (is_used_up and every j, other in parts {
+          (other - shares[j]) * weights[i] < (part + 1 - shares[i]) * weights[j]
+        }))
   }
 }
 
-// Divides one round's budget, which is `share` for each customer. What one doesn't want is divided
-// equally among those who want more.
-pub fn divide(share: Size, wants: [Size]) -> List<Size> {
-  claim is_fair(share, wants.map(want => Int(want)), result)
+// Divides one round's budget, which is the sum of the shares. What one customer doesn't want is
+// divided among those who want more, in proportion to their weights.
+pub fn divide(shares: [Size], weights: [Weight], wants: [Size]) -> List<Size> {
+  require shares.size == wants.size and weights.size == wants.size
+  claim is_fair(shares, weights, wants.map(want => Int(want)), result)
 
-  level = highest_level(share, wants)
-  wants.map(want => min(want, level))
+  bids =
+    List.filled_by(wants.size, i => Bid { share: shares[i], weight: weights[i], want: wants[i] })
+  level = highest_level(bids)
+  bids.map(bid => bid.part_at(level))
 }
 
-spec fn taken(wants: [Size], level: Int) -> Int { wants.sum(want => min(want, level)) }
+data Bid { share: Size, weight: Weight, want: Size }
 
-// Returns the most that each customer can be offered, if none takes more than it wants.
-fn highest_level(share: Size, wants: [Size]) -> Size {
-  claim result >= share and taken(wants, result) <= share * wants.size
-  claim wants.all(want => want <= result) or taken(wants, result + 1) > share * wants.size
+// A level is what the largest plan would be offered on top of its share. So the next level adds at
+// most a byte to any part, and even a few unused bytes can be passed along to large plans.
+spec fn extra_at(level: Int, weight: Int) -> Int { level * weight / max_weight }
 
-  total = share * wants.size
-  var low = share, high = max(wants.max() else share, share)
+spec fn Bid.taken_at(self, level: Int) -> Int { min(@want, @share + extra_at(level, @weight)) }
+
+fn Bid.part_at(self, level: Int) -> Size {
+  require level >= 0
+  claim result == @taken_at(level)
+
+  // With the largest budget and burst, `level * @weight` could overflow.
+  min(@want, @share + level / max_weight * @weight + level % max_weight * @weight / max_weight)
+}
+
+spec fn taken(bids: [Bid], level: Int) -> Int { bids.sum(bid => bid.taken_at(level)) }
+
+// Returns the highest level that can be offered, if no customer takes more than it wants.
+fn highest_level(bids: [Bid]) -> Int {
+  spec budget = bids.sum(bid => bid.share)
+  claim result >= 0 and taken(bids, result) <= budget
+  claim bids.all(bid => bid.taken_at(result) == bid.want) or taken(bids, result + 1) > budget
+
+  total = bids.sum(bid => bid.share)
+  var low = 0, high = max_weight * (bids.map(bid => max(bid.want - bid.share, 0)).max() else 0)
   while low < high {
     // No level above `high` is both wanted and affordable.
-    invariant wants.all(want => want <= high) or taken(wants, high + 1) > total
+    invariant bids.all(bid => bid.taken_at(high) == bid.want) or taken(bids, high + 1) > total
 
     middle = high - (high - low) / 2
-    if wants.sum(want => min(want, middle)) <= total { low = middle } else { high = middle - 1 }
+    if bids.sum(bid => bid.part_at(middle)) <= total { low = middle } else { high = middle - 1 }
   }
 
   low

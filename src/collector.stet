@@ -2,7 +2,7 @@
 part promises, proofs/collector
 
 import ./backlog { has_filed, is_unchanged_for, Arrival, Backlog, Batch }
-import ./budget { Share }
+import ./budget { Share, Weight }
 import ./entries { SiteId }
 import ./ledger { accounts_for, price, sheds_nothing }
 import ./lines
@@ -20,9 +20,15 @@ pub data Limits {
   backlog: Size,    // bytes that may wait for the disk
 }
 
+// However small its share is, a customer can save up for the longest line.
+fn Limits.burst_for(self, per_second: Size) -> Size {
+  max(per_second * @burst.ms() / 1000, lines.max_cost)
+}
+
 pub type Collector {
-  pub readonly share: Share,
-  positions: Map<Text, Size>,  // each customer's place in the next two lists
+  pub readonly unit_share: Size,  // the bytes a second that a weight of 1 gets
+  positions: Map<Text, Size>,     // each customer's place in the next three lists
+  shares: List<Share>,
   meters: List<Meter>,
   site_positions: List<Map<Text, Size>>,
   backlog: Backlog,
@@ -30,7 +36,7 @@ pub type Collector {
 }
   // No two customers share a meter, and no two sites share a place in one.
   claim @positions.size == @meters.size and @site_positions.size == @meters.size
-  claim is_numbered(@positions)
+  claim @shares.size == @meters.size and is_numbered(@positions)
   claim every i, meter in @meters {
     @site_positions.get(i) is some(known) and matches(known, meter)
   }
@@ -44,21 +50,27 @@ spec fn matches(known: Map<Text, Size>, meter: Meter) -> Bool {
 }
 
 // `known_sites` are those that already have a log.
-pub fn Collector.new(limits: Limits, customers: Set<Text>, known_sites: [SiteId]) -> Collector {
+pub fn Collector.new(
+  limits: Limits,
+  customers: Map<Text, Weight>,
+  known_sites: [SiteId],
+) -> Collector {
   require customers.size > 0
   claim every name: Text { result.positions.has(name) == customers.has(name) }
 
-  // The shares add up to the budget, less under a byte each, and so does the room in the backlog.
+  // Each share is the budget divided by weight, and the room in the backlog is divided equally.
   spec count = customers.size
-  claim limits.budget - count < result.share.per_second * count <= limits.budget
+  claim every i, weight in customers.values() {
+    is_part_of(limits.budget, weight, customers.values().sum(), result.shares[i].per_second)
+      and result.shares[i].weight == weight
+      and starts_full(result.meters[i], result.shares[i].per_second, limits.burst)
+  }
+
   claim result.backlog.room == limits.backlog
   claim limits.backlog - count < result.backlog.own_room * count <= limits.backlog
-  claim result.meters.all(meter => starts_full(meter, result.share.per_second, limits.burst))
 
-  per_second = limits.budget / customers.size
-
-  // However small its share is, a customer can save up for the longest line.
-  burst = max(per_second * limits.burst.ms() / 1000, lines.max_cost)
+  total_weight = customers.values().sum(weight => Int(weight))
+  shares = customers.values().map(weight => Share(weight, limits.budget * weight / total_weight))
   var positions = Map<Text, Size>()
   names = customers.keys()
   for position, name in names {
@@ -69,9 +81,10 @@ pub fn Collector.new(limits: Limits, customers: Set<Text>, known_sites: [SiteId]
   }
 
   var collector = Collector {
-    share: Share(per_second),
+    unit_share: limits.budget / total_weight,
     positions,
-    meters: List.filled(customers.size, Meter(burst)),
+    meters: shares.map(share => Meter(limits.burst_for(share.per_second))),
+    shares,
     site_positions: List.filled(customers.size, Map<Text, Size>()),
     backlog: Backlog(limits.backlog, limits.backlog / customers.size),
   }
@@ -79,8 +92,8 @@ pub fn Collector.new(limits: Limits, customers: Set<Text>, known_sites: [SiteId]
   spec fresh = collector
   for (name, site) in known_sites {
     invariant identical(
-      (collector.positions, collector.backlog, collector.share),
-      (fresh.positions, fresh.backlog, fresh.share),
+      (collector.positions, collector.backlog, collector.shares),
+      (fresh.positions, fresh.backlog, fresh.shares),
     )
 
     collector.add_site(name, site)
@@ -113,7 +126,6 @@ fn has_place_for(known: Map<Text, Size>, site: Str) -> Bool {
 // Settles the lines that have arrived since the last round, which was `elapsed_ms` ago. The terms
 // in its claims are in promises.stet.
 pub fn Collector.settle(edit self, take arrivals: List<Arrival>, elapsed_ms: Size) {
-  spec share = (old @share).due(elapsed_ms)
   claim identical(@positions, old @positions)
 
   // **The account.** Each log grows by just the lines that were sent to it, in order, each either
@@ -131,16 +143,19 @@ pub fn Collector.settle(edit self, take arrivals: List<Arrival>, elapsed_ms: Siz
 
   // **Fair share.** A customer that can pay from its share and its credit has no line shed.
   claim every customer in 0..@meters.size {
-    honors_share(old self, self, old arrivals, customer, share)
+    honors_share(old self, self, old arrivals, customer, (old @shares)[customer].due(elapsed_ms))
   }
 
   // **The budget.** What the customers store and save is a fair division of the round's budget,
   // with no regard to sites.
-  claim any parts: List<Size> { shares_budget(parts, old self, self, old arrivals, share) }
+  claim any earned: List<Size> {
+    are_due(earned, old @shares, elapsed_ms)
+      and any parts: List<Size> { shares_budget(parts, old self, self, old arrivals, earned) }
+  }
 
   // No time is paid for twice, or left out.
-  claim every later_ms: Size {
-    share + @share.due(later_ms) == (old @share).due(elapsed_ms + later_ms)
+  claim every customer, share in @shares {
+    has_moved_on((old @shares)[customer], share, elapsed_ms)
   }
 
   spec sent = arrivals
@@ -148,8 +163,9 @@ pub fn Collector.settle(edit self, take arrivals: List<Arrival>, elapsed_ms: Siz
   spec unplaced = waiting
   offers = @make_offers(edit waiting)
   spec (ready, placed) = (@meters, waiting)
-  earned = @share.earn(elapsed_ms)
-  kept = meters.settle_round(edit @meters, offers, earned)
+  earned = earn(edit @shares, elapsed_ms)
+  weights = @shares.map(share => share.weight)
+  kept = meters.settle_round(edit @meters, offers, earned, weights)
   @file(waiting, kept)
 
   // The meters' claims are about offers, and the backlog's are about lines. These steps join them.
@@ -164,10 +180,24 @@ pub fn Collector.settle(edit self, take arrivals: List<Arrival>, elapsed_ms: Siz
   }
 
   prove every parts: List<Size> {
-    if meters.is_divided_as(parts, ready, @meters, offers, kept, share) {
-      shares_budget(parts, old self, self, sent, share)
+    if meters.is_divided_as(parts, ready, @meters, offers, kept, earned, weights) {
+      shares_budget(parts, old self, self, sent, earned)
     }
   }
+}
+
+fn earn(edit shares: [Share], elapsed_ms: Size) -> List<Size> {
+  claim are_due(result, old shares, elapsed_ms)
+  claim every i, share in shares { has_moved_on((old shares)[i], share, elapsed_ms) }
+
+  var earned = List<Size>()
+  for i in 0..shares.size {
+    invariant earned.size == i
+
+    earned.push(shares[i].earn(elapsed_ms))
+  }
+
+  earned
 }
 
 fn Collector.by_customer(edit self, take arrivals: List<Arrival>) -> List<List<Arrival>> {
@@ -191,7 +221,7 @@ fn Collector.by_customer(edit self, take arrivals: List<Arrival>) -> List<List<A
 
 fn Collector.make_offers(edit self, edit waiting: [List<Arrival>]) -> List<List<Offer>> {
   proved require waiting.size == @meters.size
-  claim identical((@positions, @backlog, @share), (old @positions, old @backlog, old @share))
+  claim identical((@positions, @backlog, @shares), (old @positions, old @backlog, old @shares))
   claim result.size == @meters.size
   claim every i, known in @site_positions { keeps_sites((old @site_positions)[i], known) }
   claim every i in 0..@meters.size {

@@ -1,10 +1,20 @@
 import ./entries { Entry }
 import ./lines { Severity }
 
+// Lists the customers that are given a weight.
+fn plans(ann: Weight? = none, bob: Weight? = none, cy: Weight? = none) -> Map<Text, Weight> {
+  var customers = Map<Text, Weight>()
+  for (name, plan) in [("ann", ann), ("bob", bob), ("cy", cy)] {
+    if plan is some(weight) { customers[name] = weight }
+  }
+
+  customers
+}
+
 // Each of the two customers has 1,000 bytes a second, and saves for the longest line.
 fn two_customers(known_sites: [SiteId] = []) -> Collector {
   limits = Limits { budget: 2_000, burst: 1s, backlog: 1 << 30 }
-  Collector(limits, Set.of<Text>(["ann", "bob"]), known_sites)
+  Collector(limits, plans(ann: 1, bob: 1), known_sites)
 }
 
 fn arrival(datagram: Str) -> Arrival {
@@ -130,7 +140,7 @@ test "a round sheds for storage only if earlier ones fill the backlog, which sta
   rounds: List<(List<(Customer, u16)>, Bool)>,
 ) {
   limits = Limits { budget: 1 << 30, burst: 1s, backlog: Int(backlog) + 1 }
-  var collector = Collector(limits, Set.of<Text>(["ann", "bob"]), []), waiting = [0, 0]
+  var collector = Collector(limits, plans(ann: 1, bob: 1), []), waiting = [0, 0]
   for (sent, is_saved) in rounds {
     is_behind = waiting.sum() >= limits.backlog
     for (customer, size) in sent {
@@ -153,4 +163,19 @@ test "a round sheds for storage only if earlier ones fill the backlog, which sta
       waiting = [0, 0]
     }
   }
+}
+
+test "floods store their plans' shares, and divide an idle neighbor's by weight" {
+  limits = Limits { budget: 80_000, burst: 1s, backlog: 1 << 30 }
+  var collector = Collector(limits, plans(ann: 3, bob: 1, cy: 4), [])
+  floods =
+    ["ann", "bob"].flat_map(name => List.filled(20, arrival("{name} shop info {"x".repeat(936)}")))
+  for round in 0..200 {
+    if round == 150 { _ = collector.drain() }  // The savings are spent, and the reserves are full.
+    collector.settle(floods, 100)
+  }
+
+  logs = collector.logs()
+  expect stored_bytes(logs[("ann", "shop")]) == 300_000
+  expect stored_bytes(logs[("bob", "shop")]) == 100_000
 }

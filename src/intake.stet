@@ -57,7 +57,7 @@ fn Progress.set_failing(edit self, is_failing: Bool) { @is_failing = is_failing 
 
 fn Progress.status(self) -> Status {
   Status {
-    share: @collector.share.per_second,
+    share: @collector.unit_share,
     unknown_customer_lines: @collector.unknown_customer_lines,
     is_failing: @is_failing,
   }

@@ -1,5 +1,5 @@
 // Each customer's saved credit, and the decision of which lines a round keeps.
-import ./budget
+import ./budget { Weight }
 import ./sites { demand_of, kept_cost, loses_nothing, site_demand, Offer, Sites }
 
 // A customer saves up to `burst` bytes that any of its sites may spend. It saves as much again for
@@ -120,22 +120,33 @@ pub spec fn is_divided_as(
   after: [Meter],
   offers: [List<Offer>],
   kept: [List<Bool>],
-  share: Int,
+  shares: [Size],
+  weights: [Weight],
 ) -> Bool {
   count = before.size
   after.size == count
     and offers.size == count
     and kept.size == count
-    and budget.is_fair(share, range_list(0, count).map(i => before[i].want(offers[i])), parts)
+    and budget.is_fair(
+      shares,
+      weights,
+      range_list(0, count).map(i => before[i].want(offers[i])),
+      parts,
+    )
     and every i in 0..count {
       gains_part(before[i], after[i], offers[i], kept[i], parts[i])
     }
 }
 
-// Settles one round, in which each customer has earned `share` and made these offers. Returns
+// Settles one round, in which each customer has earned its share and made these offers. Returns
 // whether each offer is kept.
-pub fn settle_round(edit meters: [Meter], offers: [List<Offer>], share: Size) -> List<List<Bool>> {
-  require offers.size == meters.size
+pub fn settle_round(
+  edit meters: [Meter],
+  offers: [List<Offer>],
+  shares: [Size],
+  weights: [Weight],
+) -> List<List<Bool>> {
+  require offers.size == meters.size and shares.size == meters.size and weights.size == meters.size
   claim result.size == meters.size
   claim every i in 0..meters.size { result[i].size == offers[i].size }
   claim every i in 0..meters.size { meters[i].site_count() == (old meters)[i].site_count() }
@@ -143,30 +154,30 @@ pub fn settle_round(edit meters: [Meter], offers: [List<Offer>], share: Size) ->
   // **Fair share.** A customer that can pay from its share and its credit loses no line, and keeps
   // the rest as credit, up to its burst. What the others send has no bearing on that.
   claim every i in 0..meters.size {
-    honors_share((old meters)[i], meters[i], offers[i], result[i], share)
+    honors_share((old meters)[i], meters[i], offers[i], result[i], shares[i])
   }
 
   // **Sites don't count, and unused shares are passed along.** Each customer gains its fair part of
-  // the budget, and what's fair depends only on each customer's total bytes and savings.
+  // the budget, and what's fair depends only on each customer's plan, total bytes and savings.
   claim any parts: List<Size> {
-    is_divided_as(parts, old meters, meters, offers, result, share)
+    is_divided_as(parts, old meters, meters, offers, result, shares, weights)
   }
 
   // **No site is silenced.** Whatever its siblings send, a site loses no line if it can pay from
   // its own credit and its part of the share, or if it's that far behind and the reserve covers it.
   // Its siblings can't spend its own credit.
   claim every i in 0..meters.size {
-    protects_sites((old meters)[i], meters[i], offers[i], result[i], share)
+    protects_sites((old meters)[i], meters[i], offers[i], result[i], shares[i])
   }
 
-  incomes = budget.divide(share, wants_of(meters, offers))
+  incomes = budget.divide(shares, weights, wants_of(meters, offers))
   var kept = List<List<Bool>>()
   for i in 0..meters.size {
     invariant kept.size == i
 
-    kept.push(meters[i].settle(offers[i], share, incomes[i]))
+    kept.push(meters[i].settle(offers[i], shares[i], incomes[i]))
   }
 
-  prove is_divided_as(incomes, old meters, meters, offers, kept, share)
+  prove is_divided_as(incomes, old meters, meters, offers, kept, shares, weights)
   kept
 }

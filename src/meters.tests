@@ -7,6 +7,12 @@ fn meter_with(site_count: Size, burst: Size) -> Meter {
   meter
 }
 
+// Settles a round among customers that have no plans.
+fn settle_equally(edit meters: [Meter], offers: [List<Offer>], share: Size) -> List<List<Bool>> {
+  count = meters.size
+  settle_round(edit meters, offers, List.filled(count, share), List.filled(count, Weight(1)))
+}
+
 // Lines of 100 bytes, which come from each site in turn.
 fn spread(count: Size, site_count: Size) -> List<Offer> {
   List.filled_by(count, i => Offer { site: i % site_count, severity: :info, cost: 100 })
@@ -16,7 +22,7 @@ fn spread(count: Size, site_count: Size) -> List<Offer> {
 fn run(edit meters: [Meter], rounds: Size, offers: [List<Offer>], share: Size) -> List<Int> {
   var totals = List.filled(meters.size, 0)
   for _ in 0..rounds {
-    for i, kept in settle_round(edit meters, offers, share) { totals[i] += kept.count(it => it) }
+    for i, kept in settle_equally(edit meters, offers, share) { totals[i] += kept.count(it => it) }
   }
 
   totals
@@ -69,7 +75,7 @@ test "whatever is sent, a customer within its share loses nothing and the budget
     }
 
     unspent += 3 * Int(share)
-    for customer, kept in settle_round(edit meters, offers, share) {
+    for customer, kept in settle_equally(edit meters, offers, share) {
       balance = buckets[customer] + share - offers[customer].sum(offer => offer.cost)
       if balance >= 0 { expect kept.all(it => it) }
       buckets[customer] = balance.clamp(0, burst)
@@ -98,11 +104,11 @@ fn Flood.offers_in(self, round: Size, site: Size = broken_site) -> List<Offer> {
 // Floods for some rounds, with a line from the quiet site in the last. Returns whether that's kept.
 fn is_heard(edit meters: [Meter], flood: Flood, rounds: Size, cost: Size, share: Size) -> Bool {
   for round in 1..rounds {
-    _ = settle_round(edit meters, [flood.offers_in(round)], share)
+    _ = settle_equally(edit meters, [flood.offers_in(round)], share)
   }
 
   offers = flood.offers_in(rounds) + [Offer { site: quiet_site, severity: :debug, cost }]
-  settle_round(edit meters, [offers], share)[0].last() == true
+  settle_equally(edit meters, [offers], share)[0].last() == true
 }
 
 test "a quiet site's long lines are kept during a flood, however many sites are idle" {
@@ -172,7 +178,7 @@ test "a site that's created during a flood is heard at once" {
   flood = Flood { cost: 500, count: 100 }.offers_in(0)
   _ = run(edit meters, 50, [flood], share: 4_000)
   first_line = Offer { site: meters[0].add_site(), severity: :debug, cost: 60_000 }
-  expect settle_round(edit meters, [flood + [first_line]], 4_000)[0].last() == true
+  expect settle_equally(edit meters, [flood + [first_line]], 4_000)[0].last() == true
 }
 
 test "a flood isn't held against a site once its customer has saved up again" {
@@ -212,7 +218,7 @@ fn losses(edit meters: [Meter], rounds: Size, senders: [Flood], share: Size) -> 
         senders[site].offers_in(round + site * senders[site].period / senders.size, site)
       })
       .flatten()
-    for i, is_kept in settle_round(edit meters, [offers], share)[0] {
+    for i, is_kept in settle_equally(edit meters, [offers], share)[0] {
       if not is_kept { lost[offers[i].site] += 1 }
     }
   }
@@ -345,7 +351,7 @@ test "floods of the longest lines get equal bytes when one always sends just aft
   flood = Flood { cost: 65_000, count: 1, period: 43 }
   for round in 0..6_000 {
     offers = flood.offers_in(round + 17, 0) + flood.offers_in(round, 1)
-    for i, is_kept in settle_round(edit meters, [offers], 1_000)[0] {
+    for i, is_kept in settle_equally(edit meters, [offers], 1_000)[0] {
       if is_kept { stored[offers[i].site] += 1 }
     }
   }
@@ -364,7 +370,7 @@ fn stored_by(
   var stored = List.filled(senders.size, 0)
   for round in 0..rounds {
     sent = senders.map(((site, flood)) => flood.offers_in(round, site))
-    kept = settle_round(edit meters, [sent.flatten()], share)[0]
+    kept = settle_equally(edit meters, [sent.flatten()], share)[0]
     var at = 0
     for sender, offers in sent {
       stored[sender] += kept[at..at + offers.size].count(it => it) * senders[sender].1.cost
@@ -490,6 +496,7 @@ test "a site that gives all of its lines one severity gets the same, whichever t
 
     relabeled =
       offers.map(own => own.map(offer => Offer { ..offer, severity: severities[offer.site] }))
-    expect settle_round(edit labeled, relabeled, share) == settle_round(edit plain, offers, share)
+    expect settle_equally(edit labeled, relabeled, share)
+      == settle_equally(edit plain, offers, share)
   }
 }

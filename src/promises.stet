@@ -120,16 +120,33 @@ spec fn shares_budget(
   before: Collector,
   after: Collector,
   arrivals: [Arrival],
-  share: Int,
+  earned: [Size],
 ) -> Bool {
   count = after.meters.size
   before.meters.size == count
     and budget.is_fair(
-      share,
+      earned,
+      after.shares.map(share => share.weight),
       range_list(0, count).map(i => want(before, after, arrivals, i)),
       parts,
     )
     and every i in 0..count { gains_part(before, after, arrivals, i, parts[i]) }
+}
+
+spec fn are_due(earned: [Size], shares: [Share], elapsed_ms: Int) -> Bool {
+  earned.size == shares.size and every i, share in shares { earned[i] == share.due(elapsed_ms) }
+}
+
+// Whether it's the same share, once just that much time has been paid for.
+spec fn has_moved_on(before: Share, after: Share, elapsed_ms: Int) -> Bool {
+  after.weight == before.weight and after.per_second == before.per_second and every later_ms: Size {
+    before.due(elapsed_ms) + after.due(later_ms) == before.due(elapsed_ms + later_ms)
+  }
+}
+
+// Whether `part` is that weight's part of `whole`, rounded down.
+spec fn is_part_of(whole: Int, weight: Int, total_weight: Int, part: Int) -> Bool {
+  whole * weight - total_weight < part * total_weight <= whole * weight
 }
 
 // A burst is that long of the share, or else the price of the largest datagram.
