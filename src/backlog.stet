@@ -38,11 +38,11 @@ spec fn paid_before(arrivals: [Arrival], is_paid_for: [Bool], end: Int) -> Int {
 pub type Batch = List<(SiteId, List<Entry>)>
 
 // If it holds `room` bytes when a round begins, the disk is behind. That round's lines are then
-// taken only from customers that hold less than `own_room`, so that a flood can't use up a
+// taken only from customers that hold less than their own room, so that a flood can't use up a
 // neighbor's place. It always takes a gap, which only adds to a count.
 pub type Backlog {
   pub readonly room: Size,
-  pub readonly own_room: Size,
+  own_rooms: Map<Text, Size> = Map(),
   pub readonly bytes: Size = 0,
   bytes_by_customer: Map<Text, Int> = Map(),
   logs: Map<SiteId, List<Entry>> = Map(),
@@ -56,8 +56,10 @@ pub spec fn Backlog.stored_for(self, customer: Str) -> Int {
   @logs.entry_list().sum(log => if log.key.0 == customer { stored_in(log.value) } else { 0 })
 }
 
+pub fn Backlog.own_room(self, customer: Str) -> Size { @own_rooms.get(customer) else 0 }
+
 // How many more bytes a customer is sure of finding room for.
-spec fn Backlog.room_for(self, customer: Str) -> Int { @own_room - @stored_for(customer) }
+spec fn Backlog.room_for(self, customer: Str) -> Int { @own_room(customer) - @stored_for(customer) }
 
 // Whether a customer is sure of room for a round's lines that cost this much.
 pub spec fn Backlog.fits(self, customer: Str, cost: Int) -> Bool {
@@ -66,13 +68,15 @@ pub spec fn Backlog.fits(self, customer: Str, cost: Int) -> Bool {
 
 pub spec fn Backlog.places_of(self, id: SiteId) -> [Sent?] { places(@log_of(id)) }
 
-pub fn Backlog.new(room: Size, own_room: Size) -> Backlog { Backlog { room, own_room } }
+pub fn Backlog.new(room: Size, take own_rooms: Map<Text, Size> = Map()) -> Backlog {
+  Backlog { room, own_rooms }
+}
 
 // Ask this before any of a round's lines are filed, since the disk has had no chance to save those.
 pub fn Backlog.is_behind(self) -> Bool { @bytes >= @room }
 
 fn Backlog.has_room_for(self, customer: Str, is_behind: Bool) -> Bool {
-  not is_behind or (@bytes_by_customer.get(customer) else 0) < @own_room
+  not is_behind or (@bytes_by_customer.get(customer) else 0) < @own_room(customer)
 }
 
 pub spec fn lines_in(log: [Entry]) -> Int { log.sum(entry => entry.count()) }
@@ -117,7 +121,7 @@ pub fn Backlog.file(edit self, take arrival: Arrival, is_paid_for: Bool, is_behi
     @stored_for(customer) == (old self).stored_for(customer) + added
   }
 
-  claim @own_room == old @own_room
+  claim identical(@own_rooms, old @own_rooms)
 
   Arrival { at, line } = take arrival
 
@@ -157,7 +161,7 @@ pub spec fn has_filed(
 }
 
 pub spec fn is_unchanged_for(before: Backlog, after: Backlog, customer: Str) -> Bool {
-  after.own_room == before.own_room
+  after.own_room(customer) == before.own_room(customer)
     and after.stored_for(customer) == before.stored_for(customer)
     and every id: SiteId { id.0 != customer or after.log_of(id) == before.log_of(id) }
 }
@@ -175,7 +179,7 @@ pub fn Backlog.file_all(
   claim every other: Text { other == customer or is_unchanged_for(old self, self, other) }
 
   for at, arrival in take arrivals {
-    invariant @own_room == old @own_room
+    invariant identical(@own_rooms, old @own_rooms)
     invariant every other: Text { other == customer or is_unchanged_for(old self, self, other) }
     invariant @stored_for(customer)
       <= (old self).stored_for(customer) + paid_before(old arrivals, is_paid_for, at)

@@ -22,7 +22,7 @@ fn log_in(batches: [Batch], customer: Str, site: Str = "shop") -> List<Text> {
 }
 
 test "lines that are shed in a row share a marker, whatever other sites send meanwhile" {
-  var backlog = Backlog(1_000, 0)
+  var backlog = Backlog(1_000)
   for i, is_paid_for in [true, false, false, true, false] {
     backlog.file(arrival("ann", message: "{i}"), is_paid_for, is_behind: false)
     backlog.file(arrival("ann", "blog"), true, is_behind: false)
@@ -33,7 +33,7 @@ test "lines that are shed in a row share a marker, whatever other sites send mea
 }
 
 test "a customer that fills the backlog leaves its neighbor's room alone" {
-  var backlog = Backlog(3 * 65, 2 * 65)
+  var backlog = Backlog(3 * 65, Map<Text, Size>.of_pairs([("ann", 2 * 65), ("bob", 2 * 65)]))
   for i in 0..100 {
     backlog.file(arrival("ann"), i < 3 or i % 2 == 0, backlog.is_behind())
   }
@@ -49,7 +49,7 @@ test "a customer that fills the backlog leaves its neighbor's room alone" {
 }
 
 test "a long backlog is split into batches, in order" {
-  var backlog = Backlog(1 << 30, 0)
+  var backlog = Backlog(1 << 30)
   numbers = List.filled_by(each(1_999, 2_000, 2_001), i => "{i}")
   for number in numbers {
     for site in ["shop", "blog"] {
@@ -63,7 +63,7 @@ test "a long backlog is split into batches, in order" {
 }
 
 test "a batch of long lines is limited by its bytes" {
-  var backlog = Backlog(1 << 30, 0)
+  var backlog = Backlog(1 << 30)
   for _ in 0..65 {
     backlog.file(arrival("ann", message: "x".repeat(65_536)), true, is_behind: false)
   }

@@ -58,8 +58,7 @@ pub fn Collector.new(
   require customers.size > 0
   claim every name: Text { result.positions.has(name) == customers.has(name) }
 
-  // Each share is the budget divided by weight, and the room in the backlog is divided equally.
-  spec count = customers.size
+  // Each share is the budget divided by weight, and so is each customer's room in the backlog.
   claim every i, weight in customers.values() {
     is_part_of(limits.budget, weight, customers.values().sum(), result.shares[i].per_second)
       and result.shares[i].weight == weight
@@ -67,10 +66,14 @@ pub fn Collector.new(
   }
 
   claim result.backlog.room == limits.backlog
-  claim limits.backlog - count < result.backlog.own_room * count <= limits.backlog
+  claim every name, weight in customers {
+    is_part_of(limits.backlog, weight, customers.values().sum(), result.backlog.own_room(name))
+  }
 
   total_weight = customers.values().sum(weight => Int(weight))
   shares = customers.values().map(weight => Share(weight, limits.budget * weight / total_weight))
+  rooms =
+    Map.of(customers.entry_list(), it => (it.key, Size(limits.backlog * it.value / total_weight)))
   var positions = Map<Text, Size>()
   names = customers.keys()
   for position, name in names {
@@ -86,7 +89,7 @@ pub fn Collector.new(
     meters: shares.map(share => Meter(limits.burst_for(share.per_second))),
     shares,
     site_positions: List.filled(customers.size, Map<Text, Size>()),
-    backlog: Backlog(limits.backlog, limits.backlog / customers.size),
+    backlog: Backlog(limits.backlog, rooms),
   }
 
   spec fresh = collector

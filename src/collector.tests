@@ -137,14 +137,16 @@ test "each line that's received is stored or counted, in its own site and place"
 // The disk takes what's waiting after some of the rounds. The budget pays for every line.
 test "a round sheds for storage only if earlier ones fill the backlog, which stays bounded" (
   backlog: u16,
+  weights: [Weight; 2],
   rounds: List<(List<(Customer, u16)>, Bool)>,
 ) {
   limits = Limits { budget: 1 << 30, burst: 1s, backlog: Int(backlog) + 1 }
-  var collector = Collector(limits, plans(ann: 1, bob: 1), []), waiting = [0, 0]
+  var collector = Collector(limits, plans(ann: weights[0], bob: weights[1]), []), waiting = [0, 0]
   for (sent, is_saved) in rounds {
     is_behind = waiting.sum() >= limits.backlog
     for (customer, size) in sent {
-      if not is_behind or waiting[Int(customer)] < limits.backlog / 2 {
+      own_room = limits.backlog * weights[Int(customer)] / (weights[0] + weights[1])
+      if not is_behind or waiting[Int(customer)] < own_room {
         waiting[Int(customer)] += 64 + Int(size)
       }
     }
@@ -178,4 +180,15 @@ test "floods store their plans' shares, and divide an idle neighbor's by weight"
   logs = collector.logs()
   expect stored_bytes(logs[("ann", "shop")]) == 300_000
   expect stored_bytes(logs[("bob", "shop")]) == 100_000
+}
+
+test "when the disk is behind, each customer is sure of its plan's part of the backlog" {
+  limits = Limits { budget: 1 << 30, burst: 1s, backlog: 4_000 }
+  var collector = Collector(limits, plans(ann: 3, bob: 1, cy: 4), [])
+  hundred = "x".repeat(100 - 64)
+  for name in ["cy", "ann", "bob"] {
+    collector.settle(List.filled(40, arrival("{name} shop info {hundred}")), 100)
+  }
+
+  expect collector.logs().values().map(log => stored_bytes(log)) == [4_000, 1_500, 500]
 }
