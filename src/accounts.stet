@@ -1,9 +1,11 @@
 // The customers and operators, whom the operator lists in a file.
+import cli
 import net
 import server/auth_throttle
 import server/config
 import ./budget { Weight }
 import ./lines
+import ./plans
 
 const customer_role = 0
 const operator_role = 1
@@ -12,9 +14,12 @@ pub type Accounts { pub readonly customers: Map<Text, Weight>, tokens: config.To
 
 pub type Caller = customer(Text) | operator
 
-// Each line of the file is `NAME ROLE TOKEN`.
-pub fn load(file: Path) -> Accounts {
-  tokens = config.tokens_from_file(file)
+// Where the accounts are read from, and the budget that their plans have to fit.
+pub data Source { accounts: cli.File, plans: cli.File?, budget: Size }
+
+// Each line of the accounts file is `NAME ROLE TOKEN`.
+pub fn load(source: Source) -> Accounts {
+  tokens = config.tokens_from_file(source.accounts.path())
   customers = Set.of(tokens.names_with(customer_role))
   operators = Set.of(tokens.names_with(operator_role))
   for name in tokens.names() {
@@ -31,7 +36,16 @@ pub fn load(file: Path) -> Accounts {
     fail config.exit_error(2, "the accounts file has no customer")
   }
 
-  Accounts { customers: Map.of(customers.keys(), name => (name, Weight(1))), tokens }
+  weights = plans.load(source.plans, customers)
+  total_weight = weights.values().sum(weight => Int(weight))
+  if source.budget < total_weight {
+    fail config.exit_error(
+      2,
+      "--budget has to be at least the customers' total weight, {total_weight}",
+    )
+  }
+
+  Accounts { customers: weights, tokens }
 }
 
 // Returns the name of the account that has this token, and what it signs in as.

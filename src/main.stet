@@ -27,20 +27,21 @@ data Options is cli.Cli {
   listen: net.Address,            // where customers and operators connect, over TCP
   data: cli.File,                 // the folder that holds the logs
   accounts: cli.File,             // the customers and operators, with their tokens
+  plans: cli.File?,               // the customers' weights, if they aren't all 1
   budget: ByteCount,              // the bytes to store each second, for all customers together
   burst: Duration = 10s,          // how much of its share a customer can save, up to an hour
   backlog: ByteCount = 64 << 20,  // the bytes that may wait in memory for the disk
   keep: Duration?,                // how long to keep a line, if not forever
 }
 
-fn limits_from(options: Options, known: Accounts) -> collector.Limits {
+fn Options.source(self) -> accounts.Source {
+  accounts.Source { accounts: @accounts, plans: @plans, budget: @budget }
+}
+
+fn limits_from(options: Options) -> collector.Limits {
   if not 0s <= options.burst <= 1h { fail config.exit_error(2, "--burst has to be from 0s to 1h") }
   if options.keep is some(keep) and keep <= 0s {
     fail config.exit_error(2, "--keep has to be more than 0s")
-  }
-
-  if options.budget < known.customers.size {
-    fail config.exit_error(2, "--budget has to be at least a byte for each customer")
   }
 
   collector.Limits { budget: options.budget, burst: options.burst, backlog: options.backlog }
@@ -90,8 +91,8 @@ fn run_cores(options: Options, known: Accounts) {
 fn main() {
   system.private_file_modes()  // so that this machine's other users can't read the logs
   options = cli.read<Options>("fairlog")
-  known = accounts.load(options.accounts.path())
-  limits = limits_from(options, known)
+  known = accounts.load(options.source())
+  limits = limits_from(options)
   with saved_state.Store = saved_state_disk.open_in(database, options.data.path()) {
     progress = intake.new(Collector(limits, known.customers, database.state().site_ids()))
     with Inbox = inbox.new(),

@@ -667,3 +667,78 @@ test "whatever fails, the account adds up, no line counts twice, and only a cras
     if not has_restarted { expect stored + shed == 7 }
   })
 }
+
+// An accounts file with these customers, and the operator ops.
+fn accounts_of(customers: [Str]) -> Text {
+  customers.map(name => "{name} 0 token-that-is-for-{name}\n").join("")
+    + "ops 1 token-that-is-for-ops\n"
+}
+
+fn settings_with_plans(budget: Str) -> List<Str> {
+  locations + ["--plans", "plans", "--budget", budget]
+}
+
+fn with_plans(customers: [Str], plans: Str, budget: Str, scenario: fn()) {
+  file = accounts_of(customers)
+  scenarios.run(
+    main,
+    settings: settings_with_plans(budget),
+    files: [("accounts", file), ("plans", plans)],
+    () => {
+      udp_connect_to("host", 5140)
+      scenario()
+    },
+  )
+}
+
+test "the server doesn't start with bad plans, with none, or with a budget below their total" {
+  (name, plans) = each(("plans", "bob 0"), ("plans", "ops 2"), ("plans", "ann 10"), ("other", ""))
+  scenarios.run(
+    main,
+    autostart: false,
+    settings: settings_with_plans("10"),
+    files: [("accounts", accounts_file), (name, plans)],
+    () => {
+      since = checkpoint()
+      start([])
+      expect since.exit_codes() == [2]
+    },
+  )
+}
+
+test "the budget may be just the total weight" {
+  with_plans(["ann", "bob"], "ann 9", "10", () => {
+    expect ask("ops", "STATUS")[1].starts_with("STATUS share=1 ")
+  })
+}
+
+// Adds up one of the counts in a customer's `SITES`.
+fn total_of(count: Str, customer: Str) -> Int {
+  ask("ops", "SITES {customer}")
+    .sum(row => row.words().filter_map(word => word.strip_prefix("{count}=")?.to_int()).sum())
+}
+
+test "floods divide an idle plan's share by weight, however many sites they have" {
+  set_time_limit(120s)
+  with_plans(["ann", "bob", "cy"], "ann 3\ncy 4", "80000", () => {
+    (_, halfway) = tasks.all(
+      () => {
+        host = WebHost()
+        for tick in 0..6_000 {
+          host.send("ann shop info", 10, 200)
+          for i in 0..10 { host.send("bob site{tick % 10}{i} info", 1, 200) }
+
+          _ = tasks.sleep(10ms)
+        }
+      },
+      () => {
+        _ = tasks.sleep(29_800ms)  // Asking takes a moment.
+        (total_of("stored", "ann"), total_of("stored", "bob"))
+      },
+    )
+
+    wait(1s)
+    expect 1_710_000 <= 200 * (total_of("stored", "ann") - halfway.0) <= 1_890_000
+    expect 570_000 <= 200 * (total_of("stored", "bob") - halfway.1) <= 630_000
+  })
+}
