@@ -305,3 +305,17 @@ fn Collector.file(edit self, take waiting: List<List<Arrival>>, kept: [List<Bool
 }
 
 pub fn Collector.drain(edit self) -> List<Batch> { @backlog.drain() }
+
+// What a customer's plan gives it. `share` is in bytes a second.
+pub data Plan { customer: Text, weight: Weight, share: Size, burst: Size }
+
+pub fn Collector.plan_of(self, customer: Str) -> Plan? {
+  position = try @positions.get(customer)
+  share = @shares[position]
+  Plan { customer, weight: share.weight, share: share.per_second, burst: @meters[position].burst }
+}
+
+// Every customer's plan, in order of name.
+pub fn Collector.plans(self) -> List<Plan> {
+  @positions.keys().sorted().filter_map(customer => @plan_of(customer))
+}

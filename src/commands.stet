@@ -1,6 +1,7 @@
 // The commands of someone who has signed in, and their replies.
 import server/store
 import ./accounts { Caller }
+import ./collector { Plan }
 import ./entries { Entry, SiteId }
 import ./inbox { Inbox }
 import ./intake { Intake }
@@ -14,6 +15,7 @@ pub type Command =
   | sites_of(customer: Text)
   | limited
   | status
+  | shares
 
 pub fn parse(line: [u8]) -> Command? {
   match (try line.utf8()).words().list() {
@@ -23,14 +25,22 @@ pub fn parse(line: [u8]) -> Command? {
     ["SITES", customer] => :sites_of(customer)
     ["LIMITED"] => :limited
     ["STATUS"] => :status
+    ["SHARES"] => :shares
     else => none
   }
 }
 
 pub fn run(caller: Caller, command: Command) -> Text {
-  if (caller, command) is (:operator, :status) { return listing([status_row()]) }
-  now = Clock.now()
-  store.read_state(database.state(), state => reply(state, caller, command, now))
+  match (caller, command) {
+    (:operator, :status) => listing([status_row()])
+    (:operator, :shares) => listing(Intake.plans().map(share_row))
+    (:customer(name), :shares) =>
+      listing(if Intake.plan_of(name) is some(plan) { [share_row(plan)] } else { [] })
+    else => {
+      now = Clock.now()
+      store.read_state(database.state(), state => reply(state, caller, command, now))
+    }
+  }
 }
 
 // Every reply that reads the store is made here, so that privacy.stet's proofs cover it. Operators
@@ -87,6 +97,10 @@ fn limited_listing(spells: [(SiteId, limited.Spell)]) -> Text {
     "CUSTOMER {summary.customer} sites={summary.site_count} loudest={summary.loudest} "
       + "shed={summary.total.shed} since={summary.total.since} last={summary.total.last}"
   }))
+}
+
+fn share_row(plan: Plan) -> Text {
+  "SHARE {plan.customer} weight={plan.weight} share={plan.share} burst={plan.burst}"
 }
 
 // Counts what belongs to no site's account.

@@ -4,7 +4,7 @@ import backoff
 import tasks
 import server/rules
 import ./backlog { Batch }
-import ./collector { Collector }
+import ./collector { Collector, Plan }
 import ./inbox
 import ./state { database }
 
@@ -20,6 +20,8 @@ pub locked port Intake = Progress {
   is_finished,
   set_failing,
   status,
+  plans,
+  plan_of,
 }
 
 pub type Progress {
@@ -62,6 +64,10 @@ fn Progress.status(self) -> Status {
     is_failing: @is_failing,
   }
 }
+
+fn Progress.plans(self) -> List<Plan> { @collector.plans() }
+
+fn Progress.plan_of(self, customer: Str) -> Plan? { @collector.plan_of(customer) }
 
 // Runs until the inbox is closed. Returns whether all that it held was saved.
 pub fn run() -> Bool {

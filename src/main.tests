@@ -742,3 +742,16 @@ test "floods divide an idle plan's share by weight, however many sites they have
     expect 570_000 <= 200 * (total_of("stored", "bob") - halfway.1) <= 630_000
   })
 }
+
+test "an operator sees every share in order of name, and a customer only its own" {
+  with_plans(["cy", "ann", "bob"], "ann 4\ncy 2", "40000", () => {
+    expect ask("ops", "SHARES") == [
+      "OK 3",
+      "SHARE ann weight=4 share=22857 burst=228570",
+      "SHARE bob weight=1 share=5714 burst=65600",
+      "SHARE cy weight=2 share=11428 burst=114280",
+    ]
+    expect ask("bob", "SHARES") == ["OK 1", "SHARE bob weight=1 share=5714 burst=65600"]
+    expect ask("ops", "STATUS")[1].starts_with("STATUS share=5714 ")
+  })
+}
