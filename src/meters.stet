@@ -27,6 +27,40 @@ pub fn Meter.add_site(edit self) -> Size {
   @sites.add()
 }
 
+// Whether a customer has all that it had, as far as its new burst allows, and nothing more.
+pub spec fn carries_over(before: Meter, after: Meter) -> Bool {
+  after.savings() == min(before.savings(), 2 * after.burst)
+    and after.credit >= min(before.credit, after.burst)
+    and sites.keeps_standing(before.sites, after.sites, after.burst)
+    // The reserve only gives way to one burst of credit, and to the sites' own.
+    and after.sites.reserve == min(
+      before.sites.reserve,
+      2 * after.burst - min(before.credit, after.burst) - after.sites.own_total(),
+    )
+    and (after.burst < before.burst
+      or (after.credit == before.credit and identical(after.sites, before.sites)))
+}
+
+// Changes how much a customer can save. A larger burst has to be saved up.
+pub fn Meter.resize(edit self, burst: Size) {
+  claim @burst == burst and carries_over(old self, self)
+
+  if burst < @burst {
+    given_back = @sites.top_up(0, burst)
+
+    // As in a round, the reserve gives way to credit if the savings are full.
+    _ = @sites.release(max(min(@credit, burst) + @sites.saved() - 2 * burst, 0))
+    @credit = min(@credit, 2 * burst - @sites.saved())
+
+    // What some sites gave back goes to the others first. As credit it could add up to a burst,
+    // which would pass for the end of a flood, and empty the reserve.
+    room = 2 * burst - @credit - @sites.saved()
+    @credit += @sites.top_up(min(given_back, room), burst)
+  }
+
+  @burst = burst
+}
+
 fn total_cost(offers: [Offer]) -> Size { offers.sum(offer => offer.cost) }
 
 fn wants_of(meters: [Meter], offers: [List<Offer>]) -> List<Size> {

@@ -500,3 +500,57 @@ test "a site that gives all of its lines one severity gets the same, whichever t
       == settle_equally(edit plain, offers, share)
   }
 }
+
+test "a smaller burst cuts the savings down, and a larger one has to be saved up" {
+  var meters = [meter_with(1, burst: 9_000)]
+  _ = run(edit meters, 1, [[]], share: 100)
+  meters[0].resize(1_000)
+  expect meters[0].saved() == 2_000
+  meters[0].resize(9_000)
+  expect meters[0].saved() == 2_000
+  _ = run(edit meters, 10, [[]], share: 100)
+  expect run(edit meters, 1, [spread(500, 1)], share: 0) == [25]  // The rest starts a reserve.
+}
+
+// The model is one burst of credit, refilled at the share of the moment and capped at
+// the burst of the moment.
+test "however its plan changes, a customer within its share loses nothing and gains no savings" (
+  rounds: List<(u8, u8, List<(Few, Severity, u8)>)>,
+) {
+  var meters = [meter_with(3, burst: 300)], bucket = 300, unspent = 600
+  for (share, extra_burst, sent) in rounds {
+    burst = 255 + 4 * Int(extra_burst)
+    meters[0].resize(burst)
+    unspent = min(unspent, 2 * burst)
+    expect meters[0].saved() == unspent
+
+    offers = sent.map(((site, severity, cost)) => Offer { site, severity, cost })
+    kept = settle_equally(edit meters, [offers], share)[0]
+    balance = min(bucket, burst) + share - offers.sum(offer => offer.cost)
+    if balance >= 0 { expect kept.all(it => it) }
+    bucket = balance.clamp(0, burst)
+    for i, offer in offers {
+      if kept[i] { unspent -= offer.cost }
+    }
+
+    unspent = min(unspent + share, 2 * burst)
+  }
+}
+
+test "a flood's reserve outlasts a change of plan, and still pays for an urgent line" {
+  chatter = Chatter { floods: 1, cost: 500, shares: 5, period: 1, severity: 7, idle: none }
+  var meters = [meter_with(each(1, 2, 3, 60), burst: 900_000)]
+  _ = stored_by(edit meters, 240, chatter.senders(), chatter_share)
+  meters[0].resize(each(65_600, 100_000, 200_000, 400_000, 2_000_000))
+  expect meters[0].sites.reserve == 65_600
+
+  // With the smallest burst, a flood may always take part of a line from the reserve.
+  least = if meters[0].burst == 65_600 { 65_600 - chatter.cost + 1 } else { 65_600 }
+  for _ in 0..60 {
+    _ = stored_by(edit meters, 1, chatter.senders(), chatter_share)
+    expect meters[0].sites.reserve >= least
+  }
+
+  expect stored_by(edit meters, 1, chatter.senders() + [alarm(0, 60_000)], chatter_share)[1]
+    == 60_000
+}

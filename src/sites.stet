@@ -28,7 +28,7 @@ pub type Sites {
   idle_allowance: Size = 0,
   // What each site has borrowed for urgent lines. Its other lines wait until that's made up for.
   loans: List<Size> = [],
-  reserve: Size = 0,
+  pub readonly reserve: Size = 0,
   // What the reserve is to be paid back, and half of the income since lines were last shed. It
   // grows by no more than that, so that filling it doesn't silence anyone.
   earmarked: Size = 0,
@@ -76,6 +76,17 @@ pub spec fn loses_nothing(offers: [Offer], kept: [Bool], site: Int) -> Bool {
 pub spec fn Sites.count(self) -> Int { @credits.size }
 
 pub spec fn Sites.credit_of(self, site: Int) -> Int { @credits.get(site) else 0 }
+
+// Whether each site keeps its turn, its allowances, its loan, and its credit up to an equal part of
+// `limit`.
+pub spec fn keeps_standing(before: Sites, after: Sites, limit: Int) -> Bool {
+  count = before.count()
+  identical(after, Sites { ..before, credits: after.credits, reserve: after.reserve })
+    and after.count() == count
+    and every site in 0..count {
+      after.credit_of(site) >= min(before.credit_of(site), limit / count)
+    }
+}
 
 // How much the sites ask for, counting each only as far as its allowance.
 spec fn allowed_demand(allowances: [Int], offers: [Offer]) -> Int {
