@@ -68,8 +68,12 @@ pub spec fn Backlog.fits(self, customer: Str, cost: Int) -> Bool {
 
 pub spec fn Backlog.places_of(self, id: SiteId) -> [Sent?] { places(@log_of(id)) }
 
-pub fn Backlog.new(room: Size, take own_rooms: Map<Text, Size> = Map()) -> Backlog {
-  Backlog { room, own_rooms }
+pub fn Backlog.new(room: Size) -> Backlog { Backlog { room } }
+
+pub fn Backlog.set_own_rooms(edit self, take rooms: Map<Text, Size>) { @own_rooms = rooms }
+
+pub spec fn holds_the_same(before: Backlog, after: Backlog) -> Bool {
+  after.room == before.room and identical(after.logs, before.logs)
 }
 
 // Ask this before any of a round's lines are filed, since the disk has had no chance to save those.

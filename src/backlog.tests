@@ -33,7 +33,8 @@ test "lines that are shed in a row share a marker, whatever other sites send mea
 }
 
 test "a customer that fills the backlog leaves its neighbor's room alone" {
-  var backlog = Backlog(3 * 65, Map<Text, Size>.of_pairs([("ann", 2 * 65), ("bob", 2 * 65)]))
+  var backlog = Backlog(3 * 65)
+  backlog.set_own_rooms(Map<Text, Size>.of_pairs([("ann", 2 * 65), ("bob", 2 * 65)]))
   for i in 0..100 {
     backlog.file(arrival("ann"), i < 3 or i % 2 == 0, backlog.is_behind())
   }

@@ -9,10 +9,15 @@ pub type Weight = Int where 1 <= it <= max_weight
 pub type Share {
   pub readonly weight: Weight,
   pub readonly per_second: Size,
-  thousandths: Size = 0,  // of a byte, earned but not yet paid
+  pub readonly thousandths: Size = 0,  // of a byte, earned but not yet paid
 } where thousandths < 1000
 
 pub fn Share.new(weight: Weight, per_second: Size) -> Share { Share { weight, per_second } }
+
+pub fn Share.change(edit self, weight: Weight, per_second: Size) {
+  @weight = weight
+  @per_second = per_second
+}
 
 pub spec fn Share.due(self, elapsed_ms: Int) -> Int {
   (@thousandths + @per_second * elapsed_ms) / 1000

@@ -1,5 +1,5 @@
 // Takes each round's lines through the meters, and files every one of them in the backlog.
-part promises, proofs/collector
+part customers, promises, proofs/collector
 
 import ./backlog { has_filed, is_unchanged_for, Arrival, Backlog, Batch }
 import ./budget { Share, Weight }
@@ -20,17 +20,16 @@ pub data Limits {
   backlog: Size,    // bytes that may wait for the disk
 }
 
-// However small its share is, a customer can save up for the longest line.
-fn Limits.burst_for(self, per_second: Size) -> Size {
-  max(per_second * @burst.ms() / 1000, lines.max_cost)
-}
-
 pub type Collector {
-  pub readonly unit_share: Size,  // the bytes a second that a weight of 1 gets
-  positions: Map<Text, Size>,     // each customer's place in the next three lists
-  shares: List<Share>,
-  meters: List<Meter>,
-  site_positions: List<Map<Text, Size>>,
+  limits: Limits,
+  pub readonly unit_share: Size = 0,   // the bytes a second that a weight of 1 gets
+  positions: Map<Text, Size> = Map(),  // each customer's place in the next three lists
+  shares: List<Share> = [],
+  meters: List<Meter> = [],
+  site_positions: List<Map<Text, Size>> = [],
+  // The sites of names that have logs, but aren't customers now. The store can't be asked when one
+  // comes back, since its newest sites may still be waiting for the disk.
+  unlisted_sites: Map<Text, List<Text>>,
   backlog: Backlog,
   pub readonly unknown_customer_lines: Size = 0,
 }
@@ -55,59 +54,18 @@ pub fn Collector.new(
   customers: Map<Text, Weight>,
   known_sites: [SiteId],
 ) -> Collector {
-  require customers.size > 0
+  claim result.limits == limits and result.backlog.room == limits.backlog
   claim every name: Text { result.positions.has(name) == customers.has(name) }
-
-  // Each share is the budget divided by weight, and so is each customer's room in the backlog.
-  claim every i, weight in customers.values() {
-    is_part_of(limits.budget, weight, customers.values().sum(), result.shares[i].per_second)
-      and result.shares[i].weight == weight
-      and starts_full(result.meters[i], result.shares[i].per_second, limits.burst)
+  claim every name, _ in customers {
+    result.has_plan(name, customers) and result.starts_full(name)
   }
 
-  claim result.backlog.room == limits.backlog
-  claim every name, weight in customers {
-    is_part_of(limits.backlog, weight, customers.values().sum(), result.backlog.own_room(name))
-  }
+  var unlisted_sites = Map<Text, List<Text>>()
+  for (name, site) in known_sites { unlisted_sites.get_or_insert(name, []).push(site) }
 
-  total_weight = customers.values().sum(weight => Int(weight))
-  shares = customers.values().map(weight => Share(weight, limits.budget * weight / total_weight))
-  rooms =
-    Map.of(customers.entry_list(), it => (it.key, Size(limits.backlog * it.value / total_weight)))
-  var positions = Map<Text, Size>()
-  names = customers.keys()
-  for position, name in names {
-    invariant positions.size == position and is_numbered(positions)
-    invariant every i in position..names.size { not positions.has(names[i]) }
-
-    positions[name] = position
-  }
-
-  var collector = Collector {
-    unit_share: limits.budget / total_weight,
-    positions,
-    meters: shares.map(share => Meter(limits.burst_for(share.per_second))),
-    shares,
-    site_positions: List.filled(customers.size, Map<Text, Size>()),
-    backlog: Backlog(limits.backlog, rooms),
-  }
-
-  spec fresh = collector
-  for (name, site) in known_sites {
-    invariant identical(
-      (collector.positions, collector.backlog, collector.shares),
-      (fresh.positions, fresh.backlog, fresh.shares),
-    )
-
-    collector.add_site(name, site)
-  }
-
+  var collector = Collector { limits, unlisted_sites, backlog: Backlog(limits.backlog) }
+  _ = collector.set_customers(customers)
   collector
-}
-
-fn Collector.add_site(edit self, name: Str, site: Str) {
-  customer = @positions.get(name) else return
-  _ = site_position(edit @site_positions[customer], edit @meters[customer], site)
 }
 
 fn site_position(edit known: Map<Text, Size>, edit meter: Meter, site: Str) -> Size {
@@ -305,17 +263,3 @@ fn Collector.file(edit self, take waiting: List<List<Arrival>>, kept: [List<Bool
 }
 
 pub fn Collector.drain(edit self) -> List<Batch> { @backlog.drain() }
-
-// What a customer's plan gives it. `share` is in bytes a second.
-pub data Plan { customer: Text, weight: Weight, share: Size, burst: Size }
-
-pub fn Collector.plan_of(self, customer: Str) -> Plan? {
-  position = try @positions.get(customer)
-  share = @shares[position]
-  Plan { customer, weight: share.weight, share: share.per_second, burst: @meters[position].burst }
-}
-
-// Every customer's plan, in order of name.
-pub fn Collector.plans(self) -> List<Plan> {
-  @positions.keys().sorted().filter_map(customer => @plan_of(customer))
-}

@@ -192,3 +192,80 @@ test "when the disk is behind, each customer is sure of its plan's part of the b
 
   expect collector.logs().values().map(log => stored_bytes(log)) == [4_000, 1_500, 500]
 }
+
+test "a removed customer's earlier lines are kept, and its later ones are only counted" {
+  var collector = two_customers()
+  collector.settle([arrival("ann shop info before")], 100)
+  expect collector.set_customers(plans(bob: 1, cy: 3))
+    == Changes { customers: 2, added: 1, removed: 1 }
+  collector.settle(["ann", "bob", "cy"].map(name => arrival("{name} shop info after")), 100)
+  expect collector.logs().values() == [[line("before")], [line("after")], [line("after")]]
+  expect collector.unknown_customer_lines == 1
+  expect collector.plans().map(plan => plan.share) == [500, 1_500]
+}
+
+test "an added customer's old sites count toward its limit, even if they aren't saved yet" {
+  var collector = two_customers(List<SiteId>.filled_by(999, i => ("cy", "site{i}")))
+  for site in ["last", "extra", "site5"] {
+    _ = collector.set_customers(plans(cy: 1))
+    collector.settle([arrival("cy {site} info x")], 100)
+    _ = collector.set_customers(plans(ann: 1))
+  }
+
+  expect collector.logs().keys() == [("cy", "last"), ("cy", "*"), ("cy", "site5")]
+}
+
+fn arrivals_of(round: [Sent]) -> List<Arrival> {
+  round.map(((customer, site, severity, size)) => {
+    message = List.filled(size, u8('x'))
+    Arrival {
+      at: Moment.epoch(),
+      line: lines.Line { customer: customer.name, site: site.name, severity, message },
+    }
+  })
+}
+
+test "setting the same customers again changes nothing, even in a flood" (
+  weights: [Weight; 2],
+  rounds: List<(u8, List<Sent>)>,
+) {
+  customers = plans(ann: weights[0], bob: weights[1])
+  var collector = Collector(Limits { budget: 30_001, burst: 5s, backlog: 1 << 20 }, customers, [])
+  for (elapsed_ms, sent) in rounds {
+    flood = List<Sent>.filled(3, (:ann, :shop, :info, 60_000))
+    collector.settle(arrivals_of(flood + sent), elapsed_ms)
+    before = copy collector
+    expect collector.set_customers(customers) == Changes { customers: 2, added: 0, removed: 0 }
+    expect collector == before
+  }
+}
+
+fn Collector.savings(self) -> Map<Text, Int> {
+  Map.of(@positions.keys(), name => (name, Int(@meters[@positions[name]].saved())))
+}
+
+test "however customers come and go, each keeps its own savings and no line is lost" (
+  steps: List<(Weight?, Weight?, Weight, List<Sent>)>,
+) {
+  limits = Limits { budget: 30_000, burst: 5s, backlog: 1 << 30 }
+  var collector = Collector(limits, plans(ann: 1, bob: 1), []), received = 0, unknown = 0
+  for (ann, bob, cy, sent) in steps {
+    customers = plans(ann, bob, cy)
+    had = collector.savings()
+    changes = collector.set_customers(customers)
+    expect changes.added == customers.count((name, _) => not had.has(name))
+    expect changes.removed == had.count((name, _) => not customers.has(name))
+    for name, weight in customers {
+      burst = max(30_000 * weight / ((ann else 0) + (bob else 0) + cy) * 5, 65_600)
+      expect collector.savings()[name] == min(had.get(name) else (2 * burst), 2 * burst)
+    }
+
+    collector.settle(arrivals_of(sent), 100)
+    for (customer, _, _, _) in sent {
+      if customers.has(customer.name) { received += 1 } else { unknown += 1 }
+    }
+  }
+
+  expect collector.logs().values().flatten().sum(entry => entry.count()) == received
+  expect collector.unknown_customer_lines == unknown
+}

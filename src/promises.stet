@@ -149,8 +149,39 @@ spec fn is_part_of(whole: Int, weight: Int, total_weight: Int, part: Int) -> Boo
   whole * weight - total_weight < part * total_weight <= whole * weight
 }
 
-// A burst is that long of the share, or else the price of the largest datagram.
-spec fn starts_full(meter: Meter, per_second: Int, burst: Duration) -> Bool {
-  meter.burst == max(per_second * burst.ms() / 1000, 64 + 65_536)
-    and meter.credit == 2 * meter.burst
+// All that the collector holds for one customer, apart from its lines.
+spec data Standing { share: Share, meter: Meter, known: Map<Text, Size> }
+
+spec fn Collector.standing_of(self, name: Str) -> Standing? {
+  at = try @positions.get(name)
+  Standing {
+    share: try @shares.get(at),
+    meter: try @meters.get(at),
+    known: try @site_positions.get(at),
+  }
+}
+
+// The budget and the backlog are divided by weight. A burst is that long of the share, or else the
+// price of the largest datagram.
+spec fn Collector.has_plan(self, name: Str, customers: Map<Text, Weight>) -> Bool {
+  weight = customers.get(name) else return false
+  own = @standing_of(name) else return false
+  total_weight = customers.values().sum(each => Int(each))
+  own.share.weight == weight
+    and is_part_of(@limits.budget, weight, total_weight, own.share.per_second)
+    and is_part_of(@limits.backlog, weight, total_weight, @backlog.own_room(name))
+    and own.meter.burst == max(own.share.per_second * @limits.burst.ms() / 1000, 64 + 65_536)
+}
+
+spec fn Collector.starts_full(self, name: Str) -> Bool {
+  @standing_of(name) is some(own) and own.meter.credit == 2 * own.meter.burst
+}
+
+// Whether a customer keeps its sites, its savings and even the part of a byte that it has earned.
+spec fn stays(before: Collector, after: Collector, name: Str) -> Bool {
+  was = before.standing_of(name) else return false
+  now = after.standing_of(name) else return false
+  identical(now.known, was.known)
+    and meters.carries_over(was.meter, now.meter)
+    and now.share.thousandths == was.share.thousandths
 }

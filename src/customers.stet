@@ -1,0 +1,78 @@
+// Who the collector's customers are, and what their plans give them.
+part of collector
+
+pub data Changes { customers: Size, added: Size, removed: Size }
+
+// Makes these the customers, between two rounds. The terms in its claims are in promises.stet.
+pub fn Collector.set_customers(edit self, customers: Map<Text, Weight>) -> Changes {
+  claim every name: Text { @positions.has(name) == customers.has(name) }
+  claim every name, _ in customers { @has_plan(name, customers) }
+  claim @limits == old @limits and @unknown_customer_lines == old @unknown_customer_lines
+
+  // **No line is lost.** Even a removed customer's lines go on waiting for the disk.
+  claim backlog.holds_the_same(old @backlog, @backlog)
+
+  // **No savings are gained,** except by a new customer.
+  claim every name, _ in customers {
+    if (old @positions).has(name) { stays(old self, self, name) } else { @starts_full(name) }
+  }
+
+  removed = @positions.keys().filter(name => not customers.has(name))
+  for name in removed { @remove_customer(name) }
+
+  staying = @positions.size
+  total_weight = customers.values().sum(weight => Int(weight))
+  var rooms = Map<Text, Size>()
+  for name, weight in customers {
+    @set_share(name, weight, @limits.budget * weight / total_weight)
+    rooms[name] = @limits.backlog * weight / total_weight
+  }
+
+  @backlog.set_own_rooms(rooms)
+  @unit_share = @limits.budget / total_weight
+  Changes { customers: customers.size, added: customers.size - staying, removed: removed.size }
+}
+
+// The last customer moves into the place that's freed.
+fn Collector.remove_customer(edit self, name: Str) {
+  position = @positions.swap_remove(name) else return
+  if position < @positions.size { @positions[@positions.key_at(position)] = position }
+  @shares.swap_remove(position)
+  @meters.swap_remove(position)
+  @unlisted_sites[name] = @site_positions.swap_remove(position).keys()
+}
+
+// Adds the customer if it's new.
+fn Collector.set_share(edit self, name: Str, weight: Weight, per_second: Size) {
+  // However small its share is, a customer can save up for the longest line.
+  burst = max(per_second * @limits.burst.ms() / 1000, lines.max_cost)
+  if @positions.get(name) is some(position) {
+    @shares[position].change(weight, per_second)
+    @meters[position].resize(burst)
+    return
+  }
+
+  var meter = Meter(burst), known = Map<Text, Size>()
+  for site in @unlisted_sites.swap_remove(name) else [] {
+    _ = site_position(edit known, edit meter, site)
+  }
+
+  @positions[name] = @meters.size
+  @shares.push(Share(weight, per_second))
+  @meters.push(meter)
+  @site_positions.push(known)
+}
+
+// What a customer's plan gives it. `share` is in bytes a second.
+pub data Plan { customer: Text, weight: Weight, share: Size, burst: Size }
+
+pub fn Collector.plan_of(self, customer: Str) -> Plan? {
+  position = try @positions.get(customer)
+  share = @shares[position]
+  Plan { customer, weight: share.weight, share: share.per_second, burst: @meters[position].burst }
+}
+
+// Every customer's plan, in order of name.
+pub fn Collector.plans(self) -> List<Plan> {
+  @positions.keys().sorted().filter_map(customer => @plan_of(customer))
+}
