@@ -14,6 +14,16 @@ pub type Accounts { pub readonly customers: Map<Text, Weight>, tokens: config.To
 
 pub type Caller = customer(Text) | operator
 
+pub locked port InForce = Latest { get, set }
+
+pub type Latest { accounts: Frozen<Accounts> }
+
+pub fn in_force(take accounts: Accounts) -> Latest { Latest { accounts: Frozen.of(accounts) } }
+
+fn Latest.get(self) -> Frozen<Accounts> { @accounts }
+
+fn Latest.set(edit self, take accounts: Frozen<Accounts>) { @accounts = accounts }
+
 // Where the accounts are read from, and the budget that their plans have to fit.
 pub data Source { accounts: cli.File, plans: cli.File?, budget: Size }
 
@@ -47,6 +57,8 @@ pub fn load(source: Source) -> Accounts {
 
   Accounts { customers: weights, tokens }
 }
+
+pub fn Accounts.has_operator(self) -> Bool { not @tokens.names_with(operator_role).is_empty() }
 
 // Returns the name of the account that has this token, and what it signs in as.
 pub fn Accounts.sign_in(self, socket: net.Conn, token: Str) -> (Text, Caller)? {

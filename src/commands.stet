@@ -1,12 +1,14 @@
 // The commands of someone who has signed in, and their replies.
+import error
 import server/store
-import ./accounts { Caller }
+import ./accounts { Caller, Source }
 import ./collector { Plan }
 import ./entries { Entry, SiteId }
 import ./inbox { Inbox }
 import ./intake { Intake }
 import ./limited
 import ./lines
+import ./reload
 import ./state { database, Site, State }
 
 pub type Command =
@@ -16,6 +18,7 @@ pub type Command =
   | limited
   | status
   | shares
+  | reload
 
 pub fn parse(line: [u8]) -> Command? {
   match (try line.utf8()).words().list() {
@@ -26,13 +29,15 @@ pub fn parse(line: [u8]) -> Command? {
     ["LIMITED"] => :limited
     ["STATUS"] => :status
     ["SHARES"] => :shares
+    ["RELOAD"] => :reload
     else => none
   }
 }
 
-pub fn run(caller: Caller, command: Command) -> Text {
+pub fn run(caller: Caller, command: Command, source: Source) -> Text {
   match (caller, command) {
     (:operator, :status) => listing([status_row()])
+    (:operator, :reload) => reload_reply(source)
     (:operator, :shares) => listing(Intake.plans().map(share_row))
     (:customer(name), :shares) =>
       listing(if Intake.plan_of(name) is some(plan) { [share_row(plan)] } else { [] })
@@ -97,6 +102,17 @@ fn limited_listing(spells: [(SiteId, limited.Spell)]) -> Text {
     "CUSTOMER {summary.customer} sites={summary.site_count} loudest={summary.loudest} "
       + "shed={summary.total.shed} since={summary.total.since} last={summary.total.last}"
   }))
+}
+
+fn reload_reply(source: Source) -> Text {
+  changes = reload.run(source) catch error.Error(e) {
+    Log.line("can't reload: {e}")
+    return "ERR accounts\n"
+  }
+
+  listing([
+    "RELOADED customers={changes.customers} added={changes.added} removed={changes.removed}",
+  ])
 }
 
 fn share_row(plan: Plan) -> Text {

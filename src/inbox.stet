@@ -12,6 +12,9 @@ const max_bytes = 32 << 20  // A round ends early once this much has arrived.
 const max_datagrams_at_once = 256
 const socket_buffer_size = 64 << 20
 
+// How many full rounds the socket can hold. Linux doubles the size that it's asked for.
+const rounds_in_socket = 2 * socket_buffer_size / max_bytes
+
 const changed = tasks.Notify.new()
 const advanced = tasks.Notify.new()
 
@@ -40,24 +43,49 @@ pub type Held {
   arrivals: List<Arrival> = [],
   bytes: Size = 0,
   elapsed_ms: Size = 0,
+  complete_before: MonotonicTime = MonotonicTime.distant_past(),
   totals: Counts = Counts {},
   stage: Stage = :starting,
 }
 
 // The lines that came to the socket in a stretch of time.
-pub data Round { arrivals: List<Arrival>, elapsed_ms: Size, is_last: Bool }
+pub data Round {
+  arrivals: List<Arrival>,
+  elapsed_ms: Size,
+  complete_before: MonotonicTime,  // No later round has a line that came before this.
+  is_last: Bool,
+}
 
 pub fn new() -> Held { Held {} }
 
 // A round that's under way. It has read all that came before `until`, unless it's full.
 data Gathered { arrivals: List<Arrival> = [], bytes: Size = 0, until: MonotonicTime }
 
-fn Held.add(edit self, take arrivals: List<Arrival>, bytes: Size, elapsed_ms: Size) {
+// When the latest rounds ended, back to one whose lines have all been read.
+type Ends { times: List<MonotonicTime> }
+
+// Notes a round's end, and returns a time before which no line is still in the socket. A flood may
+// never let the socket empty, but it can't hold a line back for more rounds than it has room for.
+fn Ends.add(edit self, end: MonotonicTime, has_emptied_socket: Bool) -> MonotonicTime {
+  if has_emptied_socket { @times.clear() }
+  @times.push(end)
+  if @times.size > 1 + rounds_in_socket { @times.remove(0) }
+  @times[0]
+}
+
+fn Held.add(
+  edit self,
+  take arrivals: List<Arrival>,
+  bytes: Size,
+  elapsed_ms: Size,
+  complete_before: MonotonicTime,
+) {
   claim @arrivals == old @arrivals + old arrivals
   claim @elapsed_ms == old @elapsed_ms + elapsed_ms
 
   @bytes += bytes
   @elapsed_ms += elapsed_ms
+  @complete_before = complete_before
   @arrivals.append(arrivals)
 }
 
@@ -88,6 +116,7 @@ fn Held.take_round(edit self) -> Round {
   Round {
     arrivals: replace(edit @arrivals, []),
     elapsed_ms: replace(edit @elapsed_ms, 0),
+    complete_before: @complete_before,
     is_last: @stage is :closed,
   }
 }
@@ -134,12 +163,14 @@ fn receive(socket: net.Socket) {
   var datagram = List<u8>()
   datagram.reserve(2 * lines.max_datagram_size)  // Receiving is faster with room to spare.
   start = Clock.monotonic()
-  var until = start, is_open = true
+  var until = start, is_open = true, ends = Ends { times: [MonotonicTime.distant_past()] }
   while is_open and changed.wait_until(forever, () => not Inbox.is_full()) {
     var round = Gathered { until }
     is_open = tasks.limit_waits(round_length, () => round.gather(socket, edit datagram))
       and not tasks.is_canceled()
-    Inbox.add(take round.arrivals, round.bytes, (round.until - start).ms() - (until - start).ms())
+    elapsed_ms = (round.until - start).ms() - (until - start).ms()
+    complete_before = ends.add(round.until, has_emptied_socket: round.bytes < max_bytes)
+    Inbox.add(take round.arrivals, round.bytes, elapsed_ms, complete_before)
     until = round.until
     changed.wake_all()
   }

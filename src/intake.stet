@@ -4,7 +4,8 @@ import backoff
 import tasks
 import server/rules
 import ./backlog { Batch }
-import ./collector { Collector, Plan }
+import ./budget { Weight }
+import ./collector { Changes, Collector, Plan }
 import ./inbox
 import ./state { database }
 
@@ -14,6 +15,8 @@ const settled = tasks.Notify.new()
 
 pub locked port Intake = Progress {
   settle,
+  has_settled,
+  set_customers,
   has_work,
   take_batches,
   start_next_save,
@@ -27,6 +30,7 @@ pub locked port Intake = Progress {
 pub type Progress {
   collector: Collector,
   batches: List<Batch> = [],  // those of the save that's under way, until its task takes them
+  settled_before: MonotonicTime = MonotonicTime.distant_past(),
   is_saving: Bool = false,
   has_last_round: Bool = false,
   is_failing: Bool = false,
@@ -38,10 +42,17 @@ pub fn new(take collector: Collector) -> Progress { Progress { collector } }
 
 fn Progress.settle(edit self, take round: inbox.Round) {
   @has_last_round = round.is_last
+  @settled_before = round.complete_before
   @collector.settle(take round.arrivals, round.elapsed_ms)
 
   // If this were left to the saving task, the next round could find an idle disk behind.
   if not @is_saving { @start_next_save() }
+}
+
+fn Progress.has_settled(self, time: MonotonicTime) -> Bool { time < @settled_before }
+
+fn Progress.set_customers(edit self, customers: Map<Text, Weight>) -> Changes {
+  @collector.set_customers(customers)
 }
 
 fn Progress.start_next_save(edit self) {
@@ -68,6 +79,12 @@ fn Progress.status(self) -> Status {
 fn Progress.plans(self) -> List<Plan> { @collector.plans() }
 
 fn Progress.plan_of(self, customer: Str) -> Plan? { @collector.plan_of(customer) }
+
+// Waits until every line that had come to the socket by this time is settled. Returns false if it's
+// canceled first.
+pub fn wait_until_settled(time: MonotonicTime) -> Bool {
+  settled.wait_until(forever, () => Intake.has_settled(time))
+}
 
 // Runs until the inbox is closed. Returns whether all that it held was saved.
 pub fn run() -> Bool {

@@ -9,13 +9,14 @@ import server/listener
 import server/rate
 import server/saved_state
 import server/saved_state_disk
-import ./accounts { Accounts }
+import ./accounts { InForce }
 import ./collector { Collector }
 import ./expiry
 import ./inbox { Inbox }
 import ./intake { Intake }
 import ./places { Places }
 import ./privacy
+import ./reload
 import ./state { database }
 import ./talk
 
@@ -48,14 +49,14 @@ fn limits_from(options: Options) -> collector.Limits {
 }
 
 // Returns at a shutdown.
-fn serve_readers(options: Options, known: Accounts) {
+fn serve_readers(options: Options) {
   address = options.listen
   has_listened = listener.serve(
     address.host,
     address.port,
     talk.options,
     port => Console.line("listening on {address.line_with_port(port)}"),
-    connection => talk.handle_connection(edit connection, known),
+    connection => talk.handle_connection(edit connection, options.source()),
     talk.send_goodbye,
     background: () => if options.keep is some(keep) { expiry.run(keep) },
   )
@@ -63,9 +64,9 @@ fn serve_readers(options: Options, known: Accounts) {
 }
 
 // At a shutdown, it stops receiving and then saves all that it has received.
-fn serve(options: Options, known: Accounts) {
+fn serve(options: Options) {
   (_, is_saved) = tasks.all(() => {
-    serve_readers(options, known)
+    serve_readers(options)
     inbox.stop()
   }, intake.run)
 
@@ -76,12 +77,12 @@ fn serve(options: Options, known: Accounts) {
 
 // Receiving has a core to itself. Whenever it pauses in a flood, the system drops datagrams with no
 // regard for whose they are.
-fn run_cores(options: Options, known: Accounts) {
+fn run_cores(options: Options) {
   cores.each(2, core => {
     if core == 1 {
       inbox.fill(net.listen_udp(options.intake.host, options.intake.port))
     } else if inbox.wait_until_open() {
-      database.upkeep().run(() => serve(options, known))
+      database.upkeep().run(() => serve(options))
     }
   })
 }
@@ -97,9 +98,11 @@ fn main() {
     progress = intake.new(Collector(limits, known.customers, database.state().site_ids()))
     with Inbox = inbox.new(),
         Intake = take progress,
+        InForce = accounts.in_force(known),
+        reload.Turns = reload.new(),
         Places = places.new(),
         rate.Rates = rate.Meter.new() {
-      run_cores(options, known)
+      run_cores(options)
     }
   }
 }

@@ -2,8 +2,8 @@
 import sim
 import tasks
 import server/scenarios {
-  checkpoint, close, main_host, power_loss, send_sigterm, set_disk_fault, start, udp_connect_to,
-  wait, write_bytes,
+  checkpoint, close, main_host, power_loss, remove_file, send_sigterm, set_disk_fault, start,
+  udp_connect_to, wait, write_bytes, write_file,
 }
 
 with scenarios
@@ -753,5 +753,145 @@ test "an operator sees every share in order of name, and a customer only its own
     ]
     expect ask("bob", "SHARES") == ["OK 1", "SHARE bob weight=1 share=5714 burst=65600"]
     expect ask("ops", "STATUS")[1].starts_with("STATUS share=5714 ")
+  })
+}
+
+// Rewrites both files, and returns the reply to ops's RELOAD.
+fn reload_with(customers: [Str], plans: Str = "") -> List<Text> {
+  write_file("accounts", accounts_of(customers))
+  write_file("plans", plans)
+  ask("ops", "RELOAD")
+}
+
+// Sends a command on a connection that's open, and returns its reply.
+fn say(connection: Str, command: Str) -> Text {
+  write_bytes(connection, "{command}\n", 10s).bytes().utf8_lossy()
+}
+
+test "a customer is added while its neighbor goes on sending, and stays signed in" {
+  with_server(() => {
+    expect sign_in("old", "bob") == "OK 0"
+    _ = tasks.all(
+      () => {
+        log("cy shop info early")
+        expect reload_with(["ann", "bob", "cy"])
+          == ["OK 1", "RELOADED customers=3 added=1 removed=0"]
+        status = ask("ops", "STATUS")[1]
+        expect status.contains(" share=6666 ") and status.contains(" unknown_customer=1 ")
+        log("cy shop info first")
+        wait(1s)
+        expect ask("cy", "READ shop") == ["OK 1", "LINE 1 T info first"]
+      },
+      () => {
+        host = WebHost()
+        for _ in 0..100 {
+          host.send("bob blog info", 1, 200)
+          _ = tasks.sleep(50ms)
+        }
+      },
+    )
+
+    wait(1s)
+    expect say("old", "SITES")
+      == "OK 1\nSITE blog received=100 stored=100 shed=0 expired=0 limited=no\n"
+  })
+}
+
+test "a removed customer's earlier lines are saved, and its log carries on when it's back" {
+  with_server(() => {
+    expect sign_in("admin", "ops") == "OK 0"
+    write_file("accounts", only_ann)
+    _ = tasks.sleep(25ms * each(0..4))  // The lines come at any point in a round.
+    WebHost().send("bob blog info", 3, 100)
+    expect say("admin", "RELOAD") == "OK 1\nRELOADED customers=1 added=0 removed=1\n"
+    expect sign_in("gone", "bob") == "ERR auth, closed"
+    for _ in 0..2 { log("bob blog info late") }
+
+    wait(1s)
+    expect ask("ops", "STATUS")[1].contains(" unknown_customer=2 ")
+    expect ask("ops", "SITES bob")[1] == "SITE blog received=3 stored=3 shed=0 expired=0 limited=no"
+    expect reload_with(["ann", "bob"])[1] == "RELOADED customers=2 added=1 removed=0"
+    log("bob blog info back")
+    wait(1s)
+    expect outline("bob", "blog")
+      == ["LINE 1 T info", "LINE 2 T info", "LINE 3 T info", "LINE 4 T info back"]
+  })
+}
+
+test "a smaller plan's savings are cut down at once, and a larger plan's have to be saved up" {
+  with_plans(["ann", "bob"], "ann 9", "100000", () => {
+    expect reload_with(["ann", "bob"], "bob 9")[1] == "RELOADED customers=2 added=0 removed=0"
+    host = WebHost()
+    for name in ["ann", "bob"] { host.send("{name} shop info", 500, 1_000) }
+
+    wait(30s)
+    stored = total_of("stored", "bob")
+    expect 100 <= total_of("stored", "ann") <= 211 and 100 <= stored <= 310
+    host.send("bob shop info", 900, 1_000)
+    wait(1s)
+    expect total_of("stored", "bob") == stored + 900
+  })
+}
+
+test "reloading unchanged files all through a flood takes away no protection, and adds no savings" {
+  set_time_limit(120s)
+  with_accounts(only_ann, ["--budget", "1000"], () => {
+    for i in 0..300 { WebHost().send("ann idle{i} info", 1, 64) }
+
+    expect sign_in("admin", "ops") == "OK 0"
+    end = Clock.monotonic() + 125s
+    _ = tasks.all(
+      () => {
+        while Clock.monotonic() < end {
+          expect say("admin", "RELOAD") == "OK 1\nRELOADED customers=1 added=0 removed=0\n"
+          _ = tasks.sleep(50ms)
+        }
+      },
+      () => flood_for_125s(["ann shop err"], (host, second) => {
+        host.send_urgent(second, "crit", 1_000)
+        host.send_quiet(second)
+      }),
+    )
+
+    rows = whole_log("ann", "shop")
+    expect_urgent_lines(rows, "crit", 1_000)
+    expect outline("ann", "blog") == List.filled_by(9, i => "LINE {i + 1} T info")
+    expect 140_600 <= stored_cost(rows) + 9 * 500 + 300 * 64 <= 155_400
+    expect rows.count(row => row.starts_with("LINE")) + lines_in_markers(rows) == 6_260
+    expect total_of("received", "ann") == 6_260 + 9 + 300
+    expect total_of("shed", "ann") == lines_in_markers(rows)
+  })
+}
+
+test "a reload of files that won't do changes nothing, and says why" {
+  with_cy = accounts_of(["ann", "bob", "cy"])
+  (file, plans, reason) = each<(Text, Text?, Text)>(
+    (with_cy, "cy 0", "needs a weight"),
+    (with_cy, "cy 1001", "needs a weight"),
+    (with_cy, "ops 2", "doesn't name a customer"),
+    (with_cy, "cy 1000\nbob 1000", "total weight"),
+    (with_cy, none, "can't read the plans file"),
+    (with_cy.replace("ops 1", "ops 0"), "cy 2", "has no operator"),
+    ("{with_cy}cy 1 token-with-a-second-role", "", "needs one role"),
+    ("", "", "the file is empty"),
+  )
+  with_plans(["ann", "bob"], "", "2000", () => {
+    expect sign_in("admin", "ops") == "OK 0"
+    shares = say("admin", "SHARES")
+    write_file("accounts", file)
+    if plans is some(text) { write_file("plans", text) } else { remove_file("plans") }
+    since = checkpoint()
+    expect say("admin", "RELOAD") == "ERR accounts\n" and since.was_logged(reason)
+    expect say("admin", "SHARES") == shares
+    expect sign_in("new", "cy") == "ERR auth, closed"
+    expect reload_with(["ann", "bob", "cy"])[1] == "RELOADED customers=3 added=1 removed=0"
+  })
+}
+
+test "a customer can't reload" {
+  with_server(() => {
+    write_file("accounts", only_ann)
+    expect ask("ann", "RELOAD") == ["ERR denied"]
+    expect sign_in("bob", "bob") == "OK 0"
   })
 }

@@ -1,7 +1,8 @@
 // Handles one reader's connection: it reads each command, and sends the reply.
 import net
+import tasks
 import server/listener
-import ./accounts { Accounts }
+import ./accounts { InForce, Source }
 import ./commands
 import ./places { Places }
 
@@ -15,12 +16,12 @@ fn parse_token(line: [u8]) -> Text? {
   token
 }
 
-pub fn handle_connection(edit connection: listener.Connection, accounts: Accounts) {
+pub fn handle_connection(edit connection: listener.Connection, source: Source) {
   connection.mark_idle()  // A shutdown doesn't wait for a connection that is between requests.
   token =
     parse_token(connection.read_line(max_command_size)) else return connection.send("ERR auth\n")
   (account, caller) =
-    accounts.sign_in(connection.socket, token) else return connection.send("ERR auth\n")
+    InForce.get().value.sign_in(connection.socket, token) else return connection.send("ERR auth\n")
   _place = Places.take_place(account) else return connection.send("ERR full\n")
   connection.send(commands.listing([]))
   loop {
@@ -29,8 +30,10 @@ pub fn handle_connection(edit connection: listener.Connection, accounts: Account
 
     // A bad line closes the connection, since the client may be speaking some other protocol.
     command = commands.parse(line) else return connection.send("ERR unknown\n")
+    if command is :reload { connection.flush() }  // Earlier replies needn't wait for it.
     connection.reserve_memory(reply_memory)
-    reply = commands.run(caller, command) catch e {
+    reply = commands.run(caller, command, source) catch e {
+      if tasks.is_canceled() { fail listener.EndReason.aborted }
       Log.line("can't read the logs: {e}")
       "ERR down\n"
     }

@@ -1,0 +1,31 @@
+// Puts new accounts and plans in force, while intake carries on.
+import cores
+import semaphore
+import server/config
+import ./accounts { InForce }
+import ./collector { Changes }
+import ./intake { Intake }
+
+// Reloads take turns, or one could put older files in force than the one before it.
+pub locked port Turns = semaphore.Semaphore
+
+pub fn new() -> semaphore.Semaphore { semaphore.Semaphore.new(1) }
+
+// If it fails, nothing has changed.
+pub fn run(source: accounts.Source) -> Changes {
+  asked = Clock.monotonic()
+  semaphore.with_permit(Turns, () => {
+    loaded = cores.without_blocking(() => accounts.load(source))
+    if not loaded.has_operator() {
+      fail config.exit_error(2, "the accounts file has no operator")
+    }
+
+    // The round that's under way isn't cut short, since a round's length affects what it keeps.
+    if not intake.wait_until_settled(asked) { fail NoAnswer {} }
+
+    // Nothing waits from here on, so no round or reader sees one change without the other.
+    changes = Intake.set_customers(loaded.customers)
+    InForce.set(Frozen.of(loaded))
+    changes
+  })
+}
