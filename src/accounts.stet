@@ -1,6 +1,8 @@
 // The customers and operators, whom the operator lists in a file.
 import cli
 import net
+import tasks
+import server/auth
 import server/auth_throttle
 import server/config
 import ./budget { Weight }
@@ -9,6 +11,8 @@ import ./plans
 
 const customer_role = 0
 const operator_role = 1
+
+const reloaded = tasks.Notify.new()
 
 pub type Accounts { pub readonly customers: Map<Text, Weight>, tokens: config.Tokens }
 
@@ -22,7 +26,10 @@ pub fn in_force(take accounts: Accounts) -> Latest { Latest { accounts: Frozen.o
 
 fn Latest.get(self) -> Frozen<Accounts> { @accounts }
 
-fn Latest.set(edit self, take accounts: Frozen<Accounts>) { @accounts = accounts }
+fn Latest.set(edit self, take accounts: Frozen<Accounts>) {
+  @accounts = accounts
+  reloaded.wake_all()
+}
 
 // Where the accounts are read from, and the budget that their plans have to fit.
 pub data Source { accounts: cli.File, plans: cli.File?, budget: Size }
@@ -60,9 +67,27 @@ pub fn load(source: Source) -> Accounts {
 
 pub fn Accounts.has_operator(self) -> Bool { not @tokens.names_with(operator_role).is_empty() }
 
-// Returns the name of the account that has this token, and what it signs in as.
-pub fn Accounts.sign_in(self, socket: net.Conn, token: Str) -> (Text, Caller)? {
-  :valid(name) = auth_throttle.verify_token_text(socket, token, @tokens) else return none
-  caller: Caller = if @customers.has(name) { :customer(name) } else { :operator }
-  (name, caller)
+fn Accounts.caller_for(self, account: Str) -> Caller {
+  if @customers.has(account) { :customer(account) } else { :operator }
 }
+
+// A token that was accepted, the name of its account, and what it signed in as.
+pub type Session { token: Text, pub readonly account: Text, pub readonly caller: Caller }
+
+pub fn sign_in(socket: net.Conn, token: Str) -> Session? {
+  known = InForce.get()
+  :valid(account) = auth_throttle.verify_token_text(socket, token, known.tokens) else return none
+  Session { token, account, caller: known.value.caller_for(account) }
+}
+
+// Whether its token still belongs to the same name and role. This isn't a guess, so it skips the
+// throttle, where a removed token's connections would use up the tries of others at their address.
+pub fn Session.is_valid(self) -> Bool {
+  known = InForce.get()
+  auth.verify_token_text(@token, known.tokens) is some(owner)
+    and owner.id == @account
+    and known.value.caller_for(@account) == @caller
+}
+
+// It also returns if it's canceled.
+pub fn Session.wait_until_invalid(self) { _ = reloaded.wait_until(forever, () => not @is_valid()) }

@@ -3,7 +3,7 @@ import sim
 import tasks
 import server/scenarios {
   checkpoint, close, main_host, power_loss, remove_file, send_sigterm, set_disk_fault, start,
-  udp_connect_to, wait, write_bytes, write_file,
+  udp_connect_to, wait, write_bytes, write_bytes_until, write_file,
 }
 
 with scenarios
@@ -893,5 +893,95 @@ test "a customer can't reload" {
     write_file("accounts", only_ann)
     expect ask("ann", "RELOAD") == ["ERR denied"]
     expect sign_in("bob", "bob") == "OK 0"
+  })
+}
+
+fn is_closed(connection: Str) -> Bool { write_bytes(connection, "", 1ms).is_closed() }
+
+test "replacing a token closes its connections and frees their places, and leaves the others" {
+  with_accounts("{only_ann}\nann 0 token-that-is-for-A", usual_limits, () => {
+    tasks.each_index(63, i => { expect sign_in("a{i}", "A") == "OK 0" })
+    expect sign_in("b", "ann") == "OK 0"
+    write_file("accounts", "{only_ann}\nann 0 token-that-is-for-C")
+    expect ask("ops", "RELOAD")[1] == "RELOADED customers=1 added=0 removed=0"
+    tasks.each_index(63, i => { expect is_closed("a{i}") })
+    expect say("b", "SITES") == "OK 0\n"
+    expect sign_in("again", "A") == "ERR auth, closed"
+    tasks.each_index(63, i => { expect sign_in("c{i}", "C") == "OK 0" })
+    expect sign_in("c63", "C") == "ERR full, closed"
+  })
+}
+
+test "a connection isn't answered once its token has another name or another role" {
+  with_server(() => {
+    expect sign_in("old", "bob") == "OK 0"
+    expect write_bytes("old", each("", "SIT"), 1ms).bytes().is_empty()
+    write_file("accounts", "{only_ann}\n{each("ann 0", "bob 1", "ops 1")} token-that-is-for-bob")
+    expect ask("ops", "RELOAD")[0] == "OK 1"
+    reply = write_bytes("old", "", 1ms)
+    expect reply.is_closed() and reply.bytes().is_empty()
+  })
+}
+
+test "a removed token's connection is closed in the middle of a reply" {
+  with_server(["--budget", "1000000"], () => {
+    flood("bob shop info", 6)
+    wait(1s)
+    expect sign_in("slow", "bob") == "OK 0"
+    first_part = write_bytes("slow", "READ shop\n", 0s).bytes()
+    expect reload_with(["ann"])[0] == "OK 1"
+    rest = write_bytes("slow", "", 500ms)
+    expect rest.is_closed() and first_part.size + rest.bytes().size < 200_000
+  })
+}
+
+test "an operator who removes their own token gets that reply, and no other" {
+  with_server(() => {
+    expect sign_in("admin", "ops") == "OK 0"
+    write_file("accounts", accounts_file.replace("for-ops", "for-new"))
+    reply = simulate(only: [], () => {
+      sim.set_max_delay(20ms)
+      write_bytes_until("admin", "RELOAD\nSTATUS\nHELLO\n", 1s, reply => reply.is_closed())
+    })
+
+    expect reply.bytes() == "OK 1\nRELOADED customers=2 added=0 removed=0\n" and reply.is_closed()
+    expect sign_in("next", "new") == "OK 0"
+  })
+}
+
+test "simultaneous reloads take turns, and a token that signs in meanwhile doesn't outlast them" {
+  with_server(() => {
+    for i in 0..3 { expect sign_in("admin{i}", "ops") == "OK 0" }
+
+    write_file("accounts", accounts_of(["ann", "cy"]))
+    replies = simulate(only: [], () => tasks.map_index(4, i => {
+      if i < 3 { say("admin{i}", "RELOAD") } else { sign_in("late", "bob") }
+    }))
+
+    expect replies[..3].sorted() == [
+      "OK 1\nRELOADED customers=2 added=0 removed=0\n",
+      "OK 1\nRELOADED customers=2 added=0 removed=0\n",
+      "OK 1\nRELOADED customers=2 added=1 removed=1\n",
+    ]
+    expect replies[3].ends_with(", closed") or say("late", "SITES") == ""
+  })
+}
+
+test "lines that waited in the socket through a pause are settled before a reload" {
+  with_server(() => {
+    expect sign_in("admin", "ops") == "OK 0"
+    write_file("accounts", only_ann)
+    simulate(only: [], () => {
+      main_host().pause(3s)
+      for _ in 0..3 { log("bob blog info early") }
+
+      wait(1s)
+      expect say("admin", "RELOAD").ends_with("removed=1\n")
+      log("bob blog info late")
+    })
+
+    wait(1s)
+    expect total_of("stored", "bob") == 3
+      and ask("ops", "STATUS")[1].contains(" unknown_customer=1 ")
   })
 }

@@ -2,12 +2,13 @@
 import net
 import tasks
 import server/listener
-import ./accounts { InForce, Source }
+import ./accounts { Session, Source }
 import ./commands
 import ./places { Places }
 
 const max_command_size = 1_024
-const reply_memory = 4 << 20  // enough to build a page in which every byte is escaped
+const reply_memory = 4 << 20      // enough to build a page in which every byte is escaped
+const last_reply_timeout = 500ms  // A removed token's connection has to close within a second.
 
 pub const options: listener.Options = listener.Options { idle_timeout: 5m, shutdown_timeout: 4s }
 
@@ -20,22 +21,40 @@ pub fn handle_connection(edit connection: listener.Connection, source: Source) {
   connection.mark_idle()  // A shutdown doesn't wait for a connection that is between requests.
   token =
     parse_token(connection.read_line(max_command_size)) else return connection.send("ERR auth\n")
-  (account, caller) =
-    InForce.get().value.sign_in(connection.socket, token) else return connection.send("ERR auth\n")
-  _place = Places.take_place(account) else return connection.send("ERR full\n")
+  session = accounts.sign_in(connection.socket, token) else return connection.send("ERR auth\n")
+  _place = Places.take_place(session.account) else return connection.send("ERR full\n")
+  tasks.cancel_when(
+    () => answer_commands(edit connection, session, source),
+    () => session.wait_until_invalid(),
+  )
+}
+
+fn answer_commands(edit connection: listener.Connection, session: Session, source: Source) {
+  // A command is only run if its token was found to be in force after the command had been read.
+  claim before commands.run(_, _, _) { last Session.is_valid returned true }
+
   connection.send(commands.listing([]))
   loop {
     connection.mark_idle()
     line = connection.read_line(max_command_size)
+    if not session.is_valid() { return }
 
     // A bad line closes the connection, since the client may be speaking some other protocol.
     command = commands.parse(line) else return connection.send("ERR unknown\n")
     if command is :reload { connection.flush() }  // Earlier replies needn't wait for it.
     connection.reserve_memory(reply_memory)
-    reply = commands.run(caller, command, source) catch e {
+    reply = commands.run(session.caller, command, source) catch e {
       if tasks.is_canceled() { fail listener.EndReason.aborted }
       Log.line("can't read the logs: {e}")
       "ERR down\n"
+    }
+
+    // An operator who has just removed their own token is still told so.
+    if command is :reload and not session.is_valid() {
+      return tasks.uncanceled(last_reply_timeout, () => {
+        connection.send(reply)
+        connection.flush()
+      })
     }
 
     connection.send(reply)
