@@ -12,9 +12,6 @@ const max_bytes = 32 << 20  // A round ends early once this much has arrived.
 const max_datagrams_at_once = 256
 const socket_buffer_size = 64 << 20
 
-// How many full rounds the socket can hold. Linux doubles the size that it's asked for.
-const rounds_in_socket = 2 * socket_buffer_size / max_bytes
-
 const changed = tasks.Notify.new()
 const advanced = tasks.Notify.new()
 
@@ -62,14 +59,14 @@ pub fn new() -> Held { Held {} }
 data Gathered { arrivals: List<Arrival> = [], bytes: Size = 0, until: MonotonicTime }
 
 // When the latest rounds ended, back to one whose lines have all been read.
-type Ends { times: List<MonotonicTime> }
+type Ends { times: List<MonotonicTime>, socket_size: Int }
 
 // Notes a round's end, and returns a time before which no line is still in the socket. A flood may
 // never let the socket empty, but it can't hold a line back for more rounds than it has room for.
 fn Ends.add(edit self, end: MonotonicTime, has_emptied_socket: Bool) -> MonotonicTime {
   if has_emptied_socket { @times.clear() }
   @times.push(end)
-  if @times.size > 1 + rounds_in_socket { @times.remove(0) }
+  if @times.size > 1 + @socket_size.ceil_div(max_bytes) { @times.remove(0) }
   @times[0]
 }
 
@@ -163,7 +160,8 @@ fn receive(socket: net.Socket) {
   var datagram = List<u8>()
   datagram.reserve(2 * lines.max_datagram_size)  // Receiving is faster with room to spare.
   start = Clock.monotonic()
-  var until = start, is_open = true, ends = Ends { times: [MonotonicTime.distant_past()] }
+  var until = start, is_open = true
+  var ends = Ends { times: [MonotonicTime.distant_past()], socket_size: most_held_by(socket) }
   while is_open and changed.wait_until(forever, () => not Inbox.is_full()) {
     var round = Gathered { until }
     is_open = tasks.limit_waits(round_length, () => round.gather(socket, edit datagram))
@@ -222,6 +220,12 @@ fn Gathered.add_waiting(edit self, socket: net.Socket, edit datagram: List<u8>) 
   }
 
   Inbox.count(count, malformed, dropped_by_system(socket))
+}
+
+// Linux gives a buffer twice the size that it grants.
+fn most_held_by(socket: net.Socket) -> Int {
+  granted = Datagrams.get_option(socket, :receive_buffer)
+  2 * if granted is :ok(:number(size)) { size } else { socket_buffer_size }
 }
 
 fn dropped_by_system(socket: net.Socket) -> Int? {
