@@ -56,7 +56,7 @@ pub spec fn Backlog.stored_for(self, customer: Str) -> Int {
   @logs.entry_list().sum(log => if log.key.0 == customer { stored_in(log.value) } else { 0 })
 }
 
-pub fn Backlog.own_room(self, customer: Str) -> Size { @own_rooms.get(customer) else 0 }
+pub spec fn Backlog.own_room(self, customer: Str) -> Int { @own_rooms.get(customer) else 0 }
 
 // How many more bytes a customer is sure of finding room for.
 spec fn Backlog.room_for(self, customer: Str) -> Int { @own_room(customer) - @stored_for(customer) }
@@ -80,7 +80,7 @@ pub spec fn holds_the_same(before: Backlog, after: Backlog) -> Bool {
 pub fn Backlog.is_behind(self) -> Bool { @bytes >= @room }
 
 fn Backlog.has_room_for(self, customer: Str, is_behind: Bool) -> Bool {
-  not is_behind or (@bytes_by_customer.get(customer) else 0) < @own_room(customer)
+  not is_behind or (@bytes_by_customer.get(customer) else 0) < (@own_rooms.get(customer) else 0)
 }
 
 pub spec fn lines_in(log: [Entry]) -> Int { log.sum(entry => entry.count()) }
@@ -165,7 +165,7 @@ pub spec fn has_filed(
 }
 
 pub spec fn is_unchanged_for(before: Backlog, after: Backlog, customer: Str) -> Bool {
-  after.own_room(customer) == before.own_room(customer)
+  identical(after.own_rooms, before.own_rooms)
     and after.stored_for(customer) == before.stored_for(customer)
     and every id: SiteId { id.0 != customer or after.log_of(id) == before.log_of(id) }
 }

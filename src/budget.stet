@@ -62,7 +62,19 @@ pub fn divide(shares: [Size], weights: [Weight], wants: [Size]) -> List<Size> {
   bids =
     List.filled_by(wants.size, i => Bid { share: shares[i], weight: weights[i], want: wants[i] })
   level = highest_level(bids)
-  bids.map(bid => bid.part_at(level))
+  parts = bids.map(bid => bid.part_at(level))
+  prove parts.sum() == taken(bids, level)
+  prove shares.sum() == bids.sum(bid => bid.share)
+  proof next_level_adds_a_byte_each(bids, level)
+  prove every i, part in parts {
+    every j, other in parts {
+      part == wants[i] or (other - shares[j]) * weights[i] < (part + 1 - shares[i]) * weights[j]
+    }
+  } by {
+    extras_go_by_weight(level, weights[i], weights[j], part - shares[i], other - shares[j])
+  }
+
+  parts
 }
 
 data Bid { share: Size, weight: Weight, want: Size }
@@ -92,6 +104,8 @@ fn highest_level(bids: [Bid]) -> Int {
   total = bids.sum(bid => bid.share)
   var low = 0, high = max_weight * (bids.map(bid => max(bid.want - bid.share, 0)).max() else 0)
   while low < high {
+    invariant low >= 0 and taken(bids, low) <= total
+
     // No level above `high` is both wanted and affordable.
     invariant bids.all(bid => bid.taken_at(high) == bid.want) or taken(bids, high + 1) > total
 
@@ -100,4 +114,18 @@ fn highest_level(bids: [Bid]) -> Int {
   }
 
   low
+}
+
+proof fn next_level_adds_a_byte_each(bids: [Bid], level: Int) {
+  require level >= 0
+  claim taken(bids, level + 1) <= taken(bids, level) + bids.size
+
+  if bids.size > 0 { next_level_adds_a_byte_each(bids[..bids.size - 1], level) }
+}
+
+proof fn extras_go_by_weight(level: Int, one: Weight, other: Weight, ones: Int, others: Int) {
+  require level >= 0
+  claim if ones == extra_at(level, one) and others <= extra_at(level, other) {
+    others * one < (ones + 1) * other
+  }
 }

@@ -13,18 +13,53 @@ pub fn Collector.set_customers(edit self, customers: Map<Text, Weight>) -> Chang
   claim backlog.holds_the_same(old @backlog, @backlog)
 
   // **No savings are gained,** except by a new customer.
+  claim every name, _ in customers { stays_or_starts(old self, self, name) }
+
+  // **Unchanged files change nothing** for a customer or its sites.
   claim every name, _ in customers {
-    if (old @positions).has(name) { stays(old self, self, name) } else { @starts_full(name) }
+    if (old self).has_plan(name, customers) { leaves_alone(old self, self, name) }
   }
 
   removed = @positions.keys().filter(name => not customers.has(name))
-  for name in removed { @remove_customer(name) }
+  for at, name in removed {
+    invariant every other: Text {
+      if removed[..at].has(other) {
+        not @positions.has(other)
+      } else {
+        leaves_alone(old self, self, other)
+      }
+    }
+
+    @remove_customer(name)
+  }
+
+  prove every name: Text {
+    if customers.has(name) { leaves_alone(old self, self, name) } else { not @positions.has(name) }
+  }
 
   staying = @positions.size
   total_weight = customers.values().sum(weight => Int(weight))
   var rooms = Map<Text, Size>()
   for name, weight in customers {
-    @set_share(name, weight, @limits.budget * weight / total_weight)
+    invariant every other: Text { customers.has(other) or not @positions.has(other) }
+    invariant every other, _ in customers {
+      not _rest.has(other) or leaves_alone(old self, self, other)
+    }
+
+    invariant every other, _ in customers {
+      _rest.has(other) or stays_or_starts(old self, self, other)
+    }
+
+    invariant every other, its_weight in customers {
+      _rest.has(other) or @has_share(other, its_weight, total_weight)
+    }
+
+    invariant every other, its_weight in customers {
+      _rest.has(other)
+        or is_part_of(@limits.backlog, its_weight, total_weight, rooms.get(other) else 0)
+    }
+
+    @set_share(name, weight, total_weight)
     rooms[name] = @limits.backlog * weight / total_weight
   }
 
@@ -35,6 +70,8 @@ pub fn Collector.set_customers(edit self, customers: Map<Text, Weight>) -> Chang
 
 // The last customer moves into the place that's freed.
 fn Collector.remove_customer(edit self, name: Str) {
+  claim not @positions.has(name) and changes_only(old self, self, name)
+
   position = @positions.swap_remove(name) else return
   if position < @positions.size { @positions[@positions.key_at(position)] = position }
   @shares.swap_remove(position)
@@ -43,7 +80,13 @@ fn Collector.remove_customer(edit self, name: Str) {
 }
 
 // Adds the customer if it's new.
-fn Collector.set_share(edit self, name: Str, weight: Weight, per_second: Size) {
+fn Collector.set_share(edit self, name: Str, weight: Weight, total_weight: Int) {
+  require total_weight > 0
+  claim @has_share(name, weight, total_weight) and stays_or_starts(old self, self, name)
+  claim changes_only(old self, self, name)
+
+  per_second = @limits.budget * weight / total_weight
+
   // However small its share is, a customer can save up for the longest line.
   burst = max(per_second * @limits.burst.ms() / 1000, lines.max_cost)
   if @positions.get(name) is some(position) {

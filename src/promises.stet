@@ -161,15 +161,19 @@ spec fn Collector.standing_of(self, name: Str) -> Standing? {
   }
 }
 
-// The budget and the backlog are divided by weight. A burst is that long of the share, or else the
-// price of the largest datagram.
+// The budget and the backlog are both divided by weight.
 spec fn Collector.has_plan(self, name: Str, customers: Map<Text, Weight>) -> Bool {
   weight = customers.get(name) else return false
-  own = @standing_of(name) else return false
   total_weight = customers.values().sum(each => Int(each))
+  @has_share(name, weight, total_weight)
+    and is_part_of(@limits.backlog, weight, total_weight, @backlog.own_room(name))
+}
+
+// A burst is that long of the share, or else the price of the largest datagram.
+spec fn Collector.has_share(self, name: Str, weight: Int, total_weight: Int) -> Bool {
+  own = @standing_of(name) else return false
   own.share.weight == weight
     and is_part_of(@limits.budget, weight, total_weight, own.share.per_second)
-    and is_part_of(@limits.backlog, weight, total_weight, @backlog.own_room(name))
     and own.meter.burst == max(own.share.per_second * @limits.burst.ms() / 1000, 64 + 65_536)
 }
 
@@ -178,10 +182,16 @@ spec fn Collector.starts_full(self, name: Str) -> Bool {
 }
 
 // Whether a customer keeps its sites, its savings and even the part of a byte that it has earned.
-spec fn stays(before: Collector, after: Collector, name: Str) -> Bool {
-  was = before.standing_of(name) else return false
+// Only one that's new starts with full credit.
+spec fn stays_or_starts(before: Collector, after: Collector, name: Str) -> Bool {
+  was = before.standing_of(name) else return after.starts_full(name)
   now = after.standing_of(name) else return false
   identical(now.known, was.known)
     and meters.carries_over(was.meter, now.meter)
     and now.share.thousandths == was.share.thousandths
+}
+
+spec fn leaves_alone(before: Collector, after: Collector, name: Str) -> Bool {
+  after.positions.has(name) == before.positions.has(name)
+    and identical(after.standing_of(name), before.standing_of(name))
 }

@@ -11,8 +11,15 @@ pub locked port Turns = semaphore.Semaphore
 
 pub fn new() -> semaphore.Semaphore { semaphore.Semaphore.new(1) }
 
-// If it fails, nothing has changed.
 pub fn run(source: accounts.Source) -> Changes {
+  // It takes effect whole or not at all, and only once the earlier lines are settled.
+  claim if succeeds { Intake.set_customers called and InForce.set called }
+  claim if fails {
+    Intake.set_customers never called and InForce.set never called
+  }
+
+  claim before Intake.set_customers(_) { last intake.wait_until_settled returned true }
+
   asked = Clock.monotonic()
   semaphore.with_permit(Turns, () => {
     loaded = cores.without_blocking(() => accounts.load(source))

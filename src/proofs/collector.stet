@@ -59,3 +59,7 @@ proof fn offers_cost_their_lines(
   claim sites.kept_cost(offers, kept) == backlog.paid_price(placed, kept)
   claim sites.kept_cost(offers, kept) <= sites.demand_of(offers)
 }
+
+spec fn changes_only(before: Collector, after: Collector, name: Str) -> Bool {
+  every other: Text { other == name or leaves_alone(before, after, other) }
+}
