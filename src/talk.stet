@@ -26,7 +26,11 @@ pub fn handle_connection(edit connection: listener.Connection, source: Source) {
   tasks.cancel_when(
     () => answer_commands(edit connection, session, source),
     () => session.wait_until_invalid(),
-  )
+  ) catch reason {
+    // An ordinary close would wait in line behind the rest of a reply that the system still holds.
+    is_cut_off = not session.is_valid() and Net.unacked_bytes(connection.socket) > 0
+    fail if is_cut_off { listener.EndReason.aborted } else { reason }
+  }
 }
 
 fn answer_commands(edit connection: listener.Connection, session: Session, source: Source) {
@@ -37,7 +41,7 @@ fn answer_commands(edit connection: listener.Connection, session: Session, sourc
   loop {
     connection.mark_idle()
     line = connection.read_line(max_command_size)
-    if not session.is_valid() { return }
+    if not session.is_valid() { fail listener.EndReason.aborted }
 
     // A bad line closes the connection, since the client may be speaking some other protocol.
     command = commands.parse(line) else return connection.send("ERR unknown\n")

@@ -1,6 +1,7 @@
 #!/usr/bin/env python3
 """Reloads 20,000 customers into the built server, from files that are replaced or slow to read."""
 import os
+import select
 import socket
 import subprocess
 import time
@@ -41,9 +42,15 @@ class Reader:
         self.send(command)
         return self.reply()
 
-    def wait_for_stored(self, customer, count):
+    def is_hung_up_on(self):
+        """Waits for the server to close the connection, without reading from it."""
+        watcher = select.poll()
+        watcher.register(self.socket, select.POLLRDHUP)
+        return bool(watcher.poll(10_000))
+
+    def ask_until(self, command, field):
         deadline = time.monotonic() + 60
-        while f" stored={count} " not in "".join(self.ask(f"SITES {customer}")):
+        while f" {field} " not in "".join(self.ask(command)):
             assert time.monotonic() < deadline, "a line was lost"
             time.sleep(0.02)
 
@@ -59,15 +66,21 @@ try:
     host = socket.socket(socket.AF_INET, socket.SOCK_DGRAM)
     operator, leaving, staying = Reader("ops"), Reader("c0"), Reader("c19999")
 
+    # This page fits in the system's buffers, so the server has finished sending it.
+    for count in range(1, 6):
+        host.sendto(b"c1 shop info " + b"x" * 60_000, INTAKE)
+        operator.ask_until("SITES c1", f"stored={count}")
+    stalled = Reader("c1")
+    stalled.send("READ shop")
+
     list_accounts(CUSTOMERS // 2)
     host.sendto(b"c0 shop info last", INTAKE)
-    while " datagrams=1 " not in operator.ask("STATUS")[0]:
-        pass
+    operator.ask_until("STATUS", "datagrams=6")
     assert operator.ask("RELOAD") == ["RELOADED customers=20000 added=10000 removed=10000"]
-    assert leaving.replies.read() == ""
+    assert leaving.replies.read() == "" and stalled.is_hung_up_on()
     assert staying.ask("SHARES") == ["SHARE c19999 weight=1000 share=999000 burst=3596400000"]
     assert len(operator.ask("SHARES")) == CUSTOMERS
-    operator.wait_for_stored("c0", 1)
+    operator.ask_until("SITES c0", "stored=1")
 
     list_accounts(CUSTOMERS // 2, operator="successor")
     operator.send("RELOAD\nSTATUS")
@@ -81,7 +94,7 @@ try:
     operator.send("RELOAD")
     with open("plans", "w"):
         host.sendto(b"c19999 shop info meanwhile", INTAKE)
-        Reader("successor").wait_for_stored("c19999", 1)
+        Reader("successor").ask_until("SITES c19999", "stored=1")
     assert operator.reply() == ["RELOADED customers=20000 added=0 removed=0"]
     assert staying.ask("SHARES") == ["SHARE c19999 weight=1 share=500000 burst=1800000000"]
 finally:
