@@ -152,11 +152,7 @@ fn earn(edit shares: [Share], elapsed_ms: Size) -> List<Size> {
   claim every i, share in shares { has_moved_on((old shares)[i], share, elapsed_ms) }
 
   var earned = List<Size>()
-  for i in 0..shares.size {
-    invariant earned.size == i
-
-    earned.push(shares[i].earn(elapsed_ms))
-  }
+  for i in 0..shares.size { earned.push(shares[i].earn(elapsed_ms)) }
 
   earned
 }
