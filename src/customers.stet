@@ -16,8 +16,10 @@ pub fn Collector.set_customers(edit self, customers: Map<Text, Weight>) -> Chang
   claim every name, _ in customers { stays_or_starts(old self, self, name) }
 
   // **Unchanged files change nothing** for a customer or its sites.
-  claim every name, _ in customers {
-    if (old self).has_plan(name, customers) { leaves_alone(old self, self, name) }
+  claim every name, weight in customers {
+    if (old self).has_share(name, weight, customers.values().sum(each => Int(each))) {
+      leaves_alone(old self, self, name)
+    }
   }
 
   removed = @positions.keys().filter(name => not customers.has(name))
