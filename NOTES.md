@@ -49,6 +49,9 @@ REVIEWS.md has measurements for several of these.
 - The `expired` marker takes in older markers, so a site's `shed` falls as its `expired` rises. A log expires in order, so a line that a fast clock dated in the future holds up those after it.
 - Once a customer has saved a whole burst again, none of its sites is behind another. A site that's created before then starts as far behind as any, and with the allowance that it would have if it had been idle.
 - Every customer starts with full credit, at each start of the server and whenever a reload adds it, even if an earlier one removed it.
+- When a burst shrinks, what a site holds over its new part goes to its siblings, and then to the customer's credit, as far as two bursts allow. If those can't hold everything, one burst of credit and the sites' own parts come before the reserve, since rule 1 comes first.
+- A server may start with no operator, though nobody can then reload it.
+- An operator whose token is removed by another connection's reload gets no reply to a `RELOAD` that's still waiting its turn, and that one isn't carried out.
 - A shutdown saves all that was received. If the disk then saves nothing for 10 s, the server gives up and exits with 1.
 - A reader that's silent for five minutes, or sends a line of over 1,024 bytes, is disconnected with no reply.
 - An account's 64 connections are counted together, whichever of its tokens they used.
