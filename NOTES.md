@@ -1,7 +1,7 @@
 # Notes
 
 ## Open questions about the spec
-None.
+- **Has the disk "kept up" if a pause of the server holds up a save?** Today it hasn't. If two more rounds end before that save does, and the first of them fills `--backlog`, the second sheds for `storage`, even within a share. That takes a backlog that's smaller than one round. The test "rounds that end one right after another…" expects no loss with `--backlog 1`, and a long search with `--for` finds this case.
 
 ## Rules that must always hold
 1. If I stay within my plan's share and the disk keeps up, none of my lines is shed, whatever my neighbors send, whatever their plans are and whatever `--backlog` is.
