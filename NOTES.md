@@ -1,7 +1,7 @@
 # Notes
 
 ## Open questions about the spec
-- **Has the disk "kept up" if a pause of the server holds up a save?** Today it hasn't. If two more rounds end before that save does, and the first of them fills `--backlog`, the second sheds for `storage`, even within a share. That takes a backlog that's smaller than one round. The test "rounds that end one right after another…" expects no loss with `--backlog 1`, and a long search with `--for` finds this case.
+None.
 
 ## Rules that must always hold
 1. If I stay within my plan's share and the disk keeps up, none of my lines is shed, whatever my neighbors send, whatever their plans are and whatever `--backlog` is.
@@ -14,6 +14,9 @@
 8. My site's chatter doesn't drown its rare urgent lines, and calling everything urgent takes nothing from anyone else.
 9. A reload loses no line and gives no listed customer extra savings. Reloading unchanged files, however often, changes nobody's share, savings or protection.
 10. Once its removal is confirmed, a token can't ask for anything more.
+11. A trim removes no stored line numbered above its NUMBER, and changes no other log.
+12. Once my trim is confirmed, those lines can't be read again, even after a crash.
+13. Trimming earns me no credit, and doesn't change `LIMITED`.
 
 ## Other rules that a user would notice
 ### Decided by the owner
@@ -21,8 +24,10 @@ REVIEWS.md has measurements for several of these.
 - A fair share is the budget divided by weight among the customers that the operator lists, counted in the bytes of each message as it's stored, plus 64. Unused shares and the sure parts of `--backlog` go by weight too, and a customer's sites are equal.
 - The budget bounds the lines' costs, and not the disk's bytes. Markers and names are free.
 - If the disk can't keep up, or fails, lines are shed even within a share, so that memory stays bounded. Their marker says so.
+- A save that a pause of the server holds up counts as the disk being behind. If two more rounds end before it does, and the first of them fills `--backlog`, the second sheds for `storage`.
 - A line is "received" once it, or its marker, is saved. What the network drops, and what was still in memory at a crash, is in neither side of the account.
-- Logs are kept forever, unless the operator passes `--keep`. Expired lines become a marker, so that rule 3 still holds.
+- Logs are kept forever, unless the operator passes `--keep` or their customer trims them. Either way the lines become one `expired` marker, so that rule 3 still holds.
+- A trim that fails or is cut off may have removed only the oldest lines, and repeating it finishes the job. Intake and other readers carry on meanwhile.
 - Rule 2 covers the share and the limit on savings. How much of the savings a flood can spend at once may vary. It can't spend its idle siblings' credit, so spread over more sites it can spend more, though never more than a customer with one site.
 - A round that the credit covers is stored whole, whoever sent it, and the reserve holds at most 65,600 bytes at any budget.
 - Rule 5 means that a site which sends far less than a flooding sibling keeps its lines, however long they are. What's over the site's own part can still be shed:
@@ -47,6 +52,8 @@ REVIEWS.md has measurements for several of these.
 - A customer that's over its share can tell, from how much it gets, how much of the budget its neighbors left unused.
 - In `LIMITED`, `shed` and `since` cover each site's current spell, which ends after a minute with nothing shed. Lines shed for `storage` count too. Like `SITES`, it shows only what has been saved.
 - The `expired` marker takes in older markers, so a site's `shed` falls as its `expired` rises. A log expires in order, so a line that a fast clock dated in the future holds up those after it.
+- A trim whose NUMBER falls inside a marker divides its count. Both parts keep the whole marker's times and `worst`, since nothing more is known of its lines.
+- A trim's NUMBER is any run of digits, so one that's too large for any log gets `ERR range`.
 - Once a customer has saved a whole burst again, none of its sites is behind another. A site that's created before then starts as far behind as any, and with the allowance that it would have if it had been idle.
 - Every customer starts with full credit, at each start of the server and whenever a reload adds it, even if an earlier one removed it.
 - When a burst shrinks, what a site holds over its new part goes to its siblings, and then to the customer's credit, as far as two bursts allow. If those can't hold everything, one burst of credit and the sites' own parts come before the reserve, since rule 1 comes first.
