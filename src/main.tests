@@ -496,14 +496,54 @@ test "a customer within its share loses no line on a healthy disk, however small
   })
 }
 
+type Happening = round(lines: Int) | end_of_save(lines: Int)
+
+// What the server's intake has done so far, in order.
+fn happenings() -> List<Happening> {
+  var all =
+    Intake.settle.calls.map(it => (it.start_index, Happening.round(it.args.round.arrivals.size)))
+  for i, ending in Intake.start_next_save.calls {
+    batches = Intake.take_batches.calls[i].result else panic("a save begins by taking its batches")
+    lines = batches.flatten().sum(((_, entries)) => entries.sum(entry => Int(entry.count())))
+    all.push((ending.start_index, :end_of_save(lines)))
+  }
+
+  all.sorted_by(it => it.0).map(it => it.1)
+}
+
+// Counts the lines of each round that found a save held up by a pause, and another round's lines
+// already waiting behind that save. `pauses` has how many happenings came before each pause.
+fn lines_behind_paused_saves(pauses: [Int]) -> Int {
+  var count = 0, unsaved = 0, is_held_up = false, has_waiting_lines = false
+  for at, happening in happenings() {
+    if unsaved > 0 and pauses.has(at) { is_held_up = true }
+    match happening {
+      :round(lines) => {
+        if is_held_up and has_waiting_lines { count += lines }
+        if unsaved > 0 and lines > 0 { has_waiting_lines = true }
+        unsaved += lines
+      }
+      :end_of_save(lines) => {
+        unsaved -= lines
+        has_waiting_lines = false
+        is_held_up = false
+      }
+    }
+  }
+
+  count
+}
+
 // A pause that begins just as one round ends makes the next one end right after it.
 test "rounds that end one right after another don't make a healthy disk look behind" {
   with_server(usual_limits + ["--backlog", "1"], () => {
     host = WebHost()
+    var pauses = List<Int>()
     simulate(only: [], () => {
       sim.set_max_delay(2ms)  // With more, a save could take longer than a round.
       for late_ms in 0..10 {
         main_host().pause(100ms)
+        pauses.push(Intake.settle.calls.size + Intake.start_next_save.calls.size)
         for _ in 0..6 {
           host.send("bob blog info", 1, 100)
           _ = tasks.sleep(50ms)
@@ -514,7 +554,14 @@ test "rounds that end one right after another don't make a healthy disk look beh
     })
 
     wait(1s)
-    expect ask("bob", "SITES")[1] == "SITE blog received=60 stored=60 shed=0 expired=0 limited=no"
+
+    // The disk is behind only if a pause really did hold up a save, which few runs do for so long.
+    shed = lines_behind_paused_saves(pauses)
+    expect ask("bob", "SITES")[1]
+      == "SITE blog received=60 stored={60 - shed} shed={shed} expired=0 "
+        + "limited={if shed == 0 { "no" } else { "yes" }}"
+    expect shed == 0
+      or lines_in_markers(outline("bob", "blog").filter(it => it.contains("=storage "))) == shed
   })
 }
 
