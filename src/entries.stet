@@ -6,7 +6,7 @@ pub type SiteId = (Text, Text)  // a customer, and one of its sites
 pub type Reason =
   | over_share  // The customer sent more than it could pay for.
   | storage     // The disk was too far behind.
-  | expired     // The lines are too old to keep. Some may have been shed before that.
+  | expired     // The lines were too old to keep, or were trimmed. Some may have been shed before.
 
 pub type Count = Int where it >= 1
 
@@ -40,7 +40,7 @@ pub fn Entry.time(self) -> Moment {
   }
 }
 
-// The marker that takes this entry's place once it's too old to keep.
+// The marker that takes this entry's place once it's too old to keep, or is trimmed.
 pub fn Entry.expired(self) -> Gap {
   match self {
     :line(at, worst, _) => Gap { reason: :expired, count: 1, first: at, last: at, worst }

@@ -151,27 +151,64 @@ pub fn State.expire_before(edit self, cutoff: Moment, limit: Size) {
   var left = limit
   for id in @sites.all_by(it => it.oldest).before(cutoff).limit(limit).keys() {
     if left == 0 { return }
-    left -= @expire_site(id, cutoff, left)
+    left -= @expire_site(id, Extent { max_entries: left, cutoff })
   }
+}
+
+// A site with no log has received nothing.
+pub fn State.account(self, id: SiteId) -> Site { @sites.get(id) else Site {} }
+
+// Expires the oldest of a site's lines that are numbered `number` or lower, as far as the limits
+// allow. Repeat it until the site's `expired` has reached that number.
+pub fn State.trim(edit self, id: SiteId, number: Int, max_entries: Size, max_bytes: Size) {
+  require number <= @account(id).received
+
+  if number <= @account(id).expired { return }
+  @divide_next_marker(id, number)
+  _ = @expire_site(id, Extent { max_entries, max_bytes, last_number: number })
+}
+
+// If the next entry to expire is a marker with lines on both sides of `number`, makes it two. Its
+// times and `worst` are all that's known of either part.
+fn State.divide_next_marker(edit self, id: SiteId, number: Int) {
+  next = @log.all().under(id).after(log_key(id, @account(id).expired)).limit(1).to_list()
+  [(key, :gap(gap))] = next else return
+  if key.2 <= number { return }
+  later_count = key.2 - number
+  @log.put(log_key(id, number), :gap(Gap { ..gap, count: gap.count - later_count }))
+  @log.put(key, :gap(Gap { ..gap, count: later_count }))
+}
+
+// How much of a log to expire. It stops at whichever of these comes first.
+data Extent {
+  max_entries: Size,
+  max_bytes: Int = Int.max_value(),
+  last_number: Int = Int.max_value(),
+  cutoff: Moment? = none,
 }
 
 // Folds a site's oldest entries into the marker at the start of its log, so its account still adds
 // up. Returns how many it folded.
-fn State.expire_site(edit self, id: SiteId, cutoff: Moment, limit: Size) -> Size {
-  var site = @sites.get(id) else panic("the id is from this table's index")
+fn State.expire_site(edit self, id: SiteId, extent: Extent) -> Size {
+  var site = @sites.get(id) else panic("a site that has entries has an account")
   var marker = @log.get(log_key(id, site.expired))?.expired()
-  var keys = List<(Text, Text, Int)>()
+  var keys = List<(Text, Text, Int)>(), bytes = 0
   site.oldest = none
   for row in @log.all().under(id).after(log_key(id, site.expired)) {
+    key = row.key()
     entry = row.value()
-    if entry.time() >= cutoff or keys.size == limit {
+    if keys.size == extent.max_entries
+        or bytes >= extent.max_bytes
+        or key.2 > extent.last_number
+        or (extent.cutoff is some(cutoff) and entry.time() >= cutoff) {
       site.oldest = entry.time()
       break
     }
 
     marker = marker?.join(entry.expired()) else entry.expired()
     site.in_gaps += entry.count() - entry.gap_count()
-    keys.push(row.key())
+    bytes += entry.message_size()
+    keys.push(key)
   }
 
   if marker is some(gap) {

@@ -107,6 +107,107 @@ test "expiry keeps every account, and removes just the lines that are too old" (
   }
 }
 
+fn State.trim_all(edit self, id: SiteId, number: Int) {
+  while @account(id).expired < number { @trim(id, number, max_entries: 100, max_bytes: 100) }
+}
+
+test "a trim that ends inside a marker divides its count, and the rest can still grow" {
+  var state = State {}
+  later = Moment.epoch() + 5s
+  whole = Gap { reason: :over_share, count: 5, first: Moment.epoch(), last: later, worst: :err }
+  state.append(shop, [line(), :gap(whole)])
+  state.trim_all(shop, 3)
+  state.append(shop, [gap(1, at: later)])
+  expect state.page(shop, 0) == [
+    (3, :gap(Gap { ..whole, reason: :expired, count: 3 })),
+    (7, :gap(Gap { ..whole, count: 4 })),
+  ]
+  expect state.account(shop) is Site { received: 7, in_gaps: 7, expired: 3, .. }
+}
+
+test "a step of a trim is limited in entries and in bytes" {
+  var state = State {}
+  state.append(shop, List.filled(9, line("four")))
+  state.trim(shop, 9, max_entries: 2, max_bytes: 100)
+  expect state.account(shop).expired == 2
+  state.trim(shop, 9, max_entries: 100, max_bytes: 12)
+  expect state.account(shop).expired == 5
+}
+
+type Few = Int where 1 <= it <= 4
+
+// A line if `shed` is none. Otherwise it's that many lines that were shed at one moment.
+data Sending { severity: Severity, shed: (Reason, Few)? }
+
+// Sends these to each log, a second apart.
+fn state_after(sendings: [Sending], ids: [SiteId]) -> State {
+  var state = State {}
+  for i, sending in sendings {
+    at = Moment.epoch() + 1s * i
+    entry: Entry = if sending.shed is some((reason, count)) {
+      gap(count, reason, at, sending.severity)
+    } else {
+      :line(at, sending.severity, "{i}".bytes)
+    }
+
+    for id in ids { state.append(id, [entry]) }
+  }
+
+  state
+}
+
+// For each line that a log has received, the line itself, or else why it isn't there.
+fn State.fates(self, id: SiteId) -> List<(Entry?, Reason?)> {
+  @page(id, 0).flat_map(((_, entry)) => {
+    fate: (Entry?, Reason?) = if entry is :gap(marker) {
+      (none, marker.reason)
+    } else {
+      (entry, none)
+    }
+
+    List.filled(entry.count(), fate)
+  })
+}
+
+test "each step of a trim expires some of the oldest lines, and changes nothing else" (
+  sendings: List<Sending>,
+  steps: List<(u8, u8)>,
+) {
+  others: List<SiteId> = [blog, ("ann", "shop2"), ("bob", "shop")]
+  var state = state_after(sendings, others + [shop])
+  for (pick, limit) in steps {
+    before = copy state
+    was = before.account(shop)
+    number = Int(pick) % (was.received + 1)
+    state.trim(shop, number, max_entries: 1 + Int(limit % 3), max_bytes: 100)
+    now = state.account(shop)
+    expect if number <= was.expired { now == was } else { was.expired < now.expired <= number }
+    expect now.received == was.received and now.latest_spell == was.latest_spell
+    expect accounts_match(before, state)
+    expect state.fates(shop)[now.expired..] == before.fates(shop)[now.expired..]
+    if now.expired > 0 {
+      (first_number, first) = state.page(shop, 0)[0]
+      expect first is :gap(Gap { reason: :expired, .. })
+      expect first_number == now.expired and first.count() == now.expired
+    }
+
+    for id in others {
+      expect state.page(id, 0) == before.page(id, 0) and state.account(id) == before.account(id)
+    }
+  }
+}
+
+test "a trim leaves just what expiry of the same lines does" (sendings: List<Sending>, age: u8) {
+  var trimmed = state_after(sendings, [shop])
+  var expired = copy trimmed
+  expired.expire_before(Moment.epoch() + 1s * (Int(age) % (sendings.size + 1)), sendings.size)
+  trimmed.trim_all(shop, expired.account(shop).expired)
+  expect trimmed.page(shop, 0) == expired.page(shop, 0)
+
+  // If expiry finds that a marker has grown too young to fold, it still puts off its next look.
+  if expired.account(shop).expired > 0 { expect trimmed.account(shop) == expired.account(shop) }
+}
+
 test "the rule refuses a log that doesn't match its account" {
   var before = State {}
   before.append(shop, [line(), gap(2)])
