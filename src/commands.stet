@@ -10,9 +10,11 @@ import ./limited
 import ./lines
 import ./reload
 import ./state { database, Site, State }
+import ./trim
 
 pub type Command =
   | read_log(site: Text, after: Size)
+  | trim(site: Text, number: Int)
   | own_sites
   | sites_of(customer: Text)
   | limited
@@ -24,6 +26,7 @@ pub fn parse(line: [u8]) -> Command? {
   match (try line.utf8()).words().list() {
     ["READ", site] => :read_log(site, 0)
     ["READ", site, after] => :read_log(site, try Size.of(try after.parse_digits(10)))
+    ["TRIM", site, number] => :trim(site, try parse_line_number(number))
     ["SITES"] => :own_sites
     ["SITES", customer] => :sites_of(customer)
     ["LIMITED"] => :limited
@@ -34,6 +37,12 @@ pub fn parse(line: [u8]) -> Command? {
   }
 }
 
+// A number that's too long for an Int isn't malformed. It's just past the end of every log.
+fn parse_line_number(word: Str) -> Int? {
+  if not word.bytes.all(byte => byte.is_digit()) { return none }
+  word.to_int() else Int.max_value()
+}
+
 pub fn run(caller: Caller, command: Command, source: Source) -> Text {
   match (caller, command) {
     (:operator, :status) => listing([status_row()])
@@ -41,6 +50,7 @@ pub fn run(caller: Caller, command: Command, source: Source) -> Text {
     (:operator, :shares) => listing(Intake.plans().map(share_row))
     (:customer(name), :shares) =>
       listing(if Intake.plan_of(name) is some(plan) { [share_row(plan)] } else { [] })
+    (:customer(name), :trim(site, number)) => trim_reply(name, site, number)
     else => {
       now = Clock.now()
       store.read_state(database.state(), state => reply(state, caller, command, now))
@@ -48,8 +58,8 @@ pub fn run(caller: Caller, command: Command, source: Source) -> Text {
   }
 }
 
-// Every reply that reads the store is made here, so that privacy.stet's proofs cover it. Operators
-// see counts, but never the text of a line.
+// Every reply that only reads the store is made here, so that privacy.stet's proofs cover it.
+// Operators see counts, but never the text of a line.
 pub fn reply(state: State, caller: Caller, command: Command, now: Moment) -> Text {
   // The reply to READ is a listing of entries from the reader's own log, and nothing else.
   claim if (caller, command) is (:customer(name), :read_log(site, _)) {
@@ -102,6 +112,11 @@ fn limited_listing(spells: [(SiteId, limited.Spell)]) -> Text {
     "CUSTOMER {summary.customer} sites={summary.site_count} loudest={summary.loudest} "
       + "shed={summary.total.shed} since={summary.total.since} last={summary.total.last}"
   }))
+}
+
+fn trim_reply(customer: Str, site: Str, number: Int) -> Text {
+  expired = trim.run((customer, site), number) else return "ERR range\n"
+  listing(["TRIMMED {lines.escape(site)} expired={expired}"])
 }
 
 fn reload_reply(source: Source) -> Text {

@@ -2,7 +2,7 @@
 import sim
 import tasks
 import server/scenarios {
-  checkpoint, close, main_host, power_loss, remove_file, send_sigterm, set_disk_fault, start,
+  checkpoint, close, kill, main_host, power_loss, remove_file, send_sigterm, set_disk_fault, start,
   udp_connect_to, wait, write_bytes, write_bytes_until, write_file,
 }
 
@@ -103,6 +103,10 @@ const every_command: List<Str> = [
   "SITES nobody",
   "LIMITED",
   "STATUS",
+  "TRIM shop 1",
+  "TRIM shop 3",
+  "TRIM vault 0",
+  "TRIM vault 1",
 ]
 
 // Runs a server that's sent these datagrams, and returns its replies to one reader.
@@ -1030,5 +1034,193 @@ test "lines that waited in the socket through a pause are settled before a reloa
     wait(1s)
     expect total_of("stored", "bob") == 3
       and ask("ops", "STATUS")[1].contains(" unknown_customer=1 ")
+  })
+}
+
+const five_lines: List<Str> = ["info one", "err two", "info three", "crit four", "info five"]
+
+fn with_five_lines(scenario: fn()) {
+  with_server(() => {
+    for line in five_lines { log("ann shop {line}") }
+
+    wait(1s)
+    expect sign_in("own", "ann") == "OK 0"
+    scenario()
+  })
+}
+
+// The time of each row of shop's log. A marker's is that of its first line.
+fn times_in_shop(connection: Str) -> List<Text> {
+  say(connection, "READ shop")
+    .lines()
+    .filter_map(row => row.words().first_where(it => it.ends_with("Z")).map(it => "{it}"))
+    .map(word => "{word.trim_prefix("from=")}")
+}
+
+test "a trim leaves one marker and the later lines, even after a crash, and spares other logs" {
+  with_five_lines(() => {
+    for tags in ["ann blog", "bob shop"] { log("{tags} info other") }
+
+    wait(1s)
+    times = times_in_shop("own")
+    expect say("own", "TRIM shop 3") == "OK 1\nTRIMMED shop expired=3\n"
+    if each(false, true) {
+      if each(false, true) { power_loss() } else { kill() }
+      start([])
+    }
+
+    expect sign_in("later", "ann") == "OK 0"
+    expect say("later", "READ shop").lines() == [
+      "OK 3",
+      "GAP 3 count=3 reason=expired worst=err from={times[0]} to={times[2]}",
+      "LINE 4 {times[3]} crit four",
+      "LINE 5 {times[4]} info five",
+    ]
+    expect ask("ann", "SITES")[2] == "SITE shop received=5 stored=2 shed=0 expired=3 limited=no"
+    expect outline("ann", "blog") == ["LINE 1 T info other"]
+    expect outline("bob", "shop") == ["LINE 1 T info other"]
+  })
+}
+
+test "a trim that's repeated changes nothing, and a log that's trimmed whole carries on" {
+  with_five_lines(() => {
+    times = times_in_shop("own")
+    expect say("own", "TRIM shop 3") == "OK 1\nTRIMMED shop expired=3\n"
+    trimmed = say("own", "READ shop\nSITES")
+    for number in [3, 2, 0] {
+      expect say("own", "TRIM shop {number}") == "OK 1\nTRIMMED shop expired=3\n"
+      expect say("own", "READ shop\nSITES") == trimmed
+    }
+
+    expect say("own", "TRIM shop 5") == "OK 1\nTRIMMED shop expired=5\n"
+    expect say("own", "READ shop")
+      == "OK 1\nGAP 5 count=5 reason=expired worst=crit from={times[0]} to={times[4]}\n"
+    log("ann shop info six")
+    wait(1s)
+    expect ask("ann", "READ shop 4")
+      == ["OK 2", "GAP 5 count=1 reason=expired worst=crit from=T to=T", "LINE 6 T info six"]
+  })
+}
+
+test "a trim that's refused changes nothing, and only a malformed one closes the connection" {
+  with_five_lines(() => {
+    for command in ["TRIM shop 6", "TRIM nosuch 1", "TRIM shop {"9".repeat(1_000)}"] {
+      expect say("own", command) == "ERR range\n"
+    }
+
+    expect say("own", "TRIM nosuch 0") == "OK 1\nTRIMMED nosuch expired=0\n"
+    expect say("own", "TRIM {"\u{0}".repeat(1_010)} 0")
+      == "OK 1\nTRIMMED {`\x00`.repeat(1_010)} expired=0\n"
+    expect ask("bob", "TRIM shop 1\nSITES") == ["ERR range", "OK 0"]
+    expect ask("ops", "TRIM shop 1\nLIMITED") == ["ERR denied", "OK 0"]
+    for rest in ["", " -1", " x", " +1", " 1 2"] {
+      expect ask("ann", "TRIM shop{rest}\nSITES") == ["ERR unknown"]
+    }
+
+    expect say("own", "SITES")
+      == "OK 1\nSITE shop received=5 stored=5 shed=0 expired=0 limited=no\n"
+  })
+}
+
+test "a trim takes in shed lines, but earns no credit and leaves LIMITED alone" {
+  with_accounts(only_ann, ["--budget", "1000"], () => {
+    long = "x".repeat(59_936)
+    for line in ["info {long}", "info {long}", "err {long}", "info four", "info five"] {
+      log("ann shop {line}")
+      wait(1s)
+    }
+
+    expect sign_in("own", "ann") == "OK 0" and sign_in("admin", "ops") == "OK 0"
+    times = times_in_shop("own")
+    limited = say("admin", "LIMITED")
+    expect limited.contains(" shed=1 ")
+    expect say("own", "TRIM shop 4") == "OK 1\nTRIMMED shop expired=4\n"
+    expect say("own", "READ shop").lines() == [
+      "OK 2",
+      "GAP 4 count=4 reason=expired worst=err from={times[0]} to={times[3]}",
+      "LINE 5 {times[4]} info five",
+    ]
+    expect ask("ann", "SITES")[1] == "SITE shop received=5 stored=1 shed=0 expired=4 limited=yes"
+    expect say("admin", "LIMITED") == limited
+    log("ann shop info {long}")
+    wait(1s)
+    expect ask("ann", "SITES")[1] == "SITE shop received=6 stored=1 shed=1 expired=4 limited=yes"
+  })
+}
+
+test "trims and --keep add to the same marker" {
+  with_server(usual_limits + ["--keep", "60s"], () => {
+    for line in five_lines[..3] { log("ann shop {line}") }
+
+    wait(1s)
+    expect sign_in("own", "ann") == "OK 0"
+    times = times_in_shop("own")
+    expect ask("ann", "TRIM shop 2")[1] == "TRIMMED shop expired=2"
+    wait(99s)
+    log("ann shop info four")
+    wait(30s)
+    rows = say("own", "READ shop")
+    expect rows.starts_with(
+      "OK 2\nGAP 3 count=3 reason=expired worst=err from={times[0]} to={times[2]}\nLINE 4 "
+    )
+    expect ask("ann", "TRIM shop 2")[1] == "TRIMMED shop expired=3"
+  })
+}
+
+test "the log * can be trimmed, and a trimmed site still counts toward the 1,000" {
+  with_server(() => {
+    host = WebHost()
+    for i in 0..1_000 { host.send("ann site{i} info", 1, 64) }
+
+    wait(1s)
+    expect ask("ann", "TRIM site0 1")[1] == "TRIMMED site0 expired=1"
+    log("ann extra info one")
+    send_sigterm()
+    start([])
+    log("ann extra info two")
+    wait(1s)
+    expect ask("ann", "TRIM extra 1") == ["ERR range"]
+    expect ask("ann", "TRIM * 1") == ["OK 1", "TRIMMED * expired=1"]
+    expect outline("ann", "*")
+      == ["GAP 1 count=1 reason=expired worst=info from=T to=T", "LINE 2 T info extra two"]
+  })
+}
+
+const trimmed_to_three: List<Text> = [
+  "GAP 3 count=3 reason=expired worst=err from=T to=T",
+  "LINE 4 T crit four",
+  "LINE 5 T info five",
+]
+
+test "a trim that can't be saved gets ERR down, and can be repeated on the same connection" {
+  with_five_lines(() => {
+    since = checkpoint()
+    set_disk_fault(each(:full, :error))
+    for _ in 0..2 { expect say("own", "TRIM shop 3") == "ERR down\n" }
+
+    expect since.was_logged("can't trim the logs")
+    set_disk_fault(:ok)
+    wait(10s)
+    expect say("own", "TRIM shop 3") == "OK 1\nTRIMMED shop expired=3\n"
+    power_loss()
+    start([])
+    expect outline("ann", "shop") == trimmed_to_three
+  })
+}
+
+test "whatever fails, a trim that was confirmed lasts, and any other can be repeated" {
+  with_five_lines(() => {
+    whole = outline("ann", "shop")
+    reply = simulate(() => say("own", "TRIM shop 3"))
+    wait(10s)
+    if reply != "OK 1\nTRIMMED shop expired=3\n" {
+      expect reply is "" | "ERR down\n"
+      expect [whole, trimmed_to_three].has(outline("ann", "shop"))
+      expect ask("ann", "TRIM shop 3") == ["OK 1", "TRIMMED shop expired=3"]
+    }
+
+    power_loss()
+    start([])
+    expect outline("ann", "shop") == trimmed_to_three
   })
 }

@@ -161,9 +161,8 @@ pub fn State.account(self, id: SiteId) -> Site { @sites.get(id) else Site {} }
 // Expires the oldest of a site's lines that are numbered `number` or lower, as far as the limits
 // allow. Repeat it until the site's `expired` has reached that number.
 pub fn State.trim(edit self, id: SiteId, number: Int, max_entries: Size, max_bytes: Size) {
-  require number <= @account(id).received
-
-  if number <= @account(id).expired { return }
+  site = @account(id)
+  if not site.expired < number <= site.received { return }
   @divide_next_marker(id, number)
   _ = @expire_site(id, Extent { max_entries, max_bytes, last_number: number })
 }

@@ -45,11 +45,13 @@ fn answer_commands(edit connection: listener.Connection, session: Session, sourc
 
     // A bad line closes the connection, since the client may be speaking some other protocol.
     command = commands.parse(line) else return connection.send("ERR unknown\n")
-    if command is :reload { connection.flush() }  // Earlier replies needn't wait for it.
+
+    // Earlier replies needn't wait for it.
+    if command is :reload | :trim(_, _) { connection.flush() }
     connection.reserve_memory(reply_memory)
     reply = commands.run(session.caller, command, source) catch e {
       if tasks.is_canceled() { fail listener.EndReason.aborted }
-      Log.line("can't read the logs: {e}")
+      Log.line("can't {if command is :trim(_, _) { "trim" } else { "read" }} the logs: {e}")
       "ERR down\n"
     }
 
