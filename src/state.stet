@@ -191,14 +191,14 @@ data Extent {
 fn State.expire_site(edit self, id: SiteId, extent: Extent) -> Size {
   var site = @sites.get(id) else panic("a site that has entries has an account")
   var marker = @log.get(log_key(id, site.expired))?.expired()
-  var keys = List<(Text, Text, Int)>(), bytes = 0
+  var count = 0, bytes = 0, end = site.expired
   site.oldest = none
   for row in @log.all().under(id).after(log_key(id, site.expired)) {
-    key = row.key()
+    number = row.key().2
     entry = row.value()
-    if keys.size == extent.max_entries
+    if count == extent.max_entries
         or bytes >= extent.max_bytes
-        or key.2 > extent.last_number
+        or number > extent.last_number
         or (extent.cutoff is some(cutoff) and entry.time() >= cutoff) {
       site.oldest = entry.time()
       break
@@ -207,18 +207,18 @@ fn State.expire_site(edit self, id: SiteId, extent: Extent) -> Size {
     marker = marker?.join(entry.expired()) else entry.expired()
     site.in_gaps += entry.count() - entry.gap_count()
     bytes += entry.message_size()
-    keys.push(key)
+    count += 1
+    end = number
   }
 
   if marker is some(gap) {
-    for key in keys + [log_key(id, site.expired)] { @log.remove(key) }
-
-    site.expired = gap.count
-    @log.put(log_key(id, site.expired), :gap(gap))
+    _ = @log.remove_range(:between(log_key(id, site.expired), log_key(id, end)))
+    @log.put(log_key(id, end), :gap(gap))
+    site.expired = end
   }
 
   @sites.put(id, site)
-  keys.size
+  count
 }
 
 pub fn State.site_ids(self) -> List<SiteId> { @sites.all().keys() }
