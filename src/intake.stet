@@ -12,6 +12,7 @@ import ./state { database }
 const stall_timeout = 10s  // how long a shutdown waits for a disk that saves nothing
 
 const settled = tasks.Notify.new()
+const saved = tasks.Notify.new()
 
 pub locked port Intake = Progress {
   settle,
@@ -20,6 +21,7 @@ pub locked port Intake = Progress {
   has_work,
   take_batches,
   start_next_save,
+  is_idle,
   is_finished,
   set_failing,
   status,
@@ -64,6 +66,8 @@ fn Progress.has_work(self) -> Bool { @is_saving or @has_last_round }
 
 fn Progress.take_batches(edit self) -> List<Batch> { replace(edit @batches, []) }
 
+fn Progress.is_idle(self) -> Bool { not @is_saving }
+
 fn Progress.is_finished(self) -> Bool { @has_last_round and not @is_saving }
 
 fn Progress.set_failing(edit self, is_failing: Bool) { @is_failing = is_failing }
@@ -85,6 +89,9 @@ fn Progress.plan_of(self, customer: Str) -> Plan? { @collector.plan_of(customer)
 pub fn wait_until_settled(time: MonotonicTime) -> Bool {
   settled.wait_until(forever, () => Intake.has_settled(time))
 }
+
+// Waits until no lines are being saved, but no longer than `timeout`.
+pub fn wait_until_idle(timeout: Duration) { _ = saved.wait_until(timeout, () => Intake.is_idle()) }
 
 // Runs until the inbox is closed. Returns whether all that it held was saved.
 pub fn run() -> Bool {
@@ -125,6 +132,7 @@ fn save_backlog() -> Bool {
     }
 
     Intake.start_next_save()
+    saved.wake_all()
   }
 
   true

@@ -19,6 +19,7 @@ import ./privacy
 import ./reload
 import ./state { database }
 import ./talk
+import ./trim
 
 // No socket can take in this much in a second, and the limit keeps the meters' sums in range.
 type ByteCount = Int where 1 <= it <= 10_000_000_000
@@ -100,6 +101,7 @@ fn main() {
         Intake = take progress,
         InForce = accounts.in_force(known),
         reload.Turns = reload.new(),
+        trim.Turns = trim.new(),
         Places = places.new(),
         rate.Rates = rate.Meter.new() {
       run_cores(options)

@@ -1224,3 +1224,114 @@ test "whatever fails, a trim that was confirmed lasts, and any other can be repe
     expect outline("ann", "shop") == trimmed_to_three
   })
 }
+
+// Has each of these sites of ann's send 4,100 lines, which take three steps to trim.
+fn with_long_logs(sites: [Str], backlog: Str = "100000000", scenario: fn()) {
+  with_server(["--budget", "100000000", "--backlog", backlog], () => {
+    for site in sites {
+      WebHost().send("ann {site} info", 4_100, 64)
+      wait(1s)
+      expect sign_in(site, "ann") == "OK 0"
+    }
+
+    scenario()
+  })
+}
+
+const end_of_long_log: List<Text> = [
+  "GAP 4099 count=4099 reason=expired worst=info from=T to=T",
+  "LINE 4100 T info",
+]
+
+test "long trims on a slow disk don't make it fall behind for a neighbor" {
+  sites: List<Str> = ["shop", "blog", "forum"]
+  with_long_logs(sites, backlog: "1", () => {
+    set_disk_fault(:slow(45ms))
+    _ = tasks.all(
+      () => tasks.each_index(3, i => {
+        expect say(sites[i], "TRIM {sites[i]} 4099") == "OK 1\nTRIMMED {sites[i]} expired=4099\n"
+      }),
+      () => send_from_blog(210, 64, 60),  // Each round takes two syncs to save.
+    )
+
+    wait(1s)
+    expect total_of("stored", "bob") == 12_600
+    for site in sites { expect outline("ann", site) == end_of_long_log }
+  })
+}
+
+test "a trim lets a save that's under way finish first" {
+  with_long_logs(["shop"], () => {
+    set_disk_fault(:slow(20ms))
+    saves = Intake.take_batches.calls.size
+    WebHost().send("ann blog info", 8_100, 64)
+    while Intake.take_batches.calls.size == saves { _ = tasks.sleep(1ms) }
+
+    expect say("shop", "TRIM shop 1\nSITES")
+      .starts_with("OK 1\nTRIMMED shop expired=1\nOK 2\nSITE blog received=8100 ")
+  })
+}
+
+test "a trim is answered even if the save that's under way never ends" {
+  with_five_lines(() => {
+    set_disk_fault(:full)
+    log("bob blog info stuck")
+    wait(1s)
+    expect say("own", "TRIM shop 3") == "ERR down\n"
+  })
+}
+
+test "a long trim is cut off by a shutdown, or when its token is removed" {
+  with_long_logs(["shop"], () => {
+    WebHost().send("ann shop info", 30_000, 64)
+    wait(1s)
+    set_disk_fault(:slow(400ms))
+    since = checkpoint()
+    expect say("shop", "SITES\nTRIM shop 34100").starts_with("OK 1\nSITE shop received=34100 ")
+    if each(false, true) {
+      send_sigterm()
+      expect since.exit_codes() == [0]
+      start([])
+    } else {
+      expect reload_with(["bob"])[0] == "OK 1"
+    }
+
+    wait(20s)
+    rest = write_bytes("shop", "", 1ms)
+    expect rest.is_closed() and rest.bytes().is_empty()
+    expect 0 < total_of("expired", "ann") < 34_100
+  })
+}
+
+test "a trim that fails partway has removed just the oldest lines, and repeating it finishes" {
+  with_long_logs(["shop"], () => {
+    set_disk_fault(:error_after(1))
+    expect say("shop", "TRIM shop 4099") == "ERR down\n"
+    power_loss()
+    set_disk_fault(:ok)
+    start([])
+    expect outline("ann", "shop")[..2]
+      == ["GAP 2000 count=2000 reason=expired worst=info from=T to=T", "LINE 2001 T info"]
+    expect ask("ann", "TRIM shop 4099")[1] == "TRIMMED shop expired=4099"
+    expect outline("ann", "shop") == end_of_long_log
+  })
+}
+
+test "trims of one log at once are each in force when confirmed, and spare a line that arrives" {
+  with_five_lines(() => {
+    for i in 0..3 { expect sign_in("trim{i}", "ann") == "OK 0" }
+
+    simulate(only: [], () => tasks.each_index(4, i => {
+      if i == 3 { return log("ann shop info late") }
+      reply = write_bytes_until("trim{i}", "TRIM shop {i + 1}\nREAD shop\n", 1m, reply => {
+        reply.contains("five\n")
+      })
+
+      expect reply.contains("TRIMMED shop ") and reply.contains("LINE 4 ")
+      for number in 1..=i + 1 { expect not reply.contains("LINE {number} ") }
+    }))
+
+    wait(1s)
+    expect outline("ann", "shop") == trimmed_to_three + ["LINE 6 T info late"]
+  })
+}

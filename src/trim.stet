@@ -1,11 +1,20 @@
 // Removes the start of a log, when its customer asks for that.
+import semaphore
 import server/rules
 import ./entries { SiteId }
+import ./intake
 import ./state { database }
 
 // Intake waits while a change is made.
 const max_entries_at_once = 2_000
 const max_bytes_at_once = 4 << 20
+
+const max_wait_for_intake = 200ms  // A trim has to end even if the disk never catches up.
+
+// Trims take turns at each step, so however many there are, a save waits for just one step.
+pub locked port Turns = semaphore.Semaphore
+
+pub fn new() -> semaphore.Semaphore { semaphore.Semaphore.new(1) }
 
 // Returns the site's `expired` once the trim is saved, or none if it hasn't received that many
 // lines. It goes by what's on disk, so it never confirms lines that someone else is still removing.
@@ -14,9 +23,15 @@ pub fn run(id: SiteId, number: Int) -> Size? {
     site = database.state().account(id)
     if number > site.received { return none }
     if number <= site.expired { return site.expired }
-    database.change(rules.no_caller(), (state, tx) => {
-      tx.allow_when_full()
-      state.trim(id, number, max_entries_at_once, max_bytes_at_once)
-    })
+    semaphore.with_permit(Turns, () => take_step(id, number))
   }
+}
+
+// Lines are saved first, or a trim could put the disk behind and have a neighbor's lines shed.
+fn take_step(id: SiteId, number: Int) {
+  intake.wait_until_idle(max_wait_for_intake)
+  database.change(rules.no_caller(), (state, tx) => {
+    tx.allow_when_full()
+    state.trim(id, number, max_entries_at_once, max_bytes_at_once)
+  })
 }
