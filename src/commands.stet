@@ -44,6 +44,9 @@ fn parse_line_number(word: Str) -> Int? {
 }
 
 pub fn run(caller: Caller, command: Command, source: Source) -> Text {
+  // Only a log's own customer can trim it, and only as far as it asked.
+  claim before trim.run(id, number) { caller == :customer(id.0) and command == :trim(id.1, number) }
+
   match (caller, command) {
     (:operator, :status) => listing([status_row()])
     (:operator, :reload) => reload_reply(source)

@@ -53,10 +53,15 @@ pub State is saved_state.Stored {
   }
 }
 
-// Whether each site's account has changed by just as much as its log has.
+// Whether each site's account has changed by just as much as its log has, and counts as expired any
+// stored line that the log has lost.
 fn accounts_match(before: State, after: State) -> Bool {
-  var differences = Map<SiteId, (Int, Int)>()
-  _ = after.log.all_changes(before.log, ((customer, site, _), was, now) => {
+  var differences = Map<SiteId, (Int, Int)>(), has_lost_line = false
+  _ = after.log.all_changes(before.log, ((customer, site, number), was, now) => {
+    if was is some(:line(_, _, _)) and number > after.account((customer, site)).expired {
+      has_lost_line = true
+    }
+
     edit difference = differences.get_or_insert((customer, site), (0, 0))
     difference.0 += (now?.count() else 0) - (was?.count() else 0)
     difference.1 += (now?.gap_count() else 0) - (was?.gap_count() else 0)
@@ -70,7 +75,7 @@ fn accounts_match(before: State, after: State) -> Bool {
     true
   })
 
-  differences.all((_, difference) => difference == (0, 0))
+  not has_lost_line and differences.all((_, difference) => difference == (0, 0))
 }
 
 fn log_key(id: SiteId, number: Int) -> (Text, Text, Int) { (id.0, id.1, number) }
@@ -161,6 +166,13 @@ pub fn State.account(self, id: SiteId) -> Site { @sites.get(id) else Site {} }
 // Expires the oldest of a site's lines that are numbered `number` or lower, as far as the limits
 // allow. Repeat it until the site's `expired` has reached that number.
 pub fn State.trim(edit self, id: SiteId, number: Int, max_entries: Size, max_bytes: Size) {
+  // `accounts_match` lets no line go unless it has expired, so the later ones are safe.
+  claim @expired_in(id) <= max(number, (old self).expired_in(id))
+  claim keeps_standing(old self, self, id)
+  claim if number > (old self).received_by(id) or number <= (old self).expired_in(id) {
+    identical(self, old self)
+  }
+
   site = @account(id)
   if not site.expired < number <= site.received { return }
   @divide_next_marker(id, number)
@@ -189,11 +201,16 @@ data Extent {
 // Folds a site's oldest entries into the marker at the start of its log, so its account still adds
 // up. Returns how many it folded.
 fn State.expire_site(edit self, id: SiteId, extent: Extent) -> Size {
+  claim @expired_in(id) <= max(extent.last_number, (old self).expired_in(id))
+  claim keeps_standing(old self, self, id)
+
   var site = @sites.get(id) else panic("a site that has entries has an account")
   var marker = @log.get(log_key(id, site.expired))?.expired()
   var count = 0, bytes = 0, end = site.expired
   site.oldest = none
   for row in @log.all().under(id).after(log_key(id, site.expired)) {
+    invariant end <= max(extent.last_number, site.expired)
+
     number = row.key().2
     entry = row.value()
     if count == extent.max_entries

@@ -216,11 +216,15 @@ test "the rule refuses a log that doesn't match its account" {
   after.append(blog, [line()])
   expect accounts_match(before, after)
 
-  match each(0..5) {
+  match each(0..6) {
     0 => after.log.remove(log_key(shop, 1))
     1 => after.log.put(log_key(shop, 1), gap(1))
     2 => after.log.put(log_key(shop, 4), gap(2))
     3 => after.sites.put(blog, Site { received: 2 })
+    4 => {  // This adds up, but the line hasn't expired.
+      after.log.put(log_key(shop, 1), gap(1, :expired))
+      _ = after.sites.update(shop, site => { site.in_gaps += 1 })
+    }
     else => {
       after.log.remove(log_key(blog, 1))
       after.log.put(log_key(shop, 6), line())

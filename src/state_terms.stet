@@ -3,6 +3,8 @@ part of state
 
 spec fn State.received_by(self, id: SiteId) -> Int { @sites.row(id)?.received else 0 }
 
+spec fn State.expired_in(self, id: SiteId) -> Int { @sites.row(id)?.expired else 0 }
+
 spec fn State.holds(self, id: SiteId, number: Int, entry: Entry) -> Bool {
   every key: (Text, Text, Int) {
     (key.0, key.1) != id or key.2 != number or @log.row(key) == entry
@@ -14,6 +16,17 @@ spec fn leaves_rows_alone(before: State, after: State, id: SiteId) -> Bool {
     was_line = key.2 <= before.received_by(id) and before.log.row(key) is some(:line(_, _, _))
     ((key.0, key.1) == id and not was_line) or after.log.row(key) == before.log.row(key)
   }
+}
+
+// Whether the same sites exist, this one has kept its `received` and its spell, and the others'
+// accounts are unchanged.
+spec fn keeps_standing(before: State, after: State, id: SiteId) -> Bool {
+  after.sites.differs_only_at(before.sites, id)
+    and match (before.sites.row(id), after.sites.row(id)) {
+      (some(was), some(now)) =>
+        now.received == was.received and now.latest_spell == was.latest_spell
+      (was, now) => was is none and now is none
+    }
 }
 
 pub spec fn State.has_accounts_of(self, other: State) -> Bool { identical(@sites, other.sites) }

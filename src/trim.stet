@@ -19,6 +19,9 @@ pub fn new() -> semaphore.Semaphore { semaphore.Semaphore.new(1) }
 // Returns the site's `expired` once the trim is saved, or none if it hasn't received that many
 // lines. It goes by what's on disk, so it never confirms lines that someone else is still removing.
 pub fn run(id: SiteId, number: Int) -> Size? {
+  // It leaves the customer's credit alone.
+  claim never uses intake.Intake except [intake.wait_until_idle]
+
   loop {
     site = database.state().account(id)
     if number > site.received { return none }
