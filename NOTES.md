@@ -43,7 +43,7 @@ REVIEWS.md has measurements for several of these.
 ### The rest
 - A customer has up to 1,000 sites, and a name is never freed. Lines for further sites go to its log `*`, each after its site's name and a space, and are accounted for there. Those are then part of the message, and of its cost.
 - A line for a customer that isn't in the accounts file, or a malformed datagram, is only counted in `STATUS`. A removed customer's logs stay, and come back with the name.
-- One LF at the end of a datagram is dropped, but a CR isn't. In a reply, a message's backslashes, control characters and bytes that aren't UTF-8 are written as `\xHH`.
+- One LF at the end of a datagram is dropped, but a CR isn't. In a reply, a message's backslashes, control characters and bytes that aren't UTF-8 are written as `\xHH`. So are those of the name in `TRIMMED`.
 - A line's time is when the collector received it. It can be read once it's on disk, normally within 200 ms.
 - After a pause of the server, the lines that waited in the socket are one round, which has the whole pause's income. Their time is the pause's end.
 - A marker that has grown since a reader saw it is sent again with only the new count. Its times and `worst` still cover the whole marker.
@@ -54,6 +54,7 @@ REVIEWS.md has measurements for several of these.
 - The `expired` marker takes in older markers, so a site's `shed` falls as its `expired` rises. A log expires in order, so a line that a fast clock dated in the future holds up those after it.
 - A trim whose NUMBER falls inside a marker divides its count. Both parts keep the whole marker's times and `worst`, since nothing more is known of its lines.
 - A trim's NUMBER is any run of digits, so one that's too large for any log gets `ERR range`.
+- A trim goes in steps of up to 2,000 rows or 4 MiB. Trims take turns at those, and each step waits up to 200 ms for lines that are being saved. A shutdown, or the removal of its token, cuts it off with no reply.
 - Once a customer has saved a whole burst again, none of its sites is behind another. A site that's created before then starts as far behind as any, and with the allowance that it would have if it had been idle.
 - Every customer starts with full credit, at each start of the server and whenever a reload adds it, even if an earlier one removed it.
 - When a burst shrinks, what a site holds over its new part goes to its siblings, and then to the customer's credit, as far as two bursts allow. If those can't hold everything, one burst of credit and the sites' own parts come before the reserve, since rule 1 comes first.
