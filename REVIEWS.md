@@ -1,5 +1,22 @@
 # Reviews
 
+## 2027-01-08: a second review, after plans, reloads and trims
+### Bugs
+1. **Expiring one customer's long lines sheds the lines of a neighbor that's within its share.** ann's shop had 40,000 stored lines of 60,000 bytes (random hex), all over a minute old. The server was started on that data with `--budget 10000000 --backlog 2000000 --keep 60s`, and bob, the only other customer, sent 10,000 lines of cost 400 a second for 25 s, which is 80% of his share. The disk was healthy and no datagram was dropped, so by rule 1 all 250,000 should be stored. In three runs, 34,224, 20,129 and 32,241 were shed for `storage`. None was shed without `--keep`, or when ann removed the same lines with `TRIM shop 40000`.
+   - With the default backlog, `--budget 40000000` and 40,000 lines a second, bob lost 8,044, and his lines were saved over 4 s late. Without `--keep` he lost none.
+   - It needs no restart. With `--budget 10000000 --burst 60s --backlog 1000000 --keep 30s`, ann stored 7,200 such lines within a few seconds, and when they expired bob lost 2,006 at 10,000 a second. With twice that backlog he lost none.
+   - The 40,000 lines' expiry also took the process to 154 MB under `STET_MEMORY=96M --budget 100000 --backlog 1000000`. Under `64M`, it reset bob's connection.
+2. **A token with a role that doesn't exist is accepted, and gets the rights of its name's other token.** The accounts file had `ann 0 A`, `ops 1 B` and `ops 1 C`, with C signed in. Its last line was changed to `ops 2 C`, and `ann 9 D` was added. A role is 0 or 1, so `RELOAD` should give `ERR accounts`, as it does for `bob 2 E`, and a start should exit with 2. At the least C's connection should close, since its token no longer has the same role. The reload succeeded, C's connection stayed open and could still `RELOAD`, and D could `TRIM` ann's log. The server also started on that file.
+
+### A question for the owner
+1. **Should a name's logs pass to whoever has that name next?** bob was removed by one reload, and a later one added `bob` with a new token, which then read the first bob's lines. That's as the ticket asked, but an operator who reuses a name for another person gives away the logs, with no warning in `RELOADED`. An operator can't remove a departed customer's logs either, except by `--keep`, or by giving the name a token and trimming each site with it.
+
+### What else was tried
+The built program gave right answers for:
+- **Trims:** odd numbers and names, and names that begin alike; 3,000,000 lines, and reads afterwards; 60 trims of one log at once; a trim beside 64 others and 100,000 lines a second; and one cut off by a kill, a shutdown, a removed token or a disk that refused writes. Trimmed text was still in the data files after a restart, as README.md warns.
+- **Reloads:** plans with CR LF, a byte order mark, tabs and bad weights; files that were empty, missing, cut short or behind a link that moved; and a change of plan every second through a flood, in which a quiet site and rare urgent lines lost nothing.
+- **Load:** floods beside 20,000 idle customers, which divided the budget by weight; 64 readers with 100 large pages each in line, beside a neighbor at 80% of its share; expiring 3,000,000 short lines under `--backlog 100000`; and a minute of floods, expiry, 2,000 trims, 120 reloads and 19 kills, with every page checked against its numbers and the confirmed trims.
+
 ## 2027-01-08: an independent review
 ### Bugs, both since fixed
 1. **A pause of the server shed the lines of a customer within its share.** With two customers and `--budget 40000`, bob sent 90 lines of cost 200 a second, which is 90% of his share, and the server was stopped for 30 s with SIGSTOP. No datagram was dropped, so by rule 1 all 2,970 lines should be stored. 689 were shed as `over_share`. With `--burst 1s`, a pause of 10 s did it.
