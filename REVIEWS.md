@@ -1,5 +1,33 @@
 # Reviews
 
+## 2027-01-08: a third review, of busy readers, short lines and damaged files
+The program hasn't changed since the second review, so its two bugs are still open. These runs were on four cores, with a disk on which `dd` wrote 1.2 GB a second, synced.
+
+### Bugs
+1. **One customer's reading sheds the lines of a neighbor that's within its share.** The customers were ann, bob and cy, with `--budget 20000000` and the default backlog. ann's site had 2,000 lines of 200 bytes. On each of her 64 connections she sent 10,000 `READ`s of it without waiting for the replies, and read those as they came. Meanwhile bob sent 20,000 lines of cost 200 a second, which is 60% of his share. Nobody flooded and no datagram was dropped, so by rule 1 all should be stored. 312,726 of 1,200,000 were shed for `storage` in 60 s, and 439,695 of 1,600,000 in a run of 80 s. cy's few lines took up to 55 s to become readable, and `STATUS` said `disk=ok`.
+   - Without ann's reading, bob lost none, and cy's lines took 0.14 s at most. He also lost none when her 64 connections each waited for a reply before asking again.
+   - With 32 connections he lost none in 60 s, but cy's lines took up to 28 s.
+   - With `--budget 10000000 --backlog 2000000`, and bob at half the rate, he lost 182,644 of 600,000.
+2. **A flood of short lines sheds a neighbor's lines within its share, at a budget far below what the disk can write.** There were 1,000 customers, with `--budget 20000000` and the default backlog. For 60 s, ann sent 250,000 lines of 40 bytes a second, over 100 sites with 20-byte names. bob sent 80 lines of cost 200 a second, which is 80% of his share. The budget was a sixtieth of the disk's speed, as README.md advises, and no datagram was dropped, so by rule 1 all 4,800 should be stored. In two runs, 500 and 68 were shed for `storage`, and a third customer's lines took up to 11 s to become readable. The server wrote about 50 MB a second at most.
+   - When ann's flood was 20,000 lines of 2,000 bytes a second, which costs more, the server wrote 80 MB a second and bob lost none.
+   - He lost none in three floods of short lines under `--budget 10000000`. But in one of them, of 200,000 empty lines a second over 1,000 sites, the third customer's lines took up to 17 s.
+3. **One damaged row makes the whole server panic, and a trim of it gets no reply.** The server was stopped with 500,000 lines stored, and one bit was flipped in a row a megabyte or more into a `.table` file in data/store. It then started, and a `READ` that reached the row rightly gave `ERR down`. A trim should give that too, and leave the connection open. An expiry or a save should report the fault, while other customers' logs stay readable.
+   - With `--keep 1s`, the server panicked with "the task gave up" and exited with 101, 10 s after it started. It did so again after a restart. Neither time did it name the damaged file.
+   - Without `--keep`, and with the damage in the last line of bob's blog, it panicked in the same way as soon as blog had a line shed. A line of cy's that was sent with that one was lost, with no marker.
+   - A `TRIM` that reached the row had its connection reset, each time that it was repeated.
+
+### A question for the owner
+1. **Should README.md say how many open files the logs need?** The server holds about 20 for each GB stored, and logs are kept forever by default. Under `ulimit -n 256`, saves began to fail at 11.5 GB, and over 75,000 lines within their customer's share were shed for `storage`. `STATUS` said `disk=failing`, and standard error said to raise the limit. At that rate a limit of 1,024 would last for about 50 GB.
+
+### What else was tried
+The built program gave right answers for:
+- **Stored data:** a table that was missing or cut short, and a missing journal, none of which it starts on; a folder that was moved or removed while in use; 14 pauses of 12 s or 35 s during an expiry; and a shutdown that took 56 s to save 8,000,000 waiting lines.
+- **Load:** 1,000,000 sites among 2,000 customers, through a reload, a restart and their expiry; strangers in every one of the listener's slots; and 64 connections full of `SITES`.
+- **Edges:** the largest budget, burst and weight together; `--keep` from 1 ms to 292 years; the longest and empty messages; and clients that close their sending side after a command.
+- **Markers:** 23,000 lines of mixed sizes and severities, followed while they were shed and expired, with each row's number, count, text and `worst` checked against what was sent.
+
+In a simulation with a small store, trimmed text was gone from the data files within five hours, even with a restart every four. That wasn't tried on a large store.
+
 ## 2027-01-08: a second review, after plans, reloads and trims
 ### Bugs
 1. **Expiring one customer's long lines sheds the lines of a neighbor that's within its share.** ann's shop had 40,000 stored lines of 60,000 bytes (random hex), all over a minute old. The server was started on that data with `--budget 10000000 --backlog 2000000 --keep 60s`, and bob, the only other customer, sent 10,000 lines of cost 400 a second for 25 s, which is 80% of his share. The disk was healthy and no datagram was dropped, so by rule 1 all 250,000 should be stored. In three runs, 34,224, 20,129 and 32,241 were shed for `storage`. None was shed without `--keep`, or when ann removed the same lines with `TRIM shop 40000`.
