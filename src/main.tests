@@ -242,6 +242,8 @@ test "the server doesn't start with a bad accounts file" {
     "ops 1 token-that-is-for-ops",
     "{accounts_file}\nann 1 token-with-a-second-role",
     "{accounts_file}\ncat 2 token-with-no-such-role",
+    "{accounts_file}\nops 2 token-with-no-such-role",
+    "{accounts_file}\nann 9 token-with-no-such-role",
     "{accounts_file}\nc/t 0 token-with-a-bad-name",
   )
   scenarios.run(
@@ -936,6 +938,32 @@ test "a reload of files that won't do changes nothing, and says why" {
     expect say("admin", "SHARES") == shares
     expect sign_in("new", "cy") == "ERR auth, closed"
     expect reload_with(["ann", "bob", "cy"])[1] == "RELOADED customers=3 added=1 removed=0"
+  })
+}
+
+test "a second token with a role that doesn't exist is refused, and one with the same role isn't" {
+  both = "{only_ann}\nops 1 token-that-is-for-C"
+  with_accounts(both, usual_limits, () => {
+    log("ann shop info mine")
+    expect sign_in("c", "C") == "OK 0"
+    for file in [
+      both.replace("1 token-that-is-for-C", "2 token-that-is-for-C"),
+      "{both}\nann 9 token-that-is-for-D",
+    ] {
+      write_file("accounts", file)
+      since = checkpoint()
+      expect ask("ops", "RELOAD") == ["ERR accounts"]
+      expect since.was_logged("has a role that isn't 0") and not since.was_logged("token-that-is")
+      expect say("c", "LIMITED") == "OK 0\n"
+      expect sign_in("d", "D") == "ERR auth, closed"
+      close("d")
+    }
+
+    write_file("accounts", "{both}\nann 0 token-that-is-for-D")
+    expect ask("ops", "RELOAD") == ["OK 1", "RELOADED customers=1 added=0 removed=0"]
+    for token in ["ann", "D"] {
+      expect ask(token, "READ shop") == ["OK 1", "LINE 1 T info mine"]
+    }
   })
 }
 
