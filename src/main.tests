@@ -967,6 +967,46 @@ test "a second token with a role that doesn't exist is refused, and one with the
   })
 }
 
+// Ways to write a role. `number` is none if it isn't one of the two that exist.
+table Role | word: Str    | number: Int? {
+  customer | "0"          | 0
+  operator | "1"          | 1
+  padded   | "01"         | 1
+  next     | "2"          | none
+  longer   | "10"         | none
+  largest  | "1073741824" | none
+  negative | "-1"         | none
+}
+
+table Spacing | before: Str | between: Str | after: Str {
+  plain       | ""          | " "          | "\n"
+  tabs        | ""          | "\t"         | "\r\n"
+  indented    | " "         | "  "         | " \n\n# ann 7 is a comment\n"
+}
+
+test "a file is in force only if each of its tokens has just the role on its own line" (
+  added: [(Account, Role, Spacing); 2],
+) {
+  with_accounts(only_ann, usual_limits, () => {
+    var file = "\u{feff}# NAME ROLE TOKEN\n{only_ann}\n"
+    for i, (account, role, spacing) in added {
+      words = [account.name, role.word, "token-that-is-for-{i}"]
+      file.add("{spacing.before}{words.join(spacing.between)}{spacing.after}")
+    }
+
+    write_file("accounts", file)
+    is_valid = added.all(((account, role, _)) => role.number == Int(account))
+    expect ask("ops", "RELOAD")[0] == if is_valid { "OK 1" } else { "ERR accounts" }
+    for i, (_, role, _) in added {
+      expect say("new{i}", "AUTH token-that-is-for-{i}\nSITES\nLIMITED") == match role.number {
+        _ if not is_valid => "ERR auth\n"
+        some(0) => "OK 0\nOK 0\nERR denied\n"
+        else => "OK 0\nERR denied\nOK 0\n"
+      }
+    }
+  })
+}
+
 test "a customer can't reload" {
   with_server(() => {
     write_file("accounts", only_ann)
