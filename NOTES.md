@@ -17,6 +17,7 @@ None.
 11. A trim removes no stored line numbered above its NUMBER, and changes no other log.
 12. Once my trim is confirmed, those lines can't be read again, even after a crash.
 13. Trimming earns me no credit, and doesn't change `LIMITED`.
+14. A token has only the role on its own line.
 
 ## Other rules that a user would notice
 ### Decided by the owner

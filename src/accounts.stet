@@ -1,6 +1,8 @@
 // The customers and operators, whom the operator lists in a file.
 import cli
+import io
 import net
+import system
 import tasks
 import server/auth
 import server/auth_throttle
@@ -34,9 +36,48 @@ fn Latest.set(edit self, take accounts: Frozen<Accounts>) {
 // Where the accounts are read from, and the budget that their plans have to fit.
 pub data Source { accounts: cli.File, plans: cli.File?, budget: Size }
 
-// Each line of the accounts file is `NAME ROLE TOKEN`.
+// Gives the library bytes that were already read, since the file may be replaced at any time.
+type AlreadyRead { contents: List<u8> }
+
+AlreadyRead is Fs {
+  fn read(self, _at: system.At, max_bytes: Int) -> Fs.read {
+    if @contents.size <= max_bytes { :ok(@contents) } else { :failed(:too_large) }
+  }
+
+  forward begin,
+    write,
+    list,
+    list_with_stat,
+    stat_path,
+    prefetch,
+    mkdir,
+    mkdir_above,
+    rename,
+    remove
+}
+
+// Each line is `NAME ROLE TOKEN`. The library takes any number for a role, and can't list them.
+fn read_tokens(file: Path) -> config.Tokens {
+  contents = io.read(file) catch e {
+    fail config.exit_error(2, "can't read the accounts file: {e}")
+  }
+
+  for index, line in contents.utf8_lossy().trim_prefix("\u{feff}").lines() {
+    [name, role, ..] = line.words().list()[..] else continue
+    number = role.to_int()
+    if not name.starts_with("#") and number != customer_role and number != operator_role {
+      fail config.exit_error(
+        2,
+        "line {index + 1} of the accounts file has a role that isn't 0 or 1",
+      )
+    }
+  }
+
+  with Fs = AlreadyRead { contents } { config.tokens_from_file(file) }
+}
+
 pub fn load(source: Source) -> Accounts {
-  tokens = config.tokens_from_file(source.accounts.path())
+  tokens = read_tokens(source.accounts.path())
   customers = Set.of(tokens.names_with(customer_role))
   operators = Set.of(tokens.names_with(operator_role))
   for name in tokens.names() {
@@ -44,7 +85,7 @@ pub fn load(source: Source) -> Accounts {
       fail config.exit_error(2, "{name} can't be an account's name")
     }
 
-    if customers.has(name) == operators.has(name) {
+    if customers.has(name) and operators.has(name) {
       fail config.exit_error(2, "{name} needs one role: 0 for a customer, or 1 for an operator")
     }
   }
