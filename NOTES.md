@@ -4,7 +4,7 @@
 None.
 
 ## Rules that must always hold
-1. If I stay within my plan's share and the disk keeps up, none of my lines is shed, whatever my neighbors send, whatever their plans are and whatever `--backlog` is.
+1. If I stay within my plan's share and the disk keeps up, none of my lines is shed, whatever my neighbors send or read, whatever their plans are and whatever `--backlog` is.
 2. Nobody gets more by creating more sites.
 3. For each of my sites, the stored lines plus the counts in the gap markers equal the lines received, and each marker stands where its lines were.
 4. No more is stored than the budget and the saved credit pay for, and a share that one customer doesn't use goes to those who need it.
@@ -63,4 +63,4 @@ REVIEWS.md has measurements for several of these.
 - An operator whose token is removed by another connection's reload gets no reply to a `RELOAD` that's still waiting its turn, and that one isn't carried out.
 - A shutdown saves all that was received. If the disk then saves nothing for 10 s, the server gives up and exits with 1.
 - A reader that's silent for five minutes, or sends a line of over 1,024 bytes, is disconnected with no reply.
-- An account's 64 connections are counted together, whichever of its tokens they used.
+- An account's 64 connections are counted together, whichever of its tokens they used. Their commands are answered one at a time, apart from `TRIM` and `RELOAD`.

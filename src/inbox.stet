@@ -135,7 +135,7 @@ pub fn fill(socket: net.Socket) {
 
   Inbox.count(0, 0, dropped_by_system(socket))
   advance_to(:open)
-  tasks.cancel_when(() => receive(socket), () => { _ = wait_for(:stopping) })
+  tasks.cancel_when(() => receive(socket), wait_until_stopping)
   has_failed = Inbox.current_stage() is :open and not tasks.is_canceled()
   advance_to(:closed)
   if has_failed { fail config.exit_error(1, "the intake socket failed") }
@@ -143,6 +143,9 @@ pub fn fill(socket: net.Socket) {
 
 // Returns false if it's canceled first.
 pub fn wait_until_open() -> Bool { wait_for(:open) }
+
+// It also returns if it's canceled.
+pub fn wait_until_stopping() { _ = wait_for(:stopping) }
 
 pub fn stop() { advance_to(:stopping) }
 

@@ -6,6 +6,7 @@ import system
 import tasks
 import server/config
 import server/listener
+import server/mailbox
 import server/rate
 import server/saved_state
 import server/saved_state_disk
@@ -20,6 +21,7 @@ import ./reload
 import ./state { database }
 import ./talk
 import ./trim
+import ./turns
 
 // No socket can take in this much in a second, and the limit keeps the meters' sums in range.
 type ByteCount = Int where 1 <= it <= 10_000_000_000
@@ -59,17 +61,18 @@ fn serve_readers(options: Options) {
     port => Console.line("listening on {address.line_with_port(port)}"),
     connection => talk.handle_connection(edit connection, options.source()),
     talk.send_goodbye,
-    background: () => if options.keep is some(keep) { expiry.run(keep) },
   )
   if not has_listened { tasks.quit(1) }
 }
 
-// At a shutdown, it stops receiving and then saves all that it has received.
-fn serve(options: Options) {
-  (_, is_saved) = tasks.all(() => {
-    serve_readers(options)
-    inbox.stop()
-  }, intake.run)
+// At a shutdown, it saves all that has been received.
+fn keep_logs(options: Options) {
+  (_, is_saved) = tasks.all(
+    () => tasks.cancel_when(inbox.wait_until_stopping, () => {
+      _ = tasks.all(trim.serve, () => if options.keep is some(keep) { expiry.run(keep) })
+    }),
+    intake.run,
+  )
 
   if not is_saved {
     fail config.exit_error(1, "some lines couldn't be saved before the shutdown")
@@ -77,13 +80,19 @@ fn serve(options: Options) {
 }
 
 // Receiving has a core to itself. Whenever it pauses in a flood, the system drops datagrams with no
-// regard for whose they are.
+// regard for whose they are. Readers have one too, so that nothing they ask for holds up a save.
 fn run_cores(options: Options) {
-  cores.each(2, core => {
+  cores.each(3, core => {
     if core == 1 {
-      inbox.fill(net.listen_udp(options.intake.host, options.intake.port))
-    } else if inbox.wait_until_open() {
-      database.upkeep().run(() => serve(options))
+      return inbox.fill(net.listen_udp(options.intake.host, options.intake.port))
+    }
+
+    if not inbox.wait_until_open() { return }
+    if core == 0 {
+      database.upkeep().run(() => keep_logs(options))
+    } else {
+      serve_readers(options)
+      inbox.stop()
     }
   })
 }
@@ -101,7 +110,8 @@ fn main() {
         Intake = take progress,
         InForce = accounts.in_force(known),
         reload.Turns = reload.new(),
-        trim.Turns = trim.new(),
+        trim.Steps = mailbox.new(),
+        turns.Turns = turns.new(),
         Places = places.new(),
         rate.Rates = rate.Meter.new() {
       run_cores(options)

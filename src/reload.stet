@@ -30,7 +30,7 @@ pub fn run(source: accounts.Source) -> Changes {
     // The round that's under way isn't cut short, since a round's length affects what it keeps.
     if not intake.wait_until_settled(asked) { fail NoAnswer {} }
 
-    // Nothing waits from here on, so no round or reader sees one change without the other.
+    // Nothing waits from here on, so no reader sees one change without the other.
     changes = Intake.set_customers(loaded.customers)
     InForce.set(Frozen.of(loaded))
     changes

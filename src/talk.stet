@@ -5,6 +5,7 @@ import server/listener
 import ./accounts { Session, Source }
 import ./commands
 import ./places { Places }
+import ./turns
 
 const max_command_size = 1_024
 const reply_memory = 4 << 20      // enough to build a page in which every byte is escaped
@@ -46,10 +47,16 @@ fn answer_commands(edit connection: listener.Connection, session: Session, sourc
     // A bad line closes the connection, since the client may be speaking some other protocol.
     command = commands.parse(line) else return connection.send("ERR unknown\n")
 
-    // Earlier replies needn't wait for it.
-    if command is :reload | :trim(_, _) { connection.flush() }
+    // These two mostly wait. Earlier replies needn't wait for them, nor the account's other
+    // commands.
+    is_slow = command is :reload | :trim(_, _)
+    if is_slow { connection.flush() }
     connection.reserve_memory(reply_memory)
-    reply = commands.run(session.caller, command, source) catch e {
+    reply = (if is_slow {
+      commands.run(session.caller, command, source)
+    } else {
+      turns.in_turn(session.account, () => commands.run(session.caller, command, source))
+    }) catch e {
       if tasks.is_canceled() { fail listener.EndReason.aborted }
       Log.line("can't {if command is :trim(_, _) { "trim" } else { "read" }} the logs: {e}")
       "ERR down\n"
