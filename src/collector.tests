@@ -167,6 +167,56 @@ test "a round sheds for storage only if earlier ones fill the backlog, which sta
   }
 }
 
+// A disk that saves 4,500 entries in each round, however long they are.
+type SlowDisk { unsaved: Int = 0, logs: Map<SiteId, List<Entry>> = Map() }
+
+fn SlowDisk.work_for_a_round(edit self, edit collector: Collector) {
+  var left = 4_500
+  while @unsaved < left {
+    left -= @unsaved
+    runs = collector.drain().flatten()
+    @unsaved = runs.sum(((_, run)) => run.size)
+    if @unsaved == 0 { return }
+    for (id, run) in runs { @logs.get_or_insert(id, []).extend(run) }
+  }
+
+  @unsaved -= left
+}
+
+fn SlowDisk.entries_of(self, customer: Str) -> List<Entry> {
+  @logs.filter((id, _) => id.0 == customer).values().flatten()
+}
+
+type SiteCount = Int where 1 <= it <= 20
+
+// A share pays for 200 empty lines in each round, and cy leaves enough unused for any flood.
+data Load { flood: Int where 0 <= it <= 9, steady: Int where 0 <= it <= 200 }
+
+test "when the disk can't keep up with a flood, only lines beyond a share give way" (
+  backlog: u16,
+  site_count: SiteCount,
+  loads: [Load; 8],
+) {
+  limits = Limits { budget: 62 * 128_000, burst: 0s, backlog: Int(backlog) + 1 }
+  var collector = Collector(limits, plans(ann: 1, bob: 1, cy: 60), []), disk = SlowDisk {}
+  sites = List.filled_by(site_count, i => arrival("ann site{i} info"))
+  for load in loads {
+    flood = List.filled_by(1_000 * load.flood, i => sites[i % site_count])
+    collector.settle(flood + List.filled(load.steady, arrival("bob blog info")), 100)
+    expect collector.backlog.bytes <= 3 * limits.backlog + 3 * 9_200 * 64 + 2 * 65_600
+    disk.work_for_a_round(edit collector)
+  }
+
+  for _ in 0..8 { disk.work_for_a_round(edit collector) }
+
+  expect disk.entries_of("bob") == List.filled(loads.sum(load => Int(load.steady)), line(""))
+  anns = disk.entries_of("ann")
+  expect anns.sum(entry => entry.count()) == 1_000 * loads.sum(load => Int(load.flood))
+  expect anns.count(entry => entry is :line(_, _, _)) >= 200 * loads.count(load => load.flood > 0)
+  expect anns.all(entry => entry is not :gap(gap) or gap.reason is :storage)
+  if loads.all(load => load.flood <= 4) { expect anns.all(entry => entry is :line(_, _, _)) }
+}
+
 test "floods store their plans' shares, and divide an idle neighbor's by weight" {
   limits = Limits { budget: 80_000, burst: 1s, backlog: 1 << 30 }
   var collector = Collector(limits, plans(ann: 3, bob: 1, cy: 4), [])
