@@ -4,7 +4,7 @@
 None.
 
 ## Rules that must always hold
-1. If I stay within my plan's share and the disk keeps up, none of my lines is shed, whatever my neighbors send or read, whatever their plans are and whatever `--backlog` is.
+1. If I stay within my plan's share, and the server can save all that's within everyone's shares, none of my lines is shed, whatever my neighbors send or read, whatever their plans are and whatever `--backlog` is.
 2. Nobody gets more by creating more sites.
 3. For each of my sites, the stored lines plus the counts in the gap markers equal the lines received, and each marker stands where its lines were.
 4. No more is stored than the budget and the saved credit pay for, and a share that one customer doesn't use goes to those who need it.
@@ -24,7 +24,7 @@ None.
 REVIEWS.md has measurements for several of these.
 - A fair share is the budget divided by weight among the customers that the operator lists, counted in the bytes of each message as it's stored, plus 64. Unused shares and the sure parts of `--backlog` go by weight too, and a customer's sites are equal.
 - The budget bounds the lines' costs, and not the disk's bytes. Markers and names are free.
-- If the disk can't keep up, or fails, lines are shed even within a share, so that memory stays bounded. Their marker says so.
+- If saving can't keep up, what customers send beyond their own shares gives way first. If that isn't enough, or the disk fails, lines are shed even within a share, so that memory stays bounded. Their marker says so.
 - A save that a pause of the server holds up counts as the disk being behind. If two more rounds end before it does, and the first of them fills `--backlog`, the second sheds for `storage`.
 - A line is "received" once it, or its marker, is saved. What the network drops, and what was still in memory at a crash, is in neither side of the account.
 - Logs are kept forever, unless the operator passes `--keep` or their customer trims them. Either way the lines become one `expired` marker, so that rule 3 still holds.
@@ -46,6 +46,8 @@ REVIEWS.md has measurements for several of these.
 - A line for a customer that isn't in the accounts file, or a malformed datagram, is only counted in `STATUS`. A removed customer's logs stay, and come back with the name.
 - One LF at the end of a datagram is dropped, but a CR isn't. In a reply, a message's backslashes, control characters and bytes that aren't UTF-8 are written as `\xHH`. So are those of the name in `TRIMMED`.
 - A line's time is when the collector received it. It can be read once it's on disk, normally within 200 ms.
+- For rule 1, a customer's one burst counts as within its share, even at the start of a flood.
+- When the disk is behind, a flooding customer's own share goes to its earliest lines of each round, whatever their site or severity. Lines that are shed right after a `storage` marker join it, if it's still waiting to be saved.
 - After a pause of the server, the lines that waited in the socket are one round, which has the whole pause's income. Their time is the pause's end.
 - A marker that has grown since a reader saw it is sent again with only the new count. Its times and `worst` still cover the whole marker.
 - `READ` of a site that has no log, or `SITES` of an unknown customer, gives `OK 0`.

@@ -10,13 +10,24 @@ pub type Share {
   pub readonly weight: Weight,
   pub readonly per_second: Size,
   pub readonly thousandths: Size = 0,  // of a byte, earned but not yet paid
+  // What its own share would still pay for, up to a burst. Unlike credit, this gains nothing from
+  // others' unused shares. It only decides whose lines give way when the disk is behind.
+  pub readonly unspent: Size,
 } where thousandths < 1000
 
-pub fn Share.new(weight: Weight, per_second: Size) -> Share { Share { weight, per_second } }
+pub fn Share.new(weight: Weight, per_second: Size, unspent: Size = 0) -> Share {
+  Share { weight, per_second, unspent }
+}
+
+pub fn Share.carry_over(edit self, unspent: Size) { @unspent = unspent }
 
 pub fn Share.change(edit self, weight: Weight, per_second: Size) {
   @weight = weight
   @per_second = per_second
+}
+
+pub spec fn earns_the_same(before: Share, after: Share) -> Bool {
+  after == Share { ..before, unspent: after.unspent }
 }
 
 pub spec fn Share.due(self, elapsed_ms: Int) -> Int {

@@ -1,12 +1,13 @@
 // Takes each round's lines through the meters, and files every one of them in the backlog.
 part customers, promises, proofs/collector
 
-import ./backlog { has_filed, is_unchanged_for, Arrival, Backlog, Batch }
+import ./backlog { has_filed, is_unchanged_for, Arrival, Backlog, Lag }
 import ./budget { Share, Weight }
 import ./entries { SiteId }
 import ./ledger { accounts_for, price, sheds_nothing }
 import ./lines
 import ./meters { Meter }
+import ./queue { Batch }
 import ./sites { Offer }
 
 // Sites come into being as they're named, so without a limit a flood could fill memory with them.
@@ -107,6 +108,17 @@ pub fn Collector.settle(edit self, take arrivals: List<Arrival>, elapsed_ms: Siz
     honors_share(old self, self, old arrivals, customer, (old @shares)[customer].due(elapsed_ms))
   }
 
+  // **Only a customer's own share goes first.** What others leave unused can't crowd that out.
+  claim every customer in 0..@meters.size {
+    counts_own_share(
+      old self,
+      self,
+      old arrivals,
+      customer,
+      (old @shares)[customer].due(elapsed_ms),
+    )
+  }
+
   // **The budget.** What the customers store and save is a fair division of the round's budget,
   // with no regard to sites.
   claim any earned: List<Size> {
@@ -127,7 +139,7 @@ pub fn Collector.settle(edit self, take arrivals: List<Arrival>, elapsed_ms: Siz
   earned = earn(edit @shares, elapsed_ms)
   weights = @shares.map(share => share.weight)
   kept = meters.settle_round(edit @meters, offers, earned, weights)
-  @file(waiting, kept)
+  @file(waiting, kept, earned)
 
   // The meters' claims are about offers, and the backlog's are about lines. These steps join them.
   prove every i, known in @site_positions {
@@ -221,32 +233,39 @@ fn place(edit own: [Arrival], edit known: Map<Text, Size>, edit meter: Meter) ->
   offers
 }
 
-fn Collector.file(edit self, take waiting: List<List<Arrival>>, kept: [List<Bool>]) {
+fn Collector.file(
+  edit self,
+  take waiting: List<List<Arrival>>,
+  kept: [List<Bool>],
+  earned: [Size],
+) {
   proved require waiting.size == @meters.size and kept.size == @meters.size
   proved require every i, own in waiting {
     own.all(arrival => arrival.line.customer == @name_of(i))
   }
 
-  claim identical(self, Collector { ..old self, backlog: @backlog })
-  claim every i in 0..@meters.size {
-    has_filed(
-      old @backlog,
-      @backlog,
-      @name_of(i),
-      (old waiting)[i],
-      kept[i],
-      (old @backlog).is_behind(),
-    )
+  proved require earned.size == @meters.size
+  claim identical(self, Collector { ..old self, backlog: @backlog, shares: @shares })
+  claim every i, share in @shares { budget.earns_the_same((old @shares)[i], share) }
+  claim any lag: Lag {
+    (old @backlog).has_lag(lag) and every i in 0..@meters.size {
+      has_filed_for(old self, self, i, (old waiting)[i], kept[i], earned[i], lag)
+    }
   }
 
   claim every name: Text {
     @positions.has(name) or is_unchanged_for(old @backlog, @backlog, name)
   }
 
-  is_behind = @backlog.is_behind()
+  lag = @backlog.start_round()
   for customer, own in take waiting {
+    invariant @shares.size == @meters.size
+    invariant every i, share in @shares {
+      budget.earns_the_same((old @shares)[i], share) and (i < customer or share == (old @shares)[i])
+    }
+
     invariant every i in 0..customer {
-      has_filed(old @backlog, @backlog, (old self).name_of(i), (old waiting)[i], kept[i], is_behind)
+      has_filed_for(old self, self, i, (old waiting)[i], kept[i], earned[i], lag)
     }
 
     invariant every name: Text {
@@ -254,7 +273,9 @@ fn Collector.file(edit self, take waiting: List<List<Arrival>>, kept: [List<Bool
         or is_unchanged_for(old @backlog, @backlog, name)
     }
 
-    @backlog.file_all(proof_only(@name_of(customer)), own, kept[customer], is_behind)
+    allowance = @shares[customer].unspent + earned[customer]
+    left = @backlog.file_all(proof_only(@name_of(customer)), own, kept[customer], allowance, lag)
+    @shares[customer].carry_over(min(left, @meters[customer].burst))
   }
 }
 

@@ -23,9 +23,11 @@ fn arrival(datagram: Str) -> Arrival {
 
 fn Collector.logs(edit self) -> Map<SiteId, List<Entry>> {
   var logs = Map<SiteId, List<Entry>>()
-  for (id, run) in @drain().flatten() { logs.get_or_insert(id, []).extend(run) }
-
-  logs
+  loop {
+    runs = @drain().flatten()
+    if runs.is_empty() { return logs }
+    for (id, run) in runs { logs.get_or_insert(id, []).extend(run) }
+  }
 }
 
 fn line(message: Str) -> Entry { :line(Moment.epoch(), :info, message.bytes) }

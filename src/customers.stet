@@ -103,7 +103,7 @@ fn Collector.set_share(edit self, name: Str, weight: Weight, total_weight: Int) 
   }
 
   @positions[name] = @meters.size
-  @shares.push(Share(weight, per_second))
+  @shares.push(Share(weight, per_second, unspent: burst))
   @meters.push(meter)
   @site_positions.push(known)
 }

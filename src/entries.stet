@@ -32,6 +32,11 @@ pub fn Entry.message_size(self) -> Size {
   if self is :line(_, _, message) { message.size } else { 0 }
 }
 
+// What it took from the budget.
+pub fn Entry.cost(self) -> Size {
+  if self is :line(_, _, message) { lines.line_overhead + message.size } else { 0 }
+}
+
 // When its last line arrived.
 pub fn Entry.time(self) -> Moment {
   match self {

@@ -3,10 +3,10 @@
 import backoff
 import tasks
 import server/rules
-import ./backlog { Batch }
 import ./budget { Weight }
 import ./collector { Changes, Collector, Plan }
 import ./inbox
+import ./queue { Batch }
 import ./state { database }
 
 const stall_timeout = 10s  // how long a shutdown waits for a disk that saves nothing

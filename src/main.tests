@@ -796,6 +796,25 @@ test "floods divide an idle plan's share by weight, however many sites they have
   })
 }
 
+test "a flood that outruns the disk sheds only its own lines, and a shutdown saves the rest" {
+  with_plans(["ann", "bob", "cy"], "cy 1000", "10020000", () => {
+    send_sigterm()
+    start(settings_with_plans("10020000").map(word => "{word}") + ["--backlog", "10000"])
+    set_disk_fault(:slow(30ms))
+    host = WebHost()
+    for _ in 0..6 {
+      host.send("ann shop info", 9_000, 64)
+      host.send("bob blog info", 4, 200)
+      _ = tasks.sleep(100ms)
+    }
+
+    send_sigterm()
+    start([])
+    expect ask("bob", "SITES")[1] == "SITE blog received=24 stored=24 shed=0 expired=0 limited=no"
+    expect total_of("received", "ann") == 54_000 and 18_000 <= total_of("stored", "ann") < 54_000
+  })
+}
+
 test "an operator sees every share in order of name, and a customer only its own" {
   with_plans(["cy", "ann", "bob"], "ann 4\ncy 2", "40000", () => {
     expect ask("ops", "SHARES") == [

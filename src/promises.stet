@@ -62,7 +62,7 @@ spec fn keeps_account(
 }
 
 // What the customer doesn't spend is kept as credit, up to its burst. If the disk is behind, its
-// lines also have to fit in its own room in the backlog.
+// lines also have to fit in its own room in the backlog, unless only extra lines put it behind.
 spec fn honors_share(
   before: Collector,
   after: Collector,
@@ -76,12 +76,32 @@ spec fn honors_share(
   demand = full_price(after.sent_by(customer, arrivals), after.site_positions[customer])
   (was, now) = (before.meters[customer], after.meters[customer])
   balance = was.credit + share - demand
-  is_within_share = balance >= 0 and before.backlog.fits(name, demand)
+  is_within_share =
+    balance >= 0 and before.backlog.fits(name, demand, before.shares[customer].unspent + share)
   now.burst == was.burst and now.credit >= min(was.burst, balance) and every id: SiteId {
     not is_within_share
       or id.0 != name
       or sheds_nothing(before.backlog.places_of(id), after.backlog.places_of(id))
   }
+}
+
+// A customer's lines count as within its share only as far as that share and one burst pay for
+// them. What they leave of those is carried over, up to a burst.
+spec fn counts_own_share(
+  before: Collector,
+  after: Collector,
+  arrivals: [Arrival],
+  customer: Int,
+  share: Int,
+) -> Bool {
+  require 0 <= customer < after.meters.size and before.meters.size == after.meters.size
+
+  name = after.name_of(customer)
+  demand = full_price(after.sent_by(customer, arrivals), after.site_positions[customer])
+  (was, now) = (before.shares[customer].unspent, after.shares[customer].unspent)
+  burst = after.meters[customer].burst
+  min(burst, was + share - demand) <= now <= burst
+    and after.backlog.own_for(name) - before.backlog.own_for(name) + now <= was + share
 }
 
 // The most that a customer can use: enough to store its lines and fill its savings.
@@ -110,7 +130,7 @@ spec fn gains_part(
   (was, now) = (before.meters[customer], after.meters[customer])
   gained =
     after.backlog.stored_for(name) - before.backlog.stored_for(name) + now.savings() - was.savings()
-  fits = before.backlog.fits(name, full_price(own, known))
+  fits = before.backlog.fits(name, full_price(own, known), 0)
     and own.all(arrival => price(as_stored(arrival, known)) <= was.burst)
   gained <= part and (gained == part or not fits)
 }
@@ -178,7 +198,9 @@ spec fn Collector.has_share(self, name: Str, weight: Int, total_weight: Int) -> 
 }
 
 spec fn Collector.starts_full(self, name: Str) -> Bool {
-  @standing_of(name) is some(own) and own.meter.credit == 2 * own.meter.burst
+  @standing_of(name) is some(own)
+    and own.meter.credit == 2 * own.meter.burst
+    and own.share.unspent == own.meter.burst
 }
 
 // Whether a customer keeps its sites, its savings and even the part of a byte that it has earned.
@@ -189,6 +211,7 @@ spec fn stays_or_starts(before: Collector, after: Collector, name: Str) -> Bool 
   identical(now.known, was.known)
     and meters.carries_over(was.meter, now.meter)
     and now.share.thousandths == was.share.thousandths
+    and now.share.unspent == was.share.unspent
 }
 
 spec fn leaves_alone(before: Collector, after: Collector, name: Str) -> Bool {

@@ -3,9 +3,9 @@ part state_terms
 
 import server/saved_state
 import server/store
-import ./backlog { lines_in, run_of, Batch }
 import ./entries { Entry, Gap, SiteId }
 import ./limited { Spell }
+import ./queue { lines_in, run_of, Batch }
 
 const max_page_entries = 1_000
 const max_page_bytes = 256 << 10

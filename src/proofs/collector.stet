@@ -63,3 +63,23 @@ proof fn offers_cost_their_lines(
 spec fn changes_only(before: Collector, after: Collector, name: Str) -> Bool {
   every other: Text { other == name or leaves_alone(before, after, other) }
 }
+
+spec fn has_filed_for(
+  before: Collector,
+  after: Collector,
+  customer: Int,
+  own: [Arrival],
+  kept: [Bool],
+  earned: Int,
+  lag: Lag,
+) -> Bool {
+  require 0 <= customer < after.meters.size and before.meters.size == after.meters.size
+
+  name = before.name_of(customer)
+  allowance = before.shares[customer].unspent + earned
+  left = after.shares[customer].unspent
+  has_filed(before.backlog, after.backlog, name, own, kept, allowance, lag)
+    and left >= min(after.meters[customer].burst, allowance - backlog.paid_price(own, kept))
+    and left <= after.meters[customer].burst
+    and after.backlog.own_for(name) - before.backlog.own_for(name) <= allowance - left
+}
