@@ -1347,6 +1347,46 @@ test "long trims on a slow disk don't make it fall behind for a neighbor" {
   })
 }
 
+// Each of these is more than two steps' worth, by its count of lines or else by its bytes.
+table OldLogs | site_count: Int | lines_each: Int | cost: Int {
+  short_lines | 1               | 8_100           | 64
+  long_lines  | 1               | 300             | 60_000
+  many_sites  | 60              | 5               | 60_000
+}
+
+// The scenario starts just before those lines of ann's begin to expire.
+fn with_old_logs(logs: OldLogs, scenario: fn()) {
+  with_server(["--budget", "100000000", "--backlog", "700000", "--keep", "5s"], () => {
+    expiry_begins = Clock.monotonic() + 10s
+    host = WebHost()
+    for i in 0..logs.site_count { host.send("ann site{i} info", logs.lines_each, logs.cost) }
+
+    wait(expiry_begins - Clock.monotonic() - 500ms)
+    scenario()
+  })
+}
+
+test "whatever expires, one step removes no more than 2,000 lines or about 4 MiB" {
+  logs = each(OldLogs.all)
+  with_old_logs(logs, () => {
+    set_disk_fault(:error_after(1))
+    wait(2s)
+    expired = total_of("expired", "ann")
+    expect 0 < expired <= 2_000 and (expired - 1) * (logs.cost - 64) < 4 << 20
+  })
+}
+
+// The simulated disk takes about half a second to read 4 MiB, and the backlog holds 0.7 s of bob's.
+test "whatever expires, it doesn't make a slow disk fall behind for a neighbor" {
+  logs = each(OldLogs.all)
+  with_old_logs(logs, () => {
+    send_from_blog(10, 1_000, 400)
+    wait(2s)
+    expect total_of("stored", "bob") == 4_000
+    expect total_of("expired", "ann") == logs.site_count * logs.lines_each
+  })
+}
+
 test "a trim lets a save that's under way finish first" {
   with_long_logs(["shop"], () => {
     set_disk_fault(:slow(20ms))
