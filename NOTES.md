@@ -4,7 +4,7 @@
 None.
 
 ## Rules that must always hold
-1. If I stay within my plan's share, and the server can save all that's within everyone's shares, none of my lines is shed, whatever my neighbors send or read, whatever their plans are and whatever `--backlog` is.
+1. If I stay within my plan's share, and the server can save all that's within everyone's shares, none of my lines is shed, whatever my neighbors send, read or have expiring, whatever their plans are and whatever `--backlog` is.
 2. Nobody gets more by creating more sites.
 3. For each of my sites, the stored lines plus the counts in the gap markers equal the lines received, and each marker stands where its lines were.
 4. No more is stored than the budget and the saved credit pay for, and a share that one customer doesn't use goes to those who need it.
@@ -57,7 +57,9 @@ REVIEWS.md has measurements for several of these.
 - The `expired` marker takes in older markers, so a site's `shed` falls as its `expired` rises. A log expires in order, so a line that a fast clock dated in the future holds up those after it.
 - A trim whose NUMBER falls inside a marker divides its count. Both parts keep the whole marker's times and `worst`, since nothing more is known of its lines.
 - A trim's NUMBER is any run of digits, so one that's too large for any log gets `ERR range`.
-- A trim goes in steps of up to 2,000 rows or 4 MiB. Trims take turns at those, and each step waits up to 200 ms for lines that are being saved. A shutdown, or the removal of its token, cuts it off with no reply.
+- Trims and expiry go in steps of up to 2,000 rows or 4 MiB. Each step waits up to 200 ms for lines that are being saved. Once it has begun, it holds up the next save, which counts as the disk being behind.
+- While expiry has work to do, it removes a quarter more than is saved, and lines beyond a share wait for that. It falls behind only if lines within the shares leave it too little time.
+- Trims take turns at their steps. A shutdown, or the removal of its token, cuts one off with no reply.
 - Once a customer has saved a whole burst again, none of its sites is behind another. A site that's created before then starts as far behind as any, and with the allowance that it would have if it had been idle.
 - Every customer starts with full credit, at each start of the server and whenever a reload adds it, even if an earlier one removed it.
 - When a burst shrinks, what a site holds over its new part goes to its siblings, and then to the customer's credit, as far as two bursts allow. If those can't hold everything, one burst of credit and the sites' own parts come before the reserve, since rule 1 comes first.

@@ -254,13 +254,13 @@ fn gap_for(at: Moment, line: Line, reason: Reason) -> Entry {
 
 // Returns what to save next, in order: all that's within the shares, and about a batch of the rest.
 // So however much a flood has waiting, little of it is ahead of the next round's lines.
-pub fn Backlog.drain(edit self) -> List<Batch> {
+pub fn Backlog.drain(edit self, has_time_for_extras: Bool = true) -> List<Batch> {
   // The batches have the start of each site's entries, once and in order, and nothing else.
   claim every id: SiteId { runs_of(result, id) + @log_of(id) == (old self).log_of(id) }
   claim @own_bytes == 0
 
   // There are none only if nothing is waiting.
-  claim if result.is_empty() { @queues.is_empty() }
+  claim if result.is_empty() and has_time_for_extras { @queues.is_empty() }
 
   var taken: Batch = [], entry_count = 0, bytes = 0
   for customer, edit queue in @queues {
@@ -277,10 +277,11 @@ pub fn Backlog.drain(edit self) -> List<Batch> {
   for customer, edit queue in @queues {
     invariant every id: SiteId { run_of(taken, id) + @log_of(id) == (old self).log_of(id) }
     invariant every _, each in @queues { each.own_bytes == 0 }
-    invariant has_entries(taken)
+    invariant not has_time_for_extras
+      or has_entries(taken)
       or every name, each in @queues { _rest.has(name) or each.is_empty() }
 
-    queue.take_part(customer, edit taken, parts)
+    if has_time_for_extras { queue.take_part(customer, edit taken, parts) }
   }
 
   @queues.retain((_, queue) => not queue.is_empty())

@@ -279,4 +279,6 @@ fn Collector.file(
   }
 }
 
-pub fn Collector.drain(edit self) -> List<Batch> { @backlog.drain() }
+pub fn Collector.drain(edit self, has_time_for_extras: Bool = true) -> List<Batch> {
+  @backlog.drain(has_time_for_extras)
+}

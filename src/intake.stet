@@ -7,9 +7,11 @@ import ./budget { Weight }
 import ./collector { Changes, Collector, Plan }
 import ./inbox
 import ./queue { Batch }
+import ./removal
 import ./state { database }
 
 const stall_timeout = 10s  // how long a shutdown waits for a disk that saves nothing
+const expiry_pace = 1.25   // how much faster than saving expiry goes, when neither can keep up
 
 const settled = tasks.Notify.new()
 const saved = tasks.Notify.new()
@@ -24,6 +26,8 @@ pub locked port Intake = Progress {
   is_idle,
   is_finished,
   set_failing,
+  set_expiring,
+  count_expiry_step,
   status,
   plans,
   plan_of,
@@ -36,6 +40,7 @@ pub type Progress {
   is_saving: Bool = false,
   has_last_round: Bool = false,
   is_failing: Bool = false,
+  expiry_steps_due: F64? = none,  // It's none unless old lines are being removed.
 }
 
 pub data Status { share: Size, unknown_customer_lines: Size, is_failing: Bool }
@@ -57,9 +62,23 @@ fn Progress.set_customers(edit self, customers: Map<Text, Weight>) -> Changes {
   @collector.set_customers(customers)
 }
 
+// Extra lines wait while expiry is due a step, so that it keeps up even with a flood that never
+// leaves the disk idle.
 fn Progress.start_next_save(edit self) {
-  @batches.append(@collector.drain())
+  is_expiry_due = (@expiry_steps_due else 0.0) >= 1.0 and not @has_last_round
+  @batches.append(@collector.drain(has_time_for_extras: not is_expiry_due))
   @is_saving = not @batches.is_empty()
+  @expiry_steps_due = @expiry_steps_due.map(due => due + expiry_pace * removal.steps_for(@batches))
+}
+
+fn Progress.set_expiring(edit self, is_expiring: Bool) {
+  @expiry_steps_due = if is_expiring { 0.0 } else { none }
+  if not @is_saving { @start_next_save() }
+}
+
+fn Progress.count_expiry_step(edit self) {
+  @expiry_steps_due = @expiry_steps_due.map(due => max(due - 1.0, 0.0))
+  if not @is_saving { @start_next_save() }
 }
 
 fn Progress.has_work(self) -> Bool { @is_saving or @has_last_round }
@@ -92,6 +111,16 @@ pub fn wait_until_settled(time: MonotonicTime) -> Bool {
 
 // Waits until no lines are being saved, but no longer than `timeout`.
 pub fn wait_until_idle(timeout: Duration) { _ = saved.wait_until(timeout, () => Intake.is_idle()) }
+
+pub fn set_expiring(is_expiring: Bool) {
+  Intake.set_expiring(is_expiring)
+  settled.wake_all()
+}
+
+pub fn count_expiry_step() {
+  Intake.count_expiry_step()
+  settled.wake_all()
+}
 
 // Runs until the inbox is closed. Returns whether all that it held was saved.
 pub fn run() -> Bool {

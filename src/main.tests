@@ -1387,6 +1387,31 @@ test "whatever expires, it doesn't make a slow disk fall behind for a neighbor" 
   })
 }
 
+test "expiry goes faster than saving, even in a flood that never leaves the disk idle" {
+  set_time_limit(120s)
+  with_plans(["ann", "bob", "cy"], "cy 1000", "10020000", () => {
+    send_sigterm()
+    start(settings_with_plans("10020000").map(word => "{word}") + ["--keep", "5s"])
+    expiry_begins = Clock.monotonic() + 10s
+    host = WebHost()
+    for _ in 0..3 {
+      host.send("ann shop info", 10_000, 64)
+      wait(1s)
+    }
+
+    wait(expiry_begins - Clock.monotonic() - 200ms)
+    set_disk_fault(:slow(50ms))
+    for _ in 0..10 {
+      host.send("bob blog info", 4_000, 64)
+      _ = tasks.sleep(100ms)
+    }
+
+    kill()
+    start(settings_with_plans("10020000").map(word => "{word}"))
+    expect 8_000 <= total_of("stored", "bob") <= total_of("expired", "ann") + 6_000 < 36_000
+  })
+}
+
 test "a trim lets a save that's under way finish first" {
   with_long_logs(["shop"], () => {
     set_disk_fault(:slow(20ms))

@@ -151,12 +151,12 @@ pub fn State.has_lines_before(self, cutoff: Moment) -> Bool {
   not @sites.all_by(it => it.oldest).before(cutoff).limit(1).keys().is_empty()
 }
 
-// Expires up to `limit` of the entries that are older than `cutoff`.
-pub fn State.expire_before(edit self, cutoff: Moment, limit: Size) {
-  var left = limit
-  for id in @sites.all_by(it => it.oldest).before(cutoff).limit(limit).keys() {
-    if left == 0 { return }
-    left -= @expire_site(id, Extent { max_entries: left, cutoff })
+// Expires the entries that are older than `cutoff`, as far as the limits allow.
+pub fn State.expire_before(edit self, cutoff: Moment, max_entries: Size, max_bytes: Size) {
+  var extent = Extent { max_entries, max_bytes, cutoff }
+  for id in @sites.all_by(it => it.oldest).before(cutoff).limit(max_entries).keys() {
+    if extent.is_used_up() { return }
+    @expire_site(id, edit extent)
   }
 }
 
@@ -176,7 +176,8 @@ pub fn State.trim(edit self, id: SiteId, number: Int, max_entries: Size, max_byt
   site = @account(id)
   if not site.expired < number <= site.received { return }
   @divide_next_marker(id, number)
-  _ = @expire_site(id, Extent { max_entries, max_bytes, last_number: number })
+  var extent = Extent { max_entries, max_bytes, last_number: number }
+  @expire_site(id, edit extent)
 }
 
 // If the next entry to expire is a marker with lines on both sides of `number`, makes it two. Its
@@ -193,28 +194,29 @@ fn State.divide_next_marker(edit self, id: SiteId, number: Int) {
 // How much of a log to expire. It stops at whichever of these comes first.
 data Extent {
   max_entries: Size,
-  max_bytes: Int = Int.max_value(),
+  max_bytes: Int,
   last_number: Int = Int.max_value(),
   cutoff: Moment? = none,
 }
 
+fn Extent.is_used_up(self) -> Bool { @max_entries == 0 or @max_bytes <= 0 }
+
 // Folds a site's oldest entries into the marker at the start of its log, so its account still adds
-// up. Returns how many it folded.
-fn State.expire_site(edit self, id: SiteId, extent: Extent) -> Size {
+// up. It takes them off the extent's limits.
+fn State.expire_site(edit self, id: SiteId, edit extent: Extent) {
   claim @expired_in(id) <= max(extent.last_number, (old self).expired_in(id))
   claim keeps_standing(old self, self, id)
 
   var site = @sites.get(id) else panic("a site that has entries has an account")
   var marker = @log.get(log_key(id, site.expired))?.expired()
-  var count = 0, bytes = 0, end = site.expired
+  var end = site.expired
   site.oldest = none
   for row in @log.all().under(id).after(log_key(id, site.expired)) {
     invariant end <= max(extent.last_number, site.expired)
 
     number = row.key().2
     entry = row.value()
-    if count == extent.max_entries
-        or bytes >= extent.max_bytes
+    if extent.is_used_up()
         or number > extent.last_number
         or (extent.cutoff is some(cutoff) and entry.time() >= cutoff) {
       site.oldest = entry.time()
@@ -223,8 +225,8 @@ fn State.expire_site(edit self, id: SiteId, extent: Extent) -> Size {
 
     marker = marker?.join(entry.expired()) else entry.expired()
     site.in_gaps += entry.count() - entry.gap_count()
-    bytes += entry.message_size()
-    count += 1
+    extent.max_bytes -= entry.message_size()
+    extent.max_entries -= 1
     end = number
   }
 
@@ -235,7 +237,6 @@ fn State.expire_site(edit self, id: SiteId, extent: Extent) -> Size {
   }
 
   @sites.put(id, site)
-  count
 }
 
 pub fn State.site_ids(self) -> List<SiteId> { @sites.all().keys() }

@@ -84,7 +84,9 @@ test "expiry keeps every account, and removes just the lines that are too old" (
       :add_gap(is_shop) => state.append(if is_shop { shop } else { blog }, [gap(2, at: now)])
       :expire(age, limit) => {
         cutoff = now - 1m * Int(age % 8)
-        while state.has_lines_before(cutoff) { state.expire_before(cutoff, 1 + Int(limit % 3)) }
+        while state.has_lines_before(cutoff) {
+          state.expire_before(cutoff, 1 + Int(limit % 3), max_bytes: 100)
+        }
 
         latest_cutoff = max(latest_cutoff, cutoff)
       }
@@ -200,7 +202,11 @@ test "each step of a trim expires some of the oldest lines, and changes nothing 
 test "a trim leaves just what expiry of the same lines does" (sendings: List<Sending>, age: u8) {
   var trimmed = state_after(sendings, [shop])
   var expired = copy trimmed
-  expired.expire_before(Moment.epoch() + 1s * (Int(age) % (sendings.size + 1)), sendings.size)
+  expired.expire_before(
+    Moment.epoch() + 1s * (Int(age) % (sendings.size + 1)),
+    sendings.size,
+    1 << 20,
+  )
   trimmed.trim_all(shop, expired.account(shop).expired)
   expect trimmed.page(shop, 0) == expired.page(shop, 0)
 
