@@ -1,0 +1,76 @@
+#!/usr/bin/env python3
+"""Flips a bit in one of bob's stored lines, and checks what the built server can still do."""
+import glob
+import shutil
+import signal
+from harness import *
+
+LONG = os.urandom(30_000).hex()
+
+
+def store_and_damage():
+    texts = [os.urandom(30).hex() for _ in range(10)]
+    with running("--budget 100000000"):
+        store("ann", "shop", 100_000, 150)
+        for text in texts:
+            new_host().send(f"bob blog info {text}".encode())
+        store("ann", "shop", 400_000, 150)
+
+    # The files are compressed, so only some parts of the text are there as they were sent.
+    for name in glob.glob("data/store/*.table"):
+        contents = bytearray(open(name, "rb").read())
+        for start in range(40):
+            if (at := contents.find(texts[9][start:start + 20].encode())) >= 0:
+                contents[at + 10] ^= 1
+                open(name, "wb").write(contents)
+                return os.rename("data", "damaged")
+    assert False, "bob's line isn't in a table"
+
+
+def running_on_damage(options):
+    shutil.rmtree("data", ignore_errors=True)
+    shutil.copytree("damaged", "data", ignore=shutil.ignore_patterns("room"))
+    return running(options)
+
+
+def say_hello(customer):
+    new_host().send(f"{customer} blog info hello".encode())
+    reader = Reader(customer)
+    wait_until(lambda: reader.total("received") == 1)
+    [row] = reader.ask("READ blog")
+    assert row.startswith("LINE 1 ") and row.endswith(" info hello"), row
+
+
+def read_and_trim():
+    with running_on_damage("--budget 100000000"):
+        bob = Reader("bob")
+        for command in ["READ blog", "TRIM blog 10", "TRIM blog 10"]:
+            assert bob.ask(command) == "ERR down", command
+        assert bob.ask("SITES") == ["SITE blog received=10 stored=10 shed=0 expired=0 limited=no"]
+
+
+def shed_a_line():
+    with running_on_damage("--budget 3000") as server:
+        host, bob = new_host(), Reader("bob")
+        server.send_signal(signal.SIGSTOP)  # so that the lines are all in one round
+        for severity in ["debug", "err", "err", "err"]:
+            host.send(f"bob blog {severity} {LONG}".encode())
+        server.send_signal(signal.SIGCONT)
+        say_hello("cy")
+        wait_until(lambda: bob.total("received") == 14)
+        assert bob.ask("SITES")[0].startswith("SITE blog received=14 stored=12 shed=2 ")
+
+
+def expire():
+    with running_on_damage("--budget 100000000 --keep 2s"):
+        say_hello("cy")
+        cy = Reader("cy")
+        wait_until(lambda: cy.total("expired") == 1)
+        assert cy.ask("READ blog")[0].startswith("GAP 1 count=1 reason=expired worst=info from=")
+        assert "damaged" in open("errors").read()
+
+
+list_accounts(["ann", "bob", "cy"])
+store_and_damage()
+for check in [read_and_trim, shed_a_line, expire]:
+    check()
