@@ -1,7 +1,7 @@
 # Notes
 
 ## Open questions about the spec
-None.
+1. **Is it enough that rule 15 holds only as far as the store allows?** It checks rows in blocks, which several logs may share, and it can't search a damaged block. Rows in that block are lost, whoever's they are. A log whose name falls between the block's first row and its last is read by looking up each row, and about one lookup in a hundred needs the block too, unless the row was saved after it. So such a log gets `ERR down`, and stops expiring, at many of its older pages, and at most markers of over 100 lines. Its new lines are always saved, and go to a spare table once the block is in their way. Ending this would take a store for each customer.
 
 ## Rules that must always hold
 1. If I stay within my plan's share, and the server can save all that's within everyone's shares, none of my lines is shed, whatever my neighbors send, read or have expiring, whatever their plans are and whatever `--backlog` is.
@@ -18,6 +18,7 @@ None.
 12. Once my trim is confirmed, those lines can't be read again, even after a crash.
 13. Trimming earns me no credit, and doesn't change `LIMITED`.
 14. A token has only the role on its own line.
+15. Damage to another log's rows never stops the server, or keeps my undamaged log from being read.
 
 ## Other rules that a user would notice
 ### Decided by the owner
@@ -65,6 +66,7 @@ REVIEWS.md has measurements for several of these.
 - When a burst shrinks, what a site holds over its new part goes to its siblings, and then to the customer's credit, as far as two bursts allow. If those can't hold everything, one burst of credit and the sites' own parts come before the reserve, since rule 1 comes first.
 - A server may start with no operator, though nobody can then reload it.
 - An operator whose token is removed by another connection's reload gets no reply to a `RELOAD` that's still waiting its turn, and that one isn't carried out.
+- Where damage has blocked a save, a gap that goes on gets a second marker.
 - A shutdown saves all that was received. If the disk then saves nothing for 10 s, the server gives up and exits with 1.
 - A reader that's silent for five minutes, or sends a line of over 1,024 bytes, is disconnected with no reply.
 - An account's 64 connections are counted together, whichever of its tokens they used. Their commands are answered one at a time, apart from `TRIM` and `RELOAD`.

@@ -3,13 +3,14 @@ import error
 import server/store
 import ./accounts { Caller, Source }
 import ./collector { Plan }
+import ./damage
 import ./entries { Entry, SiteId }
 import ./inbox { Inbox }
 import ./intake { Intake }
 import ./limited
 import ./lines
 import ./reload
-import ./state { database, Site, State }
+import ./state { database, Access, Site, State }
 import ./trim
 
 pub type Command =
@@ -56,14 +57,22 @@ pub fn run(caller: Caller, command: Command, source: Source) -> Text {
     (:customer(name), :trim(site, number)) => trim_reply(name, site, number)
     else => {
       now = Clock.now()
-      store.read_state(database.state(), state => reply(state, caller, command, now))
+      damage.with_either_access(access => {
+        store.read_state(database.state(), state => reply(state, caller, command, now, access))
+      })
     }
   }
 }
 
 // Every reply that only reads the store is made here, so that privacy.stet's proofs cover it.
 // Operators see counts, but never the text of a line.
-pub fn reply(state: State, caller: Caller, command: Command, now: Moment) -> Text {
+pub fn reply(
+  state: State,
+  caller: Caller,
+  command: Command,
+  now: Moment,
+  access: Access = :scan,
+) -> Text {
   // The reply to READ is a listing of entries from the reader's own log, and nothing else.
   claim if (caller, command) is (:customer(name), :read_log(site, _)) {
     any log_listing(page) returned text { text == result and state.has_entries(name, site, page) }
@@ -71,7 +80,7 @@ pub fn reply(state: State, caller: Caller, command: Command, now: Moment) -> Tex
 
   match (caller, command) {
     (:customer(customer), :read_log(site, after)) =>
-      log_listing(state.page((customer, site), after))
+      log_listing(state.page((customer, site), after, access))
     (:customer(customer), :own_sites) | (:operator, :sites_of(customer)) =>
       site_listing(state.sites_of(customer), now)
     (:operator, :limited) => limited_listing(state.current_spells(now))

@@ -12,6 +12,7 @@ import server/saved_state
 import server/saved_state_disk
 import ./accounts { InForce }
 import ./collector { Collector }
+import ./damage
 import ./expiry
 import ./inbox { Inbox }
 import ./intake { Intake }
@@ -22,6 +23,10 @@ import ./state { database }
 import ./talk
 import ./trim
 import ./turns
+
+// The store stops a task whose change meets a damaged row, and outside `damage` that ends the
+// server.
+claim never uses saved_state.Database.change except [damage.change]
 
 // No socket can take in this much in a second, and the limit keeps the meters' sums in range.
 type ByteCount = Int where 1 <= it <= 10_000_000_000

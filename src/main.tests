@@ -1563,8 +1563,11 @@ test "wherever a row is damaged, new lines are saved, and other logs are read an
     }
 
     expect ask("ops", "STATUS")[1].ends_with("disk=ok") and since.was_logged("damaged")
+    bobs = whole_log("bob", "shop")
     send_sigterm()
     expect since.exit_codes() == [0]
+    start((locations + usual_limits).map(word => "{word}"))
+    expect whole_log("bob", "shop") == bobs
   })
 }
 

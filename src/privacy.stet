@@ -1,7 +1,7 @@
 // Proves that a reply gives away nothing that its reader may not see. Nothing calls this code.
 import ./commands { reply, Command }
 import ./entries { SiteId }
-import ./state { Site, State }
+import ./state { Access, Site, State }
 
 // A customer gets the same reply from any two stores that agree on its own sites. READ is left to
 // the claim on `reply`, since a proof doesn't know which of a log's rows are on a page.
@@ -11,6 +11,7 @@ pub fn other_customers_change_no_reply(
   customer: Str,
   command: Command,
   now: Moment,
+  access: Access,
 ) -> ProofOnly<Bool> fails nothing {
   claim result
 
@@ -27,8 +28,8 @@ pub fn other_customers_change_no_reply(
     same_sites(listed, also_listed)
   }
 
-  is_same =
-    reply(one, :customer(customer), command, now) == reply(other, :customer(customer), command, now)
+  is_same = reply(one, :customer(customer), command, now, access)
+    == reply(other, :customer(customer), command, now, access)
   proof_only(is_same or not one.agrees_on_sites_of(customer, other))
 }
 
@@ -39,10 +40,12 @@ pub fn logs_change_no_operators_reply(
   other: State,
   command: Command,
   now: Moment,
+  access: Access,
 ) -> ProofOnly<Bool> fails nothing {
   claim result
 
-  is_same = reply(one, :operator, command, now) == reply(other, :operator, command, now)
+  is_same =
+    reply(one, :operator, command, now, access) == reply(other, :operator, command, now, access)
   proof_only(is_same or not one.has_accounts_of(other))
 }
 

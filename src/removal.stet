@@ -1,8 +1,8 @@
 // Trims and expiry both remove lines in steps, since intake waits while a change is made.
-import server/rules
+import ./damage
 import ./intake
 import ./queue { Batch }
-import ./state { database, State }
+import ./state { State }
 
 pub const max_entries = 2_000
 pub const max_bytes = 4 << 20
@@ -25,7 +25,7 @@ pub fn steps_for(batches: [Batch]) -> F64 {
 // Lines are saved first, or removing others could put the disk behind and have a neighbor's shed.
 pub fn take_step(remove: fn(edit State)) {
   intake.wait_until_idle(max_wait_for_intake)
-  database.change(rules.no_caller(), (state, tx) => {
+  damage.change((state, tx) => {
     tx.allow_when_full()
     remove(edit state)
   })

@@ -1,5 +1,5 @@
 // The stored logs, and the rule that every change to them has to keep.
-part state_terms
+part state_rows, state_terms
 
 import server/saved_state
 import server/store
@@ -17,6 +17,7 @@ pub data Site {
   expired: Size = 0,  // This many of the lines in gaps are in one marker at the start of the log.
   oldest: Moment? = none,  // when to look at the first entry after that marker
   latest_spell: Spell? = none,
+  switches: List<Size> = [],  // After each of these numbers, its rows are in the other table.
 }
 
 pub fn Site.current_spell(self, now: Moment) -> Spell? {
@@ -36,7 +37,8 @@ pub type State {
   sites: store.Table<SiteId, Site, store.InMemory, SiteIndexes> = store.Table(),
   // A site's lines are numbered from 1 as they arrive, whether or not they're shed. A gap marker is
   // stored under the number of its last line.
-  log: store.Table<(Text, Text, Int), Entry, store.OnDisk> = store.Table(),
+  log: LogTable = store.Table(),
+  spare_log: LogTable = store.Table(),  // for rows that damage has kept out of `log`
   pub readonly last_batch: Int = 0,
 }
 
@@ -56,18 +58,9 @@ pub State is saved_state.Stored {
 // Whether each site's account has changed by just as much as its log has, and counts as expired any
 // stored line that the log has lost.
 fn accounts_match(before: State, after: State) -> Bool {
-  var differences = Map<SiteId, (Int, Int)>(), has_lost_line = false
-  _ = after.log.all_changes(before.log, ((customer, site, number), was, now) => {
-    if was is some(:line(_, _, _)) and number > after.account((customer, site)).expired {
-      has_lost_line = true
-    }
-
-    edit difference = differences.get_or_insert((customer, site), (0, 0))
-    difference.0 += (now?.count() else 0) - (was?.count() else 0)
-    difference.1 += (now?.gap_count() else 0) - (was?.gap_count() else 0)
-    true
-  })
-
+  var differences = Map<SiteId, (Int, Int)>()
+  has_lost_line = add_changes(before.log, after.log, after, edit differences)
+    or add_changes(before.spare_log, after.spare_log, after, edit differences)
   _ = after.sites.all_changes(before.sites, (id, was, now) => {
     edit difference = differences.get_or_insert(id, (0, 0))
     difference.0 -= (now?.received else 0) - (was?.received else 0)
@@ -78,7 +71,28 @@ fn accounts_match(before: State, after: State) -> Bool {
   not has_lost_line and differences.all((_, difference) => difference == (0, 0))
 }
 
-fn log_key(id: SiteId, number: Int) -> (Text, Text, Int) { (id.0, id.1, number) }
+// Adds what each site has gained in lines, and in lines in gaps. Returns whether one has lost a
+// stored line that hasn't expired.
+fn add_changes(
+  before: LogTable,
+  after: LogTable,
+  state: State,
+  edit differences: Map<SiteId, (Int, Int)>,
+) -> Bool {
+  var has_lost_line = false
+  _ = after.all_changes(before, ((customer, site, number), was, now) => {
+    if was is some(:line(_, _, _)) and number > state.account((customer, site)).expired {
+      has_lost_line = true
+    }
+
+    edit difference = differences.get_or_insert((customer, site), (0, 0))
+    difference.0 += (now?.count() else 0) - (was?.count() else 0)
+    difference.1 += (now?.gap_count() else 0) - (was?.gap_count() else 0)
+    true
+  })
+
+  has_lost_line
+}
 
 // A save that failed may still have been made, so batches are numbered and a repeat does nothing.
 pub fn State.save_batch(edit self, number: Int, batch: Batch) {
@@ -134,30 +148,44 @@ fn State.append(edit self, id: SiteId, added: [Entry]) {
       site.latest_spell = limited.after_gap(site.latest_spell, gap)
     }
 
+    edit log = @table_for(site, site.received)
     if entry is :gap(_)
-        and @log.get(end) is some(last)
+        and log.get(end) is some(last)
         and entries.merged(last, entry) is some(both) {
-      @log.remove(end)
-      @log.put(log_key(id, site.received), both)
+      log.remove(end)
+      log.put(log_key(id, site.received), both)
     } else {
-      @log.put(log_key(id, site.received), entry)
+      log.put(log_key(id, site.received), entry)
     }
   }
 
   @sites.put(id, site)
 }
 
-pub fn State.has_lines_before(self, cutoff: Moment) -> Bool {
-  not @sites.all_by(it => it.oldest).before(cutoff).limit(1).keys().is_empty()
+// Returns sites that may have entries older than `cutoff`, starting with the oldest.
+pub fn State.sites_to_expire(self, cutoff: Moment, limit: Size) -> List<SiteId> {
+  @sites.all_by(it => it.oldest).before(cutoff).limit(limit).keys()
 }
 
-// Expires the entries that are older than `cutoff`, as far as the limits allow.
-pub fn State.expire_before(edit self, cutoff: Moment, max_entries: Size, max_bytes: Size) {
+// Expires these sites' entries that are older than `cutoff`, as far as the limits allow.
+pub fn State.expire(
+  edit self,
+  ids: [SiteId],
+  cutoff: Moment,
+  max_entries: Size,
+  max_bytes: Size,
+  access: Access = :scan,
+) {
   var extent = Extent { max_entries, max_bytes, cutoff }
-  for id in @sites.all_by(it => it.oldest).before(cutoff).limit(max_entries).keys() {
+  for id in ids {
     if extent.is_used_up() { return }
-    @expire_site(id, edit extent)
+    @expire_site(id, edit extent, access)
   }
+}
+
+// Leaves a site out of expiry until the cutoff has passed this time.
+pub fn State.put_off_expiry(edit self, id: SiteId, until: Moment) {
+  _ = @sites.update(id, site => { site.oldest = until })
 }
 
 // A site with no log has received nothing.
@@ -165,7 +193,14 @@ pub fn State.account(self, id: SiteId) -> Site { @sites.get(id) else Site {} }
 
 // Expires the oldest of a site's lines that are numbered `number` or lower, as far as the limits
 // allow. Repeat it until the site's `expired` has reached that number.
-pub fn State.trim(edit self, id: SiteId, number: Int, max_entries: Size, max_bytes: Size) {
+pub fn State.trim(
+  edit self,
+  id: SiteId,
+  number: Int,
+  max_entries: Size,
+  max_bytes: Size,
+  access: Access = :scan,
+) {
   // `accounts_match` lets no line go unless it has expired, so the later ones are safe.
   claim @expired_in(id) <= max(number, (old self).expired_in(id))
   claim keeps_standing(old self, self, id)
@@ -175,20 +210,28 @@ pub fn State.trim(edit self, id: SiteId, number: Int, max_entries: Size, max_byt
 
   site = @account(id)
   if not site.expired < number <= site.received { return }
-  @divide_next_marker(id, number)
+  @divide_next_marker(id, number, access)
   var extent = Extent { max_entries, max_bytes, last_number: number }
-  @expire_site(id, edit extent)
+  @expire_site(id, edit extent, access)
 }
 
 // If the next entry to expire is a marker with lines on both sides of `number`, makes it two. Its
 // times and `worst` are all that's known of either part.
-fn State.divide_next_marker(edit self, id: SiteId, number: Int) {
-  next = @log.all().under(id).after(log_key(id, @account(id).expired)).limit(1).to_list()
-  [(key, :gap(gap))] = next else return
-  if key.2 <= number { return }
-  later_count = key.2 - number
-  @log.put(log_key(id, number), :gap(Gap { ..gap, count: gap.count - later_count }))
-  @log.put(key, :gap(Gap { ..gap, count: later_count }))
+fn State.divide_next_marker(edit self, id: SiteId, number: Int, access: Access) {
+  claim identical(@sites, old @sites)
+
+  site = @account(id)
+  var next: (Int, Entry)? = none
+  @walk(id, site.expired, access, (at, entry) => {
+    next = (at, entry)
+    false
+  })
+
+  some((last, :gap(gap))) = next else return
+  if last <= number { return }
+  edit log = @table_for(site, last)
+  log.put(log_key(id, number), :gap(Gap { ..gap, count: gap.count - (last - number) }))
+  log.put(log_key(id, last), :gap(Gap { ..gap, count: last - number }))
 }
 
 // How much of a log to expire. It stops at whichever of these comes first.
@@ -203,36 +246,43 @@ fn Extent.is_used_up(self) -> Bool { @max_entries == 0 or @max_bytes <= 0 }
 
 // Folds a site's oldest entries into the marker at the start of its log, so its account still adds
 // up. It takes them off the extent's limits.
-fn State.expire_site(edit self, id: SiteId, edit extent: Extent) {
+fn State.expire_site(edit self, id: SiteId, edit extent: Extent, access: Access) {
   claim @expired_in(id) <= max(extent.last_number, (old self).expired_in(id))
   claim keeps_standing(old self, self, id)
 
   var site = @sites.get(id) else panic("a site that has entries has an account")
-  var marker = @log.get(log_key(id, site.expired))?.expired()
-  var end = site.expired
+  var marker: Gap? = none, folded = List<Int>(), end = site.expired
   site.oldest = none
-  for row in @log.all().under(id).after(log_key(id, site.expired)) {
+  @walk(id, 0, access, (number, entry) => {
     invariant end <= max(extent.last_number, site.expired)
 
-    number = row.key().2
-    entry = row.value()
-    if extent.is_used_up()
-        or number > extent.last_number
-        or (extent.cutoff is some(cutoff) and entry.time() >= cutoff) {
-      site.oldest = entry.time()
-      break
+    // The first row may be the marker that's there already.
+    if number > site.expired {
+      if extent.is_used_up()
+          or number > extent.last_number
+          or (extent.cutoff is some(cutoff) and entry.time() >= cutoff) {
+        site.oldest = entry.time()
+        return false
+      }
+
+      site.in_gaps += entry.count() - entry.gap_count()
+      extent.max_bytes -= entry.message_size()
+      extent.max_entries -= 1
+      end = number
     }
 
     marker = marker?.join(entry.expired()) else entry.expired()
-    site.in_gaps += entry.count() - entry.gap_count()
-    extent.max_bytes -= entry.message_size()
-    extent.max_entries -= 1
-    end = number
-  }
+    folded.push(number)
+
+    // The next row may be the damaged one, and it's only needed for its time.
+    is_done = access is :look_up and number == extent.last_number and number < site.received
+    if is_done { site.oldest = entry.time() }
+    not is_done
+  })
 
   if marker is some(gap) {
-    _ = @log.remove_range(:between(log_key(id, site.expired), log_key(id, end)))
-    @log.put(log_key(id, end), :gap(gap))
+    @remove_rows(id, site, folded, access)
+    @table_for(site, end).put(log_key(id, end), :gap(gap))
     site.expired = end
   }
 
@@ -261,13 +311,14 @@ fn spells_in(
 }
 
 // Returns the next page of a site's log after the line numbered `after`, with each entry's number.
-pub fn State.page(self, id: SiteId, after: Size) -> List<(Int, Entry)> {
+pub fn State.page(self, id: SiteId, after: Size, access: Access = :scan) -> List<(Int, Entry)> {
   claim @has_entries(id.0, id.1, result)
 
   var page = List<(Int, Entry)>(), bytes = 0
-  for row in @log.all().under(id).after(log_key(id, after)).limit(max_page_entries) {
-    number = row.key().2
-    entry: Entry = match row.value() {
+  @walk(id, after, access, (number, row) => {
+    invariant @has_entries(id.0, id.1, page)
+
+    entry: Entry = match row {
       // A marker may have grown since the reader last saw it, and no line may be counted twice.
       :gap(gap) => :gap(Gap { ..gap, count: min(gap.count, number - after) })
       line => line
@@ -275,8 +326,8 @@ pub fn State.page(self, id: SiteId, after: Size) -> List<(Int, Entry)> {
 
     bytes += entry.message_size()
     page.push((number, entry))
-    if bytes >= max_page_bytes { break }
-  }
+    page.size < max_page_entries and bytes < max_page_bytes
+  })
 
   page
 }

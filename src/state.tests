@@ -67,6 +67,10 @@ test "a reader who follows a log sees each line once, in its place" (steps: List
   }
 }
 
+fn State.expire_before(edit self, cutoff: Moment, max_entries: Size, max_bytes: Size) {
+  @expire(@sites_to_expire(cutoff, max_entries), cutoff, max_entries, max_bytes)
+}
+
 type Aging = add_line(is_shop: Bool) | add_gap(is_shop: Bool) | expire(age: u8, limit: u8)
 
 test "expiry keeps every account, and removes just the lines that are too old" (
@@ -84,7 +88,7 @@ test "expiry keeps every account, and removes just the lines that are too old" (
       :add_gap(is_shop) => state.append(if is_shop { shop } else { blog }, [gap(2, at: now)])
       :expire(age, limit) => {
         cutoff = now - 1m * Int(age % 8)
-        while state.has_lines_before(cutoff) {
+        while not state.sites_to_expire(cutoff, 1).is_empty() {
           state.expire_before(cutoff, 1 + Int(limit % 3), max_bytes: 100)
         }
 
@@ -212,6 +216,44 @@ test "a trim leaves just what expiry of the same lines does" (sendings: List<Sen
 
   // If expiry finds that a marker has grown too young to fold, it still puts off its next look.
   if expired.account(shop).expired > 0 { expect trimmed.account(shop) == expired.account(shop) }
+}
+
+type Upkeep = send(Sending) | switch | trim(u8)
+
+test "a log reads and trims the same, whichever tables it's in and however its rows are found" (
+  steps: List<(Upkeep, Access)>,
+) {
+  var plain = State {}, moved = State {}
+  for (step, access) in steps {
+    before = copy moved
+    match step {
+      :send(sending) => {
+        entry = if sending.shed is some((reason, count)) { gap(count, reason) } else { line() }
+        plain.append(shop, [entry])
+        moved.append(shop, [entry])
+      }
+      :switch => moved.switch_table(shop)
+      :trim(pick) => {
+        number = Int(pick) % (plain.account(shop).received + 1)
+        plain.trim_all(shop, number)
+        while moved.account(shop).expired < number { moved.trim(shop, number, 2, 100, access) }
+      }
+    }
+
+    site = moved.account(shop)
+    expect accounts_match(before, moved) and moved.fates(shop) == plain.fates(shop)
+    expect moved.log.size() + moved.spare_log.size() == moved.page(shop, 0).size
+    expect (site.oldest is none) == (site.expired == site.received)
+    for after in [0, site.expired, site.received / 2] {
+      expect moved.page(shop, after, :look_up) == moved.page(shop, after, :scan)
+    }
+  }
+}
+
+test "looking rows up goes on past a marker of any length" {
+  var state = State {}
+  state.append(shop, [line(), gap(each(999, 1_000, 1_001, 1 << 40)), line()])
+  expect state.page(shop, 0, :look_up) == state.page(shop, 0, :scan)
 }
 
 test "the rule refuses a log that doesn't match its account" {

@@ -5,16 +5,21 @@ spec fn State.received_by(self, id: SiteId) -> Int { @sites.row(id)?.received el
 
 spec fn State.expired_in(self, id: SiteId) -> Int { @sites.row(id)?.expired else 0 }
 
+spec fn State.row_at(self, key: (Text, Text, Int)) -> Entry? {
+  is_in_spare = @sites.row((key.0, key.1)) is some(site) and site.is_in_spare(key.2)
+  if is_in_spare { @spare_log.row(key) } else { @log.row(key) }
+}
+
 spec fn State.holds(self, id: SiteId, number: Int, entry: Entry) -> Bool {
   every key: (Text, Text, Int) {
-    (key.0, key.1) != id or key.2 != number or @log.row(key) == entry
+    (key.0, key.1) != id or key.2 != number or @row_at(key) == entry
   }
 }
 
 spec fn leaves_rows_alone(before: State, after: State, id: SiteId) -> Bool {
   every key: (Text, Text, Int) {
-    was_line = key.2 <= before.received_by(id) and before.log.row(key) is some(:line(_, _, _))
-    ((key.0, key.1) == id and not was_line) or after.log.row(key) == before.log.row(key)
+    was_line = key.2 <= before.received_by(id) and before.row_at(key) is some(:line(_, _, _))
+    ((key.0, key.1) == id and not was_line) or after.row_at(key) == before.row_at(key)
   }
 }
 
@@ -23,8 +28,9 @@ spec fn leaves_rows_alone(before: State, after: State, id: SiteId) -> Bool {
 spec fn keeps_standing(before: State, after: State, id: SiteId) -> Bool {
   after.sites.differs_only_at(before.sites, id)
     and match (before.sites.row(id), after.sites.row(id)) {
-      (some(was), some(now)) =>
-        now.received == was.received and now.latest_spell == was.latest_spell
+      (some(was), some(now)) => now.received == was.received
+        and now.latest_spell == was.latest_spell
+        and now.switches == was.switches
       (was, now) => was is none and now is none
     }
 }
@@ -38,11 +44,16 @@ pub spec fn State.agrees_on_sites_of(self, customer: Str, other: State) -> Bool 
 // Whether each entry is in this site's log under that number. A marker may be shown in part.
 pub spec fn State.has_entries(self, customer: Str, site: Str, page: [(Int, Entry)]) -> Bool {
   every (number, entry) in page {
-    match (@log.row((customer, site, number)), entry) {
-      (some(:gap(whole)), :gap(shown)) =>
-        shown.count <= whole.count and Gap { ..shown, count: whole.count } == whole
-      (row, _) => row == entry
-    }
+    is_shown_as(@log.row((customer, site, number)), entry)
+      or is_shown_as(@spare_log.row((customer, site, number)), entry)
+  }
+}
+
+spec fn is_shown_as(row: Entry?, entry: Entry) -> Bool {
+  match (row, entry) {
+    (some(:gap(whole)), :gap(shown)) =>
+      shown.count <= whole.count and Gap { ..shown, count: whole.count } == whole
+    else => row == entry
   }
 }
 

@@ -1,6 +1,7 @@
 // Removes the start of a log, when its customer asks for that.
 import error
 import server/mailbox
+import ./damage
 import ./entries { SiteId }
 import ./intake
 import ./removal
@@ -29,9 +30,9 @@ pub fn serve() {
   claim never uses intake.Intake except [intake.wait_until_idle]
 
   mailbox.serve(Steps, ((id, number)) => {
-    removal.take_step(
-      state => state.trim(id, number, removal.max_entries, removal.max_bytes)
-    ) catch e {
+    damage.with_either_access(access => removal.take_step(state => {
+      state.trim(id, number, removal.max_entries, removal.max_bytes, access)
+    })) catch e {
       return e
     }
 

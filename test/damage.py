@@ -50,7 +50,7 @@ def read_and_trim():
 
 
 def shed_a_line():
-    with running_on_damage("--budget 3000") as server:
+    with running_on_damage("--budget 4000") as server:
         host, bob = new_host(), Reader("bob")
         server.send_signal(signal.SIGSTOP)  # so that the lines are all in one round
         for severity in ["debug", "err", "err", "err"]:
@@ -70,7 +70,27 @@ def expire():
         assert "damaged" in open("errors").read()
 
 
-list_accounts(["ann", "bob", "cy"])
+def carry_on_until_nothing_can_be_saved():
+    """The store can't merge the damaged file, so sooner or later it takes no more."""
+    with running_on_damage("--budget 1000000000") as server:
+        ann, operator = Reader("ann"), Reader("ops")
+        say_hello("ax")  # Its name, and the end of ann's log, fall within the damaged block.
+        store("ann", "shop", 20_000, 150)
+        assert [row.split()[1] for row in ann.ask("READ shop 499500")] == [
+            str(number) for number in range(499_501, 500_501)]
+
+        host, deadline = new_host(), time.monotonic() + 120
+        while "disk=failing" not in operator.ask("STATUS")[0]:
+            assert time.monotonic() < deadline, "it's still saving"
+            for customer in ["ann", "cy"]:
+                host.send(f"{customer} shop info {'x' * 60_000}".encode())
+            time.sleep(0.001)
+        assert len(Reader("ax").ask("READ blog")) == 1
+        server.kill()
+        assert server.wait() == -signal.SIGKILL
+
+
+list_accounts(["ann", "ax", "bob", "cy"])
 store_and_damage()
-for check in [read_and_trim, shed_a_line, expire]:
+for check in [read_and_trim, shed_a_line, expire, carry_on_until_nothing_can_be_saved]:
     check()

@@ -28,8 +28,9 @@ def running(options):
     try:
         assert server.stdout.readline().startswith(b"listening")
         yield server
-        server.terminate()
-        assert server.wait(120) == 0
+        if server.returncode is None:
+            server.terminate()
+            assert server.wait(120) == 0
     except BaseException:
         print(open("errors").read())
         raise
