@@ -41,6 +41,7 @@ REVIEWS.md has measurements for several of these.
 - Across a reload, a customer keeps its savings and its sites' standing, as far as its new burst allows. A connection whose token no longer has the same name and role is closed within a second.
 - The tags in a datagram are believed, so the UDP port belongs on a network that only the customers' servers can reach.
 - The server doesn't check that `--backlog` fits in its memory.
+- Logs belong to their name, and pass to whoever is next given it.
 
 ### The rest
 - A customer has up to 1,000 sites, and a name is never freed. Lines for further sites go to its log `*`, each after its site's name and a space, and are accounted for there. Those are then part of the message, and of its cost.

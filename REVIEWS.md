@@ -1,9 +1,9 @@
 # Reviews
 
 ## 2027-01-08: a third review, of busy readers, short lines and damaged files
-The program hasn't changed since the second review, so its two bugs are still open. These runs were on four cores, with a disk on which `dd` wrote 1.2 GB a second, synced.
+The program hadn't changed since the second review. These runs were on four cores, with a disk on which `dd` wrote 1.2 GB a second, synced.
 
-### Bugs
+### Bugs, all since fixed
 1. **One customer's reading sheds the lines of a neighbor that's within its share.** The customers were ann, bob and cy, with `--budget 20000000` and the default backlog. ann's site had 2,000 lines of 200 bytes. On each of her 64 connections she sent 10,000 `READ`s of it without waiting for the replies, and read those as they came. Meanwhile bob sent 20,000 lines of cost 200 a second, which is 60% of his share. Nobody flooded and no datagram was dropped, so by rule 1 all should be stored. 312,726 of 1,200,000 were shed for `storage` in 60 s, and 439,695 of 1,600,000 in a run of 80 s. cy's few lines took up to 55 s to become readable, and `STATUS` said `disk=ok`.
    - Without ann's reading, bob lost none, and cy's lines took 0.14 s at most. He also lost none when her 64 connections each waited for a reply before asking again.
    - With 32 connections he lost none in 60 s, but cy's lines took up to 28 s.
@@ -16,8 +16,8 @@ The program hasn't changed since the second review, so its two bugs are still op
    - Without `--keep`, and with the damage in the last line of bob's blog, it panicked in the same way as soon as blog had a line shed. A line of cy's that was sent with that one was lost, with no marker.
    - A `TRIM` that reached the row had its connection reset, each time that it was repeated.
 
-### A question for the owner
-1. **Should README.md say how many open files the logs need?** The server holds about 20 for each GB stored, and logs are kept forever by default. Under `ulimit -n 256`, saves began to fail at 11.5 GB, and over 75,000 lines within their customer's share were shed for `storage`. `STATUS` said `disk=failing`, and standard error said to raise the limit. At that rate a limit of 1,024 would last for about 50 GB.
+### A question for the owner, since decided
+1. **Should README.md say how many open files the logs need?** The server holds about 20 for each GB stored, and logs are kept forever by default. Under `ulimit -n 256`, saves began to fail at 11.5 GB, and over 75,000 lines within their customer's share were shed for `storage`. `STATUS` said `disk=failing`, and standard error said to raise the limit. At that rate a limit of 1,024 would last for about 50 GB. **Decided:** yes, and it now does.
 
 ### What else was tried
 The built program gave right answers for:
@@ -29,15 +29,15 @@ The built program gave right answers for:
 In a simulation with a small store, trimmed text was gone from the data files within five hours, even with a restart every four. That wasn't tried on a large store.
 
 ## 2027-01-08: a second review, after plans, reloads and trims
-### Bugs
+### Bugs, both since fixed
 1. **Expiring one customer's long lines sheds the lines of a neighbor that's within its share.** ann's shop had 40,000 stored lines of 60,000 bytes (random hex), all over a minute old. The server was started on that data with `--budget 10000000 --backlog 2000000 --keep 60s`, and bob, the only other customer, sent 10,000 lines of cost 400 a second for 25 s, which is 80% of his share. The disk was healthy and no datagram was dropped, so by rule 1 all 250,000 should be stored. In three runs, 34,224, 20,129 and 32,241 were shed for `storage`. None was shed without `--keep`, or when ann removed the same lines with `TRIM shop 40000`.
    - With the default backlog, `--budget 40000000` and 40,000 lines a second, bob lost 8,044, and his lines were saved over 4 s late. Without `--keep` he lost none.
    - It needs no restart. With `--budget 10000000 --burst 60s --backlog 1000000 --keep 30s`, ann stored 7,200 such lines within a few seconds, and when they expired bob lost 2,006 at 10,000 a second. With twice that backlog he lost none.
    - The 40,000 lines' expiry also took the process to 154 MB under `STET_MEMORY=96M --budget 100000 --backlog 1000000`. Under `64M`, it reset bob's connection.
 2. **A token with a role that doesn't exist is accepted, and gets the rights of its name's other token.** The accounts file had `ann 0 A`, `ops 1 B` and `ops 1 C`, with C signed in. Its last line was changed to `ops 2 C`, and `ann 9 D` was added. A role is 0 or 1, so `RELOAD` should give `ERR accounts`, as it does for `bob 2 E`, and a start should exit with 2. At the least C's connection should close, since its token no longer has the same role. The reload succeeded, C's connection stayed open and could still `RELOAD`, and D could `TRIM` ann's log. The server also started on that file.
 
-### A question for the owner
-1. **Should a name's logs pass to whoever has that name next?** bob was removed by one reload, and a later one added `bob` with a new token, which then read the first bob's lines. That's as the ticket asked, but an operator who reuses a name for another person gives away the logs, with no warning in `RELOADED`. An operator can't remove a departed customer's logs either, except by `--keep`, or by giving the name a token and trimming each site with it.
+### A question for the owner, since decided
+1. **Should a name's logs pass to whoever has that name next?** bob was removed by one reload, and a later one added `bob` with a new token, which then read the first bob's lines. That's as the ticket asked, but an operator who reuses a name for another person gives away the logs, with no warning in `RELOADED`. An operator can't remove a departed customer's logs either, except by `--keep`, or by giving the name a token and trimming each site with it. **Decided:** they still do, and README.md warns of it.
 
 ### What else was tried
 The built program gave right answers for:
