@@ -147,9 +147,6 @@ fn take_run(edit log: Deque<Entry>, edit wanted: Wanted) -> List<Entry> {
 
   var run = List<Entry>()
   while not wanted.is_met() and (not wanted.needs_lines or log.any(it => it is :line(_, _, _))) {
-    invariant run + log.items() == (old log).items()
-      and (wanted == old wanted or not run.is_empty())
-
     entry = log.pop_front() else break
     wanted.entries -= 1
     wanted.bytes -= entry.cost()

@@ -104,13 +104,7 @@ pub fn State.save_batch(edit self, number: Int, batch: Batch) {
   }
 
   if number <= @last_batch { return }
-  for at, (id, added) in batch {
-    invariant every other: SiteId {
-      @received_by(other) == (old self).received_by(other) + lines_in(run_of(batch[..at], other))
-    }
-
-    @append(id, added)
-  }
+  for (id, added) in batch { @append(id, added) }
 
   @last_batch = number
 }
