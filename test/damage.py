@@ -1,5 +1,6 @@
 #!/usr/bin/env python3
 """Flips a bit in one of bob's stored lines, and checks what the built server can still do."""
+import base64
 import glob
 import shutil
 import signal
@@ -9,21 +10,19 @@ LONG = os.urandom(30_000).hex()
 
 
 def store_and_damage():
-    texts = [os.urandom(30).hex() for _ in range(10)]
+    texts = [base64.b64encode(os.urandom(60)).decode() for _ in range(10)]  # These don't compress.
     with running("--budget 100000000"):
         store("ann", "shop", 100_000, 150)
         for text in texts:
             new_host().send(f"bob blog info {text}".encode())
         store("ann", "shop", 400_000, 150)
 
-    # The files are compressed, so only some parts of the text are there as they were sent.
     for name in glob.glob("data/store/*.table"):
         contents = bytearray(open(name, "rb").read())
-        for start in range(40):
-            if (at := contents.find(texts[9][start:start + 20].encode())) >= 0:
-                contents[at + 10] ^= 1
-                open(name, "wb").write(contents)
-                return os.rename("data", "damaged")
+        if (at := contents.find(texts[9][30:50].encode())) >= 0:
+            contents[at] ^= 1
+            open(name, "wb").write(contents)
+            return os.rename("data", "damaged")
     assert False, "bob's line isn't in a table"
 
 

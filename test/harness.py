@@ -90,15 +90,15 @@ def store(customer, site, count, size):
     """Stores lines of random hex. It stays close behind the server, so none is dropped or shed."""
     host, operator, sites = new_host(), Reader("ops"), f"SITES {customer}"
     datagrams, stored = operator.total("datagrams", "STATUS"), operator.total("stored", sites)
-    at_once = min(100, 150_000 // size)
-    for start in range(0, count, at_once):
-        end = min(start + at_once, count)
+    step = min(100, 150_000 // size)
+    for start in range(0, count, step):
+        end = min(start + step, count)
         for _ in range(start, end):
             host.send(f"{customer} {site} info {os.urandom(size // 2).hex()}".encode())
         while operator.total("datagrams", "STATUS") < datagrams + end:
             assert operator.total("dropped", "STATUS") == 0
-        if start // at_once % 100 == 0:
-            wait_until(lambda: operator.total("stored", sites) >= stored + end - 300 * at_once)
+        if start // step % 100 == 0:
+            wait_until(lambda: operator.total("stored", sites) >= stored + end - 300 * step)
     wait_until(lambda: operator.total("stored", sites) == stored + count)
 
 
