@@ -37,7 +37,7 @@ def remove_long_lines(options, *calls):
 
 
 def keep_up(rate, size):
-    """Whatever is stored, little more than the last 15 s of it should be left."""
+    """After 80 s, most of what was stored should have expired."""
     with running("--budget 100000000 --burst 1s --keep 5s --plans plans"):
         *_, delay = at_once(
             *[(send_steadily, ["ann shop"], size, rate // 2, 80)] * 2, (longest_delay, "bob", 80))
