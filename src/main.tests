@@ -10,29 +10,55 @@ import server/scenarios {
 
 with scenarios
 
-const accounts_file = """
-  ann 0 token-that-is-for-ann
-  bob 0 token-that-is-for-bob
-  ops 1 token-that-is-for-ops
-  """
-
-const locations: List<Str> = [
-  "--intake", "127.0.0.1:5140", "--listen", "127.0.0.1:8090", "--data", "data", "--accounts",
-  "accounts",
-]
-
-// Each customer's share is 10,000 bytes a second, and it saves up to twice 100,000.
-const usual_limits: List<Str> = ["--budget", "20000"]
-
-fn with_server(limits: List<Str> = usual_limits, scenario: fn()) {
-  with_accounts(accounts_file, limits, scenario)
+// An accounts file with these customers, and the operator ops.
+fn accounts_of(customers: [Str]) -> Text {
+  customers.map(name => "{name} 0 token-that-is-for-{name}\n").join("")
+    + "ops 1 token-that-is-for-ops\n"
 }
 
-fn with_accounts(file: Str, limits: List<Str>, scenario: fn()) {
-  scenarios.run(main, settings: locations + limits, files: [("accounts", file)], () => {
+// A server's files and options. By default ann and bob each have a share of 10,000 bytes a second,
+// and save up to twice 100,000.
+data Setup {
+  accounts: Text = accounts_of(["ann", "bob"]),
+  plans: Text? = none,
+  budget: Int = 20_000,
+  burst: Duration? = none,
+  backlog: Int? = none,
+  keep: Duration? = none,
+}
+
+// ann and bob have 10,000 bytes a second each, and cy leaves enough unused for any flood of theirs.
+const small_shares = Setup {
+  accounts: accounts_of(["ann", "bob", "cy"]),
+  plans: "cy 1000",
+  budget: 10_020_000,
+}
+
+fn Setup.arguments(self) -> List<Text> {
+  var line = "--intake 127.0.0.1:5140 --listen 127.0.0.1:8090 --data data --accounts accounts"
+  line.add(" --budget {@budget}")
+  if @plans is not none { line.add(" --plans plans") }
+  if @burst is some(burst) { line.add(" --burst {burst}") }
+  if @backlog is some(backlog) { line.add(" --backlog {backlog}") }
+  if @keep is some(keep) { line.add(" --keep {keep}") }
+  line.words().map(word => "{word}")
+}
+
+// Every scene runs in this. With `autostart: false`, it's left to call `start([])`.
+fn with_server(setup: Setup = Setup {}, autostart: Bool = true, scene: fn()) {
+  var files: List<(Str, [u8])> = [("accounts", setup.accounts.bytes)]
+  if setup.plans is some(plans) { files.push(("plans", plans.bytes)) }
+  arguments = setup.arguments()
+  scenarios.run(main, autostart, arguments.map(word => word[..]), files, () => {
     udp_connect_to("host", 5140)
-    scenario()
+    scene()
   })
+}
+
+fn expect_start_refused() {
+  since = checkpoint()
+  start([])
+  expect since.exit_codes() == [2]
 }
 
 // Sends a datagram, as a web host would.
@@ -72,7 +98,7 @@ test "a site's lines are read back in order, even after a power failure" {
 }
 
 test "the largest page arrives whole" {
-  with_server(["--budget", "1000000"], () => {
+  with_server(Setup { budget: 1_000_000 }, () => {
     for _ in 0..6 { log("ann shop info {"\n".repeat(65_490)}.") }
 
     wait(1s)
@@ -172,7 +198,7 @@ fn sign_in(connection: Str, account: Str) -> Text {
 }
 
 test "an account can't sign in on more than 64 connections, and the others are still served" {
-  with_server(["--budget", "1000000"], () => {
+  with_server(Setup { budget: 1_000_000 }, () => {
     flood("ann shop info", 6)
     wait(1s)
     for i in 0..64 { expect sign_in("ann{i}", "ann") == "OK 0" }
@@ -240,36 +266,21 @@ test "just one of several connections gets an account's last place" {
 }
 
 test "the server doesn't start with a bad accounts file" {
+  good = accounts_of(["ann", "bob"])
   file = each(
-    "ops 1 token-that-is-for-ops",
-    "{accounts_file}\nann 1 token-with-a-second-role",
-    "{accounts_file}\ncat 2 token-with-no-such-role",
-    "{accounts_file}\nops 2 token-with-no-such-role",
-    "{accounts_file}\nann 9 token-with-no-such-role",
-    "{accounts_file}\nc/t 0 token-with-a-bad-name",
+    accounts_of([]),
+    "{good}ann 1 token-with-a-second-role",
+    "{good}cat 2 token-with-no-such-role",
+    "{good}ops 2 token-with-no-such-role",
+    "{good}ann 9 token-with-no-such-role",
+    "{good}c/t 0 token-with-a-bad-name",
   )
-  scenarios.run(
-    main,
-    autostart: false,
-    settings: locations + usual_limits,
-    files: [("accounts", file)],
-    () => {
-      since = checkpoint()
-      start([])
-      expect since.exit_codes() == [2]
-    },
-  )
+  with_server(Setup { accounts: file }, autostart: false, expect_start_refused)
 }
 
 test "the server doesn't start with limits that are out of range" {
-  limits: List<Str> =
-    each(["--budget", "1"], ["--budget", "9", "--burst", "2h"], ["--budget", "9", "--keep", "0s"])
-  files = [("accounts", accounts_file.bytes)]
-  scenarios.run(main, autostart: false, settings: locations + limits, files: files, () => {
-    since = checkpoint()
-    start([])
-    expect since.exit_codes() == [2]
-  })
+  setup = each(Setup { budget: 1 }, Setup { budget: 9, burst: 2h }, Setup { budget: 9, keep: 0s })
+  with_server(setup, autostart: false, expect_start_refused)
 }
 
 // Sends lines that each cost 50,000 bytes.
@@ -350,7 +361,7 @@ data Paced { cost: Int where 50_000 <= it <= 60_000, pause_ms: Int where 0 <= it
 test "however the server's tasks are held up, a customer that keeps to its share loses nothing" (
   steps: [Paced; 6],
 ) {
-  with_server(usual_limits + ["--burst", "0s"], () => {
+  with_server(Setup { burst: 0s }, () => {
     var frozen_ms = 0
     simulate(only: [], () => {
       for step in steps {
@@ -405,7 +416,7 @@ test "operators see how many datagrams belonged to no site" {
 }
 
 test "with --keep, a marker takes the place of old lines" {
-  with_server(usual_limits + ["--keep", "1m"], () => {
+  with_server(Setup { keep: 1m }, () => {
     flood("ann shop err", 5)
     wait(50s)
     log("ann shop info recent")
@@ -448,7 +459,7 @@ test "a shutdown saves the round that's under way" {
 }
 
 test "lines wait for a full disk, and those that there's no room for get a marker" {
-  with_server(usual_limits + ["--backlog", "50000"], () => {
+  with_server(Setup { backlog: 50_000 }, () => {
     set_disk_fault(:full)
     log("ann shop info first")
     wait(1s)
@@ -494,8 +505,8 @@ fn send_from_blog(count: Size, cost: Size, times: Size) {
 }
 
 test "a customer within its share loses no line on a healthy disk, however small the backlog" {
-  (backlog, count, cost, times) = each(("10000", 20, 200, 300), ("1000000", 100, 50_000, 1))
-  with_server(["--budget", "2000000", "--backlog", backlog], () => {
+  (backlog, count, cost, times) = each((10_000, 20, 200, 300), (1_000_000, 100, 50_000, 1))
+  with_server(Setup { budget: 2_000_000, backlog }, () => {
     send_from_blog(count, cost, times)
     wait(1s)
     sent = count * times
@@ -544,7 +555,7 @@ fn lines_behind_paused_saves(pauses: [Int]) -> Int {
 
 // A pause that begins just as one round ends makes the next one end right after it.
 test "rounds that end one right after another don't make a healthy disk look behind" {
-  with_server(usual_limits + ["--backlog", "1"], () => {
+  with_server(Setup { backlog: 1 }, () => {
     host = WebHost()
     var pauses = List<Int>()
     simulate(only: [], () => {
@@ -574,7 +585,7 @@ test "rounds that end one right after another don't make a healthy disk look beh
 }
 
 test "a customer within its share has lines shed, and counted, while the disk saves nothing" {
-  with_server(["--budget", "2000000", "--backlog", "10000"], () => {
+  with_server(Setup { budget: 2_000_000, backlog: 10_000 }, () => {
     set_disk_fault(:full)
     send_from_blog(20, 200, 300)
     wait(1s)
@@ -586,11 +597,6 @@ test "a customer within its share has lines shed, and counted, while the disk sa
     expect rows.size - markers.size + lines_in_markers(rows) == 6_000
   })
 }
-
-const only_ann = """
-  ann 0 token-that-is-for-ann
-  ops 1 token-that-is-for-ops
-  """
 
 // For 125 s, sends 50 lines of cost 200 a second under each of the tags in `floods`. `rare` is told
 // of each second as it begins.
@@ -636,7 +642,7 @@ fn expect_urgent_lines(rows: [Text], severity: Str, cost: Size) {
 
 test "a site that floods keeps its rare urgent lines, and pays for them" {
   (budget, cost) = each((1_000, 1_000), (4_000, 3_000))
-  with_accounts(only_ann, ["--budget", "{budget}"], () => {
+  with_server(Setup { accounts: accounts_of(["ann"]), budget }, () => {
     flood_for_125s(["ann shop err"], (host, second) => host.send_urgent(second, "emerg", cost))
     rows = whole_log("ann", "shop")
     expect_urgent_lines(rows, "emerg", cost)
@@ -645,7 +651,7 @@ test "a site that floods keeps its rare urgent lines, and pays for them" {
 }
 
 test "rare urgent lines and a quiet site are both kept beside another flood and idle sites" {
-  with_accounts(only_ann, ["--budget", "1000"], () => {
+  with_server(Setup { accounts: accounts_of(["ann"]), budget: 1_000 }, () => {
     for i in 0..300 { log("ann idle{i} info") }
 
     wait(20s)
@@ -660,7 +666,7 @@ test "rare urgent lines and a quiet site are both kept beside another flood and 
 }
 
 test "a flood of urgent lines takes nothing from a quiet sibling or a neighbor" {
-  with_server(["--budget", "2000"], () => {
+  with_server(Setup { budget: 2_000 }, () => {
     flood_for_125s(["ann shop emerg", "bob shop debug"], (host, second) => host.send_quiet(second))
     expect outline("ann", "blog") == List.filled_by(9, i => "LINE {i + 1} T info")
     expect stored_cost(whole_log("ann", "shop")) + 9 * 500 <= 256_300
@@ -669,7 +675,7 @@ test "a flood of urgent lines takes nothing from a quiet sibling or a neighbor" 
 }
 
 test "a backlog of several batches is saved once and in order, and a restart frees no site" {
-  with_server(["--budget", "1000000"], () => {
+  with_server(Setup { budget: 1_000_000 }, () => {
     set_disk_fault(:full)
     log("ann shop info 0")
     wait(1s)
@@ -723,46 +729,16 @@ test "whatever fails, the account adds up, no line counts twice, and only a cras
   })
 }
 
-// An accounts file with these customers, and the operator ops.
-fn accounts_of(customers: [Str]) -> Text {
-  customers.map(name => "{name} 0 token-that-is-for-{name}\n").join("")
-    + "ops 1 token-that-is-for-ops\n"
-}
-
-fn settings_with_plans(budget: Str) -> List<Str> {
-  locations + ["--plans", "plans", "--budget", budget]
-}
-
-fn with_plans(customers: [Str], plans: Str, budget: Str, scenario: fn()) {
-  file = accounts_of(customers)
-  scenarios.run(
-    main,
-    settings: settings_with_plans(budget),
-    files: [("accounts", file), ("plans", plans)],
-    () => {
-      udp_connect_to("host", 5140)
-      scenario()
-    },
-  )
-}
-
 test "the server doesn't start with bad plans, with none, or with a budget below their total" {
-  (name, plans) = each(("plans", "bob 0"), ("plans", "ops 2"), ("plans", "ann 10"), ("other", ""))
-  scenarios.run(
-    main,
-    autostart: false,
-    settings: settings_with_plans("10"),
-    files: [("accounts", accounts_file), (name, plans)],
-    () => {
-      since = checkpoint()
-      start([])
-      expect since.exit_codes() == [2]
-    },
-  )
+  plans = each<Text?>("bob 0", "ops 2", "ann 10", none)
+  with_server(Setup { plans: plans else "", budget: 10 }, autostart: false, () => {
+    if plans is none { remove_file("plans") }
+    expect_start_refused()
+  })
 }
 
 test "the budget may be just the total weight" {
-  with_plans(["ann", "bob"], "ann 9", "10", () => {
+  with_server(Setup { plans: "ann 9", budget: 10 }, () => {
     expect ask("ops", "STATUS")[1].starts_with("STATUS share=1 ")
   })
 }
@@ -775,33 +751,34 @@ fn total_of(count: Str, customer: Str) -> Int {
 
 test "floods divide an idle plan's share by weight, however many sites they have" {
   set_time_limit(120s)
-  with_plans(["ann", "bob", "cy"], "ann 3\ncy 4", "80000", () => {
-    (_, halfway) = tasks.all(
-      () => {
-        host = WebHost()
-        for tick in 0..6_000 {
-          host.send("ann shop info", 10, 200)
-          for i in 0..10 { host.send("bob site{tick % 10}{i} info", 1, 200) }
+  with_server(
+    Setup { accounts: accounts_of(["ann", "bob", "cy"]), plans: "ann 3\ncy 4", budget: 80_000 },
+    () => {
+      (_, halfway) = tasks.all(
+        () => {
+          host = WebHost()
+          for tick in 0..6_000 {
+            host.send("ann shop info", 10, 200)
+            for i in 0..10 { host.send("bob site{tick % 10}{i} info", 1, 200) }
 
-          _ = tasks.sleep(10ms)
-        }
-      },
-      () => {
-        _ = tasks.sleep(29_800ms)  // Asking takes a moment.
-        (total_of("stored", "ann"), total_of("stored", "bob"))
-      },
-    )
+            _ = tasks.sleep(10ms)
+          }
+        },
+        () => {
+          _ = tasks.sleep(29_800ms)  // Asking takes a moment.
+          (total_of("stored", "ann"), total_of("stored", "bob"))
+        },
+      )
 
-    wait(1s)
-    expect 1_710_000 <= 200 * (total_of("stored", "ann") - halfway.0) <= 1_890_000
-    expect 570_000 <= 200 * (total_of("stored", "bob") - halfway.1) <= 630_000
-  })
+      wait(1s)
+      expect 1_710_000 <= 200 * (total_of("stored", "ann") - halfway.0) <= 1_890_000
+      expect 570_000 <= 200 * (total_of("stored", "bob") - halfway.1) <= 630_000
+    },
+  )
 }
 
 test "a flood that outruns the disk sheds only its own lines, and a shutdown saves the rest" {
-  with_plans(["ann", "bob", "cy"], "cy 1000", "10020000", () => {
-    send_sigterm()
-    start(settings_with_plans("10020000").map(word => "{word}") + ["--backlog", "10000"])
+  with_server(Setup { ..small_shares, backlog: 10_000 }, () => {
     set_disk_fault(:slow(30ms))
     host = WebHost()
     for _ in 0..6 {
@@ -818,16 +795,19 @@ test "a flood that outruns the disk sheds only its own lines, and a shutdown sav
 }
 
 test "an operator sees every share in order of name, and a customer only its own" {
-  with_plans(["cy", "ann", "bob"], "ann 4\ncy 2", "40000", () => {
-    expect ask("ops", "SHARES") == [
-      "OK 3",
-      "SHARE ann weight=4 share=22857 burst=228570",
-      "SHARE bob weight=1 share=5714 burst=65600",
-      "SHARE cy weight=2 share=11428 burst=114280",
-    ]
-    expect ask("bob", "SHARES") == ["OK 1", "SHARE bob weight=1 share=5714 burst=65600"]
-    expect ask("ops", "STATUS")[1].starts_with("STATUS share=5714 ")
-  })
+  with_server(
+    Setup { accounts: accounts_of(["cy", "ann", "bob"]), plans: "ann 4\ncy 2", budget: 40_000 },
+    () => {
+      expect ask("ops", "SHARES") == [
+        "OK 3",
+        "SHARE ann weight=4 share=22857 burst=228570",
+        "SHARE bob weight=1 share=5714 burst=65600",
+        "SHARE cy weight=2 share=11428 burst=114280",
+      ]
+      expect ask("bob", "SHARES") == ["OK 1", "SHARE bob weight=1 share=5714 burst=65600"]
+      expect ask("ops", "STATUS")[1].starts_with("STATUS share=5714 ")
+    },
+  )
 }
 
 // Rewrites both files, and returns the reply to ops's RELOAD.
@@ -874,7 +854,7 @@ test "a customer is added while its neighbor goes on sending, and stays signed i
 test "a removed customer's earlier lines are saved, and its log carries on when it's back" {
   with_server(() => {
     expect sign_in("admin", "ops") == "OK 0"
-    write_file("accounts", only_ann)
+    write_file("accounts", accounts_of(["ann"]))
     _ = tasks.sleep(25ms * each(0..4))  // The lines come at any point in a round.
     WebHost().send("bob blog info", 3, 100)
     expect say("admin", "RELOAD") == "OK 1\nRELOADED customers=1 added=0 removed=1\n"
@@ -893,7 +873,7 @@ test "a removed customer's earlier lines are saved, and its log carries on when 
 }
 
 test "a smaller plan's savings are cut down at once, and a larger plan's have to be saved up" {
-  with_plans(["ann", "bob"], "ann 9", "100000", () => {
+  with_server(Setup { plans: "ann 9", budget: 100_000 }, () => {
     expect reload_with(["ann", "bob"], "bob 9")[1] == "RELOADED customers=2 added=0 removed=0"
     host = WebHost()
     for name in ["ann", "bob"] { host.send("{name} shop info", 500, 1_000) }
@@ -909,7 +889,7 @@ test "a smaller plan's savings are cut down at once, and a larger plan's have to
 
 test "reloading unchanged files all through a flood takes away no protection, and adds no savings" {
   set_time_limit(120s)
-  with_accounts(only_ann, ["--budget", "1000"], () => {
+  with_server(Setup { accounts: accounts_of(["ann"]), budget: 1_000 }, () => {
     for i in 0..300 { WebHost().send("ann idle{i} info", 1, 64) }
 
     expect sign_in("admin", "ops") == "OK 0"
@@ -949,7 +929,7 @@ test "a reload of files that won't do changes nothing, and says why" {
     ("{with_cy}cy 1 token-with-a-second-role", "", "needs one role"),
     ("", "", "the file is empty"),
   )
-  with_plans(["ann", "bob"], "", "2000", () => {
+  with_server(Setup { plans: "", budget: 2_000 }, () => {
     expect sign_in("admin", "ops") == "OK 0"
     shares = say("admin", "SHARES")
     write_file("accounts", file)
@@ -963,8 +943,8 @@ test "a reload of files that won't do changes nothing, and says why" {
 }
 
 test "a second token with a role that doesn't exist is refused, and one with the same role isn't" {
-  both = "{only_ann}\nops 1 token-that-is-for-C"
-  with_accounts(both, usual_limits, () => {
+  both = "{accounts_of(["ann"])}ops 1 token-that-is-for-C"
+  with_server(Setup { accounts: both }, () => {
     log("ann shop info mine")
     expect sign_in("c", "C") == "OK 0"
     for file in [
@@ -1008,8 +988,8 @@ table Spacing | before: Str | between: Str | after: Str {
 test "a file is in force only if each of its tokens has just the role on its own line" (
   added: [(Account, Role, Spacing); 2],
 ) {
-  with_accounts(only_ann, usual_limits, () => {
-    var file = "\u{feff}# NAME ROLE TOKEN\n{only_ann}\n"
+  with_server(Setup { accounts: accounts_of(["ann"]) }, () => {
+    var file = "\u{feff}# NAME ROLE TOKEN\n{accounts_of(["ann"])}"
     for i, (account, role, spacing) in added {
       words = [account.name, role.word, "token-that-is-for-{i}"]
       file.add("{spacing.before}{words.join(spacing.between)}{spacing.after}")
@@ -1030,7 +1010,7 @@ test "a file is in force only if each of its tokens has just the role on its own
 
 test "a customer can't reload" {
   with_server(() => {
-    write_file("accounts", only_ann)
+    write_file("accounts", accounts_of(["ann"]))
     expect ask("ann", "RELOAD") == ["ERR denied"]
     expect sign_in("bob", "bob") == "OK 0"
   })
@@ -1039,10 +1019,10 @@ test "a customer can't reload" {
 fn is_closed(connection: Str) -> Bool { write_bytes(connection, "", 1ms).is_closed() }
 
 test "replacing a token closes its connections and frees their places, and leaves the others" {
-  with_accounts("{only_ann}\nann 0 token-that-is-for-A", usual_limits, () => {
+  with_server(Setup { accounts: "{accounts_of(["ann"])}ann 0 token-that-is-for-A" }, () => {
     tasks.each_index(63, i => { expect sign_in("a{i}", "A") == "OK 0" })
     expect sign_in("b", "ann") == "OK 0"
-    write_file("accounts", "{only_ann}\nann 0 token-that-is-for-C")
+    write_file("accounts", "{accounts_of(["ann"])}ann 0 token-that-is-for-C")
     expect ask("ops", "RELOAD")[1] == "RELOADED customers=1 added=0 removed=0"
     tasks.each_index(63, i => { expect is_closed("a{i}") })
     expect say("b", "SITES") == "OK 0\n"
@@ -1056,7 +1036,10 @@ test "a connection isn't answered once its token has another name or another rol
   with_server(() => {
     expect sign_in("old", "bob") == "OK 0"
     expect write_bytes("old", each("", "SIT"), 1ms).bytes().is_empty()
-    write_file("accounts", "{only_ann}\n{each("ann 0", "bob 1", "ops 1")} token-that-is-for-bob")
+    write_file(
+      "accounts",
+      "{accounts_of(["ann"])}{each("ann 0", "bob 1", "ops 1")} token-that-is-for-bob",
+    )
     expect ask("ops", "RELOAD")[0] == "OK 1"
     reply = write_bytes("old", "", 1ms)
     expect reply.is_closed() and reply.bytes().is_empty()
@@ -1064,7 +1047,7 @@ test "a connection isn't answered once its token has another name or another rol
 }
 
 test "a removed token's connection is closed in the middle of a reply" {
-  with_server(["--budget", "1000000"], () => {
+  with_server(Setup { budget: 1_000_000 }, () => {
     flood("bob shop info", 6)
     wait(1s)
     expect sign_in("slow", "bob") == "OK 0"
@@ -1078,7 +1061,7 @@ test "a removed token's connection is closed in the middle of a reply" {
 test "an operator who removes their own token gets that reply, and no other" {
   with_server(() => {
     expect sign_in("admin", "ops") == "OK 0"
-    write_file("accounts", accounts_file.replace("for-ops", "for-new"))
+    write_file("accounts", accounts_of(["ann", "bob"]).replace("for-ops", "for-new"))
     reply = simulate(only: [], () => {
       sim.set_max_delay(20ms)
       write_bytes_until("admin", "RELOAD\nSTATUS\nHELLO\n", 1s, reply => reply.is_closed())
@@ -1110,7 +1093,7 @@ test "simultaneous reloads take turns, and a token that signs in meanwhile doesn
 test "lines that waited in the socket through a pause are settled before a reload" {
   with_server(() => {
     expect sign_in("admin", "ops") == "OK 0"
-    write_file("accounts", only_ann)
+    write_file("accounts", accounts_of(["ann"]))
     simulate(only: [], () => {
       main_host().pause(3s)
       for _ in 0..3 { log("bob blog info early") }
@@ -1128,13 +1111,13 @@ test "lines that waited in the socket through a pause are settled before a reloa
 
 const five_lines: List<Str> = ["info one", "err two", "info three", "crit four", "info five"]
 
-fn with_five_lines(scenario: fn()) {
+fn with_five_lines(scene: fn()) {
   with_server(() => {
     for line in five_lines { log("ann shop {line}") }
 
     wait(1s)
     expect sign_in("own", "ann") == "OK 0"
-    scenario()
+    scene()
   })
 }
 
@@ -1212,7 +1195,7 @@ test "a trim that's refused changes nothing, and only a malformed one closes the
 }
 
 test "a trim takes in shed lines, but earns no credit and leaves LIMITED alone" {
-  with_accounts(only_ann, ["--budget", "1000"], () => {
+  with_server(Setup { accounts: accounts_of(["ann"]), budget: 1_000 }, () => {
     long = "x".repeat(59_936)
     for line in ["info {long}", "info {long}", "err {long}", "info four", "info five"] {
       log("ann shop {line}")
@@ -1238,7 +1221,7 @@ test "a trim takes in shed lines, but earns no credit and leaves LIMITED alone" 
 }
 
 test "trims and --keep add to the same marker" {
-  with_server(usual_limits + ["--keep", "60s"], () => {
+  with_server(Setup { keep: 60s }, () => {
     for line in five_lines[..3] { log("ann shop {line}") }
 
     wait(1s)
@@ -1315,15 +1298,15 @@ test "whatever fails, a trim that was confirmed lasts, and any other can be repe
 }
 
 // Has each of these sites of ann's send 4,100 lines, which take three steps to trim.
-fn with_long_logs(sites: [Str], backlog: Str = "100000000", scenario: fn()) {
-  with_server(["--budget", "100000000", "--backlog", backlog], () => {
+fn with_long_logs(sites: [Str], backlog: Int = 100_000_000, scene: fn()) {
+  with_server(Setup { budget: 100_000_000, backlog }, () => {
     for site in sites {
       WebHost().send("ann {site} info", 4_100, 64)
       wait(1s)
       expect sign_in(site, "ann") == "OK 0"
     }
 
-    scenario()
+    scene()
   })
 }
 
@@ -1334,7 +1317,7 @@ const end_of_long_log: List<Text> = [
 
 test "long trims on a slow disk don't make it fall behind for a neighbor" {
   sites: List<Str> = ["shop", "blog", "forum"]
-  with_long_logs(sites, backlog: "1", () => {
+  with_long_logs(sites, backlog: 1, () => {
     set_disk_fault(:slow(45ms))
     _ = tasks.all(
       () => tasks.each_index(3, i => {
@@ -1356,15 +1339,15 @@ table OldLogs | site_count: Int | lines_each: Int | cost: Int {
   many_sites  | 60              | 5               | 60_000
 }
 
-// The scenario starts just before those lines of ann's begin to expire.
-fn with_old_logs(logs: OldLogs, scenario: fn()) {
-  with_server(["--budget", "100000000", "--backlog", "700000", "--keep", "5s"], () => {
+// The scene starts just before those lines of ann's begin to expire.
+fn with_old_logs(logs: OldLogs, scene: fn()) {
+  with_server(Setup { budget: 100_000_000, backlog: 700_000, keep: 5s }, () => {
     expiry_begins = Clock.monotonic() + 10s
     host = WebHost()
     for i in 0..logs.site_count { host.send("ann site{i} info", logs.lines_each, logs.cost) }
 
     wait(expiry_begins - Clock.monotonic() - 500ms)
-    scenario()
+    scene()
   })
 }
 
@@ -1391,9 +1374,7 @@ test "whatever expires, it doesn't make a slow disk fall behind for a neighbor" 
 
 test "expiry goes faster than saving, even in a flood that never leaves the disk idle" {
   set_time_limit(120s)
-  with_plans(["ann", "bob", "cy"], "cy 1000", "10020000", () => {
-    send_sigterm()
-    start(settings_with_plans("10020000").map(word => "{word}") + ["--keep", "5s"])
+  with_server(Setup { ..small_shares, keep: 5s }, () => {
     expiry_begins = Clock.monotonic() + 10s
     host = WebHost()
     for _ in 0..3 {
@@ -1409,7 +1390,7 @@ test "expiry goes faster than saving, even in a flood that never leaves the disk
     }
 
     kill()
-    start(settings_with_plans("10020000").map(word => "{word}"))
+    start(small_shares.arguments())
     expect 8_000 <= total_of("stored", "bob") <= total_of("expired", "ann") + 6_000 < 36_000
   })
 }
@@ -1500,9 +1481,9 @@ fn unique_message(customer: Str, number: Int) -> Text {
 }
 
 // Gives each of them but bob three lines in one of the store's files, flips a bit in one
-// of those, and starts the server again. bob has no log yet.
-fn with_damage(victim: Str, number: Int, limits: List<Str>, scenario: fn()) {
-  with_accounts(accounts_of(four_names + ["zed"]), ["--budget", "1000000000"], () => {
+// of those, and starts the server again with these options. bob has no log yet.
+fn with_damage(victim: Str, number: Int, setup: Setup, scene: fn()) {
+  with_server(Setup { accounts: accounts_of(four_names + ["zed"]), budget: 1_000_000_000 }, () => {
     sim.allow_panics(1_000)  // That's how the store stops a task that reads a damaged row.
     for customer in four_names.filter(name => name != "bob") {
       for i in 1..=3 { log("{customer} shop info {unique_message(customer, i)}") }
@@ -1514,8 +1495,8 @@ fn with_damage(victim: Str, number: Int, limits: List<Str>, scenario: fn()) {
     send_sigterm()
     text = unique_message(victim, number)
     expect main_host().edit_disk(disk => flip_bit(edit disk.files, text))
-    start((locations + limits).map(word => "{word}"))
-    scenario()
+    start(setup.arguments())
+    scene()
   })
 }
 
@@ -1536,7 +1517,7 @@ fn flip_bit(edit files: Map<Text, List<u8>>, text: Str) -> Bool {
 test "wherever a row is damaged, new lines are saved, and other logs are read and trimmed" {
   set_time_limit(120s)
   (victim, number) = each(("ann", 1), ("ann", 3), ("cy", 1), ("cy", 2), ("dan", 3))
-  with_damage(victim, number, ["--budget", "1000000", "--burst", "0s"], () => {
+  with_damage(victim, number, Setup { budget: 1_000_000, burst: 0s }, () => {
     since = checkpoint()
     for customer in four_names {
       had = if customer == "bob" { 0 } else { 3 }
@@ -1566,7 +1547,7 @@ test "wherever a row is damaged, new lines are saved, and other logs are read an
     bobs = whole_log("bob", "shop")
     send_sigterm()
     expect since.exit_codes() == [0]
-    start((locations + usual_limits).map(word => "{word}"))
+    start(Setup {}.arguments())
     expect whole_log("bob", "shop") == bobs
   })
 }
@@ -1574,7 +1555,7 @@ test "wherever a row is damaged, new lines are saved, and other logs are read an
 test "wherever a row is damaged, other logs expire" {
   set_time_limit(120s)
   (victim, number) = each(("ann", 1), ("ann", 3), ("cy", 1), ("cy", 2), ("dan", 3))
-  with_damage(victim, number, ["--budget", "1000000", "--keep", "5s"], () => {
+  with_damage(victim, number, Setup { budget: 1_000_000, keep: 5s }, () => {
     since = checkpoint()
     for customer in four_names { log("{customer} shop info new") }
 
