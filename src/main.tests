@@ -1,24 +1,29 @@
-// These tests run the real main on a simulated network, disk and clock.
+// A scene is a test that runs the real main on a simulated network, disk and clock. This file
+// starts the server for all of them, and tests its settings. The others are in scenes/, by subject,
+// and each file there says which of NOTES.md's rules it covers.
 import codec
 import random
 import sim
-import tasks
 import server/scenarios {
   checkpoint, close, kill, main_host, power_loss, remove_file, send_sigterm, set_disk_fault, start,
   udp_connect_to, wait, write_bytes, write_bytes_until, write_file,
+}
+import ./scenes/helpers {
+  Account, WebHost, ask, flood, is_closed, lines_in_markers, log, outline, reload_with, say,
+  send_from_blog, sign_in, total_of, whole_log,
 }
 
 with scenarios
 
 // An accounts file with these customers, and the operator ops.
-fn accounts_of(customers: [Str]) -> Text {
+pub fn accounts_of(customers: [Str]) -> Text {
   customers.map(name => "{name} 0 token-that-is-for-{name}\n").join("")
     + "ops 1 token-that-is-for-ops\n"
 }
 
 // A server's files and options. By default ann and bob each have a share of 10,000 bytes a second,
 // and save up to twice 100,000.
-data Setup {
+pub data Setup {
   accounts: Text = accounts_of(["ann", "bob"]),
   plans: Text? = none,
   budget: Int = 20_000,
@@ -28,13 +33,13 @@ data Setup {
 }
 
 // ann and bob have 10,000 bytes a second each, and cy leaves enough unused for any flood of theirs.
-const small_shares = Setup {
+pub const small_shares = Setup {
   accounts: accounts_of(["ann", "bob", "cy"]),
   plans: "cy 1000",
   budget: 10_020_000,
 }
 
-fn Setup.arguments(self) -> List<Text> {
+pub fn Setup.arguments(self) -> List<Text> {
   var line = "--intake 127.0.0.1:5140 --listen 127.0.0.1:8090 --data data --accounts accounts"
   line.add(" --budget {@budget}")
   if @plans is not none { line.add(" --plans plans") }
@@ -45,7 +50,7 @@ fn Setup.arguments(self) -> List<Text> {
 }
 
 // Every scene runs in this. With `autostart: false`, it's left to call `start([])`.
-fn with_server(setup: Setup = Setup {}, autostart: Bool = true, scene: fn()) {
+pub fn with_server(setup: Setup = Setup {}, autostart: Bool = true, scene: fn()) {
   var files: List<(Str, [u8])> = [("accounts", setup.accounts.bytes)]
   if setup.plans is some(plans) { files.push(("plans", plans.bytes)) }
   arguments = setup.arguments()
@@ -59,23 +64,6 @@ fn expect_start_refused() {
   since = checkpoint()
   start([])
   expect since.exit_codes() == [2]
-}
-
-// Sends a datagram, as a web host would.
-fn log(datagram: Str) { _ = write_bytes("host", datagram, 1ms) }
-
-// Signs in, sends a command, and returns the lines of its reply. Each time in them is replaced by
-// T.
-fn ask(name: Str, command: Str) -> List<Text> {
-  expect write_bytes(name, "AUTH token-that-is-for-{name}\n", 10s).bytes() == "OK 0\n"
-  reply = write_bytes(name, "{command}\n", 10s).bytes().utf8_lossy()
-  close(name)
-  reply.lines().map(row => row.words().map(word => without_time(word)).join(" "))
-}
-
-fn without_time(word: Str) -> Text {
-  if not word.ends_with("Z") { return word }
-  if word.cut('=') is (name, some(_)) { "{name}=T" } else { "T" }
 }
 
 test "a site's lines are read back in order, even after a power failure" {
@@ -191,12 +179,6 @@ test "a line that isn't a command closes the connection" {
   })
 }
 
-// Opens a connection, and returns the reply to its AUTH.
-fn sign_in(connection: Str, account: Str) -> Text {
-  reply = write_bytes(connection, "AUTH token-that-is-for-{account}\n", 1s)
-  "{reply.bytes().utf8_lossy().trim_end()}{if reply.is_closed() { ", closed" } else { "" }}"
-}
-
 test "an account can't sign in on more than 64 connections, and the others are still served" {
   with_server(Setup { budget: 1_000_000 }, () => {
     flood("ann shop info", 6)
@@ -217,7 +199,6 @@ test "an account can't sign in on more than 64 connections, and the others are s
   })
 }
 
-type Account = ann | ops
 type ReaderStep = signs_in | gives_wrong_token | hangs_up | sends_nonsense | sends_too_much
 
 test "however connections come and go, each account has 64 places of its own" (
@@ -281,20 +262,6 @@ test "the server doesn't start with a bad accounts file" {
 test "the server doesn't start with limits that are out of range" {
   setup = each(Setup { budget: 1 }, Setup { budget: 9, burst: 2h }, Setup { budget: 9, keep: 0s })
   with_server(setup, autostart: false, expect_start_refused)
-}
-
-// Sends lines that each cost 50,000 bytes.
-fn flood(tags: Str, count: Int) {
-  for _ in 0..count { log("{tags} {"x".repeat(50_000 - 64)}") }
-}
-
-// The rows of a site's log, with each long message cut short.
-fn outline(name: Str, site: Str) -> List<Text> {
-  ask(name, "READ {site}")[1..].map(row => row.trim_end_chars("x").trim_end())
-}
-
-fn lines_in_markers(rows: [Text]) -> Int {
-  rows.sum(row => row.words().get(2)?.strip_prefix("count=")?.to_int() else 0)
 }
 
 test "a flood leaves a marker where its lines were shed, and its neighbors lose nothing" {
@@ -479,31 +446,6 @@ test "lines wait for a full disk, and those that there's no room for get a marke
   })
 }
 
-// A web host that can send many lines at one moment, where `log` takes 25 ms for each.
-type WebHost { socket: net.Socket }
-
-fn WebHost.new() -> WebHost {
-  :ok(socket) = Udp.connect("127.0.0.1", 5140) else panic("the simulated network has room")
-  WebHost { socket }
-}
-
-fn WebHost.send(self, tags: Str, count: Size, cost: Size) {
-  datagram = "{tags} {"x".repeat(cost - 64)}"
-  for _ in 0..count {
-    expect Udp.write(@socket, datagram) is :sent
-    _ = tasks.sleep(0s)  // The server reads it, so the socket's buffer doesn't overflow.
-  }
-}
-
-// Has bob's blog send `count` lines of this cost at once, every 10 ms.
-fn send_from_blog(count: Size, cost: Size, times: Size) {
-  host = WebHost()
-  for _ in 0..times {
-    host.send("bob blog info", count, cost)
-    _ = tasks.sleep(10ms)
-  }
-}
-
 test "a customer within its share loses no line on a healthy disk, however small the backlog" {
   (backlog, count, cost, times) = each((10_000, 20, 200, 300), (1_000_000, 100, 50_000, 1))
   with_server(Setup { budget: 2_000_000, backlog }, () => {
@@ -620,16 +562,6 @@ fn WebHost.send_quiet(self, second: Int) {
   if second >= 35 and second % 10 == 5 { @send("ann blog info", 1, 500) }
 }
 
-// Every row of a log, with no messages cut short.
-fn whole_log(name: Str, site: Str) -> List<Text> {
-  var rows = List<Text>()
-  loop {
-    page = ask(name, "READ {site} {rows.last()?.words().get(1) else "0"}")[1..]
-    if page.is_empty() { return rows }
-    rows.extend(page)
-  }
-}
-
 fn stored_cost(rows: [Text]) -> Int {
   rows.sum(row => if row.words().list() is ["LINE", _, _, _, text] { 64 + text.size } else { 0 })
 }
@@ -743,12 +675,6 @@ test "the budget may be just the total weight" {
   })
 }
 
-// Adds up one of the counts in a customer's `SITES`.
-fn total_of(count: Str, customer: Str) -> Int {
-  ask("ops", "SITES {customer}")
-    .sum(row => row.words().filter_map(word => word.strip_prefix("{count}=")?.to_int()).sum())
-}
-
 test "floods divide an idle plan's share by weight, however many sites they have" {
   set_time_limit(120s)
   with_server(
@@ -808,18 +734,6 @@ test "an operator sees every share in order of name, and a customer only its own
       expect ask("ops", "STATUS")[1].starts_with("STATUS share=5714 ")
     },
   )
-}
-
-// Rewrites both files, and returns the reply to ops's RELOAD.
-fn reload_with(customers: [Str], plans: Str = "") -> List<Text> {
-  write_file("accounts", accounts_of(customers))
-  write_file("plans", plans)
-  ask("ops", "RELOAD")
-}
-
-// Sends a command on a connection that's open, and returns its reply.
-fn say(connection: Str, command: Str) -> Text {
-  write_bytes(connection, "{command}\n", 10s).bytes().utf8_lossy()
 }
 
 test "a customer is added while its neighbor goes on sending, and stays signed in" {
@@ -1015,8 +929,6 @@ test "a customer can't reload" {
     expect sign_in("bob", "bob") == "OK 0"
   })
 }
-
-fn is_closed(connection: Str) -> Bool { write_bytes(connection, "", 1ms).is_closed() }
 
 test "replacing a token closes its connections and frees their places, and leaves the others" {
   with_server(Setup { accounts: "{accounts_of(["ann"])}ann 0 token-that-is-for-A" }, () => {
