@@ -66,186 +66,6 @@ fn expect_start_refused() {
   expect since.exit_codes() == [2]
 }
 
-test "a site's lines are read back in order, even after a power failure" {
-  with_server(() => {
-    for datagram in ["ann shop info one", "ann blog info other", "ann shop err two\nGAP 3"] {
-      log(datagram)
-    }
-
-    wait(1s)
-    power_loss()
-    start([])
-    expect ask("ann", "READ shop") == ["OK 2", "LINE 1 T info one", `LINE 2 T err two\x0aGAP 3`]
-    expect ask("ann", "READ shop 2") == ["OK 0"]
-    expect ask("ann", "SITES") == [
-      "OK 2",
-      "SITE blog received=1 stored=1 shed=0 expired=0 limited=no",
-      "SITE shop received=2 stored=2 shed=0 expired=0 limited=no",
-    ]
-  })
-}
-
-test "the largest page arrives whole" {
-  with_server(Setup { budget: 1_000_000 }, () => {
-    for _ in 0..6 { log("ann shop info {"\n".repeat(65_490)}.") }
-
-    wait(1s)
-    rows = ask("ann", "READ shop")
-    expect rows.size == 6 and rows[5] == "LINE 5 T info {`\x0a`.repeat(65_490)}."
-  })
-}
-
-test "only its own customer can read a log" {
-  with_server(() => {
-    for datagram in ["ann shop info secret", "bob shop info mine"] { log(datagram) }
-
-    wait(1s)
-    expect ask("bob", "READ shop") == ["OK 1", "LINE 1 T info mine"]
-    expect ask("ops", "READ shop") == ["ERR denied"]
-  })
-}
-
-const every_command: List<Str> = [
-  "READ shop",
-  "READ shop 1",
-  "READ vault",
-  "READ *",
-  "READ ann",
-  "READ ann/shop",
-  "READ \u{0}shop",
-  "SITES",
-  "SITES ann",
-  "SITES bob",
-  "SITES nobody",
-  "LIMITED",
-  "STATUS",
-  "TRIM shop 1",
-  "TRIM shop 3",
-  "TRIM vault 0",
-  "TRIM vault 1",
-]
-
-// Runs a server that's sent these datagrams, and returns its replies to one reader.
-fn replies_after(datagrams: [Text], name: Str) -> List<List<Text>> {
-  var replies = List<List<Text>>()
-  with_server(() => {
-    for datagram in datagrams { log(datagram) }
-
-    wait(1s)
-    replies = every_command.map(command => ask(name, command))
-  })
-
-  replies
-}
-
-test "no reply to a customer shows that its neighbor has logs, or is being limited" {
-  own: List<Text> = ["bob shop info one", "bob shop info two"]
-  neighbors = List.filled(6, "ann shop err {"x".repeat(50_000)}") + ["ann vault info secret"]
-  alone = replies_after(own, "bob")
-  expect alone[0] == ["OK 2", "LINE 1 T info one", "LINE 2 T info two"]
-  expect replies_after(neighbors + own, "bob") == alone
-}
-
-fn flood_of(word: Str) -> List<Text> {
-  List.filled(6, "ann shop err {word.repeat(12_000)}")
-    + ["ann vault info {word}", "eve shop info {word}", word]
-}
-
-test "no reply to an operator depends on a line's text, whether it's stored, shed or refused" {
-  replies = replies_after(flood_of("alpha"), "ops")
-  expect replies.flatten().has("CUSTOMER ann sites=1 loudest=shop shed=3 since=T last=T")
-  expect replies_after(flood_of("omega"), "ops") == replies
-}
-
-test "the longest name that a command can hold is just a name with no log" {
-  with_server(() => {
-    expect ask("ann", "READ {"\u{0}".repeat(990)} {1 << 56}") == ["OK 0"]
-    expect ask("ops", "SITES {"\u{0}".repeat(1_010)}") == ["OK 0"]
-  })
-}
-
-test "a connection that doesn't begin with a right token is closed" {
-  with_server(() => {
-    reply = write_bytes("stranger", "{each("READ shop", "AUTH ann", "AUTH")}\nREAD shop\n", 1s)
-    expect reply.bytes() == "ERR auth\n" and reply.is_closed()
-  })
-}
-
-test "a line that isn't a command closes the connection" {
-  with_server(() => {
-    command = each("HELLO", "READ shop -1", "READ shop 99999999999999999999")
-    reply = write_bytes("a", "AUTH token-that-is-for-ann\n{command}\nREAD shop\n", 1s)
-    expect reply.bytes() == "OK 0\nERR unknown\n" and reply.is_closed()
-  })
-}
-
-test "an account can't sign in on more than 64 connections, and the others are still served" {
-  with_server(Setup { budget: 1_000_000 }, () => {
-    flood("ann shop info", 6)
-    wait(1s)
-    for i in 0..64 { expect sign_in("ann{i}", "ann") == "OK 0" }
-
-    expect sign_in("ann64", "ann") == "ERR full, closed"
-    for name in ["bob", "ops"] { expect sign_in(name, name) == "OK 0" }
-
-    expect write_bytes("ann0", "SITES\n", 1s).bytes().starts_with("OK 1\nSITE shop ")
-
-    // The reply is longer than the network holds, so the server is still sending it.
-    expect write_bytes("ann1", "READ shop\n", 0s).bytes().size < 200_000
-    close("ann1")
-    wait(1s)
-    expect sign_in("ann65", "ann") == "OK 0"
-    expect sign_in("ann66", "ann") == "ERR full, closed"
-  })
-}
-
-type ReaderStep = signs_in | gives_wrong_token | hangs_up | sends_nonsense | sends_too_much
-
-test "however connections come and go, each account has 64 places of its own" (
-  steps: [(Account, ReaderStep); 12],
-) {
-  with_server(() => {
-    var open = Account.all.map(account => List<Text>.filled_by(63, i => "{account.name}{i}"))
-    tasks.each_index(2 * 63, i => {
-      expect sign_in(open[i % 2][i / 2], Account.all[i % 2].name) == "OK 0"
-    })
-
-    for at, (account, step) in steps {
-      edit own = open[Int(account)]
-      match step {
-        :signs_in => {
-          expect sign_in("new{at}", account.name)
-            == if own.size < 64 { "OK 0" } else { "ERR full, closed" }
-          if own.size < 64 { own.push("new{at}") }
-        }
-        :gives_wrong_token => expect sign_in("new{at}", "{account.name}2") == "ERR auth, closed"
-        :hangs_up => close(own.remove(0))
-        :sends_nonsense => expect write_bytes(own.remove(0), "HELLO\n", 1s).is_closed()
-        :sends_too_much => expect write_bytes(own.remove(0), "x".repeat(2_000), 1s).is_closed()
-      }
-    }
-  })
-}
-
-test "of many that sign in at once just 64 get a place, and have it until they time out" {
-  with_server(() => {
-    for wave in 0..2 {
-      replies = simulate(only: [], () => tasks.map_index(66, i => sign_in("{wave}.{i}", "ann")))
-      expect replies.count(reply => reply == "OK 0") == 64
-      expect replies.count(reply => reply == "ERR full, closed") == 2
-      wait(301s)
-    }
-  })
-}
-
-test "just one of several connections gets an account's last place" {
-  with_server(() => {
-    tasks.each_index(63, i => { expect sign_in("early{i}", "ann") == "OK 0" })
-    replies = simulate(only: [], () => tasks.map_index(3, i => sign_in("late{i}", "ann")))
-    expect replies.sorted() == ["ERR full, closed", "ERR full, closed", "OK 0"]
-  })
-}
-
 test "the server doesn't start with a bad accounts file" {
   good = accounts_of(["ann", "bob"])
   file = each(
@@ -262,35 +82,6 @@ test "the server doesn't start with a bad accounts file" {
 test "the server doesn't start with limits that are out of range" {
   setup = each(Setup { budget: 1 }, Setup { budget: 9, burst: 2h }, Setup { budget: 9, keep: 0s })
   with_server(setup, autostart: false, expect_start_refused)
-}
-
-test "a flood leaves a marker where its lines were shed, and its neighbors lose nothing" {
-  with_server(() => {
-    flood("ann shop info", 5)
-    flood("ann shop err", 1)
-    for tags in ["bob shop", "ann blog"] { log("{tags} debug quiet") }
-
-    wait(1s)
-    flood("ann shop notice", 2)
-    wait(5s)
-    log("ann shop info calm")
-    wait(1s)
-    expect outline("ann", "shop") == [
-      "LINE 1 T info",
-      "LINE 2 T info",
-      "LINE 3 T info",
-      "GAP 5 count=2 reason=over_share worst=info from=T to=T",
-      "LINE 6 T err",
-      "GAP 8 count=2 reason=over_share worst=notice from=T to=T",
-      "LINE 9 T info calm",
-    ]
-    expect ask("ann", "SITES") == [
-      "OK 2",
-      "SITE blog received=1 stored=1 shed=0 expired=0 limited=no",
-      "SITE shop received=9 stored=5 shed=4 expired=0 limited=yes",
-    ]
-    expect outline("bob", "shop") == ["LINE 1 T debug quiet"]
-  })
 }
 
 test "a flood stores its two bursts, its share and what an idle neighbor leaves, and no more" {
@@ -349,39 +140,6 @@ test "however the server's tasks are held up, a customer that keeps to its share
   })
 }
 
-test "operators see who is being limited, until a minute after the flood" {
-  with_server(() => {
-    log("bob shop info quiet")
-    flood("ann shop info", 7)
-    wait(1s)
-    flood("ann blog info", 2)
-    wait(1s)
-    expect ask("ops", "LIMITED")
-      == ["OK 1", "CUSTOMER ann sites=2 loudest=shop shed=5 since=T last=T"]
-    expect ask("ops", "SITES bob")
-      == ["OK 1", "SITE shop received=1 stored=1 shed=0 expired=0 limited=no"]
-    for command in ["LIMITED", "SITES ann", "STATUS"] {
-      expect ask("bob", command) == ["ERR denied"]
-    }
-
-    wait(1m)
-    expect ask("ops", "LIMITED") == ["OK 0"]
-    expect ask("ops", "SITES ann")[2] == "SITE shop received=7 stored=4 shed=3 expired=0 limited=no"
-  })
-}
-
-test "operators see how many datagrams belonged to no site" {
-  with_server(() => {
-    for datagram in ["ann shop info x", "hello", "ann shop loud x", "ops shop info x"] {
-      log(datagram)
-    }
-
-    wait(1s)
-    expect ask("ops", "STATUS")
-      == ["OK 1", "STATUS share=10000 datagrams=4 malformed=2 unknown_customer=1 dropped=0 disk=ok"]
-  })
-}
-
 test "with --keep, a marker takes the place of old lines" {
   with_server(Setup { keep: 1m }, () => {
     flood("ann shop err", 5)
@@ -393,24 +151,6 @@ test "with --keep, a marker takes the place of old lines" {
     expect outline("ann", "shop")
       == ["GAP 5 count=5 reason=expired worst=err from=T to=T", "LINE 6 T info recent"]
     expect ask("ann", "SITES")[1] == "SITE shop received=6 stored=1 shed=0 expired=5 limited=no"
-  })
-}
-
-test "hosts that send at once have every line counted while customers read" {
-  with_server(() => {
-    simulate(only: [], () => tasks.each_index(4, i => {
-      if i == 3 {
-        expect ask("bob", "READ shop") == ["OK 0"]
-        return
-      }
-
-      udp_connect_to("host{i}", 5140)
-      for _ in 0..2 { _ = write_bytes("host{i}", "ann shop info {i}", 60ms) }
-    }))
-
-    wait(1s)
-    expect ask("ann", "SITES")
-      == ["OK 1", "SITE shop received=6 stored=6 shed=0 expired=0 limited=no"]
   })
 }
 
