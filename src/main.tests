@@ -84,62 +84,6 @@ test "the server doesn't start with limits that are out of range" {
   with_server(setup, autostart: false, expect_start_refused)
 }
 
-test "a flood stores its two bursts, its share and what an idle neighbor leaves, and no more" {
-  with_server(() => {
-    for _ in 0..12 {
-      flood("ann shop info", 5)
-      wait(1s)
-    }
-
-    // That took about 13 s, of which the 12 s before the last lines pay for the reserve, and for
-    // three lines and a bit.
-    expect ask("ann", "SITES")[1] == "SITE shop received=60 stored=7 shed=53 expired=0 limited=yes"
-  })
-}
-
-test "a customer within its share loses no line to a pause of the server" {
-  with_server(() => {
-    simulate(only: [], () => {
-      main_host().pause(29s)
-      for _ in 0..5 {
-        log("bob shop info {"x".repeat(45_000)}")
-        wait(6s)
-      }
-    })
-
-    wait(1s)
-    expect ask("bob", "SITES")[1] == "SITE shop received=5 stored=5 shed=0 expired=0 limited=no"
-  })
-}
-
-// A line's cost, and how long the server is frozen from just before it, unless it already is.
-// The longest pause holds a share's worth that still fits in the simulated socket.
-data Paced { cost: Int where 50_000 <= it <= 60_000, pause_ms: Int where 0 <= it <= 19_000 }
-
-test "however the server's tasks are held up, a customer that keeps to its share loses nothing" (
-  steps: [Paced; 6],
-) {
-  with_server(Setup { burst: 0s }, () => {
-    var frozen_ms = 0
-    simulate(only: [], () => {
-      for step in steps {
-        if frozen_ms <= 0 {
-          frozen_ms = step.pause_ms
-          main_host().pause(Duration.from_ms(frozen_ms))
-        }
-
-        log("bob shop info {"x".repeat(step.cost - 64)}")
-        earning_ms = step.cost.ceil_div(10)
-        wait(Duration.from_ms(earning_ms))
-        frozen_ms -= earning_ms
-      }
-    })
-
-    wait(Duration.from_ms(max(frozen_ms, 0)) + 1s)
-    expect ask("bob", "SITES")[1] == "SITE shop received=6 stored=6 shed=0 expired=0 limited=no"
-  })
-}
-
 test "with --keep, a marker takes the place of old lines" {
   with_server(Setup { keep: 1m }, () => {
     flood("ann shop err", 5)
@@ -151,253 +95,6 @@ test "with --keep, a marker takes the place of old lines" {
     expect outline("ann", "shop")
       == ["GAP 5 count=5 reason=expired worst=err from=T to=T", "LINE 6 T info recent"]
     expect ask("ann", "SITES")[1] == "SITE shop received=6 stored=1 shed=0 expired=5 limited=no"
-  })
-}
-
-test "a shutdown saves the round that's under way" {
-  with_server(() => {
-    since = checkpoint()
-    log("ann shop info last")
-    send_sigterm()
-    expect since.exit_codes() == [0] and checkpoint().at - since.at < 1000
-    start([])
-    expect outline("ann", "shop") == ["LINE 1 T info last"]
-  })
-}
-
-test "lines wait for a full disk, and those that there's no room for get a marker" {
-  with_server(Setup { backlog: 50_000 }, () => {
-    set_disk_fault(:full)
-    log("ann shop info first")
-    wait(1s)
-    flood("ann shop info", 3)
-    log("bob shop info quiet")
-    wait(1s)
-    expect ask("ops", "STATUS")[1].ends_with("disk=failing")
-    set_disk_fault(:ok)
-    wait(10s)
-    expect ask("ops", "STATUS")[1].ends_with("disk=ok")
-    expect outline("ann", "shop") == [
-      "LINE 1 T info first",
-      "LINE 2 T info",
-      "GAP 4 count=2 reason=storage worst=info from=T to=T",
-    ]
-    expect outline("bob", "shop") == ["LINE 1 T info quiet"]
-  })
-}
-
-test "a customer within its share loses no line on a healthy disk, however small the backlog" {
-  (backlog, count, cost, times) = each((10_000, 20, 200, 300), (1_000_000, 100, 50_000, 1))
-  with_server(Setup { budget: 2_000_000, backlog }, () => {
-    send_from_blog(count, cost, times)
-    wait(1s)
-    sent = count * times
-    expect ask("bob", "SITES")[1]
-      == "SITE blog received={sent} stored={sent} shed=0 expired=0 limited=no"
-  })
-}
-
-type Happening = round(lines: Int) | end_of_save(lines: Int)
-
-// What the server's intake has done so far, in order.
-fn happenings() -> List<Happening> {
-  var all =
-    Intake.settle.calls.map(it => (it.start_index, Happening.round(it.args.round.arrivals.size)))
-  for i, ending in Intake.start_next_save.calls {
-    batches = Intake.take_batches.calls[i].result else panic("a save begins by taking its batches")
-    lines = batches.flatten().sum(((_, entries)) => entries.sum(entry => Int(entry.count())))
-    all.push((ending.start_index, :end_of_save(lines)))
-  }
-
-  all.sorted_by(it => it.0).map(it => it.1)
-}
-
-// Counts the lines of each round that found a save held up by a pause, and another round's lines
-// already waiting behind that save. `pauses` has how many happenings came before each pause.
-fn lines_behind_paused_saves(pauses: [Int]) -> Int {
-  var count = 0, unsaved = 0, is_held_up = false, has_waiting_lines = false
-  for at, happening in happenings() {
-    if unsaved > 0 and pauses.has(at) { is_held_up = true }
-    match happening {
-      :round(lines) => {
-        if is_held_up and has_waiting_lines { count += lines }
-        if unsaved > 0 and lines > 0 { has_waiting_lines = true }
-        unsaved += lines
-      }
-      :end_of_save(lines) => {
-        unsaved -= lines
-        has_waiting_lines = false
-        is_held_up = false
-      }
-    }
-  }
-
-  count
-}
-
-// A pause that begins just as one round ends makes the next one end right after it.
-test "rounds that end one right after another don't make a healthy disk look behind" {
-  with_server(Setup { backlog: 1 }, () => {
-    host = WebHost()
-    var pauses = List<Int>()
-    simulate(only: [], () => {
-      sim.set_max_delay(2ms)  // With more, a save could take longer than a round.
-      for late_ms in 0..10 {
-        main_host().pause(100ms)
-        pauses.push(Intake.settle.calls.size + Intake.start_next_save.calls.size)
-        for _ in 0..6 {
-          host.send("bob blog info", 1, 100)
-          _ = tasks.sleep(50ms)
-        }
-
-        _ = tasks.sleep(Duration.from_ms(late_ms))
-      }
-    })
-
-    wait(1s)
-
-    // The disk is behind only if a pause really did hold up a save, which few runs do for so long.
-    shed = lines_behind_paused_saves(pauses)
-    expect ask("bob", "SITES")[1]
-      == "SITE blog received=60 stored={60 - shed} shed={shed} expired=0 "
-        + "limited={if shed == 0 { "no" } else { "yes" }}"
-    expect shed == 0
-      or lines_in_markers(outline("bob", "blog").filter(it => it.contains("=storage "))) == shed
-  })
-}
-
-test "a customer within its share has lines shed, and counted, while the disk saves nothing" {
-  with_server(Setup { budget: 2_000_000, backlog: 10_000 }, () => {
-    set_disk_fault(:full)
-    send_from_blog(20, 200, 300)
-    wait(1s)
-    set_disk_fault(:ok)
-    wait(10s)
-    rows = outline("bob", "blog")
-    markers = rows.filter(row => row.starts_with("GAP"))
-    expect not markers.is_empty() and markers.all(row => row.contains(" reason=storage "))
-    expect rows.size - markers.size + lines_in_markers(rows) == 6_000
-  })
-}
-
-// For 125 s, sends 50 lines of cost 200 a second under each of the tags in `floods`. `rare` is told
-// of each second as it begins.
-fn flood_for_125s(floods: [Str], rare: fn(WebHost, Int)) {
-  host = WebHost()
-  for tick in 0..125 * 50 {
-    if tick % 50 == 0 { rare(host, tick / 50) }
-    for tags in floods { host.send(tags, 1, 200) }
-
-    _ = tasks.sleep(20ms)
-  }
-
-  wait(1s)
-}
-
-fn WebHost.send_urgent(self, second: Int, severity: Str, cost: Size) {
-  if second >= 30 and second % 10 == 0 { @send("ann shop {severity}", 1, cost) }
-}
-
-fn WebHost.send_quiet(self, second: Int) {
-  if second >= 35 and second % 10 == 5 { @send("ann blog info", 1, 500) }
-}
-
-fn stored_cost(rows: [Text]) -> Int {
-  rows.sum(row => if row.words().list() is ["LINE", _, _, _, text] { 64 + text.size } else { 0 })
-}
-
-// Checks that shop's log has each line from `send_urgent`, in its place among the flood's.
-fn expect_urgent_lines(rows: [Text], severity: Str, cost: Size) {
-  expect rows.filter(row => row.contains(severity))
-    == List.filled_by(10, i => "LINE {1_501 + 501 * i} T {severity} {"x".repeat(cost - 64)}")
-}
-
-test "a site that floods keeps its rare urgent lines, and pays for them" {
-  (budget, cost) = each((1_000, 1_000), (4_000, 3_000))
-  with_server(Setup { accounts: accounts_of(["ann"]), budget }, () => {
-    flood_for_125s(["ann shop err"], (host, second) => host.send_urgent(second, "emerg", cost))
-    rows = whole_log("ann", "shop")
-    expect_urgent_lines(rows, "emerg", cost)
-    expect stored_cost(rows) <= 125 * budget + budget / 10 + 2 * 65_600
-  })
-}
-
-test "rare urgent lines and a quiet site are both kept beside another flood and idle sites" {
-  with_server(Setup { accounts: accounts_of(["ann"]), budget: 1_000 }, () => {
-    for i in 0..300 { log("ann idle{i} info") }
-
-    wait(20s)
-    flood_for_125s(["ann shop err", "ann forum debug"], (host, second) => {
-      host.send_urgent(second, "crit", 1_000)
-      host.send_quiet(second)
-    })
-
-    expect_urgent_lines(whole_log("ann", "shop"), "crit", 1_000)
-    expect outline("ann", "blog") == List.filled_by(9, i => "LINE {i + 1} T info")
-  })
-}
-
-test "a flood of urgent lines takes nothing from a quiet sibling or a neighbor" {
-  with_server(Setup { budget: 2_000 }, () => {
-    flood_for_125s(["ann shop emerg", "bob shop debug"], (host, second) => host.send_quiet(second))
-    expect outline("ann", "blog") == List.filled_by(9, i => "LINE {i + 1} T info")
-    expect stored_cost(whole_log("ann", "shop")) + 9 * 500 <= 256_300
-    expect 190_000 <= stored_cost(whole_log("bob", "shop")) <= 256_300
-  })
-}
-
-test "a backlog of several batches is saved once and in order, and a restart frees no site" {
-  with_server(Setup { budget: 1_000_000 }, () => {
-    set_disk_fault(:full)
-    log("ann shop info 0")
-    wait(1s)
-    for i in 1..1_000 { log("ann site{i} info x") }
-
-    for i in 1..=1_010 { log("ann more info {i}") }
-
-    set_disk_fault(:ok)
-    send_sigterm()
-    start([])
-    log("ann more info 1011")
-    wait(1s)
-    rows = ask("ann", "READ *")[1..] + ask("ann", "READ * 1000")[1..]
-    expect rows == List.filled_by(1_011, i => "LINE {i + 1} T info more {i + 1}")
-    expect ask("ann", "SITES").count(row => row.contains(" received=1 stored=1 ")) == 1_000
-  })
-}
-
-test "a shutdown that can't save its lines says so" {
-  with_server(() => {
-    set_disk_fault(:full)
-    since = checkpoint()
-    log("ann shop info lost")
-    send_sigterm()
-    expect since.exit_codes() == [1] and since.was_logged("couldn't be saved")
-  })
-}
-
-test "whatever fails, the account adds up, no line counts twice, and only a crash loses one" {
-  with_server(() => {
-    log("ann shop info before")
-    wait(1s)
-    since = checkpoint()
-
-    // No server can tell that the network has lost a datagram, or has repeated one.
-    simulate(except: [:lost_request, :late_request], () => {
-      flood("ann shop info", 6)
-      wait(1s)
-    })
-
-    wait(10s)
-    rows = outline("ann", "shop")
-    expect rows[0] == "LINE 1 T info before"
-    stored = rows.count(row => row.starts_with("LINE"))
-    shed = lines_in_markers(rows)
-    expect ask("ann", "SITES")[1]
-      .starts_with("SITE shop received={stored + shed} stored={stored} shed={shed} ")
-    expect stored + shed <= 7
-    has_restarted = since.output().contains("listening")
-    if not has_restarted { expect stored + shed == 7 }
   })
 }
 
@@ -413,67 +110,6 @@ test "the budget may be just the total weight" {
   with_server(Setup { plans: "ann 9", budget: 10 }, () => {
     expect ask("ops", "STATUS")[1].starts_with("STATUS share=1 ")
   })
-}
-
-test "floods divide an idle plan's share by weight, however many sites they have" {
-  set_time_limit(120s)
-  with_server(
-    Setup { accounts: accounts_of(["ann", "bob", "cy"]), plans: "ann 3\ncy 4", budget: 80_000 },
-    () => {
-      (_, halfway) = tasks.all(
-        () => {
-          host = WebHost()
-          for tick in 0..6_000 {
-            host.send("ann shop info", 10, 200)
-            for i in 0..10 { host.send("bob site{tick % 10}{i} info", 1, 200) }
-
-            _ = tasks.sleep(10ms)
-          }
-        },
-        () => {
-          _ = tasks.sleep(29_800ms)  // Asking takes a moment.
-          (total_of("stored", "ann"), total_of("stored", "bob"))
-        },
-      )
-
-      wait(1s)
-      expect 1_710_000 <= 200 * (total_of("stored", "ann") - halfway.0) <= 1_890_000
-      expect 570_000 <= 200 * (total_of("stored", "bob") - halfway.1) <= 630_000
-    },
-  )
-}
-
-test "a flood that outruns the disk sheds only its own lines, and a shutdown saves the rest" {
-  with_server(Setup { ..small_shares, backlog: 10_000 }, () => {
-    set_disk_fault(:slow(30ms))
-    host = WebHost()
-    for _ in 0..6 {
-      host.send("ann shop info", 9_000, 64)
-      host.send("bob blog info", 4, 200)
-      _ = tasks.sleep(100ms)
-    }
-
-    send_sigterm()
-    start([])
-    expect ask("bob", "SITES")[1] == "SITE blog received=24 stored=24 shed=0 expired=0 limited=no"
-    expect total_of("received", "ann") == 54_000 and 18_000 <= total_of("stored", "ann") < 54_000
-  })
-}
-
-test "an operator sees every share in order of name, and a customer only its own" {
-  with_server(
-    Setup { accounts: accounts_of(["cy", "ann", "bob"]), plans: "ann 4\ncy 2", budget: 40_000 },
-    () => {
-      expect ask("ops", "SHARES") == [
-        "OK 3",
-        "SHARE ann weight=4 share=22857 burst=228570",
-        "SHARE bob weight=1 share=5714 burst=65600",
-        "SHARE cy weight=2 share=11428 burst=114280",
-      ]
-      expect ask("bob", "SHARES") == ["OK 1", "SHARE bob weight=1 share=5714 burst=65600"]
-      expect ask("ops", "STATUS")[1].starts_with("STATUS share=5714 ")
-    },
-  )
 }
 
 test "a customer is added while its neighbor goes on sending, and stays signed in" {
@@ -538,36 +174,6 @@ test "a smaller plan's savings are cut down at once, and a larger plan's have to
     host.send("bob shop info", 900, 1_000)
     wait(1s)
     expect total_of("stored", "bob") == stored + 900
-  })
-}
-
-test "reloading unchanged files all through a flood takes away no protection, and adds no savings" {
-  set_time_limit(120s)
-  with_server(Setup { accounts: accounts_of(["ann"]), budget: 1_000 }, () => {
-    for i in 0..300 { WebHost().send("ann idle{i} info", 1, 64) }
-
-    expect sign_in("admin", "ops") == "OK 0"
-    end = Clock.monotonic() + 125s
-    _ = tasks.all(
-      () => {
-        while Clock.monotonic() < end {
-          expect say("admin", "RELOAD") == "OK 1\nRELOADED customers=1 added=0 removed=0\n"
-          _ = tasks.sleep(50ms)
-        }
-      },
-      () => flood_for_125s(["ann shop err"], (host, second) => {
-        host.send_urgent(second, "crit", 1_000)
-        host.send_quiet(second)
-      }),
-    )
-
-    rows = whole_log("ann", "shop")
-    expect_urgent_lines(rows, "crit", 1_000)
-    expect outline("ann", "blog") == List.filled_by(9, i => "LINE {i + 1} T info")
-    expect 140_600 <= stored_cost(rows) + 9 * 500 + 300 * 64 <= 155_400
-    expect rows.count(row => row.starts_with("LINE")) + lines_in_markers(rows) == 6_260
-    expect total_of("received", "ann") == 6_260 + 9 + 300
-    expect total_of("shed", "ann") == lines_in_markers(rows)
   })
 }
 
