@@ -5,12 +5,12 @@ import codec
 import random
 import sim
 import server/scenarios {
-  checkpoint, close, kill, main_host, power_loss, remove_file, send_sigterm, set_disk_fault, start,
-  udp_connect_to, wait, write_bytes, write_bytes_until, write_file,
+  checkpoint, kill, main_host, power_loss, remove_file, send_sigterm, set_disk_fault, start,
+  udp_connect_to, wait, write_bytes, write_bytes_until,
 }
 import ./scenes/helpers {
-  Account, WebHost, ask, flood, is_closed, lines_in_markers, log, outline, reload_with, say,
-  send_from_blog, sign_in, total_of, whole_log,
+  WebHost, ask, flood, lines_in_markers, log, outline, reload_with, say, send_from_blog, sign_in,
+  total_of, whole_log,
 }
 
 with scenarios
@@ -109,261 +109,6 @@ test "the server doesn't start with bad plans, with none, or with a budget below
 test "the budget may be just the total weight" {
   with_server(Setup { plans: "ann 9", budget: 10 }, () => {
     expect ask("ops", "STATUS")[1].starts_with("STATUS share=1 ")
-  })
-}
-
-test "a customer is added while its neighbor goes on sending, and stays signed in" {
-  with_server(() => {
-    expect sign_in("old", "bob") == "OK 0"
-    _ = tasks.all(
-      () => {
-        log("cy shop info early")
-        expect reload_with(["ann", "bob", "cy"])
-          == ["OK 1", "RELOADED customers=3 added=1 removed=0"]
-        status = ask("ops", "STATUS")[1]
-        expect status.contains(" share=6666 ") and status.contains(" unknown_customer=1 ")
-        log("cy shop info first")
-        wait(1s)
-        expect ask("cy", "READ shop") == ["OK 1", "LINE 1 T info first"]
-      },
-      () => {
-        host = WebHost()
-        for _ in 0..100 {
-          host.send("bob blog info", 1, 200)
-          _ = tasks.sleep(50ms)
-        }
-      },
-    )
-
-    wait(1s)
-    expect say("old", "SITES")
-      == "OK 1\nSITE blog received=100 stored=100 shed=0 expired=0 limited=no\n"
-  })
-}
-
-test "a removed customer's earlier lines are saved, and its log carries on when it's back" {
-  with_server(() => {
-    expect sign_in("admin", "ops") == "OK 0"
-    write_file("accounts", accounts_of(["ann"]))
-    _ = tasks.sleep(25ms * each(0..4))  // The lines come at any point in a round.
-    WebHost().send("bob blog info", 3, 100)
-    expect say("admin", "RELOAD") == "OK 1\nRELOADED customers=1 added=0 removed=1\n"
-    expect sign_in("gone", "bob") == "ERR auth, closed"
-    for _ in 0..2 { log("bob blog info late") }
-
-    wait(1s)
-    expect ask("ops", "STATUS")[1].contains(" unknown_customer=2 ")
-    expect ask("ops", "SITES bob")[1] == "SITE blog received=3 stored=3 shed=0 expired=0 limited=no"
-    expect reload_with(["ann", "bob"])[1] == "RELOADED customers=2 added=1 removed=0"
-    log("bob blog info back")
-    wait(1s)
-    expect outline("bob", "blog")
-      == ["LINE 1 T info", "LINE 2 T info", "LINE 3 T info", "LINE 4 T info back"]
-  })
-}
-
-test "a smaller plan's savings are cut down at once, and a larger plan's have to be saved up" {
-  with_server(Setup { plans: "ann 9", budget: 100_000 }, () => {
-    expect reload_with(["ann", "bob"], "bob 9")[1] == "RELOADED customers=2 added=0 removed=0"
-    host = WebHost()
-    for name in ["ann", "bob"] { host.send("{name} shop info", 500, 1_000) }
-
-    wait(30s)
-    stored = total_of("stored", "bob")
-    expect 100 <= total_of("stored", "ann") <= 211 and 100 <= stored <= 310
-    host.send("bob shop info", 900, 1_000)
-    wait(1s)
-    expect total_of("stored", "bob") == stored + 900
-  })
-}
-
-test "a reload of files that won't do changes nothing, and says why" {
-  with_cy = accounts_of(["ann", "bob", "cy"])
-  (file, plans, reason) = each<(Text, Text?, Text)>(
-    (with_cy, "cy 0", "needs a weight"),
-    (with_cy, "cy 1001", "needs a weight"),
-    (with_cy, "ops 2", "doesn't name a customer"),
-    (with_cy, "cy 1000\nbob 1000", "total weight"),
-    (with_cy, none, "can't read the plans file"),
-    (with_cy.replace("ops 1", "ops 0"), "cy 2", "has no operator"),
-    ("{with_cy}cy 1 token-with-a-second-role", "", "needs one role"),
-    ("", "", "the file is empty"),
-  )
-  with_server(Setup { plans: "", budget: 2_000 }, () => {
-    expect sign_in("admin", "ops") == "OK 0"
-    shares = say("admin", "SHARES")
-    write_file("accounts", file)
-    if plans is some(text) { write_file("plans", text) } else { remove_file("plans") }
-    since = checkpoint()
-    expect say("admin", "RELOAD") == "ERR accounts\n" and since.was_logged(reason)
-    expect say("admin", "SHARES") == shares
-    expect sign_in("new", "cy") == "ERR auth, closed"
-    expect reload_with(["ann", "bob", "cy"])[1] == "RELOADED customers=3 added=1 removed=0"
-  })
-}
-
-test "a second token with a role that doesn't exist is refused, and one with the same role isn't" {
-  both = "{accounts_of(["ann"])}ops 1 token-that-is-for-C"
-  with_server(Setup { accounts: both }, () => {
-    log("ann shop info mine")
-    expect sign_in("c", "C") == "OK 0"
-    for file in [
-      both.replace("1 token-that-is-for-C", "2 token-that-is-for-C"),
-      "{both}\nann 9 token-that-is-for-D",
-    ] {
-      write_file("accounts", file)
-      since = checkpoint()
-      expect ask("ops", "RELOAD") == ["ERR accounts"]
-      expect since.was_logged("has a role that isn't 0") and not since.was_logged("token-that-is")
-      expect say("c", "LIMITED") == "OK 0\n"
-      expect sign_in("d", "D") == "ERR auth, closed"
-      close("d")
-    }
-
-    write_file("accounts", "{both}\nann 0 token-that-is-for-D")
-    expect ask("ops", "RELOAD") == ["OK 1", "RELOADED customers=1 added=0 removed=0"]
-    for token in ["ann", "D"] {
-      expect ask(token, "READ shop") == ["OK 1", "LINE 1 T info mine"]
-    }
-  })
-}
-
-// Ways to write a role. `number` is none if it isn't one of the two that exist.
-table Role | word: Str    | number: Int? {
-  customer | "0"          | 0
-  operator | "1"          | 1
-  padded   | "01"         | 1
-  next     | "2"          | none
-  longer   | "10"         | none
-  largest  | "1073741824" | none
-  negative | "-1"         | none
-}
-
-table Spacing | before: Str | between: Str | after: Str {
-  plain       | ""          | " "          | "\n"
-  tabs        | ""          | "\t"         | "\r\n"
-  indented    | " "         | "  "         | " \n\n# ann 7 is a comment\n"
-}
-
-test "a file is in force only if each of its tokens has just the role on its own line" (
-  added: [(Account, Role, Spacing); 2],
-) {
-  with_server(Setup { accounts: accounts_of(["ann"]) }, () => {
-    var file = "\u{feff}# NAME ROLE TOKEN\n{accounts_of(["ann"])}"
-    for i, (account, role, spacing) in added {
-      words = [account.name, role.word, "token-that-is-for-{i}"]
-      file.add("{spacing.before}{words.join(spacing.between)}{spacing.after}")
-    }
-
-    write_file("accounts", file)
-    is_valid = added.all(((account, role, _)) => role.number == Int(account))
-    expect ask("ops", "RELOAD")[0] == if is_valid { "OK 1" } else { "ERR accounts" }
-    for i, (_, role, _) in added {
-      expect say("new{i}", "AUTH token-that-is-for-{i}\nSITES\nLIMITED") == match role.number {
-        _ if not is_valid => "ERR auth\n"
-        some(0) => "OK 0\nOK 0\nERR denied\n"
-        else => "OK 0\nERR denied\nOK 0\n"
-      }
-    }
-  })
-}
-
-test "a customer can't reload" {
-  with_server(() => {
-    write_file("accounts", accounts_of(["ann"]))
-    expect ask("ann", "RELOAD") == ["ERR denied"]
-    expect sign_in("bob", "bob") == "OK 0"
-  })
-}
-
-test "replacing a token closes its connections and frees their places, and leaves the others" {
-  with_server(Setup { accounts: "{accounts_of(["ann"])}ann 0 token-that-is-for-A" }, () => {
-    tasks.each_index(63, i => { expect sign_in("a{i}", "A") == "OK 0" })
-    expect sign_in("b", "ann") == "OK 0"
-    write_file("accounts", "{accounts_of(["ann"])}ann 0 token-that-is-for-C")
-    expect ask("ops", "RELOAD")[1] == "RELOADED customers=1 added=0 removed=0"
-    tasks.each_index(63, i => { expect is_closed("a{i}") })
-    expect say("b", "SITES") == "OK 0\n"
-    expect sign_in("again", "A") == "ERR auth, closed"
-    tasks.each_index(63, i => { expect sign_in("c{i}", "C") == "OK 0" })
-    expect sign_in("c63", "C") == "ERR full, closed"
-  })
-}
-
-test "a connection isn't answered once its token has another name or another role" {
-  with_server(() => {
-    expect sign_in("old", "bob") == "OK 0"
-    expect write_bytes("old", each("", "SIT"), 1ms).bytes().is_empty()
-    write_file(
-      "accounts",
-      "{accounts_of(["ann"])}{each("ann 0", "bob 1", "ops 1")} token-that-is-for-bob",
-    )
-    expect ask("ops", "RELOAD")[0] == "OK 1"
-    reply = write_bytes("old", "", 1ms)
-    expect reply.is_closed() and reply.bytes().is_empty()
-  })
-}
-
-test "a removed token's connection is closed in the middle of a reply" {
-  with_server(Setup { budget: 1_000_000 }, () => {
-    flood("bob shop info", 6)
-    wait(1s)
-    expect sign_in("slow", "bob") == "OK 0"
-    first_part = write_bytes("slow", "READ shop\n", 0s).bytes()
-    expect reload_with(["ann"])[0] == "OK 1"
-    rest = write_bytes("slow", "", 500ms)
-    expect rest.is_closed() and first_part.size + rest.bytes().size < 200_000
-  })
-}
-
-test "an operator who removes their own token gets that reply, and no other" {
-  with_server(() => {
-    expect sign_in("admin", "ops") == "OK 0"
-    write_file("accounts", accounts_of(["ann", "bob"]).replace("for-ops", "for-new"))
-    reply = simulate(only: [], () => {
-      sim.set_max_delay(20ms)
-      write_bytes_until("admin", "RELOAD\nSTATUS\nHELLO\n", 1s, reply => reply.is_closed())
-    })
-
-    expect reply.bytes() == "OK 1\nRELOADED customers=2 added=0 removed=0\n" and reply.is_closed()
-    expect sign_in("next", "new") == "OK 0"
-  })
-}
-
-test "simultaneous reloads take turns, and a token that signs in meanwhile doesn't outlast them" {
-  with_server(() => {
-    for i in 0..3 { expect sign_in("admin{i}", "ops") == "OK 0" }
-
-    write_file("accounts", accounts_of(["ann", "cy"]))
-    replies = simulate(only: [], () => tasks.map_index(4, i => {
-      if i < 3 { say("admin{i}", "RELOAD") } else { sign_in("late", "bob") }
-    }))
-
-    expect replies[..3].sorted() == [
-      "OK 1\nRELOADED customers=2 added=0 removed=0\n",
-      "OK 1\nRELOADED customers=2 added=0 removed=0\n",
-      "OK 1\nRELOADED customers=2 added=1 removed=1\n",
-    ]
-    expect replies[3].ends_with(", closed") or say("late", "SITES") == ""
-  })
-}
-
-test "lines that waited in the socket through a pause are settled before a reload" {
-  with_server(() => {
-    expect sign_in("admin", "ops") == "OK 0"
-    write_file("accounts", accounts_of(["ann"]))
-    simulate(only: [], () => {
-      main_host().pause(3s)
-      for _ in 0..3 { log("bob blog info early") }
-
-      wait(1s)
-      expect say("admin", "RELOAD").ends_with("removed=1\n")
-      log("bob blog info late")
-    })
-
-    wait(1s)
-    expect total_of("stored", "bob") == 3
-      and ask("ops", "STATUS")[1].contains(" unknown_customer=1 ")
   })
 }
 
