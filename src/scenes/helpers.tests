@@ -1,7 +1,7 @@
 // How the scenes send lines to the server, and ask it what became of them.
 import net
 import tasks
-import server/scenarios { close, write_bytes, write_file }
+import server/scenarios { close, wait, write_bytes, write_file }
 import ../main { accounts_of }
 
 // Sends a datagram, as a web host would.
@@ -10,6 +10,14 @@ pub fn log(datagram: Str) { _ = write_bytes("host", datagram, 1ms) }
 // Sends lines that each cost 50,000 bytes.
 pub fn flood(tags: Str, count: Int) {
   for _ in 0..count { log("{tags} {"x".repeat(50_000 - 64)}") }
+}
+
+// Has ann's shop send a line that costs 60,000 bytes for each severity, 300 ms apart.
+pub fn send_long_lines(severities: [Str]) {
+  for severity in severities {
+    log("ann shop {severity} {"x".repeat(60_000 - 64)}")
+    wait(300ms)
+  }
 }
 
 // A web host that can send many lines at one moment, where `log` takes 25 ms for each.

@@ -1,7 +1,7 @@
 // What customers and operators read back, and that it accounts for every line (rule 3).
 import tasks
 import server/scenarios { power_loss, start, udp_connect_to, wait, write_bytes }
-import ../main { with_server, Setup }
+import ../main { accounts_of, with_server, Setup }
 import ./helpers { ask, flood, log, outline }
 
 with scenarios
@@ -69,6 +69,20 @@ test "hosts that send at once have every line counted while customers read" {
     wait(1s)
     expect ask("ann", "SITES")
       == ["OK 1", "SITE shop received=6 stored=6 shed=0 expired=0 limited=no"]
+  })
+}
+
+test "a datagram loses one LF and no CR, and a command may end in CR LF but not be lowercase" {
+  with_server(Setup { accounts: accounts_of(["ann"]), budget: 1_000 }, () => {
+    for datagram in ["ann shop info one\r\n", "ann shop info two\n\n", "ann shop info\r\n"] {
+      log(datagram)
+    }
+
+    wait(1s)
+    expect ask("ann", "READ shop\r") == ["OK 2", `LINE 1 T info one\x0d`, `LINE 2 T info two\x0a`]
+    expect ask("ops", "STATUS")[1].contains(" malformed=1 ")
+    reply = write_bytes("a", "AUTH token-that-is-for-ann\nread shop\n", 1s)
+    expect reply.bytes() == "OK 0\nERR unknown\n" and reply.is_closed()
   })
 }
 

@@ -56,6 +56,19 @@ test "a removed customer's earlier lines are saved, and its log carries on when 
   })
 }
 
+test "a name's logs pass to its next token, and go on expiring once it's removed" {
+  with_server(Setup { budget: 1_000, keep: 30s }, () => {
+    log("bob blog info one")
+    expect reload_with(["ann"])[1] == "RELOADED customers=1 added=0 removed=1"
+    write_file("accounts", "{accounts_of(["ann"])}bob 0 token-that-is-for-new")
+    expect ask("ops", "RELOAD")[1] == "RELOADED customers=2 added=1 removed=0"
+    expect ask("new", "READ blog") == ["OK 1", "LINE 1 T info one"]
+    expect reload_with(["ann"])[1] == "RELOADED customers=1 added=0 removed=1"
+    wait(45s)
+    expect ask("ops", "SITES bob")[1] == "SITE blog received=1 stored=0 shed=0 expired=1 limited=no"
+  })
+}
+
 test "a smaller plan's savings are cut down at once, and a larger plan's have to be saved up" {
   with_server(Setup { plans: "ann 9", budget: 100_000 }, () => {
     expect reload_with(["ann", "bob"], "bob 9")[1] == "RELOADED customers=2 added=0 removed=0"

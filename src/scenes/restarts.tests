@@ -1,7 +1,7 @@
 // What's left of the logs after a shutdown or a crash (rule 3).
-import server/scenarios { checkpoint, send_sigterm, set_disk_fault, start, wait }
-import ../main { with_server, Setup }
-import ./helpers { ask, flood, lines_in_markers, log, outline }
+import server/scenarios { checkpoint, send_sigterm, set_disk_fault, start, wait, write_file }
+import ../main { accounts_of, with_server, Setup }
+import ./helpers { ask, flood, lines_in_markers, log, outline, say, send_long_lines, sign_in }
 
 with scenarios
 
@@ -23,6 +23,33 @@ test "a shutdown that can't save its lines says so" {
     log("ann shop info lost")
     send_sigterm()
     expect since.exit_codes() == [1] and since.was_logged("couldn't be saved")
+  })
+}
+
+test "a restart keeps who is limited, starts the counts again, and gives full credit" {
+  with_server(Setup { accounts: accounts_of(["ann"]), budget: 1_000 }, () => {
+    send_long_lines(["info", "info", "info", "err", "debug"])
+    expect sign_in("before", "ops") == "OK 0"
+    limited = say("before", "LIMITED")
+    expect limited.starts_with("OK 1\nCUSTOMER ann sites=1 loudest=shop shed=3 ")
+    send_sigterm()
+    start([])
+    expect sign_in("after", "ops") == "OK 0" and say("after", "LIMITED") == limited
+    expect ask("ops", "STATUS")[1].contains(" datagrams=0 ")
+    send_long_lines(["info", "info", "info"])
+    expect ask("ann", "SITES")[1] == "SITE shop received=8 stored=4 shed=4 expired=0 limited=yes"
+    expect ask("ops", "LIMITED")[1] == "CUSTOMER ann sites=1 loudest=shop shed=4 since=T last=T"
+  })
+}
+
+test "the server starts again with no operator, and then nobody can reload it" {
+  with_server(Setup { accounts: accounts_of(["ann"]), budget: 1_000 }, () => {
+    log("ann shop info one")
+    send_sigterm()
+    write_file("accounts", "ann 0 token-that-is-for-ann\n")
+    start([])
+    expect ask("ann", "READ shop") == ["OK 1", "LINE 1 T info one"]
+    expect ask("ann", "RELOAD") == ["ERR denied"]
   })
 }
 

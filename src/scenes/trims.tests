@@ -6,7 +6,9 @@ import server/scenarios {
 }
 import ../intake { Intake }
 import ../main { accounts_of, with_server, Setup }
-import ./helpers { WebHost, ask, log, outline, reload_with, say, send_from_blog, sign_in, total_of }
+import ./helpers {
+  WebHost, ask, log, outline, reload_with, say, send_from_blog, send_long_lines, sign_in, total_of,
+}
 
 with scenarios
 
@@ -142,6 +144,20 @@ test "a trim takes in shed lines, but earns no credit and leaves LIMITED alone" 
     log("ann shop info {long}")
     wait(1s)
     expect ask("ann", "SITES")[1] == "SITE shop received=6 stored=1 shed=1 expired=4 limited=yes"
+  })
+}
+
+test "a trim that ends inside a marker leaves both parts with its worst severity" {
+  with_server(Setup { accounts: accounts_of(["ann"]), budget: 1_000 }, () => {
+    send_long_lines(["info", "info", "info", "err", "debug"])
+    expect outline("ann", "shop")
+      == ["LINE 1 T info", "LINE 2 T info", "GAP 5 count=3 reason=over_share worst=err from=T to=T"]
+    expect ask("ann", "TRIM shop 4") == ["OK 1", "TRIMMED shop expired=4"]
+    expect outline("ann", "shop") == [
+      "GAP 4 count=4 reason=expired worst=err from=T to=T",
+      "GAP 5 count=1 reason=over_share worst=err from=T to=T",
+    ]
+    expect ask("ann", "SITES")[1] == "SITE shop received=5 stored=0 shed=1 expired=4 limited=yes"
   })
 }
 
