@@ -13,46 +13,110 @@ fn settle_equally(edit meters: [Meter], offers: [List<Offer>], share: Size) -> L
   settle_round(edit meters, offers, List.filled(count, share), List.filled(count, Weight(1)))
 }
 
-// Lines of 100 bytes, which come from each site in turn.
-fn spread(count: Size, site_count: Size) -> List<Offer> {
-  List.filled_by(count, i => Offer { site: i % site_count, severity: :info, cost: 100 })
+// Sends `count` lines in every `period` rounds, or if that's none, in the first round alone.
+data Sender {
+  customer: Size = 0,
+  site: Size = 0,
+  site_count: Size = 1,  // Its lines come from this many sites in turn, starting with `site`.
+  cost: Size,
+  count: Size = 1,
+  period: Size? = 1,
+  head_start: Size = 0,         // how many rounds into its period it begins
+  severity: Severity = :emerg,  // so that a flood is more severe than `is_heard`'s quiet site
 }
 
-// Makes the same offers in each round, and returns how many lines each customer has had kept.
-fn run(edit meters: [Meter], rounds: Size, offers: [List<Offer>], share: Size) -> List<Int> {
-  var totals = List.filled(meters.size, 0)
-  for _ in 0..rounds {
-    for i, kept in settle_equally(edit meters, offers, share) { totals[i] += kept.count(it => it) }
+fn Sender.offers_in(self, round: Size) -> List<Offer> {
+  is_due = if @period is some(period) { (round + @head_start) % period == 0 } else { round == 0 }
+  List.filled_by(if is_due { @count } else { 0 }, i => Offer {
+    site: @site + i % @site_count,
+    severity: @severity,
+    cost: @cost,
+  })
+}
+
+// Lines of 100 bytes in every round, which come from each site in turn.
+fn spread(count: Size, site_count: Size) -> Sender {
+  Sender { site_count, cost: 100, count, severity: :info }
+}
+
+// One round's urgent lines from the first site.
+fn alarm(cost: Size, count: Size = 1, severity: Severity = :crit) -> Sender {
+  Sender { cost, count, period: none, severity }
+}
+
+fn one_per_customer(senders: [Sender]) -> List<Sender> {
+  List.filled_by(senders.size, customer => Sender { ..senders[customer], customer })
+}
+
+// Those that don't send in every round take turns.
+fn one_per_site(senders: [Sender]) -> List<Sender> {
+  List.filled_by(senders.size, site => {
+    head_start = site * (senders[site].period else 0) / senders.size
+    Sender { ..senders[site], site, head_start }
+  })
+}
+
+// For each sender, how many lines were kept, how many were lost, and what the kept ones cost.
+data Totals { kept: List<Int>, lost: List<Int>, bytes: List<Int> }
+
+fn run(edit meters: [Meter], rounds: Size, senders: [Sender], share: Size) -> Totals {
+  zeros = List.filled(senders.size, 0)
+  var totals = Totals { kept: zeros, lost: zeros, bytes: zeros }
+  for round in 0..rounds {
+    var offers = List.filled(meters.size, List<Offer>()), spans = List<(Size, Size)>()
+    for sender in senders {
+      start = offers[sender.customer].size
+      offers[sender.customer].append(sender.offers_in(round))
+      spans.push((start, offers[sender.customer].size))
+    }
+
+    answers = settle_equally(edit meters, offers, share)
+    for i, (start, end) in spans {
+      kept = answers[senders[i].customer][start..end].count(it => it)
+      totals.kept[i] += kept
+      totals.lost[i] += end - start - kept
+      totals.bytes[i] += kept * senders[i].cost
+    }
   }
 
   totals
 }
 
+const quiet_site = 1
+
+// Floods for some rounds, with a line from the quiet site in the last. Returns whether that's kept.
+fn is_heard(edit meters: [Meter], flood: Sender, rounds: Size, cost: Size, share: Size) -> Bool {
+  _ = run(edit meters, rounds - 1, [Sender { ..flood, head_start: 1 }], share)
+  quiet = Sender { site: quiet_site, cost, severity: :debug }
+  run(edit meters, 1, [Sender { ..flood, head_start: rounds }, quiet], share).kept[1] == 1
+}
+
 test "two floods split what a quiet and an idle customer leave" {
   var meters = List.filled(4, meter_with(1, burst: 1_000))
-  offers = [spread(500, 1), spread(50, 1), spread(2, 1), []]
-  expect run(edit meters, 1, offers, share: 1_000) == [29, 29, 2, 0]
+  senders = one_per_customer([spread(500, 1), spread(50, 1), spread(2, 1), spread(0, 1)])
+  expect run(edit meters, 1, senders, share: 1_000).kept == [29, 29, 2, 0]
   expect meters[..2].all(meter => meter.saved() == 1_000)  // Each flood leaves a reserve.
-  expect run(edit meters, 10, offers, share: 1_000) == [190, 190, 20, 0]
+  expect run(edit meters, 10, senders, share: 1_000).kept == [190, 190, 20, 0]
 }
 
 test "credit that's saved during a neighbor's flood pays for one burst" {
   var meters = List.filled(2, meter_with(1, burst: 5_000))
-  flood = spread(500, 1)
-  _ = run(edit meters, 5, [flood, flood], share: 100)
-  _ = run(edit meters, 1_000, [flood, []], share: 100)
-  expect run(edit meters, 1, [flood, flood], share: 100) == [1, 100]
+  floods = one_per_customer([spread(500, 1), spread(500, 1)])
+  _ = run(edit meters, 5, floods, share: 100)
+  _ = run(edit meters, 1_000, floods[..1], share: 100)
+  expect run(edit meters, 1, floods, share: 100).kept == [1, 100]
 
   // Half of the share then goes to the reserve, until that's full.
-  expect run(edit meters, 99, [flood, flood], share: 100) == [99, 50]
-  expect run(edit meters, 1, [flood, flood], share: 100) == [1, 1]
+  expect run(edit meters, 99, floods, share: 100).kept == [99, 50]
+  expect run(edit meters, 1, floods, share: 100).kept == [1, 1]
 }
 
 test "a customer with many sites gets no more than one with a single site" {
   site_count = each(2, 7, 300)
   var meters = [meter_with(1, burst: 5_000), meter_with(site_count, burst: 5_000)]
-  _ = run(edit meters, each(0, 50), [[], []], share: 750)
-  totals = run(edit meters, 100, [spread(300, 1), spread(300, site_count)], share: 750)
+  _ = run(edit meters, each(0, 50), [], share: 750)
+  floods = one_per_customer([spread(300, 1), spread(300, site_count)])
+  totals = run(edit meters, 100, floods, share: 750).kept
   expect totals[0] == 800 and meters[0].saved() == 5_000  // That's its reserve.
 
   // A site may be left holding less than a line's worth of credit.
@@ -89,33 +153,11 @@ test "whatever is sent, a customer within its share loses nothing and the budget
   }
 }
 
-const broken_site = 0
-const quiet_site = 1
-
-// A flood of `count` lines in every `period` rounds. Unless it says otherwise, they're more severe
-// than the quiet site's.
-data Flood { cost: Size, count: Size, period: Size = 1, severity: Severity = :emerg }
-
-fn Flood.offers_in(self, round: Size, site: Size = broken_site) -> List<Offer> {
-  count = if round % @period == 0 { @count } else { 0 }
-  List.filled(count, Offer { site, severity: @severity, cost: @cost })
-}
-
-// Floods for some rounds, with a line from the quiet site in the last. Returns whether that's kept.
-fn is_heard(edit meters: [Meter], flood: Flood, rounds: Size, cost: Size, share: Size) -> Bool {
-  for round in 1..rounds {
-    _ = settle_equally(edit meters, [flood.offers_in(round)], share)
-  }
-
-  offers = flood.offers_in(rounds) + [Offer { site: quiet_site, severity: :debug, cost }]
-  settle_equally(edit meters, [offers], share)[0].last() == true
-}
-
 test "a quiet site's long lines are kept during a flood, however many sites are idle" {
   var meters = [meter_with(each(2, 30, 1_001), burst: 100_000)]
   cost = each(5_000, 65_600)
-  flood = Flood { cost: 500, count: 20 }
-  _ = run(edit meters, 20, [flood.offers_in(0)], share: 4_000)  // This uses up the first burst.
+  flood = Sender { cost: 500, count: 20 }
+  _ = run(edit meters, 20, [flood], share: 4_000)  // This uses up the first burst.
   for _ in 0..5 {
     expect is_heard(edit meters, flood, rounds: 40, cost: cost, share: 4_000)
   }
@@ -123,17 +165,17 @@ test "a quiet site's long lines are kept during a flood, however many sites are 
 
 test "a quiet site is heard when a round's income is under a byte for each site" {
   var meters = [meter_with(500, burst: 65_600)]
-  flood = Flood { cost: 70, count: 2_000, period: 30 }
+  flood = Sender { cost: 70, count: 2_000, period: 30 }
   _ = is_heard(edit meters, flood, rounds: 30, cost: 64, share: 100)
   for _ in 0..5 {
-    expect is_heard(edit meters, Flood { cost: 70, count: 5 }, rounds: 10, cost: 300, share: 100)
+    expect is_heard(edit meters, Sender { cost: 70, count: 5 }, rounds: 10, cost: 300, share: 100)
   }
 }
 
 test "a quiet site is heard when the flood is kept only in rounds that shed nothing" {
   var meters = [meter_with(3, burst: 131_200)]
-  flood = Flood { cost: 8_000, count: 1 }
-  _ = run(edit meters, 160, [flood.offers_in(0)], share: 4_000)
+  flood = Sender { cost: 8_000 }
+  _ = run(edit meters, 160, [flood], share: 4_000)
   for _ in 0..5 {
     expect is_heard(edit meters, flood, rounds: 48, cost: 62_934, share: 4_000)
   }
@@ -141,23 +183,23 @@ test "a quiet site is heard when the flood is kept only in rounds that shed noth
 
 test "a flood goes on getting half of the share while the reserve is filled again" {
   var meters = [meter_with(9, burst: 131_200)]
-  flood = Flood { cost: 3_113, count: 3 }
+  flood = Sender { cost: 3_113, count: 3 }
   expect is_heard(edit meters, flood, rounds: 200, cost: 54_843, share: 4_000)
-  expect run(edit meters, 12, [flood.offers_in(0)], share: 4_000)[0] >= 12 * 2_000 / 3_113
+  expect run(edit meters, 12, [flood], share: 4_000).kept[0] >= 12 * 2_000 / 3_113
   expect is_heard(edit meters, flood, rounds: 1, cost: 16_530, share: 4_000)
 }
 
 test "the reserve isn't handed to the flood when a quiet site pays its own way" {
   var meters = [meter_with(2, burst: 131_200)]
-  flood = Flood { cost: 200, count: 40 }
+  flood = Sender { cost: 200, count: 40 }
   expect is_heard(edit meters, flood, rounds: 200, cost: 54_934, share: 4_000)
   expect is_heard(edit meters, flood, rounds: 13, cost: 14_667, share: 4_000)
 }
 
 test "the reserve outlasts the pauses in a flood" {
   (burst, flood) = each(
-    (131_200, Flood { cost: 63_301, count: 2, period: 8 }),
-    (65_600, Flood { cost: 500, count: 200, period: 8 }),
+    (131_200, Sender { cost: 63_301, count: 2, period: 8 }),
+    (65_600, Sender { cost: 500, count: 200, period: 8 }),
   )
   var meters = [meter_with(each(5, 300), burst)]
   _ = is_heard(edit meters, flood, rounds: 160, cost: 64, share: 4_000)
@@ -169,26 +211,26 @@ test "the reserve outlasts the pauses in a flood" {
 test "the reserve doesn't take the place of credit that the share has earned" {
   var meters = [meter_with(300, burst: 30_000)]
   _ = run(edit meters, 50, [spread(100, 1)], share: 4_000)
-  _ = run(edit meters, 5, [[]], share: 4_000)
-  expect run(edit meters, 1, [spread(240, 1)], share: 4_000) == [240]
+  _ = run(edit meters, 5, [], share: 4_000)
+  expect run(edit meters, 1, [spread(240, 1)], share: 4_000).kept == [240]
 }
 
 test "a site that's created during a flood is heard at once" {
   var meters = [meter_with(each(1, 30), burst: 100_000)]
-  flood = Flood { cost: 500, count: 100 }.offers_in(0)
+  flood = Sender { cost: 500, count: 100 }
   _ = run(edit meters, 50, [flood], share: 4_000)
-  first_line = Offer { site: meters[0].add_site(), severity: :debug, cost: 60_000 }
-  expect settle_equally(edit meters, [flood + [first_line]], 4_000)[0].last() == true
+  new_site = Sender { site: meters[0].add_site(), cost: 60_000, severity: :debug }
+  expect run(edit meters, 1, [flood, new_site], share: 4_000).kept[1] == 1
 }
 
 test "a flood isn't held against a site once its customer has saved up again" {
   var meters = [meter_with(300, burst: 30_000)]
-  flood = Flood { cost: 500, count: 10 }
-  _ = run(edit meters, 100, [flood.offers_in(0, quiet_site)], share: 4_000)
-  _ = run(edit meters, 20, [[]], share: 4_000)
+  flood = Sender { cost: 500, count: 10 }
+  _ = run(edit meters, 100, [Sender { ..flood, site: quiet_site }], share: 4_000)
+  _ = run(edit meters, 20, [], share: 4_000)
   expect is_heard(
     edit meters,
-    Flood { cost: 500, count: 200 },
+    Sender { cost: 500, count: 200 },
     rounds: 1,
     cost: 10_000,
     share: 4_000,
@@ -202,44 +244,26 @@ test "saving for a quiet site costs a flood one long line, however long it lasts
   var meters = [meter_with(30, burst: each(65_600, 200_000))]
   cost = each(500, 65_600)
   burst = meters[0].burst
-  flood = Flood { cost, count: 20 }.offers_in(0)
-  stored = run(edit meters, 500, [flood], share: 4_000)[0] * cost
+  flood = Sender { cost, count: 20 }
+  stored = run(edit meters, 500, [flood], share: 4_000).kept[0] * cost
   expect stored + meters[0].saved() == 2 * burst + 500 * 4_000
   expect meters[0].saved() < burst + 65_600 + cost
 }
 
-// Runs some rounds in which `senders[i]` is what site i sends, and returns how many lines each
-// lost. The sites that don't send in every round take turns.
-fn losses(edit meters: [Meter], rounds: Size, senders: [Flood], share: Size) -> List<Int> {
-  var lost = List.filled(senders.size, 0)
-  for round in 0..rounds {
-    offers = List
-      .filled_by(senders.size, site => {
-        senders[site].offers_in(round + site * senders[site].period / senders.size, site)
-      })
-      .flatten()
-    for i, is_kept in settle_equally(edit meters, [offers], share)[0] {
-      if not is_kept { lost[offers[i].site] += 1 }
-    }
-  }
-
-  lost
-}
-
 test "a quiet site is heard while several of its siblings flood" {
   var meters = [meter_with(300, burst: 65_600)]
-  floods = List.filled(5, Flood { cost: 80, count: 5 })
-  _ = losses(edit meters, 300, floods, share: 100)
-  quiet = Flood { cost: 500, count: 1, period: 100 }
-  expect losses(edit meters, 1_000, floods + [quiet], share: 100)[5] == 0
+  floods = List.filled(5, Sender { cost: 80, count: 5 })
+  _ = run(edit meters, 300, one_per_site(floods), share: 100)
+  quiet = Sender { cost: 500, period: 100 }
+  expect run(edit meters, 1_000, one_per_site(floods + [quiet]), share: 100).lost[5] == 0
 }
 
 test "quiet sites are heard in a flood when together they need most of the share" {
   var meters = [meter_with(300, burst: 100_000)]
-  flood: List<Flood> = [Flood { cost: 300, count: 10 }]
-  _ = losses(edit meters, 200, flood, share: 1_000)
-  quiet = List.filled(20, Flood { cost: 3_000, count: 1, period: 75 })
-  expect losses(edit meters, 1_000, flood + quiet, share: 1_000)[1..].sum() == 0
+  flood: List<Sender> = [Sender { cost: 300, count: 10 }]
+  _ = run(edit meters, 200, one_per_site(flood), share: 1_000)
+  quiet = List.filled(20, Sender { cost: 3_000, period: 75 })
+  expect run(edit meters, 1_000, one_per_site(flood + quiet), share: 1_000).lost[1..].sum() == 0
 }
 
 type IdleCount = Size where it <= 60
@@ -256,7 +280,7 @@ test "whatever a flood is like, a site that sends a line now and then loses none
 ) {
   share = 4_000
   var meters = [meter_with(2 + idle, burst: 2 * 65_600)]
-  flood = Flood { cost: flood_cost, count: (shares * share * period).ceil_div(flood_cost), period }
+  flood = Sender { cost: flood_cost, count: (shares * share * period).ceil_div(flood_cost), period }
   _ = is_heard(edit meters, flood, rounds: 160, cost: 64, share: share)  // The flood sets in.
 
   // A site is only behind by what the flood has had. That lags by a period, and by the two lines
@@ -284,38 +308,38 @@ test "however many sites send, those that keep under an equal part of the share 
   share = 1_000
   senders = crowd.floods + crowd.quiet
   var meters = [meter_with(senders + crowd.idle, burst: 100_000)]
-  floods = List.filled(crowd.floods, Flood { cost: crowd.flood_cost, count: 5 })
-  _ = losses(edit meters, 400, floods, share)  // The flood sets in.
+  floods = List.filled(crowd.floods, Sender { cost: crowd.flood_cost, count: 5 })
+  _ = run(edit meters, 400, one_per_site(floods), share)  // The flood sets in.
 
   // Each quiet site sends four fifths of an equal part.
   period = (5 * crowd.quiet_cost * senders).ceil_div(4 * share)
-  quiet = List.filled(crowd.quiet, Flood { cost: crowd.quiet_cost, count: 1, period })
-  expect losses(edit meters, 800, floods + quiet, share)[crowd.floods..].sum() == 0
+  quiet = List.filled(crowd.quiet, Sender { cost: crowd.quiet_cost, period })
+  expect run(edit meters, 800, one_per_site(floods + quiet), share).lost[crowd.floods..].sum() == 0
 }
 
 test "the reserve is for all the sites that are behind, and not just the furthest" {
   var meters = [meter_with(14, burst: 100_000)]
-  floods = List.filled(8, Flood { cost: 500, count: 5 })
-  _ = losses(edit meters, 400, floods, share: 1_000)
-  quiet = List.filled(6, Flood { cost: 15_201, count: 1, period: 267 })
-  expect losses(edit meters, 800, floods + quiet, share: 1_000)[8..].sum() == 0
+  floods = List.filled(8, Sender { cost: 500, count: 5 })
+  _ = run(edit meters, 400, one_per_site(floods), share: 1_000)
+  quiet = List.filled(6, Sender { cost: 15_201, period: 267 })
+  expect run(edit meters, 800, one_per_site(floods + quiet), share: 1_000).lost[8..].sum() == 0
 }
 
 test "a line is kept if its site's own credit and the reserve cover it together" {
   var meters = [meter_with(14, burst: 100_000)]
-  floods = List.filled(7, Flood { cost: 757, count: 5 })
-  _ = losses(edit meters, 400, floods, share: 1_000)
-  quiet = List.filled(7, Flood { cost: 19_209, count: 1, period: 337 })
-  expect losses(edit meters, 800, floods + quiet, share: 1_000)[7..].sum() == 0
+  floods = List.filled(7, Sender { cost: 757, count: 5 })
+  _ = run(edit meters, 400, one_per_site(floods), share: 1_000)
+  quiet = List.filled(7, Sender { cost: 19_209, period: 337 })
+  expect run(edit meters, 800, one_per_site(floods + quiet), share: 1_000).lost[7..].sum() == 0
 }
 
 test "a quiet site is heard while siblings that joined a flood catch up with the first" {
   var meters = [meter_with(300, burst: 65_600)]
-  _ = losses(edit meters, 1, [Flood { cost: 1_000, count: 140 }], share: 100)
-  floods = List.filled(5, Flood { cost: 80, count: 5 })
-  _ = losses(edit meters, 1_000, floods, share: 100)
-  quiet = Flood { cost: 500, count: 1, period: 100 }
-  expect losses(edit meters, 1_000, floods + [quiet], share: 100)[5] == 0
+  _ = run(edit meters, 1, one_per_site([Sender { cost: 1_000, count: 140 }]), share: 100)
+  floods = List.filled(5, Sender { cost: 80, count: 5 })
+  _ = run(edit meters, 1_000, one_per_site(floods), share: 100)
+  quiet = Sender { cost: 500, period: 100 }
+  expect run(edit meters, 1_000, one_per_site(floods + [quiet]), share: 100).lost[5] == 0
 }
 
 // Floods that start one after another, `delay` rounds apart. No line is over half the reserve.
@@ -333,52 +357,28 @@ test "however far floods are behind each other, they leave half of the reserve t
   Outbreak { floods: count, flood_cost, delay, quiet_cost, idle } = outbreak
   share = 1_000
   var meters = [meter_with(count + 1 + idle, burst: 2 * 65_600)]
-  floods = List.filled(count, Flood { cost: flood_cost, count: 5 })
-  for started in 0..count { _ = losses(edit meters, delay, floods[..started], share) }
+  floods = List.filled(count, Sender { cost: flood_cost, count: 5 })
+  for started in 0..count {
+    _ = run(edit meters, delay, one_per_site(floods[..started]), share)
+  }
 
-  _ = losses(edit meters, 400, floods, share)  // The flood sets in.
+  _ = run(edit meters, 400, one_per_site(floods), share)  // The flood sets in.
 
   // The quiet site sends half of an equal part.
-  quiet = Flood { cost: quiet_cost, count: 1 }
+  quiet = Sender { cost: quiet_cost }
   for _ in 0..2 {
-    _ = losses(edit meters, (2 * quiet_cost * (count + 1)).ceil_div(share), floods, share)
-    expect losses(edit meters, 1, floods + [quiet], share)[count] == 0
+    rounds = (2 * quiet_cost * (count + 1)).ceil_div(share)
+    _ = run(edit meters, rounds, one_per_site(floods), share)
+    expect run(edit meters, 1, one_per_site(floods + [quiet]), share).lost[count] == 0
   }
 }
 
 test "floods of the longest lines get equal bytes when one always sends just after the other" {
-  var meters = [meter_with(300, burst: 100_000)], stored = [0, 0]
-  flood = Flood { cost: 65_000, count: 1, period: 43 }
-  for round in 0..6_000 {
-    offers = flood.offers_in(round + 17, 0) + flood.offers_in(round, 1)
-    for i, is_kept in settle_equally(edit meters, [offers], 1_000)[0] {
-      if is_kept { stored[offers[i].site] += 1 }
-    }
-  }
-
+  var meters = [meter_with(300, burst: 100_000)]
+  flood = Sender { cost: 65_000, period: 43 }
+  floods = [Sender { ..flood, head_start: 17 }, Sender { ..flood, site: 1 }]
+  stored = run(edit meters, 6_000, floods, share: 1_000).kept
   expect stored.all(count => count >= 40)  // The share pays for 92.
-}
-
-// Runs some rounds in which each sender sends from its site, and returns the bytes that each had
-// kept. Every sender sends in the first round.
-fn stored_by(
-  edit meters: [Meter],
-  rounds: Size,
-  senders: [(Size, Flood)],
-  share: Size,
-) -> List<Int> {
-  var stored = List.filled(senders.size, 0)
-  for round in 0..rounds {
-    sent = senders.map(((site, flood)) => flood.offers_in(round, site))
-    kept = settle_equally(edit meters, [sent.flatten()], share)[0]
-    var at = 0
-    for sender, offers in sent {
-      stored[sender] += kept[at..at + offers.size].count(it => it) * senders[sender].1.cost
-      at += offers.size
-    }
-  }
-
-  stored
 }
 
 // Sites that each send several times the share, in lines that aren't urgent. Either no site is
@@ -394,22 +394,17 @@ data Chatter {
 
 const chatter_share = 4_000
 
-fn Chatter.senders(self) -> List<(Size, Flood)> {
+fn Chatter.senders(self) -> List<Sender> {
   count = (@shares * chatter_share * @period).ceil_div(@cost)
-  flood = Flood { cost: @cost, count, period: @period, severity: Severity.all[@severity] }
-  List.filled_by(@floods, site => (Size(site), flood))
+  flood = Sender { cost: @cost, count, period: @period, severity: Severity.all[@severity] }
+  List.filled_by(@floods, site => Sender { ..flood, site })
 }
 
 // The meter of a customer whose sites have chattered for long enough to fill the reserve.
 fn Chatter.set_in(self) -> List<Meter> {
   var meters: List<Meter> = [meter_with(@floods + (@idle else 0), burst: 2 * 65_600)]
-  _ = stored_by(edit meters, 240, @senders(), chatter_share)
+  _ = run(edit meters, 240, @senders(), chatter_share)
   meters
-}
-
-// One round's urgent lines from a site.
-fn alarm(site: Size, cost: Size, count: Size = 1, severity: Severity = :crit) -> (Size, Flood) {
-  (site, Flood { cost, count, period: 1 << 30, severity })
 }
 
 type ShortCost = Size where 200 <= it <= 4_000
@@ -419,8 +414,8 @@ test "a site keeps its urgent lines when its flood is stored only in rounds that
   chatter = Chatter { floods: 1, cost: 8_193, shares: 2, period: 1, severity: 3, idle: 50 }
   var meters = chatter.set_in()
   for _ in 0..8 {
-    senders = chatter.senders() + [alarm(0, 20_000)]
-    expect stored_by(edit meters, 25, senders, chatter_share)[1] == 20_000
+    senders = chatter.senders() + [alarm(20_000)]
+    expect run(edit meters, 25, senders, chatter_share).bytes[1] == 20_000
   }
 }
 
@@ -433,8 +428,8 @@ test "whatever else a site and its siblings send, it keeps its rare urgent lines
   for (rank, cost) in rare {
     // They take up at most a third of the site's part.
     rounds = (3 * cost * chatter.floods).ceil_div(chatter_share) + 10
-    senders = chatter.senders() + [alarm(0, cost, severity: Severity.all[rank])]
-    expect stored_by(edit meters, rounds, senders, chatter_share).last() == cost
+    senders = chatter.senders() + [alarm(cost, severity: Severity.all[rank])]
+    expect run(edit meters, rounds, senders, chatter_share).bytes.last() == cost
   }
 }
 
@@ -443,16 +438,16 @@ test "a flooding site's urgent lines may take the whole reserve, and its other l
   (cost, count) = each((65_600, 1), (1_000, 65))
   severity = each(Severity.emerg, :alert, :crit, :err)
   var meters = chatter.set_in()
-  senders = chatter.senders() + [alarm(0, cost, count, severity)]
-  stored = stored_by(edit meters, 1, senders, chatter_share)[1]
+  senders = chatter.senders() + [alarm(cost, count, severity)]
+  stored = run(edit meters, 1, senders, chatter_share).bytes[1]
   expect if severity is :err { stored <= chatter_share } else { stored == cost * count }
 }
 
 test "urgent lines that the reserve can't hold get half of it" {
   chatter = Chatter { floods: 1, cost: 500, shares: 5, period: 1, severity: 7, idle: each(0, 60) }
   var meters = chatter.set_in()
-  senders = chatter.senders() + [alarm(0, 1_000, count: each(70, 200))]
-  stored = stored_by(edit meters, 1, senders, chatter_share)[1]
+  senders = chatter.senders() + [alarm(1_000, count: each(70, 200))]
+  stored = run(edit meters, 1, senders, chatter_share).bytes[1]
   expect 32_000 <= stored <= 33_000 + chatter_share
 }
 
@@ -461,8 +456,8 @@ test "a flooding site's urgent lines count toward its part" (idle: IdleCount?, p
   var meters = chatter.set_in()
 
   // They come to as much as two and a half times the share.
-  urgent = Flood { cost: 200 + 200 * Int(percent), count: 1, period: 5 }
-  stored = stored_by(edit meters, 1_000, chatter.senders() + [(0, urgent)], chatter_share)
+  urgent = Sender { cost: 200 + 200 * Int(percent), period: 5 }
+  stored = run(edit meters, 1_000, chatter.senders() + [urgent], chatter_share).bytes
   expect stored[0] + stored[3] <= min(stored[1], stored[2]) + 65_600 + urgent.cost
 }
 
@@ -472,12 +467,12 @@ test "a flood that turns urgent leaves its siblings their quiet and their urgent
   count: Period,
 ) {
   var meters = chatter.set_in()
-  quiet = (meters[0].add_site(), Flood { cost: 4_000, count: 1, period: 16, severity: :debug })
-  rare = (chatter.floods - 1, Flood { cost: 2_000, count: 1, period: 10 })
+  quiet = Sender { site: meters[0].add_site(), cost: 4_000, period: 16, severity: :debug }
+  rare = Sender { site: chatter.floods - 1, cost: 2_000, period: 10 }
   senders =
-    [quiet, (0, Flood { cost, count })] + chatter.senders() + List.filled(min(rare.0, 1), rare)
-  stored = stored_by(edit meters, 160, senders, chatter_share)
-  expect stored[0] == 10 * 4_000 and (rare.0 == 0 or stored.last() == 16 * 2_000)
+    [quiet, Sender { cost, count }] + chatter.senders() + List.filled(min(rare.site, 1), rare)
+  stored = run(edit meters, 160, senders, chatter_share).bytes
+  expect stored[0] == 10 * 4_000 and (rare.site == 0 or stored.last() == 16 * 2_000)
 }
 
 test "a site that gives all of its lines one severity gets the same, whichever that is" (
@@ -503,13 +498,13 @@ test "a site that gives all of its lines one severity gets the same, whichever t
 
 test "a smaller burst cuts the savings down, and a larger one has to be saved up" {
   var meters = [meter_with(1, burst: 9_000)]
-  _ = run(edit meters, 1, [[]], share: 100)
+  _ = run(edit meters, 1, [], share: 100)
   meters[0].resize(1_000)
   expect meters[0].saved() == 2_000
   meters[0].resize(9_000)
   expect meters[0].saved() == 2_000
-  _ = run(edit meters, 10, [[]], share: 100)
-  expect run(edit meters, 1, [spread(500, 1)], share: 0) == [25]  // The rest starts a reserve.
+  _ = run(edit meters, 10, [], share: 100)
+  expect run(edit meters, 1, [spread(500, 1)], share: 0).kept == [25]  // The rest starts a reserve.
 }
 
 // The model is one burst of credit, refilled at the share of the moment and capped at
@@ -540,17 +535,16 @@ test "however its plan changes, a customer within its share loses nothing and ga
 test "a flood's reserve outlasts a change of plan, and still pays for an urgent line" {
   chatter = Chatter { floods: 1, cost: 500, shares: 5, period: 1, severity: 7, idle: none }
   var meters = [meter_with(each(1, 2, 3, 60), burst: 900_000)]
-  _ = stored_by(edit meters, 240, chatter.senders(), chatter_share)
+  _ = run(edit meters, 240, chatter.senders(), chatter_share)
   meters[0].resize(each(65_600, 100_000, 200_000, 400_000, 2_000_000))
   expect meters[0].sites.reserve == 65_600
 
   // With the smallest burst, a flood may always take part of a line from the reserve.
   least = if meters[0].burst == 65_600 { 65_600 - chatter.cost + 1 } else { 65_600 }
   for _ in 0..60 {
-    _ = stored_by(edit meters, 1, chatter.senders(), chatter_share)
+    _ = run(edit meters, 1, chatter.senders(), chatter_share)
     expect meters[0].sites.reserve >= least
   }
 
-  expect stored_by(edit meters, 1, chatter.senders() + [alarm(0, 60_000)], chatter_share)[1]
-    == 60_000
+  expect run(edit meters, 1, chatter.senders() + [alarm(60_000)], chatter_share).bytes[1] == 60_000
 }
