@@ -26,7 +26,7 @@ def remove_long_lines(options, *calls):
             *calls, (send_steadily, ["bob blog"], 336, 10_000, 25), (longest_delay, "bob", 25))
         print(f"{options}: the slowest line took {delay:.2f} s.")
         expect_all_stored("bob", 250_000)
-        wait_until(lambda: ann.total("expired") == 40_000, 180 - (time.monotonic() - began))
+        ann.wait_for("expired", 40_000, seconds=180 - (time.monotonic() - began))
         assert ann.ask("SITES") == [
             "SITE shop received=40000 stored=0 shed=0 expired=40000 limited=no"]
         assert delay < 2
@@ -57,7 +57,6 @@ assert expiring < 1.3 * remove_long_lines(LIMITS, (trim_shop,))
 shutil.rmtree("full")
 
 # ann's own share pays for 20,000 lines of 40 bytes a second.
-with open("plans", "w") as plans:
-    print("bob 47", file=plans)
+replace_file("plans", ["bob 47"])
 for rate, size in [(1_000, 60_000), (50_000, 40), (250_000, 40)]:
     keep_up(rate, size)

@@ -13,7 +13,7 @@ SHARE, SECONDS = 20_000, 60
 
 def check_flood(sent, size):
     ann = Reader("ann")
-    wait_until(lambda: ann.total("received") == sent)
+    ann.wait_for("received", sent)
     print(f"ann has {ann.total('stored')} of {sent} lines stored.")
     assert ann.total("stored") * (size + 64) > 100 * SHARE * SECONDS
     for row in ann.ask("SITES")[::10]:

@@ -35,7 +35,7 @@ def running_on_damage(options):
 def say_hello(customer):
     new_host().send(f"{customer} blog info hello".encode())
     reader = Reader(customer)
-    wait_until(lambda: reader.total("received") == 1)
+    reader.wait_for("received", 1)
     [row] = reader.ask("READ blog")
     assert row.startswith("LINE 1 ") and row.endswith(" info hello"), row
 
@@ -44,7 +44,7 @@ def read_and_trim():
     with running_on_damage("--budget 100000000"):
         bob = Reader("bob")
         for command in ["READ blog", "TRIM blog 10", "TRIM blog 10"]:
-            assert bob.ask(command) == "ERR down", command
+            assert bob.first_line(command) == "ERR down", command
         assert bob.ask("SITES") == ["SITE blog received=10 stored=10 shed=0 expired=0 limited=no"]
 
 
@@ -56,7 +56,7 @@ def shed_a_line():
             host.send(f"bob blog {severity} {LONG}".encode())
         server.send_signal(signal.SIGCONT)
         say_hello("cy")
-        wait_until(lambda: bob.total("received") == 14)
+        bob.wait_for("received", 14)
         assert bob.ask("SITES")[0].startswith("SITE blog received=14 stored=12 shed=2 ")
 
 
@@ -64,7 +64,7 @@ def expire():
     with running_on_damage("--budget 100000000 --keep 2s"):
         say_hello("cy")
         cy = Reader("cy")
-        wait_until(lambda: cy.total("expired") == 1)
+        cy.wait_for("expired", 1)
         assert cy.ask("READ blog")[0].startswith("GAP 1 count=1 reason=expired worst=info from=")
         assert "damaged" in open("errors").read()
 

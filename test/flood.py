@@ -1,56 +1,19 @@
 #!/usr/bin/env python3
 """Floods the built server over real sockets, and checks every log against what was sent."""
 import collections
-import os
-import socket
-import subprocess
-import time
+from harness import *
 
-READERS = ("127.0.0.1", int(os.environ["PORT"]))
-INTAKE = ("127.0.0.1", READERS[1] + 1)
 CUSTOMERS = ["broken", "sprawl", "quiet"]
 BUDGET, BURST_SECONDS, LINE_OVERHEAD = 300_000, 1, 64
 LARGEST_DATAGRAM = 65_507
-
-
-def start_server():
-    server = subprocess.Popen(
-        [os.environ["PROGRAM"], "--intake", "%s:%d" % INTAKE, "--listen", "%s:%d" % READERS,
-         "--data", "data", "--accounts", "accounts",
-         "--budget", str(BUDGET), "--burst", f"{BURST_SECONDS}s"],
-        stdout=subprocess.PIPE)
-    assert server.stdout.readline().startswith(b"listening")
-    return server
-
-
-class Reader:
-    def __init__(self, name):
-        self.socket = socket.create_connection(READERS, timeout=60)
-        self.replies = self.socket.makefile()
-        self.ask(f"AUTH token-that-is-for-{name}")
-
-    def ask(self, command):
-        self.socket.sendall(f"{command}\n".encode())
-        status, count = self.replies.readline().split()
-        assert status == "OK", (command, count)
-        return [self.replies.readline().rstrip("\n") for _ in range(int(count))]
-
-    def whole_log(self, site):
-        after = 0
-        while page := self.ask(f"READ {site} {after}"):
-            yield from page
-            after = page[-1].split()[1]
-
-
-def fields(row):
-    return dict(word.split("=") for word in row.split() if "=" in word)
+OPTIONS = f"--budget {BUDGET} --burst {BURST_SECONDS}s"
 
 
 class Host:
     """Remembers the messages that each log should account for."""
 
     def __init__(self):
-        self.socket = socket.socket(socket.AF_INET, socket.SOCK_DGRAM)
+        self.socket = new_host()
         self.operator = Reader("ops")
         self.sent = collections.defaultdict(list)
         self.count = 0
@@ -59,14 +22,12 @@ class Host:
         messages = self.sent[customer, "*" if is_over_site_limit else site]
         message = str(len(messages)).ljust(size, "x")
         messages.append(f"{site} {message}" if is_over_site_limit else message)
-        self.socket.sendto(f"{customer} {site} info {message}".encode(), INTAKE)
+        self.socket.send(f"{customer} {site} info {message}".encode())
         self.count += 1
 
     def wait_for_server(self):
         """Keeps the socket's buffer from overflowing, so that the counts are exact anywhere."""
-        deadline = time.monotonic() + 60
-        while int(fields(self.operator.ask("STATUS")[0])["datagrams"]) < self.count:
-            assert time.monotonic() < deadline, "datagrams were lost"
+        self.operator.wait_for("datagrams", self.count, "STATUS")
 
 
 def flood(host):
@@ -108,20 +69,14 @@ def check_logs(sent):
     return costs, shed
 
 
-with open("accounts", "w") as accounts_file:
-    for name, role in [(name, 0) for name in CUSTOMERS] + [("ops", 1)]:
-        print(name, role, f"token-that-is-for-{name}", file=accounts_file)
-
+list_accounts(CUSTOMERS)
 began = time.monotonic()
-server = start_server()
-try:
+with running(OPTIONS):
     host = Host()
     flood(host)
-    server.terminate()
-    assert server.wait(60) == 0
-    seconds = time.monotonic() - began
+seconds = time.monotonic() - began
 
-    server = start_server()
+with running(OPTIONS):
     costs, shed = check_logs(host.sent)
     print(f"{host.count} lines in {seconds:.1f} s, and these bytes were stored: {dict(costs)}")
     assert shed["quiet", "shop"] == shed["quiet", "big"] == shed["broken", "blog"] == 0
@@ -130,6 +85,3 @@ try:
     unspent = BUDGET // len(CUSTOMERS) * BURST_SECONDS // 2 + 1_000
     assert costs["sprawl"] <= costs["broken"] + unspent
     assert sorted(row.split()[1] for row in Reader("ops").ask("LIMITED")) == ["broken", "sprawl"]
-finally:
-    server.kill()
-    server.wait()

@@ -1,7 +1,9 @@
-"""What the scripts that load or damage the built server have in common."""
+"""What the scripts in test/ and slow/ use to start the built server, send to it and read from it."""
 import concurrent.futures
 import contextlib
 import os
+import resource
+import select
 import selectors
 import socket
 import subprocess
@@ -11,20 +13,33 @@ READERS = ("127.0.0.1", int(os.environ["PORT"]))
 INTAKE = ("127.0.0.1", READERS[1] + 1)
 
 
-def list_accounts(customers):
-    with open("accounts", "w") as file:
-        for name, role in [(name, 0) for name in customers] + [("ops", 1)]:
-            print(name, role, f"token-that-is-for-{name}", file=file)
+def replace_file(name, lines):
+    with open("new", "w") as file:
+        file.writelines(f"{line}\n" for line in lines)
+    os.rename("new", name)
+
+
+def list_accounts(customers, operator="ops"):
+    """The operator is always named ops, but `operator` is what its Reader signs in as."""
+    lines = [f"{name} 0 token-that-is-for-{name}" for name in customers]
+    replace_file("accounts", lines + [f"ops 1 token-that-is-for-{operator}"])
+
+
+def command_line(options, intake=INTAKE, readers=READERS):
+    return [os.environ["PROGRAM"], "--intake", "%s:%d" % intake, "--listen", "%s:%d" % readers,
+            "--data", "data", "--accounts", "accounts", *options.split()]
 
 
 @contextlib.contextmanager
-def running(options):
-    """Runs the server on the folder data, with its standard error in the file errors."""
+def running(options, open_files=None):
+    """Runs the server on the folder data, with its standard error in the file errors. Unless it has
+    been killed, it has to shut down cleanly at the end."""
+    def limit_files():
+        resource.setrlimit(resource.RLIMIT_NOFILE, (open_files, open_files))
+
     with open("errors", "w") as errors:
-        server = subprocess.Popen(
-            [os.environ["PROGRAM"], "--intake", "%s:%d" % INTAKE, "--listen", "%s:%d" % READERS,
-             "--data", "data", "--accounts", "accounts", *options.split()],
-            stdout=subprocess.PIPE, stderr=errors)
+        server = subprocess.Popen(command_line(options), stdout=subprocess.PIPE, stderr=errors,
+                                  preexec_fn=limit_files if open_files else None)
     try:
         assert server.stdout.readline().startswith(b"listening")
         yield server
@@ -44,38 +59,70 @@ def peak_megabytes(server):
     return int(status.split("VmHWM:")[1].split()[0]) // 1024
 
 
-def wait_until(is_done, seconds=60):
-    deadline = time.monotonic() + seconds
-    while not is_done():
-        assert time.monotonic() < deadline, "it took too long"
-        time.sleep(0.001)
-
-
 def fields(row):
     return dict(word.split("=") for word in row.split() if "=" in word)
 
 
-class Reader:
-    def __init__(self, name):
+class Connection:
+    def __init__(self):
         self.socket = socket.create_connection(READERS, timeout=60)
         self.replies = self.socket.makefile()
-        assert self.ask(f"AUTH token-that-is-for-{name}") == []
 
-    def ask(self, command):
-        """Returns the rows of an OK, or else the reply's one line."""
+    def send(self, command):
         self.socket.sendall(f"{command}\n".encode())
-        first = self.replies.readline().rstrip("\n")
-        if not first.startswith("OK "):
-            return first
+
+    def first_line(self, command):
+        """Sends a command whose reply has no rows, such as one that's refused."""
+        self.send(command)
+        return self.replies.readline().rstrip("\n")
+
+    def sign_in(self, name):
+        return self.first_line(f"AUTH token-that-is-for-{name}")
+
+    def has_reply(self):
+        return bool(select.select([self.socket], [], [], 0)[0])
+
+    def is_hung_up_on(self):
+        """Waits for the server to close the connection, without reading from it."""
+        watcher = select.poll()
+        watcher.register(self.socket, select.POLLRDHUP)
+        return bool(watcher.poll(10_000))
+
+
+class Reader(Connection):
+    """A connection that has signed in."""
+
+    def __init__(self, name):
+        super().__init__()
+        assert self.sign_in(name) == "OK 0"
+
+    def reply(self):
+        """Returns the rows of the next reply, which has to be an OK."""
+        first = self.replies.readline()
+        assert first.startswith("OK "), first
         return [self.replies.readline().rstrip("\n") for _ in range(int(first[3:]))]
 
-    def total(self, count, command="SITES"):
-        return sum(int(fields(row)[count]) for row in self.ask(command))
+    def ask(self, command):
+        self.send(command)
+        return self.reply()
+
+    def total(self, count, command="SITES", site=None):
+        """Adds up one of the counts in a reply's rows, or in just one site's."""
+        rows = [row for row in self.ask(command) if site in (None, row.split()[1])]
+        return sum(int(fields(row)[count]) for row in rows)
+
+    def wait_for(self, count, wanted, command="SITES", site=None, or_more=False, seconds=60):
+        """Waits until that total is `wanted`. It asks less often as time goes on."""
+        began = time.monotonic()
+        while (total := self.total(count, command, site)) < wanted:
+            waited = time.monotonic() - began
+            assert waited < seconds, f"{count} is {total}, not {wanted}: {self.ask(command)[:9]}"
+            time.sleep(min(waited / 10, 0.02))
+        assert or_more or total == wanted, f"{count} is {total}, not {wanted}"
 
     def whole_log(self, site):
         after = 0
         while page := self.ask(f"READ {site} {after}"):
-            assert isinstance(page, list), (site, after, page)
             yield from page
             after = page[-1].split()[1]
 
@@ -86,26 +133,29 @@ def new_host():
     return host
 
 
-def store(customer, site, count, size):
-    """Stores lines of random hex. It stays close behind the server, so none is dropped or shed."""
+def random_hex(size):
+    return os.urandom(size // 2).hex()
+
+
+def store(customer, site, count, size, make_message=random_hex):
+    """Stays close behind the server, so that no line is dropped or shed on any machine."""
     host, operator, sites = new_host(), Reader("ops"), f"SITES {customer}"
     datagrams, stored = operator.total("datagrams", "STATUS"), operator.total("stored", sites)
     step = min(100, 150_000 // size)
     for start in range(0, count, step):
         end = min(start + step, count)
         for _ in range(start, end):
-            host.send(f"{customer} {site} info {os.urandom(size // 2).hex()}".encode())
-        while operator.total("datagrams", "STATUS") < datagrams + end:
-            assert operator.total("dropped", "STATUS") == 0
+            host.send(f"{customer} {site} info {make_message(size)}".encode())
+        operator.wait_for("datagrams", datagrams + end, "STATUS")
         if start // step % 100 == 0:
-            wait_until(lambda: operator.total("stored", sites) >= stored + end - 300 * step)
-    wait_until(lambda: operator.total("stored", sites) == stored + count)
+            operator.wait_for("stored", stored + end - 300 * step, sites, or_more=True)
+    operator.wait_for("stored", stored + count, sites)
 
 
 def send_steadily(tags, size, rate, seconds):
     """Sends `rate` messages a second, under each of the tags in turn."""
     host, began, sent = new_host(), time.monotonic(), 0
-    datagrams = [f"{it} info {os.urandom(size // 2).hex()}".encode() for it in tags]
+    datagrams = [f"{it} info {random_hex(size)}".encode() for it in tags]
     while sent < rate * seconds:
         due = min(int((time.monotonic() - began) * rate), rate * seconds)
         for i in range(sent, due):
@@ -165,9 +215,5 @@ def at_once(*calls):
 def expect_all_stored(customer, count, site="blog"):
     reader = Reader(customer)
     assert Reader("ops").total("dropped", "STATUS") == 0, "this machine dropped datagrams"
-
-    def account():
-        return next(fields(row) for row in reader.ask("SITES") if row.split()[1] == site)
-
-    wait_until(lambda: int(account()["received"]) == count)
-    assert int(account()["stored"]) == count, account()
+    reader.wait_for("received", count, site=site)
+    assert reader.total("stored", site=site) == count, reader.ask("SITES")

@@ -19,7 +19,7 @@ def fill_logs():
     for count, datagram in enumerate(datagrams, 1):
         host.send(datagram)
         if count <= 5 or count % 99 == 5:
-            wait_until(lambda: ann.total("stored") == count)
+            ann.wait_for("stored", count)
     for name in CROWD:
         store(name, "shop", 1_000, 200)
 
