@@ -46,7 +46,7 @@ pub type Lag =
   | behind_shares  // They fill it even without their extra lines.
 
 // While the disk is behind, lines are taken from customers that hold less than their own room, so
-// that a flood can't use up a neighbor's place. So are all those within a share, unless they alone
+// that a flood can't use up a neighbor's room. So are all those within a share, unless they alone
 // fill `room`. It always takes a gap, which only adds to a count.
 pub type Backlog {
   pub readonly room: Size,
@@ -68,10 +68,10 @@ pub spec fn Backlog.own_room(self, customer: Str) -> Int { @own_rooms.get(custom
 // How many more bytes a customer is sure of finding room for.
 spec fn Backlog.room_for(self, customer: Str) -> Int { @own_room(customer) - @stored_for(customer) }
 
-// Whether a customer is sure of room for a round's lines that cost this much, if its own share
-// covers `allowance`.
-pub spec fn Backlog.fits(self, customer: Str, cost: Int, allowance: Int) -> Bool {
-  @bytes < @room or cost <= @room_for(customer) or (@own_bytes < @room and cost <= allowance)
+// Whether a customer is sure of room for a round's lines that cost this much, if `unspent` is
+// what's left of its own share.
+pub spec fn Backlog.fits(self, customer: Str, cost: Int, unspent: Int) -> Bool {
+  @bytes < @room or cost <= @room_for(customer) or (@own_bytes < @room and cost <= unspent)
 }
 
 pub spec fn Backlog.places_of(self, id: SiteId) -> [Sent?] { places(@log_of(id)) }
@@ -175,14 +175,14 @@ pub spec fn has_filed(
   customer: Str,
   arrivals: [Arrival],
   is_paid_for: [Bool],
-  allowance: Int,
+  unspent: Int,
   lag: Lag,
 ) -> Bool {
   paid = paid_price(arrivals, is_paid_for)
   stored = after.stored_for(customer) - before.stored_for(customer)
   has_room = lag is :keeping_up
     or paid <= before.room_for(customer)
-    or (lag is :behind_extras and paid <= allowance)
+    or (lag is :behind_extras and paid <= unspent)
   stored <= paid and (stored == paid or not has_room) and every id: SiteId {
     id.0 != customer
       or (accounts_for(before.places_of(id), after.places_of(id), tagged_for(arrivals, id))
@@ -192,34 +192,34 @@ pub spec fn has_filed(
   }
 }
 
-// Files one customer's lines of a round, of which its own share covers `allowance`. Returns what's
-// left of that.
+// Files one customer's lines of a round, for which it has `unspent` bytes of its own share. Returns
+// what's left of those.
 pub fn Backlog.file_all(
   edit self,
   customer: ProofOnly<Text>,
   take arrivals: List<Arrival>,
   is_paid_for: [Bool],
-  allowance: Size,
+  unspent: Size,
   lag: Lag,
 ) -> Size {
   proved require arrivals.all(arrival => arrival.line.customer == customer)
-  claim has_filed(old self, self, customer, old arrivals, is_paid_for, allowance, lag)
+  claim has_filed(old self, self, customer, old arrivals, is_paid_for, unspent, lag)
   claim @own_for(customer) - (old self).own_for(customer)
-    <= allowance - result
+    <= unspent - result
     <= paid_price(old arrivals, is_paid_for)
   claim every other: Text { other == customer or is_unchanged_for(old self, self, other) }
 
-  var left = allowance
+  var left = unspent
   for at, arrival in take arrivals {
     spec paid = paid_before(old arrivals, is_paid_for, at)
     spec has_room = lag is :keeping_up
       or paid <= (old self).room_for(customer)
-      or (lag is :behind_extras and paid <= allowance)
+      or (lag is :behind_extras and paid <= unspent)
 
     invariant identical(@own_rooms, old @own_rooms)
     invariant every other: Text { other == customer or is_unchanged_for(old self, self, other) }
     invariant @stored_for(customer) <= (old self).stored_for(customer) + paid
-    invariant @own_for(customer) - (old self).own_for(customer) <= allowance - left <= paid
+    invariant @own_for(customer) - (old self).own_for(customer) <= unspent - left <= paid
     invariant if has_room {
       @stored_for(customer) == (old self).stored_for(customer) + paid
     }
@@ -252,14 +252,14 @@ fn gap_for(at: Moment, line: Line, reason: Reason) -> Entry {
   :gap(Gap { reason, count: 1, first: at, last: at, worst: line.severity })
 }
 
-// Returns what to save next, in order: all that's within the shares, and about a batch of the rest.
-// So however much a flood has waiting, little of it is ahead of the next round's lines.
-pub fn Backlog.drain(edit self, has_time_for_extras: Bool = true) -> List<Batch> {
+// Takes what to save next, in order: all that's within the shares, and about a batch of the rest if
+// there's time. So however much a flood has waiting, little of it is ahead of the next round.
+pub fn Backlog.take_next_save(edit self, has_time_for_extras: Bool = true) -> List<Batch> {
   // The batches have the start of each site's entries, once and in order, and nothing else.
   claim every id: SiteId { runs_of(result, id) + @log_of(id) == (old self).log_of(id) }
   claim @own_bytes == 0
 
-  // There are none only if nothing is waiting.
+  // There are none only if nothing is waiting, or the rest was left for later.
   claim if result.is_empty() and has_time_for_extras { @queues.is_empty() }
 
   var taken: Batch = [], entry_count = 0, bytes = 0

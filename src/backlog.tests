@@ -28,8 +28,8 @@ test "lines that are shed in a row share a marker, whatever other sites send mea
     backlog.file(arrival("ann", "blog"), :own, :keeping_up)
   }
 
-  expect log_in(backlog.drain(), "ann") == ["0", "over_share 2", "3", "over_share 1"]
-  expect backlog.drain().is_empty() and backlog.bytes == 0
+  expect log_in(backlog.take_next_save(), "ann") == ["0", "over_share 2", "3", "over_share 1"]
+  expect backlog.take_next_save().is_empty() and backlog.bytes == 0
 }
 
 test "a customer that fills the backlog leaves its neighbor's room alone" {
@@ -45,12 +45,12 @@ test "a customer that fills the backlog leaves its neighbor's room alone" {
 
   for _ in 0..3 { backlog.file(arrival("bob"), :own, backlog.start_round()) }
 
-  batches = backlog.drain()
+  batches = backlog.take_next_save()
   expect log_in(batches, "ann") == ["x", "x", "x", "storage 97"]
   expect log_in(batches, "bob") == ["x", "x", "storage 1"]
 
   backlog.file(arrival("ann"), :own, backlog.start_round())
-  expect log_in(backlog.drain(), "ann") == ["x"]
+  expect log_in(backlog.take_next_save(), "ann") == ["x"]
 }
 
 test "a long backlog is split into batches, in order" {
@@ -62,7 +62,7 @@ test "a long backlog is split into batches, in order" {
     }
   }
 
-  batches = backlog.drain()
+  batches = backlog.take_next_save()
   expect batches.size == (2 * numbers.size).ceil_div(2_000)
   expect log_in(batches, "ann") == numbers and log_in(batches, "ann", "blog") == numbers
 }
@@ -73,7 +73,7 @@ test "a batch of long lines is limited by its bytes" {
     backlog.file(arrival("ann", message: "x".repeat(65_536)), :own, :keeping_up)
   }
 
-  expect backlog.drain().map(batch => batch[0].1.size) == [64, 1]
+  expect backlog.take_next_save().map(batch => batch[0].1.size) == [64, 1]
 }
 
 test "a storage marker takes in the lines that are shed after it, so markers don't pile up" {
@@ -82,7 +82,7 @@ test "a storage marker takes in the lines that are shed after it, so markers don
     backlog.file(arrival("ann"), :unpaid, lag)
   }
 
-  expect log_in(backlog.drain(), "ann") == ["over_share 1", "storage 4"]
+  expect log_in(backlog.take_next_save(), "ann") == ["over_share 1", "storage 4"]
 }
 
 test "a flood's lines are taken about a batch at a time, from each of its sites in turn" {
@@ -93,9 +93,9 @@ test "a flood's lines are taken about a batch at a time, from each of its sites 
 
   for _ in 0..3_000 { backlog.file(arrival("bob"), :own, :keeping_up) }
 
-  first = backlog.drain()
+  first = backlog.take_next_save()
   expect log_in(first, "bob").size == 3_000 and log_in(first, "ann").size == 1_801
-  expect log_in(backlog.drain(), "ann", "blog").size == 1_800
+  expect log_in(backlog.take_next_save(), "ann", "blog").size == 1_800
 }
 
 test "a flood's markers don't go first with its lines" {
@@ -105,7 +105,7 @@ test "a flood's markers don't go first with its lines" {
   }
 
   backlog.file(arrival("ann"), :own, :keeping_up)
-  batches = backlog.drain()
+  batches = backlog.take_next_save()
   expect log_in(batches, "ann") == ["x"] and batches.flatten().size == 1 + 1_801
 }
 
@@ -123,7 +123,7 @@ test "a save takes as much of a customer's as was within its share, whatever els
     }
 
     own = sent.sum(((_, payment, size)) => if payment is :own { 64 + Int(size) } else { 0 })
-    runs = backlog.drain().flatten().filter(((id, _)) => id.0 == "ann")
+    runs = backlog.take_next_save().flatten().filter(((id, _)) => id.0 == "ann")
     expect runs.sum(((_, run)) => run.sum(entry => Int(entry.cost()))) >= own
   }
 }

@@ -24,7 +24,7 @@ pub data Limits {
 pub type Collector {
   limits: Limits,
   pub readonly unit_share: Size = 0,   // the bytes a second that a weight of 1 gets
-  positions: Map<Text, Size> = Map(),  // each customer's place in the next three lists
+  positions: Map<Text, Size> = Map(),  // each customer's index in the next three lists
   shares: List<Share> = [],
   meters: List<Meter> = [],
   site_positions: List<Map<Text, Size>> = [],
@@ -34,7 +34,7 @@ pub type Collector {
   backlog: Backlog,
   pub readonly unknown_customer_lines: Size = 0,
 }
-  // No two customers share a meter, and no two sites share a place in one.
+  // No two customers share a meter, and no two sites share a position in one.
   claim @positions.size == @meters.size and @site_positions.size == @meters.size
   claim @shares.size == @meters.size and is_numbered(@positions)
   claim every i, meter in @meters {
@@ -81,7 +81,7 @@ fn site_position(edit known: Map<Text, Size>, edit meter: Meter, site: Str) -> S
   position
 }
 
-fn has_place_for(known: Map<Text, Size>, site: Str) -> Bool {
+fn can_have_log(known: Map<Text, Size>, site: Str) -> Bool {
   known.size < max_sites or known.has(site) or site == other_sites
 }
 
@@ -133,9 +133,9 @@ pub fn Collector.settle(edit self, take arrivals: List<Arrival>, elapsed_ms: Siz
 
   spec sent = arrivals
   var waiting = @by_customer(arrivals)
-  spec unplaced = waiting
+  spec as_sent = waiting
   offers = @make_offers(edit waiting)
-  spec (ready, placed) = (@meters, waiting)
+  spec (ready, assigned) = (@meters, waiting)
   earned = earn(edit @shares, elapsed_ms)
   weights = @shares.map(share => share.weight)
   kept = meters.settle_round(edit @meters, offers, earned, weights)
@@ -144,12 +144,12 @@ pub fn Collector.settle(edit self, take arrivals: List<Arrival>, elapsed_ms: Siz
   // The meters' claims are about offers, and the backlog's are about lines. These steps join them.
   prove every i, known in @site_positions {
     keeps_account(old self, self, sent, i)
-      and sites.demand_of(offers[i]) == full_price(unplaced[i], known)
-      and sites.kept_cost(offers[i], kept[i]) == backlog.paid_price(placed[i], kept[i])
+      and sites.demand_of(offers[i]) == full_price(as_sent[i], known)
+      and sites.kept_cost(offers[i], kept[i]) == backlog.paid_price(assigned[i], kept[i])
       and sites.kept_cost(offers[i], kept[i]) <= sites.demand_of(offers[i])
   } by {
-    placing_keeps_lines(@name_of(i), unplaced[i], placed[i], offers[i], known)
-    offers_cost_their_lines(unplaced[i], placed[i], offers[i], known, kept[i])
+    assigning_keeps_lines(@name_of(i), as_sent[i], assigned[i], offers[i], known)
+    offers_cost_their_lines(as_sent[i], assigned[i], offers[i], known, kept[i])
   }
 
   prove every parts: List<Size> {
@@ -194,7 +194,7 @@ fn Collector.make_offers(edit self, edit waiting: [List<Arrival>]) -> List<List<
   claim result.size == @meters.size
   claim every i, known in @site_positions { keeps_sites((old @site_positions)[i], known) }
   claim every i in 0..@meters.size {
-    are_placed((old waiting)[i], waiting[i], result[i], @site_positions[i])
+    are_assigned((old waiting)[i], waiting[i], result[i], @site_positions[i])
       and has_same_means((old @meters)[i], @meters[i])
   }
 
@@ -203,7 +203,7 @@ fn Collector.make_offers(edit self, edit waiting: [List<Arrival>]) -> List<List<
     invariant offers.size == customer
 
     offers.push(
-      place(edit waiting[customer], edit @site_positions[customer], edit @meters[customer])
+      assign_logs(edit waiting[customer], edit @site_positions[customer], edit @meters[customer])
     )
   }
 
@@ -211,17 +211,17 @@ fn Collector.make_offers(edit self, edit waiting: [List<Arrival>]) -> List<List<
 }
 
 // Finds a log for each of one customer's lines, and returns their offers.
-fn place(edit own: [Arrival], edit known: Map<Text, Size>, edit meter: Meter) -> List<Offer> {
+fn assign_logs(edit own: [Arrival], edit known: Map<Text, Size>, edit meter: Meter) -> List<Offer> {
   proved require matches(known, meter)
   claim matches(known, meter) and has_same_means(old meter, meter)
-  claim are_placed(old own, own, result, known) and keeps_sites(old known, known)
+  claim are_assigned(old own, own, result, known) and keeps_sites(old known, known)
 
   var offers = List<Offer>()
   for at in 0..own.size {
     invariant matches(known, meter) and has_same_means(old meter, meter) and offers.size == at
 
     edit line = own[at].line
-    if not has_place_for(known, line.site) {
+    if not can_have_log(known, line.site) {
       line.message = concat([line.site, " ", line.message])
       line.site = other_sites
     }
@@ -273,12 +273,12 @@ fn Collector.file(
         or is_unchanged_for(old @backlog, @backlog, name)
     }
 
-    allowance = @shares[customer].unspent + earned[customer]
-    left = @backlog.file_all(proof_only(@name_of(customer)), own, kept[customer], allowance, lag)
+    unspent = @shares[customer].unspent + earned[customer]
+    left = @backlog.file_all(proof_only(@name_of(customer)), own, kept[customer], unspent, lag)
     @shares[customer].carry_over(min(left, @meters[customer].burst))
   }
 }
 
-pub fn Collector.drain(edit self, has_time_for_extras: Bool = true) -> List<Batch> {
-  @backlog.drain(has_time_for_extras)
+pub fn Collector.take_next_save(edit self, has_time_for_extras: Bool = true) -> List<Batch> {
+  @backlog.take_next_save(has_time_for_extras)
 }

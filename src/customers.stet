@@ -70,7 +70,7 @@ pub fn Collector.set_customers(edit self, customers: Map<Text, Weight>) -> Chang
   Changes { customers: customers.size, added: customers.size - staying, removed: removed.size }
 }
 
-// The last customer moves into the place that's freed.
+// The last customer moves into the position that's freed.
 fn Collector.remove_customer(edit self, name: Str) {
   claim not @positions.has(name) and changes_only(old self, self, name)
 

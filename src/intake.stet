@@ -68,7 +68,7 @@ fn Progress.set_customers(edit self, customers: Map<Text, Weight>) -> Changes {
 // leaves the disk idle.
 fn Progress.start_next_save(edit self) {
   is_expiry_due = (@expiry_steps_due else 0.0) >= 1.0 and not @has_last_round
-  @batches.append(@collector.drain(has_time_for_extras: not is_expiry_due))
+  @batches.append(@collector.take_next_save(has_time_for_extras: not is_expiry_due))
   @is_saving = not @batches.is_empty()
   @expiry_steps_due = @expiry_steps_due.map(due => due + expiry_pace * removal.steps_for(@batches))
 }

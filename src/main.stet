@@ -16,7 +16,7 @@ import ./damage
 import ./expiry
 import ./inbox { Inbox }
 import ./intake { Intake }
-import ./places { Places }
+import ./seats { Seats }
 import ./privacy
 import ./reload
 import ./state { database }
@@ -114,10 +114,10 @@ fn main() {
     with Inbox = inbox.new(),
         Intake = take progress,
         InForce = accounts.in_force(known),
-        reload.Turns = reload.new(),
+        reload.Lock = reload.new(),
         trim.Steps = mailbox.new(),
         turns.Turns = turns.new(),
-        Places = places.new(),
+        Seats = seats.new(),
         rate.Rates = rate.Meter.new() {
       run_cores(options)
     }

@@ -7,7 +7,7 @@ import ./collector { Changes }
 import ./intake { Intake }
 
 // Reloads take turns, or one could put older files in force than the one before it.
-pub locked port Turns = semaphore.Semaphore
+pub locked port Lock = semaphore.Semaphore
 
 pub fn new() -> semaphore.Semaphore { semaphore.Semaphore.new(1) }
 
@@ -21,7 +21,7 @@ pub fn run(source: accounts.Source) -> Changes {
   claim before Intake.set_customers(_) { last intake.wait_until_settled returned true }
 
   asked = Clock.monotonic()
-  semaphore.with_permit(Turns, () => {
+  semaphore.with_permit(Lock, () => {
     loaded = cores.without_blocking(() => accounts.load(source))
     if not loaded.has_operator() {
       fail config.exit_error(2, "the accounts file has no operator")

@@ -412,7 +412,7 @@ fn Sites.lend_to_urgent(
   spare + from_reserve - total
 }
 
-data Queue {
+data Ranking {
   waiting: List<(Int, Size)>,  // the turn and position of each offer that isn't kept yet, in order
   given: List<Int>,            // what each site's kept offers cost
 }
@@ -420,7 +420,7 @@ data Queue {
 // This is fair queueing: a line's turn is the number of bytes that its site will have had in this
 // round once the line is paid for, plus its lead over the site that's furthest behind. But lines
 // within their site's allowance go first, with turns of at most 0.
-fn Sites.queue_up(self, offers: [Offer], order: [Size], kept: [Bool]) -> Queue {
+fn Sites.rank_offers(self, offers: [Offer], order: [Size], kept: [Bool]) -> Ranking {
   proved require is_order_of(order, offers) and kept.size == offers.size
   claim every (_, i) in result.waiting { i < kept.size and not kept[i] }
   claim every i in 0..kept.size {
@@ -483,7 +483,7 @@ fn Sites.queue_up(self, offers: [Offer], order: [Size], kept: [Bool]) -> Queue {
   }
 
   waiting.sort_by_int(((turn, _)) => turn)
-  Queue { waiting, given }
+  Ranking { waiting, given }
 }
 
 // Pays for the other offers in turn, and returns the rest of `spare`. Every site was due at least
@@ -517,7 +517,7 @@ fn Sites.lend(
     if (old self).reserve_covers(offers, site) { loses_nothing(offers, kept, site) }
   }
 
-  Queue { waiting, given: paid } = @queue_up(offers, order, kept)
+  Ranking { waiting, given: paid } = @rank_offers(offers, order, kept)
   wanted = min(@reserve + @earmarked, max_reserve(limit))
   var given = paid, left = spare + @reserve, level = Int(part)
 

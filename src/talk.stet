@@ -4,7 +4,7 @@ import tasks
 import server/listener
 import ./accounts { Session, Source }
 import ./commands
-import ./places { Places }
+import ./seats { Seats }
 import ./turns
 
 const max_command_size = 1_024
@@ -23,7 +23,7 @@ pub fn handle_connection(edit connection: listener.Connection, source: Source) {
   token =
     parse_token(connection.read_line(max_command_size)) else return connection.send("ERR auth\n")
   session = accounts.sign_in(connection.socket, token) else return connection.send("ERR auth\n")
-  _place = Places.take_place(session.account) else return connection.send("ERR full\n")
+  _seat = Seats.take_seat(session.account) else return connection.send("ERR full\n")
   tasks.cancel_when(
     () => answer_commands(edit connection, session, source),
     () => session.wait_until_invalid(),

@@ -3,13 +3,13 @@
 import semaphore { Semaphore }
 import tasks
 
-pub locked port Turns = Queues { handle }
+pub locked port Turns = Semaphores { handle }
 
-pub type Queues { by_account: Map<Text, Semaphore> = Map() }
+pub type Semaphores { by_account: Map<Text, Semaphore> = Map() }
 
-pub fn new() -> Queues { Queues {} }
+pub fn new() -> Semaphores { Semaphores {} }
 
-fn Queues.handle(edit self, account: Str, request: semaphore.Request) -> semaphore.Response {
+fn Semaphores.handle(edit self, account: Str, request: semaphore.Request) -> semaphore.Response {
   edit own = @by_account.get_or_insert_by(account, () => Semaphore.new(1))
   response = own.handle(request)
   if own.is_idle() { @by_account.swap_remove(account) }

@@ -43,7 +43,7 @@ test "an account can't sign in on more than 64 connections, and the others are s
   })
 }
 
-test "however connections come and go, each account has 64 places of its own" (
+test "however connections come and go, each account has 64 seats of its own" (
   steps: [(Account, ReaderStep); 12],
 ) {
   with_server(() => {
@@ -69,7 +69,7 @@ test "however connections come and go, each account has 64 places of its own" (
   })
 }
 
-test "of many that sign in at once just 64 get a place, and have it until they time out" {
+test "of many that sign in at once just 64 get a seat, and have it until they time out" {
   with_server(() => {
     for wave in 0..2 {
       replies = simulate(only: [], () => tasks.map_index(66, i => sign_in("{wave}.{i}", "ann")))
@@ -80,7 +80,7 @@ test "of many that sign in at once just 64 get a place, and have it until they t
   })
 }
 
-test "just one of several connections gets an account's last place" {
+test "just one of several connections gets an account's last seat" {
   with_server(() => {
     tasks.each_index(63, i => { expect sign_in("early{i}", "ann") == "OK 0" })
     replies = simulate(only: [], () => tasks.map_index(3, i => sign_in("late{i}", "ann")))

@@ -73,7 +73,7 @@ test "a file is in force only if each of its tokens has just the role on its own
   })
 }
 
-test "replacing a token closes its connections and frees their places, and leaves the others" {
+test "replacing a token closes its connections and frees their seats, and leaves the others" {
   with_server(Setup { accounts: "{accounts_of(["ann"])}ann 0 token-that-is-for-A" }, () => {
     tasks.each_index(63, i => { expect sign_in("a{i}", "A") == "OK 0" })
     expect sign_in("b", "ann") == "OK 0"

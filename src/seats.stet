@@ -2,12 +2,12 @@
 
 const max_per_account = 64
 
-pub locked port Places = Taken { take_place, release }
+pub locked port Seats = Taken { take_seat, release }
 
 // A signed-in connection holds one of these, and so frees it however the connection ends.
-pub unique type Place { account: Text, id: Int } cleanup Places.release(account, id)
+pub unique type Seat { account: Text, id: Int } cleanup Seats.release(account, id)
 
-// A cleanup may run twice, so places are told apart, and not just counted.
+// A cleanup may run twice, so seats are told apart, and not just counted.
 pub type Taken { ids: Map<Text, Set<Int>> = Map(), last_id: Int = 0 }
   claim every _, own in @ids {
     own.size <= 64 and every id in own { id <= @last_id }
@@ -17,7 +17,7 @@ pub fn new() -> Taken { Taken {} }
 
 spec fn Taken.count(self, account: Str) -> Int { @ids.get(account)?.size else 0 }
 
-fn Taken.take_place(edit self, account: Str) -> Place? {
+fn Taken.take_seat(edit self, account: Str) -> Seat? {
   // Only an account's own connections can keep it out.
   claim (result is none) == ((old self).count(account) == 64)
   claim @count(account) == min((old self).count(account) + 1, 64)
@@ -27,7 +27,7 @@ fn Taken.take_place(edit self, account: Str) -> Place? {
   if own.size >= max_per_account { return none }
   @last_id += 1
   own.add(@last_id)
-  Place { account, id: @last_id }
+  Seat { account, id: @last_id }
 }
 
 fn Taken.release(edit self, account: Str, id: Int) {
