@@ -91,65 +91,97 @@ pub spec fn has_moved(
 }
 
 // Takes as many bytes as were within the share. A log is saved in order, so they may be older
-// lines. Markers are free, so they only get this far ahead if they're in a line's way.
+// lines.
 pub fn Queue.take_own(edit self, customer: Str, edit batch: Batch) {
   claim has_moved(customer, old self, self, old batch, batch) and @own_bytes == 0
 
-  wanted = Wanted { entries: Int.max_value(), bytes: @own_bytes, needs_lines: true }
-  @own_bytes = 0
-  @take_up_to(customer, edit batch, wanted)
+  var bytes: Int = replace(edit @own_bytes, 0)
+  first = @next_site
+  for turn in first..first + @logs.size {
+    invariant has_moved(customer, old self, self, old batch, batch)
+
+    if bytes <= 0 { return }
+    site = @site_for(turn)
+    count = count_through_lines(@logs.value_at(site), bytes)
+    bytes -= @take_from(site, count, customer, edit batch)
+  }
 }
 
-// Takes about one of this many equal parts.
+// Takes about one of this many equal parts, by count or by cost, whichever is reached first.
 pub fn Queue.take_part(edit self, customer: Str, edit batch: Batch, parts: Int) {
   require parts >= 1
   claim has_moved(customer, old self, self, old batch, batch) and @own_bytes == old @own_bytes
   claim has_entries(batch) or @is_empty()
 
-  wanted = Wanted { entries: @entry_count() / parts + 1, bytes: @bytes / parts + 1 }
-  @take_up_to(customer, edit batch, wanted)
-}
-
-// How much to take. It's met once either count is used up.
-data Wanted { entries: Int, bytes: Int, needs_lines: Bool = false }
-
-fn Wanted.is_met(self) -> Bool { @entries <= 0 or @bytes <= 0 }
-
-fn Queue.take_up_to(edit self, customer: Str, edit batch: Batch, limits: Wanted) {
-  claim has_moved(customer, old self, self, old batch, batch) and @own_bytes == old @own_bytes
-  claim limits.is_met() or limits.needs_lines or has_entries(batch) or @is_empty()
-
-  var wanted = limits
-  (first, count) = (@next_site, @logs.size)
-  for turn in first..first + count {
-    invariant has_moved(customer, old self, self, old batch, batch) and @logs.size == count
-    invariant @bytes == @logs.values().sum(log => stored_in(log.items()))
-    invariant limits.needs_lines
-      or has_entries(batch)
-      or (wanted == limits and every at in 0..count {
-        @logs.value_at(at).is_empty() or not (first <= at < turn or at + count < turn)
+  var entry_count = @entry_count() / parts + 1, bytes = @bytes / parts + 1
+  first = @next_site
+  for turn in first..first + @logs.size {
+    invariant has_moved(customer, old self, self, old batch, batch)
+    invariant has_entries(batch)
+      or (entry_count > 0 and bytes > 0 and every at in 0..@logs.size {
+        @logs.value_at(at).is_empty() or not (first <= at < turn or at + @logs.size < turn)
       })
 
-    if wanted.is_met() { return }
-    at = if turn < count { turn } else { turn - count }
-    @next_site = at + 1
-    run = take_run(edit @logs.value_at(at), edit wanted)
-    @bytes -= run.sum(entry => entry.cost())
-    if not run.is_empty() { batch.push(((customer, @logs.key_at(at)), run)) }
+    if entry_count <= 0 or bytes <= 0 { return }
+    site = @site_for(turn)
+    count = count_up_to(@logs.value_at(site), entry_count, bytes)
+    entry_count -= count
+    bytes -= @take_from(site, count, customer, edit batch)
   }
 }
 
-fn take_run(edit log: Deque<Entry>, edit wanted: Wanted) -> List<Entry> {
-  claim result + log.items() == (old log).items()
-  claim if result.is_empty() {
-    wanted == old wanted and (wanted.is_met() or wanted.needs_lines or log.is_empty())
+// How many entries it takes to get lines that cost `bytes`, or else to get all the lines. Markers
+// are free, so they're only counted if they're in a line's way. Otherwise a flood could put any
+// number of them ahead of its neighbors' lines.
+fn count_through_lines(log: Deque<Entry>, bytes: Int) -> Size {
+  var count = 0, cost = 0
+  for at, entry in log {
+    if cost >= bytes { break }
+    cost += entry.cost()
+    if entry is :line(_, _, _) { count = at + 1 }
   }
 
+  count
+}
+
+// How many entries it takes to reach either limit, or else the end of the log.
+fn count_up_to(log: Deque<Entry>, entry_count: Int, bytes: Int) -> Size {
+  var count = 0, cost = 0
+  while count < min(entry_count, log.size) and cost < bytes {
+    cost += log[count].cost()
+    count += 1
+  }
+
+  count
+}
+
+// After the last site, the turns start again from the first.
+fn Queue.site_for(self, turn: Int) -> Int {
+  if turn < @logs.size { turn } else { turn - @logs.size }
+}
+
+// Ends a site's turn by moving its first `count` entries to the batch. Returns what they cost.
+fn Queue.take_from(edit self, site: Int, count: Size, customer: Str, edit batch: Batch) -> Size {
+  require 0 <= site < @logs.size and count <= @logs.value_at(site).size
+  claim has_moved(customer, old self, self, old batch, batch) and @own_bytes == old @own_bytes
+  claim @logs.size == old @logs.size
+  claim if count > 0 { has_entries(batch) } else { result == 0 and identical(@logs, old @logs) }
+
+  @next_site = site + 1
+  if count == 0 { return 0 }
+  run = take_start(edit @logs.value_at(site), count)
+  cost = run.sum(entry => entry.cost())
+  @bytes -= cost
+  batch.push(((customer, @logs.key_at(site)), run))
+  cost
+}
+
+fn take_start(edit log: Deque<Entry>, count: Size) -> List<Entry> {
+  claim result + log.items() == (old log).items() and result.size == min(count, (old log).size)
+
   var run = List<Entry>()
-  while not wanted.is_met() and (not wanted.needs_lines or log.any(it => it is :line(_, _, _))) {
+  while run.size < count {
     entry = log.pop_front() else break
-    wanted.entries -= 1
-    wanted.bytes -= entry.cost()
     run.push(entry)
   }
 
