@@ -254,7 +254,7 @@ fn gap_for(at: Moment, line: Line, reason: Reason) -> Entry {
 
 // Takes what to save next, in order: all that's within the shares, and about a batch of the rest if
 // there's time. So however much a flood has waiting, little of it is ahead of the next round.
-pub fn Backlog.take_next_save(edit self, has_time_for_extras: Bool = true) -> List<Batch> {
+pub fn Backlog.take_next_save(edit self, has_time_for_extras: Bool) -> List<Batch> {
   // The batches have the start of each site's entries, once and in order, and nothing else.
   claim every id: SiteId { runs_of(result, id) + @log_of(id) == (old self).log_of(id) }
   claim @own_bytes == 0

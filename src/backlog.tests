@@ -5,6 +5,8 @@ fn arrival(customer: Str, site: Str = "shop", message: Str = "x") -> Arrival {
   }
 }
 
+fn Backlog.next_save(edit self) -> List<Batch> { @take_next_save(has_time_for_extras: true) }
+
 // A site's entries in these batches, each as its message or as its reason and count.
 fn log_in(batches: [Batch], customer: Str, site: Str = "shop") -> List<Text> {
   var log = List<Text>()
@@ -28,8 +30,8 @@ test "lines that are shed in a row share a marker, whatever other sites send mea
     backlog.file(arrival("ann", "blog"), :own, :keeping_up)
   }
 
-  expect log_in(backlog.take_next_save(), "ann") == ["0", "over_share 2", "3", "over_share 1"]
-  expect backlog.take_next_save().is_empty() and backlog.bytes == 0
+  expect log_in(backlog.next_save(), "ann") == ["0", "over_share 2", "3", "over_share 1"]
+  expect backlog.next_save().is_empty() and backlog.bytes == 0
 }
 
 test "a customer that fills the backlog leaves its neighbor's room alone" {
@@ -45,12 +47,12 @@ test "a customer that fills the backlog leaves its neighbor's room alone" {
 
   for _ in 0..3 { backlog.file(arrival("bob"), :own, backlog.start_round()) }
 
-  batches = backlog.take_next_save()
+  batches = backlog.next_save()
   expect log_in(batches, "ann") == ["x", "x", "x", "storage 97"]
   expect log_in(batches, "bob") == ["x", "x", "storage 1"]
 
   backlog.file(arrival("ann"), :own, backlog.start_round())
-  expect log_in(backlog.take_next_save(), "ann") == ["x"]
+  expect log_in(backlog.next_save(), "ann") == ["x"]
 }
 
 test "a long backlog is split into batches, in order" {
@@ -62,7 +64,7 @@ test "a long backlog is split into batches, in order" {
     }
   }
 
-  batches = backlog.take_next_save()
+  batches = backlog.next_save()
   expect batches.size == (2 * numbers.size).ceil_div(2_000)
   expect log_in(batches, "ann") == numbers and log_in(batches, "ann", "blog") == numbers
 }
@@ -73,7 +75,7 @@ test "a batch of long lines is limited by its bytes" {
     backlog.file(arrival("ann", message: "x".repeat(65_536)), :own, :keeping_up)
   }
 
-  expect backlog.take_next_save().map(batch => batch[0].1.size) == [64, 1]
+  expect backlog.next_save().map(batch => batch[0].1.size) == [64, 1]
 }
 
 test "a storage marker takes in the lines that are shed after it, so markers don't pile up" {
@@ -82,7 +84,7 @@ test "a storage marker takes in the lines that are shed after it, so markers don
     backlog.file(arrival("ann"), :unpaid, lag)
   }
 
-  expect log_in(backlog.take_next_save(), "ann") == ["over_share 1", "storage 4"]
+  expect log_in(backlog.next_save(), "ann") == ["over_share 1", "storage 4"]
 }
 
 test "a flood's lines are taken about a batch at a time, from each of its sites in turn" {
@@ -93,9 +95,9 @@ test "a flood's lines are taken about a batch at a time, from each of its sites 
 
   for _ in 0..3_000 { backlog.file(arrival("bob"), :own, :keeping_up) }
 
-  first = backlog.take_next_save()
+  first = backlog.next_save()
   expect log_in(first, "bob").size == 3_000 and log_in(first, "ann").size == 1_801
-  expect log_in(backlog.take_next_save(), "ann", "blog").size == 1_800
+  expect log_in(backlog.next_save(), "ann", "blog").size == 1_800
 }
 
 test "a flood's markers don't go first with its lines" {
@@ -105,7 +107,7 @@ test "a flood's markers don't go first with its lines" {
   }
 
   backlog.file(arrival("ann"), :own, :keeping_up)
-  batches = backlog.take_next_save()
+  batches = backlog.next_save()
   expect log_in(batches, "ann") == ["x"] and batches.flatten().size == 1 + 1_801
 }
 
@@ -123,7 +125,7 @@ test "a save takes as much of a customer's as was within its share, whatever els
     }
 
     own = sent.sum(((_, payment, size)) => if payment is :own { 64 + Int(size) } else { 0 })
-    runs = backlog.take_next_save().flatten().filter(((id, _)) => id.0 == "ann")
+    runs = backlog.next_save().flatten().filter(((id, _)) => id.0 == "ann")
     expect runs.sum(((_, run)) => run.sum(entry => Int(entry.cost()))) >= own
   }
 }

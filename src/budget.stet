@@ -15,7 +15,7 @@ pub type Share {
   pub readonly unspent: Size,
 } where thousandths < 1000
 
-pub fn Share.new(weight: Weight, per_second: Size, unspent: Size = 0) -> Share {
+pub fn Share.new(weight: Weight, per_second: Size, unspent: Size) -> Share {
   Share { weight, per_second, unspent }
 }
 

@@ -1,5 +1,5 @@
 test "a share that's too small for one round adds up over several" {
-  var share = Share(weight: 1, per_second: 3)
+  var share = Share(weight: 1, per_second: 3, unspent: 0)
   expect List.filled_by(10, _ => share.earn(100)) == [0, 0, 0, 1, 0, 0, 1, 0, 0, 1]
 }
 

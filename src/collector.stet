@@ -279,6 +279,6 @@ fn Collector.file(
   }
 }
 
-pub fn Collector.take_next_save(edit self, has_time_for_extras: Bool = true) -> List<Batch> {
+pub fn Collector.take_next_save(edit self, has_time_for_extras: Bool) -> List<Batch> {
   @backlog.take_next_save(has_time_for_extras)
 }

@@ -24,7 +24,7 @@ fn arrival(datagram: Str) -> Arrival {
 fn Collector.logs(edit self) -> Map<SiteId, List<Entry>> {
   var logs = Map<SiteId, List<Entry>>()
   loop {
-    runs = @take_next_save().flatten()
+    runs = @take_next_save(has_time_for_extras: true).flatten()
     if runs.is_empty() { return logs }
     for (id, run) in runs { logs.get_or_insert(id, []).extend(run) }
   }
@@ -176,7 +176,7 @@ fn SlowDisk.work_for_a_round(edit self, edit collector: Collector) {
   var left = 4_500
   while @unsaved < left {
     left -= @unsaved
-    runs = collector.take_next_save().flatten()
+    runs = collector.take_next_save(has_time_for_extras: true).flatten()
     @unsaved = runs.sum(((_, run)) => run.size)
     if @unsaved == 0 { return }
     for (id, run) in runs { @logs.get_or_insert(id, []).extend(run) }
@@ -226,7 +226,7 @@ test "floods store their plans' shares, and divide an idle neighbor's by weight"
     ["ann", "bob"].flat_map(name => List.filled(20, arrival("{name} shop info {"x".repeat(936)}")))
   for round in 0..200 {
     // The savings are spent, and the reserves are full.
-    if round == 150 { _ = collector.take_next_save() }
+    if round == 150 { _ = collector.take_next_save(has_time_for_extras: true) }
     collector.settle(floods, 100)
   }
 

@@ -66,13 +66,7 @@ pub fn run(caller: Caller, command: Command, source: Source) -> Text {
 
 // Every reply that only reads the store is made here, so that privacy.stet's proofs cover it.
 // Operators see counts, but never the text of a line.
-pub fn reply(
-  state: State,
-  caller: Caller,
-  command: Command,
-  now: Moment,
-  access: Access = :scan,
-) -> Text {
+pub fn reply(state: State, caller: Caller, command: Command, now: Moment, access: Access) -> Text {
   // The reply to READ is a listing of entries from the reader's own log, and nothing else.
   claim if (caller, command) is (:customer(name), :read_log(site, _)) {
     any log_listing(page) returned text { text == result and state.has_entries(name, site, page) }

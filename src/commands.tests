@@ -34,7 +34,7 @@ fn all_replies(rows: [Row], caller: Caller) -> List<Text> {
   }
 
   stored = state_of(rows)
-  commands.map(command => reply(stored, caller, command, now))
+  commands.map(command => reply(stored, caller, command, now, :scan))
 }
 
 test "a customer's replies are the same as if it had no neighbors" (rows: List<Row>, name: Name) {
@@ -59,7 +59,7 @@ test "whatever a line holds, it's one row of the reply" (before: List<u8>, after
   for separator in ["\n", "\r", "\u{85}", "\u{2028}", "\u{1b}[2K"] {
     message = concat([before, separator, "GAP 2 count=1", after])
     stored = state_of([Row { customer: :short, site: :short, message }])
-    rows = reply(stored, :customer("a"), :read_log("a", 0), now)
+    rows = reply(stored, :customer("a"), :read_log("a", 0), now, :scan)
     expect rows.starts_with("OK 1\nLINE 1 ") and rows.ends_with("\n")
     expect rows.char_list().count(char => char.is_unsafe_to_print()) == 2
   }

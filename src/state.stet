@@ -168,7 +168,7 @@ pub fn State.expire(
   cutoff: Moment,
   max_entries: Size,
   max_bytes: Size,
-  access: Access = :scan,
+  access: Access,
 ) {
   var extent = Extent { max_entries, max_bytes, cutoff }
   for id in ids {
@@ -193,7 +193,7 @@ pub fn State.trim(
   number: Int,
   max_entries: Size,
   max_bytes: Size,
-  access: Access = :scan,
+  access: Access,
 ) {
   // `accounts_match` lets no line go unless it has expired, so the later ones are safe.
   claim @expired_in(id) <= max(number, (old self).expired_in(id))
@@ -305,7 +305,7 @@ fn spells_in(
 }
 
 // Returns the next page of a site's log after the line numbered `after`, with each entry's number.
-pub fn State.page(self, id: SiteId, after: Size, access: Access = :scan) -> List<(Int, Entry)> {
+pub fn State.page(self, id: SiteId, after: Size, access: Access) -> List<(Int, Entry)> {
   claim @has_entries(id.0, id.1, result)
 
   var page = List<(Int, Entry)>(), bytes = 0

@@ -21,7 +21,8 @@ test "a gap that goes on extends its marker" {
   state.append(shop, [line(), gap(3)])
   state.append(shop, [gap(4, at: later, worst: :err), gap(1, :storage), line()])
   both = Gap { reason: :over_share, count: 7, first: Moment.epoch(), last: later, worst: :err }
-  expect state.page(shop, 0) == [(1, line()), (8, :gap(both)), (9, gap(1, :storage)), (10, line())]
+  expect state.page(shop, 0, :scan)
+    == [(1, line()), (8, :gap(both)), (9, gap(1, :storage)), (10, line())]
   expect state.sites_of("ann") is [(("ann", "shop"), Site { received: 10, in_gaps: 8, .. })]
   expect state.sites_of("an").is_empty()
 }
@@ -30,15 +31,15 @@ test "a batch that's saved twice counts once" {
   var state = State {}
   for number in [1, 1, 2] { state.save_batch(number, [(shop, [line(), gap(2)])]) }
 
-  expect state.page(shop, 0).map(row => row.0) == [1, 3, 4, 6]
+  expect state.page(shop, 0, :scan).map(row => row.0) == [1, 3, 4, 6]
 }
 
 test "a page is limited in entries and in bytes" {
   var state = State {}
   state.append(shop, List.filled(1_001, line()))
   state.append(blog, List.filled(5, line("x".repeat(65_536))))
-  expect state.page(shop, 0).size == 1_000 and state.page(shop, 1_000).size == 1
-  expect state.page(blog, 0).size == 4 and state.page(blog, 4).size == 1
+  expect state.page(shop, 0, :scan).size == 1_000 and state.page(shop, 1_000, :scan).size == 1
+  expect state.page(blog, 0, :scan).size == 4 and state.page(blog, 4, :scan).size == 1
 }
 
 type Step = store_line | shed(Reason) | follow
@@ -56,7 +57,7 @@ test "a reader who follows a log sees each line once, in its place" (steps: List
         sent.push(reason)
       }
       :follow => {
-        for (number, entry) in state.page(shop, seen.size) {
+        for (number, entry) in state.page(shop, seen.size, :scan) {
           seen.grow_by(entry.count(), if entry is :gap(marker) { marker.reason } else { none })
           expect number == seen.size
         }
@@ -68,7 +69,7 @@ test "a reader who follows a log sees each line once, in its place" (steps: List
 }
 
 fn State.expire_before(edit self, cutoff: Moment, max_entries: Size, max_bytes: Size) {
-  @expire(@sites_to_expire(cutoff, max_entries), cutoff, max_entries, max_bytes)
+  @expire(@sites_to_expire(cutoff, max_entries), cutoff, max_entries, max_bytes, :scan)
 }
 
 type Aging = add_line(is_shop: Bool) | add_gap(is_shop: Bool) | expire(age: u8, limit: u8)
@@ -100,7 +101,7 @@ test "expiry keeps every account, and removes just the lines that are too old" (
     var stored = List<Moment>()
     for (id, site) in state.sites_of("ann") {
       var seen = 0
-      for (number, entry) in state.page(id, 0) {
+      for (number, entry) in state.page(id, 0, :scan) {
         seen += entry.count()
         expect number == seen
         if entry is :line(at, _, _) { stored.push(at) }
@@ -114,7 +115,9 @@ test "expiry keeps every account, and removes just the lines that are too old" (
 }
 
 fn State.trim_all(edit self, id: SiteId, number: Int) {
-  while @account(id).expired < number { @trim(id, number, max_entries: 100, max_bytes: 100) }
+  while @account(id).expired < number {
+    @trim(id, number, max_entries: 100, max_bytes: 100, access: :scan)
+  }
 }
 
 test "a trim that ends inside a marker divides its count, and the rest can still grow" {
@@ -124,7 +127,7 @@ test "a trim that ends inside a marker divides its count, and the rest can still
   state.append(shop, [line(), :gap(whole)])
   state.trim_all(shop, 3)
   state.append(shop, [gap(1, at: later)])
-  expect state.page(shop, 0) == [
+  expect state.page(shop, 0, :scan) == [
     (3, :gap(Gap { ..whole, reason: :expired, count: 3 })),
     (7, :gap(Gap { ..whole, count: 4 })),
   ]
@@ -134,9 +137,9 @@ test "a trim that ends inside a marker divides its count, and the rest can still
 test "a step of a trim is limited in entries and in bytes" {
   var state = State {}
   state.append(shop, List.filled(9, line("four")))
-  state.trim(shop, 9, max_entries: 2, max_bytes: 100)
+  state.trim(shop, 9, max_entries: 2, max_bytes: 100, access: :scan)
   expect state.account(shop).expired == 2
-  state.trim(shop, 9, max_entries: 100, max_bytes: 12)
+  state.trim(shop, 9, max_entries: 100, max_bytes: 12, access: :scan)
   expect state.account(shop).expired == 5
 }
 
@@ -164,7 +167,7 @@ fn state_after(sendings: [Sending], ids: [SiteId]) -> State {
 
 // For each line that a log has received, the line itself, or else why it isn't there.
 fn State.fates(self, id: SiteId) -> List<(Entry?, Reason?)> {
-  @page(id, 0).flat_map(((_, entry)) => {
+  @page(id, 0, :scan).flat_map(((_, entry)) => {
     fate: (Entry?, Reason?) = if entry is :gap(marker) {
       (none, marker.reason)
     } else {
@@ -185,20 +188,21 @@ test "each step of a trim expires some of the oldest lines, and changes nothing 
     before = copy state
     was = before.account(shop)
     number = Int(pick) % (was.received + 1)
-    state.trim(shop, number, max_entries: 1 + Int(limit % 3), max_bytes: 100)
+    state.trim(shop, number, max_entries: 1 + Int(limit % 3), max_bytes: 100, access: :scan)
     now = state.account(shop)
     expect if number <= was.expired { now == was } else { was.expired < now.expired <= number }
     expect now.received == was.received and now.latest_spell == was.latest_spell
     expect accounts_match(before, state)
     expect state.fates(shop)[now.expired..] == before.fates(shop)[now.expired..]
     if now.expired > 0 {
-      (first_number, first) = state.page(shop, 0)[0]
+      (first_number, first) = state.page(shop, 0, :scan)[0]
       expect first is :gap(Gap { reason: :expired, .. })
       expect first_number == now.expired and first.count() == now.expired
     }
 
     for id in others {
-      expect state.page(id, 0) == before.page(id, 0) and state.account(id) == before.account(id)
+      expect state.page(id, 0, :scan) == before.page(id, 0, :scan)
+        and state.account(id) == before.account(id)
     }
   }
 }
@@ -212,7 +216,7 @@ test "a trim leaves just what expiry of the same lines does" (sendings: List<Sen
     1 << 20,
   )
   trimmed.trim_all(shop, expired.account(shop).expired)
-  expect trimmed.page(shop, 0) == expired.page(shop, 0)
+  expect trimmed.page(shop, 0, :scan) == expired.page(shop, 0, :scan)
 
   // If expiry finds that a marker has grown too young to fold, it still puts off its next look.
   if expired.account(shop).expired > 0 { expect trimmed.account(shop) == expired.account(shop) }
@@ -242,7 +246,7 @@ test "a log reads and trims the same, whichever tables it's in and however its r
 
     site = moved.account(shop)
     expect accounts_match(before, moved) and moved.fates(shop) == plain.fates(shop)
-    expect moved.log.size() + moved.spare_log.size() == moved.page(shop, 0).size
+    expect moved.log.size() + moved.spare_log.size() == moved.page(shop, 0, :scan).size
     expect (site.oldest is none) == (site.expired == site.received)
     for after in [0, site.expired, site.received / 2] {
       expect moved.page(shop, after, :look_up) == moved.page(shop, after, :scan)
