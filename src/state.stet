@@ -1,5 +1,5 @@
-// The stored logs, and the rule that every change to them has to keep.
-part state_rows, state_terms
+// The stored logs, and each site's account.
+part state_rows, state_rule, state_terms
 
 import server/saved_state
 import server/store
@@ -53,45 +53,6 @@ pub State is saved_state.Stored {
   fn rules(before: State, after: State, edit tx: saved_state.Tx) {
     tx.guard_rule("each site's log adds up to its account", accounts_match(before, after))
   }
-}
-
-// Whether each site's account has changed by just as much as its log has, and counts as expired any
-// stored line that the log has lost.
-fn accounts_match(before: State, after: State) -> Bool {
-  var differences = Map<SiteId, (Int, Int)>()
-  has_lost_line = add_changes(before.log, after.log, after, edit differences)
-    or add_changes(before.spare_log, after.spare_log, after, edit differences)
-  _ = after.sites.all_changes(before.sites, (id, was, now) => {
-    edit difference = differences.get_or_insert(id, (0, 0))
-    difference.0 -= (now?.received else 0) - (was?.received else 0)
-    difference.1 -= (now?.in_gaps else 0) - (was?.in_gaps else 0)
-    true
-  })
-
-  not has_lost_line and differences.all((_, difference) => difference == (0, 0))
-}
-
-// Adds what each site has gained in lines, and in lines in gaps. Returns whether one has lost a
-// stored line that hasn't expired.
-fn add_changes(
-  before: LogTable,
-  after: LogTable,
-  state: State,
-  edit differences: Map<SiteId, (Int, Int)>,
-) -> Bool {
-  var has_lost_line = false
-  _ = after.all_changes(before, ((customer, site, number), was, now) => {
-    if was is some(:line(_, _, _)) and number > state.account((customer, site)).expired {
-      has_lost_line = true
-    }
-
-    edit difference = differences.get_or_insert((customer, site), (0, 0))
-    difference.0 += (now?.count() else 0) - (was?.count() else 0)
-    difference.1 += (now?.gap_count() else 0) - (was?.gap_count() else 0)
-    true
-  })
-
-  has_lost_line
 }
 
 // A save that failed may still have been made, so batches are numbered and a repeat does nothing.

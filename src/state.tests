@@ -260,6 +260,16 @@ test "looking rows up goes on past a marker of any length" {
   expect state.page(shop, 0, :look_up) == state.page(shop, 0, :scan)
 }
 
+test "the rule looks at every line that a change removes, and not just the first" {
+  var before = State {}
+  before.append(shop, [line(), line(), line()])
+  var after = copy before
+  after.trim_all(shop, 2)
+  expect accounts_match(before, after)
+  _ = after.sites.update(shop, site => { site.expired = 1 })
+  expect not accounts_match(before, after)
+}
+
 test "the rule refuses a log that doesn't match its account" {
   var before = State {}
   before.append(shop, [line(), gap(2)])
