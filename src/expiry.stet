@@ -5,7 +5,7 @@ import ./damage
 import ./entries { SiteId }
 import ./intake
 import ./removal
-import ./state { database, Access }
+import ./state { database, step_limit, Access }
 
 const interval = 10s
 const wait_after_damage = 10m  // The operator may restore the file.
@@ -22,7 +22,7 @@ pub fn run(keep: Duration) {
 fn expire_all(keep: Duration) {
   cutoff = Clock.now() - keep
   loop {
-    ids = database.state().sites_to_expire(cutoff, removal.max_entries)
+    ids = database.state().sites_to_expire(cutoff, step_limit.entries)
     if ids.is_empty() { return }
     expire_some(ids, cutoff)
   }
@@ -50,8 +50,6 @@ fn expire_one(id: SiteId, cutoff: Moment) {
 }
 
 fn take_step(ids: [SiteId], cutoff: Moment, access: Access) {
-  removal.take_step(
-    state => state.expire(ids, cutoff, removal.max_entries, removal.max_bytes, access)
-  )
+  removal.take_step(state => state.expire(ids, cutoff, step_limit, access))
   intake.count_expiry_step()
 }

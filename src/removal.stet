@@ -2,10 +2,7 @@
 import ./damage
 import ./intake
 import ./queue { Batch }
-import ./state { State }
-
-pub const max_entries = 2_000
-pub const max_bytes = 4 << 20
+import ./state { step_limit, State }
 
 const max_wait_for_intake = 200ms  // Removing has to go on even if the disk never catches up.
 
@@ -19,7 +16,7 @@ pub fn steps_for(batches: [Batch]) -> F64 {
     }
   }
 
-  max(F64(count) / F64(max_entries), F64(bytes) / F64(max_bytes))
+  max(F64(count) / F64(step_limit.entries), F64(bytes) / F64(step_limit.bytes))
 }
 
 // Lines are saved first, or removing others could put the disk behind and have a neighbor's shed.

@@ -1,5 +1,5 @@
 // The stored logs, and each site's account.
-part state_rows, state_rule, state_terms
+part state_removal, state_rows, state_rule, state_terms
 
 import server/saved_state
 import server/store
@@ -117,132 +117,8 @@ fn State.append(edit self, id: SiteId, added: [Entry]) {
   @sites.put(id, site)
 }
 
-// Returns sites that may have entries older than `cutoff`, starting with the oldest.
-pub fn State.sites_to_expire(self, cutoff: Moment, limit: Size) -> List<SiteId> {
-  @sites.all_by(it => it.oldest).before(cutoff).limit(limit).keys()
-}
-
-// Expires these sites' entries that are older than `cutoff`, as far as the limits allow.
-pub fn State.expire(
-  edit self,
-  ids: [SiteId],
-  cutoff: Moment,
-  max_entries: Size,
-  max_bytes: Size,
-  access: Access,
-) {
-  var extent = Extent { max_entries, max_bytes, cutoff }
-  for id in ids {
-    if extent.is_used_up() { return }
-    @expire_site(id, edit extent, access)
-  }
-}
-
-// Leaves a site out of expiry until the cutoff has passed this time.
-pub fn State.put_off_expiry(edit self, id: SiteId, until: Moment) {
-  _ = @sites.update(id, site => { site.oldest = until })
-}
-
 // A site with no log has received nothing.
 pub fn State.account(self, id: SiteId) -> Site { @sites.get(id) else Site {} }
-
-// Expires the oldest of a site's lines that are numbered `number` or lower, as far as the limits
-// allow. Repeat it until the site's `expired` has reached that number.
-pub fn State.trim(
-  edit self,
-  id: SiteId,
-  number: Int,
-  max_entries: Size,
-  max_bytes: Size,
-  access: Access,
-) {
-  // `accounts_match` lets no line go unless it has expired, so the later ones are safe.
-  claim @expired_in(id) <= max(number, (old self).expired_in(id))
-  claim keeps_standing(old self, self, id)
-  claim if number > (old self).received_by(id) or number <= (old self).expired_in(id) {
-    identical(self, old self)
-  }
-
-  site = @account(id)
-  if not site.expired < number <= site.received { return }
-  @divide_next_marker(id, number, access)
-  var extent = Extent { max_entries, max_bytes, last_number: number }
-  @expire_site(id, edit extent, access)
-}
-
-// If the next entry to expire is a marker with lines on both sides of `number`, makes it two. Its
-// times and `worst` are all that's known of either part.
-fn State.divide_next_marker(edit self, id: SiteId, number: Int, access: Access) {
-  claim identical(@sites, old @sites)
-
-  site = @account(id)
-  var next: (Int, Entry)? = none
-  @walk(id, site.expired, access, (at, entry) => {
-    next = (at, entry)
-    false
-  })
-
-  some((last, :gap(gap))) = next else return
-  if last <= number { return }
-  edit log = @table_for(site, last)
-  log.put(log_key(id, number), :gap(Gap { ..gap, count: gap.count - (last - number) }))
-  log.put(log_key(id, last), :gap(Gap { ..gap, count: last - number }))
-}
-
-// How much of a log to expire. It stops at whichever of these comes first.
-data Extent {
-  max_entries: Size,
-  max_bytes: Int,
-  last_number: Int = Int.max_value(),
-  cutoff: Moment? = none,
-}
-
-fn Extent.is_used_up(self) -> Bool { @max_entries == 0 or @max_bytes <= 0 }
-
-// Folds a site's oldest entries into the marker at the start of its log, so its account still adds
-// up. It takes them off the extent's limits.
-fn State.expire_site(edit self, id: SiteId, edit extent: Extent, access: Access) {
-  claim @expired_in(id) <= max(extent.last_number, (old self).expired_in(id))
-  claim keeps_standing(old self, self, id)
-
-  var site = @sites.get(id) else panic("a site that has entries has an account")
-  var marker: Gap? = none, folded = List<Int>(), end = site.expired
-  site.oldest = none
-  @walk(id, 0, access, (number, entry) => {
-    invariant end <= max(extent.last_number, site.expired)
-
-    // The first row may be the marker that's there already.
-    if number > site.expired {
-      if extent.is_used_up()
-          or number > extent.last_number
-          or (extent.cutoff is some(cutoff) and entry.time() >= cutoff) {
-        site.oldest = entry.time()
-        return false
-      }
-
-      site.in_gaps += entry.count() - entry.gap_count()
-      extent.max_bytes -= entry.message_size()
-      extent.max_entries -= 1
-      end = number
-    }
-
-    marker = marker?.join(entry.expired()) else entry.expired()
-    folded.push(number)
-
-    // The next row may be the damaged one, and it's only needed for its time.
-    is_done = access is :look_up and number == extent.last_number and number < site.received
-    if is_done { site.oldest = entry.time() }
-    not is_done
-  })
-
-  if marker is some(gap) {
-    @remove_rows(id, site, folded, access)
-    @table_for(site, end).put(log_key(id, end), :gap(gap))
-    site.expired = end
-  }
-
-  @sites.put(id, site)
-}
 
 pub fn State.site_ids(self) -> List<SiteId> { @sites.all().keys() }
 

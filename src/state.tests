@@ -68,8 +68,8 @@ test "a reader who follows a log sees each line once, in its place" (steps: List
   }
 }
 
-fn State.expire_before(edit self, cutoff: Moment, max_entries: Size, max_bytes: Size) {
-  @expire(@sites_to_expire(cutoff, max_entries), cutoff, max_entries, max_bytes, :scan)
+fn State.expire_before(edit self, cutoff: Moment, limit: StepLimit) {
+  @expire(@sites_to_expire(cutoff, limit.entries), cutoff, limit, :scan)
 }
 
 type Aging = add_line(is_shop: Bool) | add_gap(is_shop: Bool) | expire(age: u8, limit: u8)
@@ -90,7 +90,7 @@ test "expiry keeps every account, and removes just the lines that are too old" (
       :expire(age, limit) => {
         cutoff = now - 1m * Int(age % 8)
         while not state.sites_to_expire(cutoff, 1).is_empty() {
-          state.expire_before(cutoff, 1 + Int(limit % 3), max_bytes: 100)
+          state.expire_before(cutoff, StepLimit { entries: 1 + Int(limit % 3), bytes: 100 })
         }
 
         latest_cutoff = max(latest_cutoff, cutoff)
@@ -116,7 +116,7 @@ test "expiry keeps every account, and removes just the lines that are too old" (
 
 fn State.trim_all(edit self, id: SiteId, number: Int) {
   while @account(id).expired < number {
-    @trim(id, number, max_entries: 100, max_bytes: 100, access: :scan)
+    @trim(id, number, StepLimit { entries: 100, bytes: 100 }, :scan)
   }
 }
 
@@ -137,9 +137,9 @@ test "a trim that ends inside a marker divides its count, and the rest can still
 test "a step of a trim is limited in entries and in bytes" {
   var state = State {}
   state.append(shop, List.filled(9, line("four")))
-  state.trim(shop, 9, max_entries: 2, max_bytes: 100, access: :scan)
+  state.trim(shop, 9, StepLimit { entries: 2, bytes: 100 }, :scan)
   expect state.account(shop).expired == 2
-  state.trim(shop, 9, max_entries: 100, max_bytes: 12, access: :scan)
+  state.trim(shop, 9, StepLimit { entries: 100, bytes: 12 }, :scan)
   expect state.account(shop).expired == 5
 }
 
@@ -188,7 +188,7 @@ test "each step of a trim expires some of the oldest lines, and changes nothing 
     before = copy state
     was = before.account(shop)
     number = Int(pick) % (was.received + 1)
-    state.trim(shop, number, max_entries: 1 + Int(limit % 3), max_bytes: 100, access: :scan)
+    state.trim(shop, number, StepLimit { entries: 1 + Int(limit % 3), bytes: 100 }, :scan)
     now = state.account(shop)
     expect if number <= was.expired { now == was } else { was.expired < now.expired <= number }
     expect now.received == was.received and now.latest_spell == was.latest_spell
@@ -210,11 +210,8 @@ test "each step of a trim expires some of the oldest lines, and changes nothing 
 test "a trim leaves just what expiry of the same lines does" (sendings: List<Sending>, age: u8) {
   var trimmed = state_after(sendings, [shop])
   var expired = copy trimmed
-  expired.expire_before(
-    Moment.epoch() + 1s * (Int(age) % (sendings.size + 1)),
-    sendings.size,
-    1 << 20,
-  )
+  cutoff = Moment.epoch() + 1s * (Int(age) % (sendings.size + 1))
+  expired.expire_before(cutoff, StepLimit { entries: sendings.size, bytes: 1 << 20 })
   trimmed.trim_all(shop, expired.account(shop).expired)
   expect trimmed.page(shop, 0, :scan) == expired.page(shop, 0, :scan)
 
@@ -240,7 +237,9 @@ test "a log reads and trims the same, whichever tables it's in and however its r
       :trim(pick) => {
         number = Int(pick) % (plain.account(shop).received + 1)
         plain.trim_all(shop, number)
-        while moved.account(shop).expired < number { moved.trim(shop, number, 2, 100, access) }
+        while moved.account(shop).expired < number {
+          moved.trim(shop, number, StepLimit { entries: 2, bytes: 100 }, access)
+        }
       }
     }
 

@@ -11,6 +11,10 @@ pub type Access =
   | scan
   | look_up  // each row by its number, which is slower, but seldom needs another log's block
 
+// Whether to read a row that's only wanted for its time. Looking up is for getting around damage,
+// and that row may be the damaged one.
+fn Access.reads_ahead(self) -> Bool { self is :scan }
+
 const max_misses = 1_000  // how far to look for the number that a marker is stored under
 
 fn log_key(id: SiteId, number: Int) -> (Text, Text, Int) { (id.0, id.1, number) }

@@ -5,7 +5,7 @@ import ./damage
 import ./entries { SiteId }
 import ./intake
 import ./removal
-import ./state { database }
+import ./state { database, step_limit }
 
 // Trims take turns at each step, so however many there are, a save waits for just one step. The
 // steps are taken on the core that saves, where busy readers can't drag one out.
@@ -30,9 +30,9 @@ pub fn serve() {
   claim never uses intake.Intake except [intake.wait_until_idle]
 
   mailbox.serve(Steps, ((id, number)) => {
-    damage.with_either_access(access => removal.take_step(state => {
-      state.trim(id, number, removal.max_entries, removal.max_bytes, access)
-    })) catch e {
+    damage.with_either_access(access => {
+      removal.take_step(state => state.trim(id, number, step_limit, access))
+    }) catch e {
       return e
     }
 
