@@ -13,9 +13,9 @@ const wait_after_damage = 10m  // The operator may restore the file.
 // Runs until it's canceled.
 pub fn run(keep: Duration) {
   while tasks.sleep(interval) is :woke {
-    intake.set_expiring(true)
+    intake.note_expiry(:began)
     expire_all(keep) catch e { Log.line("can't remove old lines: {e}") }
-    intake.set_expiring(false)
+    intake.note_expiry(:ended)
   }
 }
 
@@ -51,5 +51,5 @@ fn expire_one(id: SiteId, cutoff: Moment) {
 
 fn take_step(ids: [SiteId], cutoff: Moment, access: Access) {
   removal.take_step(state => state.expire(ids, cutoff, step_limit, access))
-  intake.count_expiry_step()
+  intake.note_expiry(:took_step)
 }

@@ -8,12 +8,11 @@ import ./collector { Changes, Collector, Plan }
 import ./damage
 import ./entries { SiteId }
 import ./inbox
+import ./pace { ExpiryEvent, Pace }
 import ./queue { Batch }
-import ./removal
 import ./state { database }
 
 const stall_timeout = 10s  // how long a shutdown waits for a disk that saves nothing
-const expiry_pace = 1.25   // how much faster than saving expiry goes, when neither can keep up
 
 const settled = tasks.Notify.new()
 const saved = tasks.Notify.new()
@@ -24,12 +23,11 @@ pub locked port Intake = Progress {
   set_customers,
   has_work,
   take_batches,
-  start_next_save,
+  finish_save,
   is_idle,
   is_finished,
   set_failing,
-  set_expiring,
-  count_expiry_step,
+  note_expiry,
   status,
   plans,
   plan_of,
@@ -42,7 +40,7 @@ pub type Progress {
   is_saving: Bool = false,
   has_last_round: Bool = false,
   is_failing: Bool = false,
-  expiry_steps_due: F64? = none,  // It's none unless old lines are being removed.
+  pace: Pace = :resting,
 }
 
 pub data Status { share: Size, unknown_customer_lines: Size, is_failing: Bool }
@@ -55,7 +53,7 @@ fn Progress.settle(edit self, take round: inbox.Round) {
   @collector.settle(take round.arrivals, round.elapsed_ms)
 
   // If this were left to the saving task, the next round could find an idle disk behind.
-  if not @is_saving { @start_next_save() }
+  @start_save_if_idle()
 }
 
 fn Progress.has_settled(self, time: MonotonicTime) -> Bool { time < @settled_before }
@@ -64,23 +62,24 @@ fn Progress.set_customers(edit self, customers: Map<Text, Weight>) -> Changes {
   @collector.set_customers(customers)
 }
 
-// Extra lines wait while expiry is due a step, so that it keeps up even with a flood that never
-// leaves the disk idle.
-fn Progress.start_next_save(edit self) {
-  is_expiry_due = (@expiry_steps_due else 0.0) >= 1.0 and not @has_last_round
-  @batches.append(@collector.take_next_save(has_time_for_extras: not is_expiry_due))
+fn Progress.start_save_if_idle(edit self) {
+  if @is_saving { return }
+
+  // At a shutdown expiry has stopped, and nothing may be left for later.
+  has_time_for_extras = @has_last_round or not @pace.is_step_due()
+  @batches.append(@collector.take_next_save(has_time_for_extras))
   @is_saving = not @batches.is_empty()
-  @expiry_steps_due = @expiry_steps_due.map(due => due + expiry_pace * removal.steps_for(@batches))
+  @pace = @pace.after_saving(@batches)
 }
 
-fn Progress.set_expiring(edit self, is_expiring: Bool) {
-  @expiry_steps_due = if is_expiring { 0.0 } else { none }
-  if not @is_saving { @start_next_save() }
+fn Progress.finish_save(edit self) {
+  @is_saving = false
+  @start_save_if_idle()
 }
 
-fn Progress.count_expiry_step(edit self) {
-  @expiry_steps_due = @expiry_steps_due.map(due => max(due - 1.0, 0.0))
-  if not @is_saving { @start_next_save() }
+fn Progress.note_expiry(edit self, event: ExpiryEvent) {
+  @pace = @pace.after(event)
+  @start_save_if_idle()
 }
 
 fn Progress.has_work(self) -> Bool { @is_saving or @has_last_round }
@@ -114,13 +113,9 @@ pub fn wait_until_settled(time: MonotonicTime) -> Bool {
 // Waits until no lines are being saved, but no longer than `timeout`.
 pub fn wait_until_idle(timeout: Duration) { _ = saved.wait_until(timeout, () => Intake.is_idle()) }
 
-pub fn set_expiring(is_expiring: Bool) {
-  Intake.set_expiring(is_expiring)
-  settled.wake_all()
-}
-
-pub fn count_expiry_step() {
-  Intake.count_expiry_step()
+// Extra lines may have been waiting for this.
+pub fn note_expiry(event: ExpiryEvent) {
+  Intake.note_expiry(event)
   settled.wake_all()
 }
 
@@ -162,7 +157,7 @@ fn save_backlog() -> Bool {
       if not save(number, batch) { return false }
     }
 
-    Intake.start_next_save()
+    Intake.finish_save()
     saved.wake_all()
   }
 

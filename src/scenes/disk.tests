@@ -14,7 +14,7 @@ type Happening = round(lines: Int) | end_of_save(lines: Int)
 fn happenings() -> List<Happening> {
   var all =
     Intake.settle.calls.map(it => (it.start_index, Happening.round(it.args.round.arrivals.size)))
-  for i, ending in Intake.start_next_save.calls {
+  for i, ending in Intake.finish_save.calls {
     batches = Intake.take_batches.calls[i].result else panic("a save begins by taking its batches")
     lines = batches.flatten().sum(((_, entries)) => entries.sum(entry => Int(entry.count())))
     all.push((ending.start_index, :end_of_save(lines)))
@@ -66,7 +66,7 @@ test "rounds that end one right after another don't make a healthy disk look beh
       sim.set_max_delay(2ms)  // With more, a save could take longer than a round.
       for late_ms in 0..10 {
         main_host().pause(100ms)
-        pauses.push(Intake.settle.calls.size + Intake.start_next_save.calls.size)
+        pauses.push(Intake.settle.calls.size + Intake.finish_save.calls.size)
         for _ in 0..6 {
           host.send("bob blog info", 1, 100)
           _ = tasks.sleep(50ms)
