@@ -1,12 +1,10 @@
 // Moves lines from the inbox to the disk. Rounds and saving are separate tasks, so a slow disk
 // doesn't hold up the rounds.
 import backoff
-import error
 import tasks
 import ./budget { Weight }
 import ./collector { Changes, Collector, Plan }
 import ./damage
-import ./entries { SiteId }
 import ./inbox
 import ./pace { ExpiryEvent, Pace }
 import ./queue { Batch }
@@ -168,7 +166,7 @@ fn save_backlog() -> Bool {
 fn save(number: Int, batch: Batch) -> Bool {
   var retries = backoff.Backoff(max_attempts: Int.max_value(), max_delay: 2s)
   loop {
-    save_around_damage(number, batch) catch e {
+    damage.save_batch(number, batch) catch e {
       Log.line("can't save lines: {e}")
       Intake.set_failing(true)
       if retries.wait() { continue }
@@ -177,26 +175,5 @@ fn save(number: Int, batch: Batch) -> Bool {
 
     Intake.set_failing(false)
     return true
-  }
-}
-
-fn save_around_damage(number: Int, batch: Batch) {
-  damage.change(
-    (state, _) => state.save_batch(number, batch)
-  ) catch error.Error { cause: :damaged, .. } {
-    for id, own in batch.group_by(((id, _)) => id) { avoid_damage(number, id, own) }
-
-    damage.change((state, _) => state.save_batch(number, batch))
-  }
-}
-
-// Tries out one site's part of a batch, and if that meets damage, has it go elsewhere.
-fn avoid_damage(number: Int, id: SiteId, own: Batch) {
-  damage.change((state, tx) => {
-    state.save_batch(number, own)
-    tx.dry_run()
-  }) catch error.Error { cause: :damaged, .. } {
-    Log.line("saving the lines of {id.0}'s site {id.1} elsewhere, since saved rows are damaged")
-    damage.change((state, _) => state.switch_table(id))
   }
 }

@@ -1,8 +1,5 @@
-// Where a log's rows are, and how they're reached.
-//
-// The store keeps rows in blocks, in order of their keys. A damaged block stops every scan that
-// starts between its first key and its last, and about one in a hundred lookups or puts of a key
-// there that's new to it. That can take in whole logs that have no row in the block.
+// Where a log's rows are, and how they're reached. There are two tables, and two ways to reach a
+// row, only so that damage.stet can get around damage.
 part of state
 
 type LogTable = store.Table<(Text, Text, Int), Entry, store.OnDisk>
