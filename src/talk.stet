@@ -3,7 +3,7 @@ import net
 import tasks
 import server/listener
 import ./accounts { Session, Source }
-import ./commands
+import ./commands { Command }
 import ./seats { Seats }
 import ./turns
 
@@ -46,32 +46,68 @@ fn answer_commands(edit connection: listener.Connection, session: Session, sourc
 
     // A bad line closes the connection, since the client may be speaking some other protocol.
     command = commands.parse(line) else return connection.send("ERR unknown\n")
-
-    // These two mostly wait. Earlier replies needn't wait for them, nor the account's other
-    // commands.
-    is_slow = command is :reload | :trim(_, _)
-    if is_slow { connection.flush() }
-    connection.reserve_memory(reply_memory)
-    reply = (if is_slow {
-      commands.run(session.caller, command, source)
-    } else {
-      turns.in_turn(session.account, () => commands.run(session.caller, command, source))
-    }) catch e {
-      if tasks.is_canceled() { fail listener.EndReason.aborted }
-      Log.line("can't {if command is :trim(_, _) { "trim" } else { "read" }} the logs: {e}")
-      "ERR down\n"
+    match reply_to(edit connection, session, command, source) {
+      :ordinary(reply) => connection.send(reply)
+      :last(reply) => return send_last_reply(edit connection, reply)
     }
-
-    // An operator who has just removed their own token is still told so.
-    if command is :reload and not session.is_valid() {
-      return tasks.uncanceled(last_reply_timeout, () => {
-        connection.send(reply)
-        connection.flush()
-      })
-    }
-
-    connection.send(reply)
   }
+}
+
+type Reply = ordinary(Text) | last(Text)
+
+fn reply_to(
+  edit connection: listener.Connection,
+  session: Session,
+  command: Command,
+  source: Source,
+) -> Reply {
+  caller = session.caller
+  match command {
+    :trim(_, _) =>
+      :ordinary(out_of_turn(edit connection, "trim", () => commands.run(caller, command, source)))
+    :reload => {
+      reply = out_of_turn(edit connection, "read", () => commands.run(caller, command, source))
+
+      // An operator who has just removed their own token is still told so.
+      if session.is_valid() { :ordinary(reply) } else { :last(reply) }
+    }
+    else => :ordinary(make_reply(edit connection, "read", () => {
+      turns.in_turn(session.account, () => commands.run(caller, command, source))
+    }))
+  }
+}
+
+// This is for a command that mostly waits. Earlier replies needn't wait for it, nor the account's
+// other commands.
+fn out_of_turn<E: Shown>(
+  edit connection: listener.Connection,
+  verb: Literal,
+  run: fn() -> Text fails E,
+) -> Text {
+  connection.flush()
+  make_reply(edit connection, verb, run)
+}
+
+// If the command fails, the reply is `ERR down`, and `verb` says what couldn't be done to the logs.
+fn make_reply<E: Shown>(
+  edit connection: listener.Connection,
+  verb: Literal,
+  run: fn() -> Text fails E,
+) -> Text {
+  connection.reserve_memory(reply_memory)
+  run() catch e {
+    if tasks.is_canceled() { fail listener.EndReason.aborted }
+    Log.line("can't {verb} the logs: {e}")
+    "ERR down\n"
+  }
+}
+
+// The token is gone, so this task is being canceled.
+fn send_last_reply(edit connection: listener.Connection, reply: Str) {
+  tasks.uncanceled(last_reply_timeout, () => {
+    connection.send(reply)
+    connection.flush()
+  })
 }
 
 pub fn send_goodbye(socket: net.Conn, reason: listener.EndReason) {
