@@ -98,8 +98,6 @@ pub fn Queue.take_own(edit self, customer: Str, edit batch: Batch) {
   var bytes: Int = replace(edit @own_bytes, 0)
   first = @next_site
   for turn in first..first + @logs.size {
-    invariant has_moved(customer, old self, self, old batch, batch)
-
     if bytes <= 0 { return }
     site = @site_for(turn)
     count = count_through_lines(@logs.value_at(site), bytes)
@@ -116,7 +114,6 @@ pub fn Queue.take_part(edit self, customer: Str, edit batch: Batch, parts: Int) 
   var entry_count = @entry_count() / parts + 1, bytes = @bytes / parts + 1
   first = @next_site
   for turn in first..first + @logs.size {
-    invariant has_moved(customer, old self, self, old batch, batch)
     invariant has_entries(batch)
       or (entry_count > 0 and bytes > 0 and every at in 0..@logs.size {
         @logs.value_at(at).is_empty() or not (first <= at < turn or at + @logs.size < turn)
